@@ -3,5 +3,20 @@
 pub module
 
 import ./src/class
+import ./src/language
+import ./src/scanner
+import ./src/token_list
 
+pub type TokenIterator = token_list.TokenIterator
+
+// Declaring a language.
+pub type Language = language.Language
 pub type Class = class.Class
+pub type LanguageError = language.LanguageError
+
+// Cutting a source.
+pub type Tokenizer = scanner.Tokenizer
+pub type Tokens = token_list.Tokens
+pub type Token = token_list.Token
+pub type Kind = token_list.Kind
+pub type Mistake = token_list.Mistake

@@ -1,0 +1,82 @@
+// The tables that a Language is turned into, and the loop that cuts a source by them.
+
+import ./class { ClassTable }
+import ./language { Language, LanguageError }
+import ./token_list { Tag, Tokens, tag_of }
+
+// What a token is, if it begins with a given byte.
+type Run = space | name | number | unexpected
+
+pub type Tokenizer {
+  runs: [Run; 256],
+  spaces: ClassTable,
+  name_rest: ClassTable,
+  number_rest: ClassTable,
+  number_joiners: ClassTable,
+  exponent_marks: ClassTable,
+  token_starts: ClassTable,
+}
+
+// Builds the tables. Do it once, and use the Tokenizer for every source.
+pub fn Tokenizer.new(declared: Language) -> Tokenizer fails LanguageError {
+  language.check(declared)
+
+  var runs = [Run.unexpected; 256]
+  for byte, edit run in runs { run = run_from(declared, u8(byte)) }
+
+  Tokenizer {
+    runs,
+    spaces: ClassTable(declared.spaces),
+    name_rest: ClassTable(declared.name_rest),
+    number_rest: ClassTable(declared.number_rest),
+    number_joiners: ClassTable(declared.number_joiners),
+    exponent_marks: ClassTable(declared.exponent_marks),
+    token_starts: ClassTable(declared.spaces.plus(declared.name_start).plus(declared.number_start)),
+  }
+}
+
+fn run_from(declared: Language, first: u8) -> Run {
+  if declared.spaces.has(first) { return :space }
+  if declared.name_start.has(first) { return :name }
+  if declared.number_start.has(first) { return :number }
+  :unexpected
+}
+
+// Cuts any bytes into tokens. What the language doesn't allow becomes an error token.
+pub simd fn Tokenizer.tokenize(self, source: [u8]) -> Tokens {
+  var tokens = token_list.empty(source), at: Size = 0
+  while at < source.size {
+    (tag, end) = @token_at(source, at)
+    token_list.push(edit tokens, tag, end)
+    at = end
+  }
+
+  tokens
+}
+
+// Returns the tag and the end of the token that begins at `start`.
+inline fn Tokenizer.token_at(self, source: [u8], start: Size) -> (Tag, Size) {
+  require start < source.size
+
+  match @runs[source[start]] {
+    :space => (tag_of(:space), @spaces.skip(source, start + 1))
+    :name => (tag_of(:name), @name_rest.skip(source, start + 1))
+    :number => (tag_of(:number), @number_end(source, start))
+    :unexpected => (tag_of(:error(:unexpected_bytes)), @token_starts.find(source, start + 1))
+  }
+}
+
+inline fn Tokenizer.number_end(self, source: [u8], start: Size) -> Size {
+  require start < source.size
+
+  var end = start
+  loop {
+    end = @number_rest.skip(source, end + 1)
+    if end + 1 >= source.size or not source[end + 1].is_digit() { return end }
+
+    is_exponent_sign = source[end] is '+' | '-' and @exponent_marks.has(source[end - 1])
+    if not (is_exponent_sign or @number_joiners.has(source[end])) { return end }
+
+    end += 1  // This is the digit, which the next pass steps over.
+  }
+}

@@ -1,0 +1,72 @@
+// Tokens, and the list that keeps each of them in 8 bytes.
+
+// Where a declaration is in its list in the Language. A token has 13 bits for it.
+pub const max_declarations = 8192
+pub type DeclarationIndex = Int where 0 <= it < max_declarations
+
+pub type Mistake = | unexpected_bytes
+
+pub type Kind = space | name | number | error(Mistake)
+
+// `text` is the source's bytes from `start` up to `end`.
+pub data Token { kind: Kind, start: Size, end: Size, text: [u8] }
+
+// A Kind in 16 bits: the low three say which case it is, and the rest are what the case holds.
+pub type Tag = u16
+
+pub fn tag_of(kind: Kind) -> Tag {
+  claim kind_of(result) == kind
+
+  match kind {
+    :space => 0
+    :name => 1
+    :number => 2
+    :error(mistake) => u16(Int(mistake) * 8 + 7)
+  }
+}
+
+pub fn kind_of(tag: Tag) -> Kind {
+  match tag % 8 {
+    0 => :space
+    1 => :name
+    2 => :number
+    else => :error(:unexpected_bytes)
+  }
+}
+
+const tag_count = 1 << 16
+
+// Each entry is a token's end, above its tag. Starts aren't kept, since each token starts where the
+// one before it ends.
+pub type Tokens { pub readonly source: [u8], entries: List<u64> }
+
+pub fn empty(source: [u8]) -> Tokens { Tokens { source, entries: [] } }
+
+// Adds a token that goes from the end of the last one to `end`.
+pub inline fn push(edit tokens: Tokens, tag: Tag, end: Size) {
+  tokens.entries.push(u64(end) * tag_count + tag)
+}
+
+pub fn Tokens.count(self) -> Size { @entries.size }
+
+// Returns none past the last token.
+pub fn Tokens.get(self, index: Int) -> Token? {
+  entry = try @entries.get(index)
+  start = if index == 0 { 0 } else { end_of(@entries[index - 1]) }
+  end = end_of(entry)
+  Token { kind: kind_of(u16.wrap(entry)), start, end, text: @source[start..end] }
+}
+
+fn end_of(entry: u64) -> Size { Int(entry / tag_count) }
+
+pub type TokenIterator { tokens: read Tokens, index: Size }
+
+pub fn Tokens.iter(self) -> TokenIterator { TokenIterator { tokens: self, index: 0 } }
+
+pub TokenIterator is Iterator {
+  fn next(edit self) -> Token? {
+    token = try @tokens.get(@index)
+    @index += 1
+    token
+  }
+}

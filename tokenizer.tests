@@ -1,0 +1,52 @@
+// Each token's kind and text.
+fn cut(declared: Language, source: [u8]) -> List<(Kind, Text)> {
+  Tokenizer(declared).tokenize(source).iter().map(token => (token.kind, token.text.utf8_lossy()))
+}
+
+// The tokens' texts, with a | between them.
+fn pieces(declared: Language, source: [u8]) -> Text {
+  cut(declared, source).map(((_, text)) => text).join("|")
+}
+
+const plain = Language {}
+
+expect cut(plain, "").is_empty()
+expect cut(plain, "port_2 \t\n80") == [(:name, "port_2"), (:space, " \t\n"), (:number, "80")]
+
+test "a token has its place in the source" {
+  tokens = Tokenizer(plain).tokenize("ab 12")
+  expect tokens.count() == 3
+  expect tokens.get(2) == Token { kind: :number, start: 3, end: 5, text: "12" }
+  expect tokens.get(each(-1, 3)) is none
+}
+
+test "a name has the declared bytes" {
+  shell = Language {
+    name_start: Class.of("$").plus(Class.non_ascii()),
+    name_rest: Class.letters().plus(Class.of("-")).plus(Class.non_ascii()),
+  }
+
+  expect pieces(shell, "$max-size$b2 été") == "$max-size|$b|2| |été"
+}
+
+test "a number takes in a point or an exponent's sign only before a digit" {
+  expect pieces(plain, "1.5e-3 2E+10 0xff_ff 1.2.3 10ms")
+    == "1.5e-3| |2E+10| |0xff_ff| |1.2.3| |10ms"
+  expect pieces(plain, "1..5") == "1|..|5"
+  expect pieces(plain, "1.max") == "1|.|max"
+  expect pieces(plain, "1-2") == "1|-|2"
+  expect pieces(plain, "1e-x") == "1e|-|x"
+  expect pieces(plain, "1.") == "1|."
+  expect pieces(Language { number_joiners: Class.of("-:") }, "2027-01-06T07:30")
+    == "2027-01-06T07:30"
+}
+
+test "unexpected bytes are one error, and the tokens go on" {
+  expect cut(plain, "a?€b") == [(:name, "a"), (:error(:unexpected_bytes), "?€"), (:name, "b")]
+}
+
+test "a byte can't begin two kinds of token" {
+  expect Tokenizer(Language { name_start: Class.of("a7") }) fails :ambiguous_start('7')
+  expect Tokenizer(Language { spaces: Class.of("_") }) fails :ambiguous_start('_')
+  expect Tokenizer(Language { number_start: Class.of(" ") }) fails :ambiguous_start(' ')
+}
