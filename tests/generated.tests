@@ -1,0 +1,74 @@
+// Compares the package with the model, on made-up languages and sources.
+
+import random { Rng }
+import tokenizer { Class, Language, Tokenizer }
+import ./model { Piece }
+
+// With so few bytes, classes overlap and tokens run into each other often.
+const alphabet: List<u8> = concat(["abe01.-+ \n\r\"\\/*=", [0x00, 0x80, 0xff]])
+
+fn any_byte(edit rng: Rng) -> u8 { alphabet[rng.below(alphabet.size)] }
+
+fn any_class(edit rng: Rng) -> Class {
+  Class.of(List.filled_by(rng.below(alphabet.size), _ => any_byte(edit rng)))
+}
+
+fn any_language(edit rng: Rng) -> Language {
+  var spaces = List<u8>(), names = List<u8>(), numbers = List<u8>()
+  for byte in alphabet {
+    match rng.below(8) {
+      0 => spaces.push(byte)
+      1 | 2 => names.push(byte)
+      3 => numbers.push(byte)
+      else => {}
+    }
+  }
+
+  Language {
+    spaces: Class.of(spaces),
+    name_start: Class.of(names),
+    name_rest: any_class(edit rng),
+    number_start: Class.of(numbers),
+    number_rest: any_class(edit rng),
+    number_joiners: any_class(edit rng),
+    exponent_marks: any_class(edit rng),
+  }
+}
+
+fn any_source(edit rng: Rng) -> List<u8> {
+  var source = List<u8>()
+  for _ in 0..rng.below(200) {
+    match rng.below(40) {
+      0 => source.grow_by(rng.below(140), any_byte(edit rng))
+      1 => source.push(u8(rng.below(256)))
+      else => source.push(any_byte(edit rng))
+    }
+  }
+
+  source
+}
+
+fn expect_model_agrees(language: Language, source: [u8]) {
+  tokens = Tokenizer(language).tokenize(source)
+  pieces =
+    tokens.iter().map(token => Piece { kind: token.kind, start: token.start, end: token.end })
+  expect pieces == model.cut(language, source)
+
+  var joined = List<u8>()
+  for token in tokens.iter() {
+    expect not token.text.is_empty()
+    joined.extend(token.text)
+  }
+
+  expect joined == source
+}
+
+test "a made-up language is cut as the model cuts it" (seed: u32) {
+  var rng = random.new(seed)
+  language = any_language(edit rng)
+  expect_model_agrees(language, any_source(edit rng))
+}
+
+test "any bytes are cut as the model cuts them" (source: List<u8>) {
+  expect_model_agrees(Language {}, source)
+}

@@ -1,0 +1,53 @@
+// A slow, plain tokenizer. It reads the declaration a byte at a time, and uses none of the tables.
+
+import tokenizer { Class, Kind, Language }
+
+pub data Piece { kind: Kind, start: Int, end: Int }
+
+pub fn cut(language: Language, source: [u8]) -> List<Piece> {
+  var pieces = List<Piece>(), start = 0
+  while start < source.size {
+    (kind, size) = first_token(language, source[start..])
+    pieces.push(Piece { kind, start, end: start + size })
+    start += size
+  }
+
+  pieces
+}
+
+fn first_token(language: Language, text: [u8]) -> (Kind, Int) {
+  if language.spaces.has(text[0]) { return (:space, run_size(text, language.spaces)) }
+  if language.name_start.has(text[0]) { return (:name, run_size(text, language.name_rest)) }
+  if language.number_start.has(text[0]) { return (:number, number_size(language, text)) }
+
+  var size = 1
+  while size < text.size and not can_begin_token(language, text[size]) { size += 1 }
+  (:error(:unexpected_bytes), size)
+}
+
+fn run_size(text: [u8], rest: Class) -> Int {
+  var size = 1
+  while size < text.size and rest.has(text[size]) { size += 1 }
+  size
+}
+
+fn number_size(language: Language, text: [u8]) -> Int {
+  var size = 1
+  while text.get(size) is some(byte) {
+    is_before_digit = text.get(size + 1) is some('0'..='9')
+    is_sign = (byte == '+' or byte == '-') and language.exponent_marks.has(text[size - 1])
+    if language.number_rest.has(byte) {
+      size += 1
+    } else if is_before_digit and (is_sign or language.number_joiners.has(byte)) {
+      size += 2
+    } else {
+      break
+    }
+  }
+
+  size
+}
+
+fn can_begin_token(language: Language, byte: u8) -> Bool {
+  language.spaces.has(byte) or language.name_start.has(byte) or language.number_start.has(byte)
+}
