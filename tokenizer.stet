@@ -7,6 +7,8 @@ import ./src/language
 import ./src/scanner
 import ./src/token_list
 
+pub type DeclarationIndex = token_list.DeclarationIndex
+
 pub type TokenIterator = token_list.TokenIterator
 
 // Declaring a language.

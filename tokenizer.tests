@@ -50,3 +50,44 @@ test "a byte can't begin two kinds of token" {
   expect Tokenizer(Language { spaces: Class.of("_") }) fails :ambiguous_start('_')
   expect Tokenizer(Language { number_start: Class.of(" ") }) fails :ambiguous_start(' ')
 }
+
+test "the longest operator wins, in whatever order they're declared" {
+  operators: List<Text> = ["<", "<<=", "=", "<=", "<<", "→"]
+  language = Language {
+    operators: if each(true, false) { operators } else { operators.reversed() },
+  }
+
+  expect pieces(language, "a<<=b<<<=c<==→<") == "a|<<=|b|<<|<=|c|<=|=|→|<"
+}
+
+test "an operator that's only begun falls back on a shorter one, or is an error" {
+  language = Language { operators: [".", "...", "&&"] }
+  expect cut(language, "....") == [(:operator(1), "..."), (:operator(0), ".")]
+  expect pieces(language, "..") == ".|."
+  expect cut(language, "&?&&") == [(:error(:unexpected_bytes), "&?"), (:operator(2), "&&")]
+}
+
+test "an operator may begin as a name or a number does" {
+  language = Language { number_start: Class.digits().plus(Class.of("-")), operators: ["->"] }
+  expect cut(language, "-1->") == [(:number, "-1"), (:operator(0), "->")]
+}
+
+test "a line break can be an operator" {
+  language = Language { spaces: Class.of(" \r"), operators: ["\n"] }
+  expect pieces(language, "a \r\n\n b") == "a| \r|\n|\n| |b"
+}
+
+test "an operator that couldn't always win is refused" {
+  expect Tokenizer(Language { operators: [""] }) fails :empty_symbol
+  expect Tokenizer(Language { operators: ["+", "-", "+"] }) fails :declared_twice("+")
+  expect Tokenizer(Language { operators: ["\n"] }) fails :symbol_begins_with_space("\n")
+  expect Tokenizer(Language { operators: ["in"] }) fails :symbol_is_name_or_number("in")
+  expect Tokenizer(Language { operators: ["0x"] }) fails :symbol_is_name_or_number("0x")
+}
+
+test "a language has up to 8,192 operators" {
+  operators = List.filled_by(8192, i => "%{i}")
+  expect cut(Language { operators }, "%8191%8192")
+    == [(:operator(8191), "%8191"), (:operator(819), "%819"), (:number, "2")]
+  expect Tokenizer(Language { operators: operators + ["+"] }) fails :too_many_declarations
+}

@@ -1,6 +1,7 @@
 // What an author declares, and why a declaration may be refused.
 
 import ./class { Class }
+import ./token_list { max_declarations }
 
 // A space, a name or a number is one byte of its first class, and then a run of its second. No
 // byte may begin two of them.
@@ -16,15 +17,30 @@ pub data Language {
 
   // After one of these, a number goes on over a + or a - if a digit follows, as in 1e-9.
   exponent_marks: Class = Class.of("eE"),
+
+  // Punctuation too. The order only decides each one's number, since the longest always wins.
+  operators: List<Text> = [],
 }
 
-pub type LanguageError = | ambiguous_start(u8)
+pub type LanguageError =
+  | ambiguous_start(u8)
+  | too_many_declarations
+  | empty_symbol
+  | declared_twice(Text)
+  | symbol_begins_with_space(Text)
+  | symbol_is_name_or_number(Text)
 
 pub LanguageError is Shown {
   fn text(self) -> Text {
     match self {
       :ambiguous_start(byte) =>
         "byte 0x{byte.hex(2)} is in more than one of spaces, name_start and number_start"
+      :too_many_declarations => "a list has more than {max_declarations} declarations"
+      :empty_symbol => "an operator is empty"
+      :declared_twice(text) => "`{text}` is declared twice"
+      :symbol_begins_with_space(text) => "`{text}` begins with a byte that is also in spaces"
+      :symbol_is_name_or_number(text) =>
+        "`{text}` is spelled like a name or a number, so it would cut a longer one in two"
     }
   }
 }
@@ -36,4 +52,32 @@ pub fn check(language: Language) fails LanguageError {
     byte = u8(value)
     if starts.count(start => start.has(byte)) > 1 { fail :ambiguous_start(byte) }
   }
+
+  if language.operators.size > max_declarations { fail :too_many_declarations }
+
+  check_unique(language.operators)
+  for symbol in language.operators { check_symbol(language, symbol) }
+}
+
+fn check_unique(spellings: [Text]) fails LanguageError {
+  var seen = Set<Text>()
+  for spelling in spellings {
+    if seen.has(spelling) { fail :declared_twice(spelling) }
+    seen.add(spelling)
+  }
+}
+
+fn check_symbol(language: Language, symbol: Str) fails LanguageError {
+  if symbol.is_empty() { fail :empty_symbol }
+
+  // A run of spaces would swallow it, so it would only be found after other tokens.
+  if language.spaces.has(symbol[0]) { fail :symbol_begins_with_space(symbol) }
+
+  is_name = is_run(symbol, language.name_start, language.name_rest)
+  is_number = is_run(symbol, language.number_start, language.number_rest)
+  if is_name or is_number { fail :symbol_is_name_or_number(symbol) }
+}
+
+fn is_run(text: [u8], start: Class, rest: Class) -> Bool {
+  text.size > 0 and start.has(text[0]) and text[1..].all(byte => rest.has(byte))
 }

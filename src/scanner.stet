@@ -1,10 +1,11 @@
 // The tables that a Language is turned into, and the loop that cuts a source by them.
 
-import ./class { ClassTable }
+import ./class { Class, ClassTable }
 import ./language { Language, LanguageError }
+import ./symbols { Symbols }
 import ./token_list { Tag, Tokens, tag_of }
 
-// What a token is, if it begins with a given byte.
+// What a token is, if it begins with a given byte and not with a symbol.
 type Run = space | name | number | unexpected
 
 pub type Tokenizer {
@@ -15,6 +16,7 @@ pub type Tokenizer {
   number_joiners: ClassTable,
   exponent_marks: ClassTable,
   token_starts: ClassTable,
+  symbols: Symbols<Tag>,
 }
 
 // Builds the tables. Do it once, and use the Tokenizer for every source.
@@ -24,6 +26,13 @@ pub fn Tokenizer.new(declared: Language) -> Tokenizer fails LanguageError {
   var runs = [Run.unexpected; 256]
   for byte, edit run in runs { run = run_from(declared, u8(byte)) }
 
+  var symbols = Symbols<Tag>.new()
+  for index, operator in declared.operators {
+    symbols.add(copy operator.bytes, tag_of(:operator(index)))
+  }
+
+  run_starts = declared.spaces.plus(declared.name_start).plus(declared.number_start)
+
   Tokenizer {
     runs,
     spaces: ClassTable(declared.spaces),
@@ -31,7 +40,8 @@ pub fn Tokenizer.new(declared: Language) -> Tokenizer fails LanguageError {
     number_rest: ClassTable(declared.number_rest),
     number_joiners: ClassTable(declared.number_joiners),
     exponent_marks: ClassTable(declared.exponent_marks),
-    token_starts: ClassTable(declared.spaces.plus(declared.name_start).plus(declared.number_start)),
+    token_starts: ClassTable(run_starts.plus(Class.of(symbols.first_bytes()))),
+    symbols,
   }
 }
 
@@ -57,6 +67,10 @@ pub simd fn Tokenizer.tokenize(self, source: [u8]) -> Tokens {
 // Returns the tag and the end of the token that begins at `start`.
 inline fn Tokenizer.token_at(self, source: [u8], start: Size) -> (Tag, Size) {
   require start < source.size
+
+  if @symbols.longest(source[start..]) is some(symbol) {
+    return (symbol.meaning, start + symbol.spelling.size)
+  }
 
   match @runs[source[start]] {
     :space => (tag_of(:space), @spaces.skip(source, start + 1))

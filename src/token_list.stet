@@ -6,7 +6,8 @@ pub type DeclarationIndex = Int where 0 <= it < max_declarations
 
 pub type Mistake = | unexpected_bytes
 
-pub type Kind = space | name | number | error(Mistake)
+// A number in a case says which of the Language's declarations was found, counting from 0.
+pub type Kind = space | name | number | operator(DeclarationIndex) | error(Mistake)
 
 // `text` is the source's bytes from `start` up to `end`.
 pub data Token { kind: Kind, start: Size, end: Size, text: [u8] }
@@ -21,6 +22,7 @@ pub fn tag_of(kind: Kind) -> Tag {
     :space => 0
     :name => 1
     :number => 2
+    :operator(index) => u16(index * 8 + 3)
     :error(mistake) => u16(Int(mistake) * 8 + 7)
   }
 }
@@ -30,6 +32,7 @@ pub fn kind_of(tag: Tag) -> Kind {
     0 => :space
     1 => :name
     2 => :number
+    3 => :operator(tag / 8)
     else => :error(:unexpected_bytes)
   }
 }

@@ -5,7 +5,8 @@ import tokenizer { Class, Language, Tokenizer }
 import ./model { Piece }
 
 // With so few bytes, classes overlap and tokens run into each other often.
-const alphabet: List<u8> = concat(["abe01.-+ \n\r\"\\/*=", [0x00, 0x80, 0xff]])
+const characters = "abe01.-+ \n\r\"\\/*=\0é"
+const alphabet: List<u8> = concat([characters, [0xff]])
 
 fn any_byte(edit rng: Rng) -> u8 { alphabet[rng.below(alphabet.size)] }
 
@@ -13,7 +14,42 @@ fn any_class(edit rng: Rng) -> Class {
   Class.of(List.filled_by(rng.below(alphabet.size), _ => any_byte(edit rng)))
 }
 
+// It often extends an earlier spelling, so that the two compete.
+fn any_spelling(edit rng: Rng, earlier: [Text]) -> Text {
+  var spelling: Text = if earlier.size > 0 and rng.below(2) == 0 {
+    earlier[rng.below(earlier.size)]
+  } else {
+    ""
+  }
+
+  choices = characters.char_list()
+  for _ in 0..=rng.below(if rng.below(8) == 0 { 12 } else { 2 }) {
+    spelling.push_char(choices[rng.below(choices.size)])
+  }
+
+  spelling
+}
+
+fn spellings(language: Language) -> List<Text> { language.operators }
+
+fn is_accepted(language: Language) -> Bool {
+  _ = Tokenizer(language) catch _ { return false }
+  true
+}
+
 fn any_language(edit rng: Rng) -> Language {
+  var language = any_classes(edit rng)
+  for _ in 0..rng.below(20) {
+    var extended = copy language
+    spelling = any_spelling(edit rng, spellings(language))
+    extended.operators.push(spelling)
+    if is_accepted(extended) { language = extended }
+  }
+
+  language
+}
+
+fn any_classes(edit rng: Rng) -> Language {
   var spaces = List<u8>(), names = List<u8>(), numbers = List<u8>()
   for byte in alphabet {
     match rng.below(8) {
@@ -35,12 +71,14 @@ fn any_language(edit rng: Rng) -> Language {
   }
 }
 
-fn any_source(edit rng: Rng) -> List<u8> {
+fn any_source(edit rng: Rng, language: Language) -> List<u8> {
+  declared = spellings(language)
   var source = List<u8>()
   for _ in 0..rng.below(200) {
     match rng.below(40) {
       0 => source.grow_by(rng.below(140), any_byte(edit rng))
       1 => source.push(u8(rng.below(256)))
+      2..=12 if declared.size > 0 => source.extend(declared[rng.below(declared.size)])
       else => source.push(any_byte(edit rng))
     }
   }
@@ -66,7 +104,7 @@ fn expect_model_agrees(language: Language, source: [u8]) {
 test "a made-up language is cut as the model cuts it" (seed: u32) {
   var rng = random.new(seed)
   language = any_language(edit rng)
-  expect_model_agrees(language, any_source(edit rng))
+  expect_model_agrees(language, any_source(edit rng, language))
 }
 
 test "any bytes are cut as the model cuts them" (source: List<u8>) {

@@ -16,6 +16,11 @@ pub fn cut(language: Language, source: [u8]) -> List<Piece> {
 }
 
 fn first_token(language: Language, text: [u8]) -> (Kind, Int) {
+  found = symbols(language).filter(((symbol, _)) => text.starts_with(symbol))
+  if found.max_by(((symbol, _)) => symbol.size) is some((symbol, kind)) {
+    return (kind, symbol.size)
+  }
+
   if language.spaces.has(text[0]) { return (:space, run_size(text, language.spaces)) }
   if language.name_start.has(text[0]) { return (:name, run_size(text, language.name_rest)) }
   if language.number_start.has(text[0]) { return (:number, number_size(language, text)) }
@@ -23,6 +28,12 @@ fn first_token(language: Language, text: [u8]) -> (Kind, Int) {
   var size = 1
   while size < text.size and not can_begin_token(language, text[size]) { size += 1 }
   (:error(:unexpected_bytes), size)
+}
+
+fn symbols(language: Language) -> List<(Text, Kind)> {
+  var listed = List<(Text, Kind)>()
+  for index, operator in language.operators { listed.push((operator, :operator(index))) }
+  listed
 }
 
 fn run_size(text: [u8], rest: Class) -> Int {
@@ -49,5 +60,8 @@ fn number_size(language: Language, text: [u8]) -> Int {
 }
 
 fn can_begin_token(language: Language, byte: u8) -> Bool {
-  language.spaces.has(byte) or language.name_start.has(byte) or language.number_start.has(byte)
+  language.spaces.has(byte)
+    or language.name_start.has(byte)
+    or language.number_start.has(byte)
+    or symbols(language).any(((symbol, _)) => symbol[0] == byte)
 }

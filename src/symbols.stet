@@ -1,0 +1,37 @@
+// Finds the longest symbol at a place in the source. A symbol is any fixed spelling that isn't a
+// name, such as an operator.
+
+pub type Spelling = List<u8> where it.size > 0
+
+pub data Symbol<Meaning> { spelling: Spelling, meaning: Meaning }
+
+pub type Symbols<Meaning> { by_first_byte: List<List<Symbol<Meaning>>> }
+  where by_first_byte.size == 256
+
+pub fn Symbols.new() -> Symbols<Meaning> {
+  Symbols { by_first_byte: List.filled_by(256, _ => List<Symbol<Meaning>>()) }
+}
+
+pub fn Symbols.add(edit self, take spelling: Spelling, take meaning: Meaning) {
+  first = spelling[0]
+  @by_first_byte[first].push(Symbol { spelling, meaning })
+}
+
+pub fn Symbols.first_bytes(self) -> List<u8> {
+  List.filled_by(256, value => u8(value)).filter(byte => not @by_first_byte[byte].is_empty())
+}
+
+// Returns the longest symbol that `text` begins with.
+pub inline fn Symbols.longest(self, text: [u8]) -> read Symbol<Meaning>? {
+  require text.size > 0
+
+  candidates = @by_first_byte[text[0]]
+  var best = 0, best_size = 0
+  for index, symbol in candidates {
+    if symbol.spelling.size > best_size and text.starts_with(symbol.spelling) {
+      (best, best_size) = (index, symbol.spelling.size)
+    }
+  }
+
+  if best_size == 0 { none } else { candidates[best] }
+}
