@@ -91,3 +91,25 @@ test "a language has up to 8,192 operators" {
     == [(:operator(8191), "%8191"), (:operator(819), "%819"), (:number, "2")]
   expect Tokenizer(Language { operators: operators + ["+"] }) fails :too_many_declarations
 }
+
+test "a keyword only matches a whole name" {
+  language = Language { keywords: ["in", "include_everything"] }
+  expect cut(language, "in") == [(:keyword(0), "in")]
+  expect cut(language, "include_everything") == [(:keyword(1), "include_everything")]
+
+  name = each("i", "index", "bin", "in_", "in2", "In", "include_everythinG", "include_everything2")
+  expect cut(language, name) == [(:name, name)]
+}
+
+test "a keyword that couldn't be found is refused" {
+  keyword = each("", "2d", "a-b", "not in")
+  expect Tokenizer(Language { keywords: [keyword] }) fails :keyword_is_not_name(keyword)
+  expect Tokenizer(Language { keywords: ["if", "if"] }) fails :declared_twice("if")
+}
+
+test "a language has up to 8,192 keywords" {
+  keywords = List.filled_by(8192, i => "k{i}")
+  found = cut(Language { keywords }, keywords.join(" ")).filter(((kind, _)) => kind != :space)
+  expect found == List.filled_by(8192, i => (Kind.keyword(i), keywords[i]))
+  expect Tokenizer(Language { keywords: keywords + ["k"] }) fails :too_many_declarations
+}

@@ -18,6 +18,9 @@ pub data Language {
   // After one of these, a number goes on over a + or a - if a digit follows, as in 1e-9.
   exponent_marks: Class = Class.of("eE"),
 
+  // Each has to be spelled as a name. Case matters.
+  keywords: List<Text> = [],
+
   // Punctuation too. The order only decides each one's number, since the longest always wins.
   operators: List<Text> = [],
 }
@@ -25,6 +28,7 @@ pub data Language {
 pub type LanguageError =
   | ambiguous_start(u8)
   | too_many_declarations
+  | keyword_is_not_name(Text)
   | empty_symbol
   | declared_twice(Text)
   | symbol_begins_with_space(Text)
@@ -36,6 +40,7 @@ pub LanguageError is Shown {
       :ambiguous_start(byte) =>
         "byte 0x{byte.hex(2)} is in more than one of spaces, name_start and number_start"
       :too_many_declarations => "a list has more than {max_declarations} declarations"
+      :keyword_is_not_name(text) => "the keyword `{text}` isn't spelled like a name"
       :empty_symbol => "an operator is empty"
       :declared_twice(text) => "`{text}` is declared twice"
       :symbol_begins_with_space(text) => "`{text}` begins with a byte that is also in spaces"
@@ -53,7 +58,15 @@ pub fn check(language: Language) fails LanguageError {
     if starts.count(start => start.has(byte)) > 1 { fail :ambiguous_start(byte) }
   }
 
-  if language.operators.size > max_declarations { fail :too_many_declarations }
+  sizes = [language.keywords.size, language.operators.size]
+  if sizes.any(size => size > max_declarations) { fail :too_many_declarations }
+
+  check_unique(language.keywords)
+  for keyword in language.keywords {
+    if not is_run(keyword, language.name_start, language.name_rest) {
+      fail :keyword_is_not_name(keyword)
+    }
+  }
 
   check_unique(language.operators)
   for symbol in language.operators { check_symbol(language, symbol) }

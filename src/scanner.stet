@@ -1,6 +1,7 @@
 // The tables that a Language is turned into, and the loop that cuts a source by them.
 
 import ./class { Class, ClassTable }
+import ./keywords { Keywords }
 import ./language { Language, LanguageError }
 import ./symbols { Symbols }
 import ./token_list { Tag, Tokens, tag_of }
@@ -16,6 +17,7 @@ pub type Tokenizer {
   number_joiners: ClassTable,
   exponent_marks: ClassTable,
   token_starts: ClassTable,
+  keywords: Keywords,
   symbols: Symbols<Tag>,
 }
 
@@ -41,6 +43,7 @@ pub fn Tokenizer.new(declared: Language) -> Tokenizer fails LanguageError {
     number_joiners: ClassTable(declared.number_joiners),
     exponent_marks: ClassTable(declared.exponent_marks),
     token_starts: ClassTable(run_starts.plus(Class.of(symbols.first_bytes()))),
+    keywords: Keywords(declared.keywords),
     symbols,
   }
 }
@@ -74,7 +77,10 @@ inline fn Tokenizer.token_at(self, source: [u8], start: Size) -> (Tag, Size) {
 
   match @runs[source[start]] {
     :space => (tag_of(:space), @spaces.skip(source, start + 1))
-    :name => (tag_of(:name), @name_rest.skip(source, start + 1))
+    :name => {
+      end = @name_rest.skip(source, start + 1)
+      (@keywords.tag_for(source[start..end]), end)
+    }
     :number => (tag_of(:number), @number_end(source, start))
     :unexpected => (tag_of(:error(:unexpected_bytes)), @token_starts.find(source, start + 1))
   }

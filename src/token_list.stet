@@ -7,7 +7,13 @@ pub type DeclarationIndex = Int where 0 <= it < max_declarations
 pub type Mistake = | unexpected_bytes
 
 // A number in a case says which of the Language's declarations was found, counting from 0.
-pub type Kind = space | name | number | operator(DeclarationIndex) | error(Mistake)
+pub type Kind =
+  | space
+  | name
+  | number
+  | keyword(DeclarationIndex)
+  | operator(DeclarationIndex)
+  | error(Mistake)
 
 // `text` is the source's bytes from `start` up to `end`.
 pub data Token { kind: Kind, start: Size, end: Size, text: [u8] }
@@ -23,6 +29,7 @@ pub fn tag_of(kind: Kind) -> Tag {
     :name => 1
     :number => 2
     :operator(index) => u16(index * 8 + 3)
+    :keyword(index) => u16(index * 8 + 4)
     :error(mistake) => u16(Int(mistake) * 8 + 7)
   }
 }
@@ -33,6 +40,7 @@ pub fn kind_of(tag: Tag) -> Kind {
     1 => :name
     2 => :number
     3 => :operator(tag / 8)
+    4 => :keyword(tag / 8)
     else => :error(:unexpected_bytes)
   }
 }

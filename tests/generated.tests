@@ -15,22 +15,26 @@ fn any_class(edit rng: Rng) -> Class {
 }
 
 // It often extends an earlier spelling, so that the two compete.
-fn any_spelling(edit rng: Rng, earlier: [Text]) -> Text {
-  var spelling: Text = if earlier.size > 0 and rng.below(2) == 0 {
-    earlier[rng.below(earlier.size)]
-  } else {
-    ""
-  }
-
-  choices = characters.char_list()
+fn any_spelling(edit rng: Rng, earlier: [Text], choices: [Char]) -> Text {
+  var spelling: Text = ""
+  if rng.below(2) == 0 { spelling.add(rng.choice(earlier) else "") }
   for _ in 0..=rng.below(if rng.below(8) == 0 { 12 } else { 2 }) {
-    spelling.push_char(choices[rng.below(choices.size)])
+    spelling.push_char(rng.choice(choices) else 'a')
   }
 
   spelling
 }
 
-fn spellings(language: Language) -> List<Text> { language.operators }
+fn any_keyword(edit rng: Rng, language: Language) -> Text {
+  choices = characters.char_list().filter(c => language.name_rest.has("{c}"[0]))
+  any_spelling(edit rng, language.keywords, choices)
+}
+
+fn any_symbol(edit rng: Rng, language: Language) -> Text {
+  any_spelling(edit rng, spellings(language), characters.char_list())
+}
+
+fn spellings(language: Language) -> List<Text> { language.keywords + language.operators }
 
 fn is_accepted(language: Language) -> Bool {
   _ = Tokenizer(language) catch _ { return false }
@@ -39,10 +43,13 @@ fn is_accepted(language: Language) -> Bool {
 
 fn any_language(edit rng: Rng) -> Language {
   var language = any_classes(edit rng)
-  for _ in 0..rng.below(20) {
+  for _ in 0..rng.below(30) {
     var extended = copy language
-    spelling = any_spelling(edit rng, spellings(language))
-    extended.operators.push(spelling)
+    match rng.below(2) {
+      0 => extended.keywords.push(any_keyword(edit rng, language))
+      else => extended.operators.push(any_symbol(edit rng, language))
+    }
+
     if is_accepted(extended) { language = extended }
   }
 

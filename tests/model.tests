@@ -22,8 +22,13 @@ fn first_token(language: Language, text: [u8]) -> (Kind, Int) {
   }
 
   if language.spaces.has(text[0]) { return (:space, run_size(text, language.spaces)) }
-  if language.name_start.has(text[0]) { return (:name, run_size(text, language.name_rest)) }
   if language.number_start.has(text[0]) { return (:number, number_size(language, text)) }
+  if language.name_start.has(text[0]) {
+    name = text[..run_size(text, language.name_rest)]
+    index =
+      language.keywords.find_where(keyword => keyword.bytes == name) else return (:name, name.size)
+    return (:keyword(index), name.size)
+  }
 
   var size = 1
   while size < text.size and not can_begin_token(language, text[size]) { size += 1 }
