@@ -14,6 +14,8 @@ pub type TokenIterator = token_list.TokenIterator
 // Declaring a language.
 pub type Language = language.Language
 pub type Class = class.Class
+pub type StringStyle = language.StringStyle
+pub type Escape = language.Escape
 pub type LanguageError = language.LanguageError
 
 // Cutting a source.

@@ -113,3 +113,38 @@ test "a language has up to 8,192 keywords" {
   expect found == List.filled_by(8192, i => (Kind.keyword(i), keywords[i]))
   expect Tokenizer(Language { keywords: keywords + ["k"] }) fails :too_many_declarations
 }
+
+const quoting = Language {
+  strings: [
+    StringStyle { open: `"`, close: `"` },
+    StringStyle { open: `"""`, close: `"""`, is_multiline: true },
+    StringStyle { open: "'", close: "'", escape: :doubled_close },
+    StringStyle { open: `r"`, close: `"`, escape: :nothing },
+  ],
+}
+
+test "a string ends at the first closer that isn't escaped" {
+  expect pieces(quoting, `"" "a\"b" "c\\"d`) == `""| |"a\"b"| |"c\\"|d`
+  expect pieces(quoting, `'it''s' '' '\'x`) == `'it''s'| |''| |'\'|x`
+  expect cut(quoting, `r"\"r`) == [(:string(3), `r"\"`), (:name, "r")]
+  expect pieces(quoting, `bar"a"`) == `bar|"a"`
+  expect cut(quoting, "\"\"\"a\"\"\n\"\"\"") == [(:string(1), "\"\"\"a\"\"\n\"\"\"")]
+}
+
+test "an unclosed string spoils only its own line" {
+  unclosed = each(`"`, `"a`, `"a\"`, `"a\`, `'a''`)
+  line_break = each("\n", "\r\n")
+  expect cut(quoting, unclosed) == [(:error(:unclosed_string), unclosed)]
+  expect cut(quoting, "{unclosed}{line_break}\"b\"")
+    == [(:error(:unclosed_string), unclosed), (:space, line_break), (:string(0), `"b"`)]
+}
+
+expect cut(quoting, "\"\"\"a\nb\"\"") == [(:error(:unclosed_string), "\"\"\"a\nb\"\"")]
+
+test "a string that couldn't be opened or closed is refused" {
+  expect Tokenizer(Language { ..quoting, operators: ["'"] }) fails :declared_twice("'")
+  expect Tokenizer(Language { strings: [StringStyle { open: "<", close: "" }] }) fails :empty_symbol
+
+  style = StringStyle { open: "<", close: each(`\>`, ">\n") }
+  expect Tokenizer(Language { strings: [style] }) fails :never_closes("<")
+}

@@ -23,7 +23,25 @@ pub data Language {
 
   // Punctuation too. The order only decides each one's number, since the longest always wins.
   operators: List<Text> = [],
+
+  strings: List<StringStyle> = [],
 }
+
+pub data StringStyle {
+  open: Text,
+  close: Text,
+  escape: Escape = :prefix('\\'),
+  is_multiline: Bool = false,
+}
+
+// How a string holds its own closer.
+pub type Escape =
+  // It can't, as in a raw string.
+  | nothing
+  // This byte hides the next one, unless that's the line break that ends a one-line string.
+  | prefix(u8)
+  // The closer is written twice, as in 'it''s'.
+  | doubled_close
 
 pub type LanguageError =
   | ambiguous_start(u8)
@@ -33,6 +51,7 @@ pub type LanguageError =
   | declared_twice(Text)
   | symbol_begins_with_space(Text)
   | symbol_is_name_or_number(Text)
+  | never_closes(Text)
 
 pub LanguageError is Shown {
   fn text(self) -> Text {
@@ -41,11 +60,13 @@ pub LanguageError is Shown {
         "byte 0x{byte.hex(2)} is in more than one of spaces, name_start and number_start"
       :too_many_declarations => "a list has more than {max_declarations} declarations"
       :keyword_is_not_name(text) => "the keyword `{text}` isn't spelled like a name"
-      :empty_symbol => "an operator is empty"
+      :empty_symbol => "an operator, an opener or a closer is empty"
       :declared_twice(text) => "`{text}` is declared twice"
       :symbol_begins_with_space(text) => "`{text}` begins with a byte that is also in spaces"
       :symbol_is_name_or_number(text) =>
         "`{text}` is spelled like a name or a number, so it would cut a longer one in two"
+      :never_closes(open) =>
+        "the closer of `{open}` begins with its escape, or has a line break that isn't allowed"
     }
   }
 }
@@ -58,7 +79,7 @@ pub fn check(language: Language) fails LanguageError {
     if starts.count(start => start.has(byte)) > 1 { fail :ambiguous_start(byte) }
   }
 
-  sizes = [language.keywords.size, language.operators.size]
+  sizes = [language.keywords.size, language.operators.size, language.strings.size]
   if sizes.any(size => size > max_declarations) { fail :too_many_declarations }
 
   check_unique(language.keywords)
@@ -68,8 +89,19 @@ pub fn check(language: Language) fails LanguageError {
     }
   }
 
-  check_unique(language.operators)
-  for symbol in language.operators { check_symbol(language, symbol) }
+  symbols = language.operators + language.strings.map(style => style.open)
+  check_unique(symbols)
+  for symbol in symbols { check_symbol(language, symbol) }
+  for style in language.strings { check_closer(style) }
+}
+
+fn check_closer(style: StringStyle) fails LanguageError {
+  if style.close.is_empty() { fail :empty_symbol }
+
+  has_line_break = style.close.has('\n') or style.close.has('\r')
+  if style.escape == :prefix(style.close[0]) or (has_line_break and not style.is_multiline) {
+    fail :never_closes(style.open)
+  }
 }
 
 fn check_unique(spellings: [Text]) fails LanguageError {

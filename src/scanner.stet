@@ -1,6 +1,7 @@
 // The tables that a Language is turned into, and the loop that cuts a source by them.
 
 import ./class { Class, ClassTable }
+import ./enclosure { Enclosure }
 import ./keywords { Keywords }
 import ./language { Language, LanguageError }
 import ./symbols { Symbols }
@@ -8,6 +9,8 @@ import ./token_list { Tag, Tokens, tag_of }
 
 // What a token is, if it begins with a given byte and not with a symbol.
 type Run = space | name | number | unexpected
+
+type Meaning = operator(Tag) | opener(Enclosure)
 
 pub type Tokenizer {
   runs: [Run; 256],
@@ -18,7 +21,7 @@ pub type Tokenizer {
   exponent_marks: ClassTable,
   token_starts: ClassTable,
   keywords: Keywords,
-  symbols: Symbols<Tag>,
+  symbols: Symbols<Meaning>,
 }
 
 // Builds the tables. Do it once, and use the Tokenizer for every source.
@@ -28,11 +31,7 @@ pub fn Tokenizer.new(declared: Language) -> Tokenizer fails LanguageError {
   var runs = [Run.unexpected; 256]
   for byte, edit run in runs { run = run_from(declared, u8(byte)) }
 
-  var symbols = Symbols<Tag>.new()
-  for index, operator in declared.operators {
-    symbols.add(copy operator.bytes, tag_of(:operator(index)))
-  }
-
+  symbols = symbols_of(declared)
   run_starts = declared.spaces.plus(declared.name_start).plus(declared.number_start)
 
   Tokenizer {
@@ -46,6 +45,19 @@ pub fn Tokenizer.new(declared: Language) -> Tokenizer fails LanguageError {
     keywords: Keywords(declared.keywords),
     symbols,
   }
+}
+
+fn symbols_of(declared: Language) -> Symbols<Meaning> {
+  var symbols = Symbols<Meaning>.new()
+  for index, operator in declared.operators {
+    symbols.add(copy operator.bytes, :operator(tag_of(:operator(index))))
+  }
+
+  for index, style in declared.strings {
+    symbols.add(copy style.open.bytes, :opener(enclosure.of_string(style, index)))
+  }
+
+  symbols
 }
 
 fn run_from(declared: Language, first: u8) -> Run {
@@ -72,7 +84,11 @@ inline fn Tokenizer.token_at(self, source: [u8], start: Size) -> (Tag, Size) {
   require start < source.size
 
   if @symbols.longest(source[start..]) is some(symbol) {
-    return (symbol.meaning, start + symbol.spelling.size)
+    symbol_end = start + symbol.spelling.size
+    return match symbol.meaning {
+      :operator(tag) => (tag, symbol_end)
+      :opener(enclosed) => enclosed.finish(source, symbol_end)
+    }
   }
 
   match @runs[source[start]] {

@@ -4,7 +4,11 @@
 pub const max_declarations = 8192
 pub type DeclarationIndex = Int where 0 <= it < max_declarations
 
-pub type Mistake = | unexpected_bytes
+pub type Mistake =
+  // A byte that begins no token here, with the bytes after it that never begin one.
+  | unexpected_bytes
+  // It goes to the end of its line, or of the source if the string may have several lines.
+  | unclosed_string
 
 // A number in a case says which of the Language's declarations was found, counting from 0.
 pub type Kind =
@@ -13,6 +17,7 @@ pub type Kind =
   | number
   | keyword(DeclarationIndex)
   | operator(DeclarationIndex)
+  | string(DeclarationIndex)
   | error(Mistake)
 
 // `text` is the source's bytes from `start` up to `end`.
@@ -30,6 +35,7 @@ pub fn tag_of(kind: Kind) -> Tag {
     :number => 2
     :operator(index) => u16(index * 8 + 3)
     :keyword(index) => u16(index * 8 + 4)
+    :string(index) => u16(index * 8 + 5)
     :error(mistake) => u16(Int(mistake) * 8 + 7)
   }
 }
@@ -41,7 +47,8 @@ pub fn kind_of(tag: Tag) -> Kind {
     2 => :number
     3 => :operator(tag / 8)
     4 => :keyword(tag / 8)
-    else => :error(:unexpected_bytes)
+    5 => :string(tag / 8)
+    else => :error(Mistake.all[tag / 8])
   }
 }
 

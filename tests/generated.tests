@@ -1,7 +1,7 @@
 // Compares the package with the model, on made-up languages and sources.
 
 import random { Rng }
-import tokenizer { Class, Language, Tokenizer }
+import tokenizer { Class, Language, StringStyle, Tokenizer }
 import ./model { Piece }
 
 // With so few bytes, classes overlap and tokens run into each other often.
@@ -34,7 +34,24 @@ fn any_symbol(edit rng: Rng, language: Language) -> Text {
   any_spelling(edit rng, spellings(language), characters.char_list())
 }
 
-fn spellings(language: Language) -> List<Text> { language.keywords + language.operators }
+fn any_string(edit rng: Rng, language: Language) -> StringStyle {
+  StringStyle {
+    open: any_symbol(edit rng, language),
+    close: any_spelling(edit rng, [], characters.char_list()),
+    escape: match rng.below(3) {
+      0 => :nothing
+      1 => :doubled_close
+      else => :prefix(any_byte(edit rng))
+    },
+    is_multiline: rng.below(4) == 0,
+  }
+}
+
+fn spellings(language: Language) -> List<Text> {
+  var listed = language.keywords + language.operators
+  for style in language.strings { listed.extend([style.open, style.close]) }
+  listed
+}
 
 fn is_accepted(language: Language) -> Bool {
   _ = Tokenizer(language) catch _ { return false }
@@ -45,8 +62,9 @@ fn any_language(edit rng: Rng) -> Language {
   var language = any_classes(edit rng)
   for _ in 0..rng.below(30) {
     var extended = copy language
-    match rng.below(2) {
-      0 => extended.keywords.push(any_keyword(edit rng, language))
+    match rng.below(12) {
+      0..=4 => extended.keywords.push(any_keyword(edit rng, language))
+      5 => extended.strings.push(any_string(edit rng, language))
       else => extended.operators.push(any_symbol(edit rng, language))
     }
 

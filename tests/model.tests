@@ -1,6 +1,6 @@
 // A slow, plain tokenizer. It reads the declaration a byte at a time, and uses none of the tables.
 
-import tokenizer { Class, Kind, Language }
+import tokenizer { Class, Kind, Language, StringStyle }
 
 pub data Piece { kind: Kind, start: Int, end: Int }
 
@@ -18,7 +18,10 @@ pub fn cut(language: Language, source: [u8]) -> List<Piece> {
 fn first_token(language: Language, text: [u8]) -> (Kind, Int) {
   found = symbols(language).filter(((symbol, _)) => text.starts_with(symbol))
   if found.max_by(((symbol, _)) => symbol.size) is some((symbol, kind)) {
-    return (kind, symbol.size)
+    return match kind {
+      :string(index) => string_token(language.strings[index], kind, text)
+      else => (kind, symbol.size)
+    }
   }
 
   if language.spaces.has(text[0]) { return (:space, run_size(text, language.spaces)) }
@@ -38,7 +41,34 @@ fn first_token(language: Language, text: [u8]) -> (Kind, Int) {
 fn symbols(language: Language) -> List<(Text, Kind)> {
   var listed = List<(Text, Kind)>()
   for index, operator in language.operators { listed.push((operator, :operator(index))) }
+  for index, style in language.strings { listed.push((style.open, :string(index))) }
   listed
+}
+
+fn string_token(style: StringStyle, kind: Kind, text: [u8]) -> (Kind, Int) {
+  room = if style.is_multiline { text } else { text[..line_end(text, style.open.size)] }
+  var size = style.open.size
+  while size < room.size {
+    if style.escape == :prefix(room[size]) {
+      size += 2
+    } else if style.escape == :doubled_close and room[size..].starts_with(style.close.repeat(2)) {
+      size += 2 * style.close.size
+    } else if room[size..].starts_with(style.close) {
+      return (kind, size + style.close.size)
+    } else {
+      size += 1
+    }
+  }
+
+  (:error(:unclosed_string), room.size)
+}
+
+fn line_end(text: [u8], from: Int) -> Int {
+  for at in from..text.size {
+    if text[at..].starts_with("\n") or text[at..].starts_with("\r\n") { return at }
+  }
+
+  text.size
 }
 
 fn run_size(text: [u8], rest: Class) -> Int {
