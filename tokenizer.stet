@@ -16,6 +16,7 @@ pub type Language = language.Language
 pub type Class = class.Class
 pub type StringStyle = language.StringStyle
 pub type Escape = language.Escape
+pub type CommentStyle = language.CommentStyle
 pub type LanguageError = language.LanguageError
 
 // Cutting a source.

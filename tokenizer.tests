@@ -148,3 +148,35 @@ test "a string that couldn't be opened or closed is refused" {
   style = StringStyle { open: "<", close: each(`\>`, ">\n") }
   expect Tokenizer(Language { strings: [style] }) fails :never_closes("<")
 }
+
+const commented = Language {
+  operators: ["/", "*", "//="],
+  strings: [StringStyle { open: `"`, close: `"` }],
+  comments: [:line("//"), :block("/*", "*/")],
+}
+
+test "a line comment stops before the line break" {
+  line_break = each("\n", "\r\n")
+  expect cut(commented, "// a\r\"b\\{line_break}//")
+    == [(:comment(0), "// a\r\"b\\"), (:space, line_break), (:comment(0), "//")]
+}
+
+test "a block comment ends at its first closer, or is an error" {
+  expect pieces(commented, "/**//* /*\n **/*/") == "/**/|/* /*\n **/|*|/"
+  expect cut(commented, "/*/\na") == [(:error(:unclosed_comment), "/*/\na")]
+}
+
+test "openers compete with operators, and mean nothing in a string" {
+  expect pieces(commented, `a/b//=c"//"//d`) == `a|/|b|//=|c|"//"|//d`
+}
+
+test "spaces and comments are trivia, and errors aren't" {
+  tokens = Tokenizer(commented).tokenize("a /**/ /*")
+  expect tokens.iter().map(token => token.is_trivia()) == [false, true, true, true, false]
+}
+
+test "a comment that couldn't be opened or closed is refused" {
+  expect Tokenizer(Language { ..commented, operators: ["//"] }) fails :declared_twice("//")
+  expect Tokenizer(Language { comments: [:line("rem")] }) fails :symbol_is_name_or_number("rem")
+  expect Tokenizer(Language { comments: [:block("/*", "")] }) fails :empty_symbol
+}

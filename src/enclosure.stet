@@ -1,10 +1,11 @@
-// Finds the end of a token that goes on until its closer: a string.
+// Finds the end of a token that goes on until its closer: a string or a comment.
 
 import ./class { Class, ClassTable }
-import ./language { Escape, StringStyle }
+import ./language { CommentStyle, Escape, StringStyle }
 import ./token_list { DeclarationIndex, Tag, tag_of }
 
 pub type Enclosure {
+  // This is empty for a line comment, whose only stop is the line's end.
   close: List<u8>,
   escape: Escape,
   is_multiline: Bool,
@@ -22,6 +23,23 @@ pub fn of_string(style: StringStyle, index: DeclarationIndex) -> Enclosure {
     stops: stops(style.close, style.escape, style.is_multiline),
     closed_tag: tag_of(:string(index)),
     unclosed_tag: tag_of(:error(:unclosed_string)),
+  }
+}
+
+pub fn of_comment(style: CommentStyle, index: DeclarationIndex) -> Enclosure {
+  tag = tag_of(:comment(index))
+  (close, is_multiline, unclosed_tag) = match style {
+    :line(_) => ("", false, tag)
+    :block(_, closer) => (closer[..], true, tag_of(:error(:unclosed_comment)))
+  }
+
+  Enclosure {
+    close: copy close.bytes,
+    escape: :nothing,
+    is_multiline,
+    stops: stops(close, :nothing, is_multiline),
+    closed_tag: tag,
+    unclosed_tag,
   }
 }
 

@@ -25,6 +25,7 @@ pub data Language {
   operators: List<Text> = [],
 
   strings: List<StringStyle> = [],
+  comments: List<CommentStyle> = [],
 }
 
 pub data StringStyle {
@@ -42,6 +43,16 @@ pub type Escape =
   | prefix(u8)
   // The closer is written twice, as in 'it''s'.
   | doubled_close
+
+// A line comment has an opener, and stops before the line break. A block has an opener and a
+// closer, and doesn't nest.
+pub type CommentStyle = line(Text) | block(Text, Text)
+
+pub fn CommentStyle.open(self) -> Str {
+  match self {
+    :line(open) | :block(open, _) => open
+  }
+}
 
 pub type LanguageError =
   | ambiguous_start(u8)
@@ -79,7 +90,12 @@ pub fn check(language: Language) fails LanguageError {
     if starts.count(start => start.has(byte)) > 1 { fail :ambiguous_start(byte) }
   }
 
-  sizes = [language.keywords.size, language.operators.size, language.strings.size]
+  sizes = [
+    language.keywords.size,
+    language.operators.size,
+    language.strings.size,
+    language.comments.size,
+  ]
   if sizes.any(size => size > max_declarations) { fail :too_many_declarations }
 
   check_unique(language.keywords)
@@ -89,10 +105,13 @@ pub fn check(language: Language) fails LanguageError {
     }
   }
 
-  symbols = language.operators + language.strings.map(style => style.open)
+  symbols = language.operators
+    + language.strings.map(style => style.open)
+    + language.comments.map(style => copy style.open())
   check_unique(symbols)
   for symbol in symbols { check_symbol(language, symbol) }
   for style in language.strings { check_closer(style) }
+  if language.comments.any(style => style is :block(_, "")) { fail :empty_symbol }
 }
 
 fn check_closer(style: StringStyle) fails LanguageError {

@@ -57,6 +57,10 @@ fn symbols_of(declared: Language) -> Symbols<Meaning> {
     symbols.add(copy style.open.bytes, :opener(enclosure.of_string(style, index)))
   }
 
+  for index, style in declared.comments {
+    symbols.add(copy style.open().bytes, :opener(enclosure.of_comment(style, index)))
+  }
+
   symbols
 }
 

@@ -1,5 +1,5 @@
 // Finds the longest symbol at a place in the source. A symbol is any fixed spelling that isn't a
-// name, such as an operator or a string's opener.
+// name, such as an operator or the opener of a string or a comment.
 
 pub type Spelling = List<u8> where it.size > 0
 

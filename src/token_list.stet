@@ -9,6 +9,8 @@ pub type Mistake =
   | unexpected_bytes
   // It goes to the end of its line, or of the source if the string may have several lines.
   | unclosed_string
+  // It goes to the end of the source.
+  | unclosed_comment
 
 // A number in a case says which of the Language's declarations was found, counting from 0.
 pub type Kind =
@@ -18,10 +20,14 @@ pub type Kind =
   | keyword(DeclarationIndex)
   | operator(DeclarationIndex)
   | string(DeclarationIndex)
+  | comment(DeclarationIndex)
   | error(Mistake)
 
 // `text` is the source's bytes from `start` up to `end`.
 pub data Token { kind: Kind, start: Size, end: Size, text: [u8] }
+
+// Says whether a parser would pass over the token.
+pub fn Token.is_trivia(self) -> Bool { @kind is :space | :comment(_) }
 
 // A Kind in 16 bits: the low three say which case it is, and the rest are what the case holds.
 pub type Tag = u16
@@ -36,6 +42,7 @@ pub fn tag_of(kind: Kind) -> Tag {
     :operator(index) => u16(index * 8 + 3)
     :keyword(index) => u16(index * 8 + 4)
     :string(index) => u16(index * 8 + 5)
+    :comment(index) => u16(index * 8 + 6)
     :error(mistake) => u16(Int(mistake) * 8 + 7)
   }
 }
@@ -48,6 +55,7 @@ pub fn kind_of(tag: Tag) -> Kind {
     3 => :operator(tag / 8)
     4 => :keyword(tag / 8)
     5 => :string(tag / 8)
+    6 => :comment(tag / 8)
     else => :error(Mistake.all[tag / 8])
   }
 }

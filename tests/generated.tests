@@ -34,10 +34,12 @@ fn any_symbol(edit rng: Rng, language: Language) -> Text {
   any_spelling(edit rng, spellings(language), characters.char_list())
 }
 
+fn any_closer(edit rng: Rng) -> Text { any_spelling(edit rng, [], characters.char_list()) }
+
 fn any_string(edit rng: Rng, language: Language) -> StringStyle {
   StringStyle {
     open: any_symbol(edit rng, language),
-    close: any_spelling(edit rng, [], characters.char_list()),
+    close: any_closer(edit rng),
     escape: match rng.below(3) {
       0 => :nothing
       1 => :doubled_close
@@ -50,6 +52,11 @@ fn any_string(edit rng: Rng, language: Language) -> StringStyle {
 fn spellings(language: Language) -> List<Text> {
   var listed = language.keywords + language.operators
   for style in language.strings { listed.extend([style.open, style.close]) }
+  for style in language.comments {
+    listed.push(style.open())
+    if style is :block(_, close) { listed.push(close) }
+  }
+
   listed
 }
 
@@ -62,9 +69,11 @@ fn any_language(edit rng: Rng) -> Language {
   var language = any_classes(edit rng)
   for _ in 0..rng.below(30) {
     var extended = copy language
-    match rng.below(12) {
+    match rng.below(14) {
       0..=4 => extended.keywords.push(any_keyword(edit rng, language))
       5 => extended.strings.push(any_string(edit rng, language))
+      6 => extended.comments.push(:line(any_symbol(edit rng, language)))
+      7 => extended.comments.push(:block(any_symbol(edit rng, language), any_closer(edit rng)))
       else => extended.operators.push(any_symbol(edit rng, language))
     }
 

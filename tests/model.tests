@@ -1,6 +1,6 @@
 // A slow, plain tokenizer. It reads the declaration a byte at a time, and uses none of the tables.
 
-import tokenizer { Class, Kind, Language, StringStyle }
+import tokenizer { Class, CommentStyle, Kind, Language, StringStyle }
 
 pub data Piece { kind: Kind, start: Int, end: Int }
 
@@ -20,6 +20,7 @@ fn first_token(language: Language, text: [u8]) -> (Kind, Int) {
   if found.max_by(((symbol, _)) => symbol.size) is some((symbol, kind)) {
     return match kind {
       :string(index) => string_token(language.strings[index], kind, text)
+      :comment(index) => comment_token(language.comments[index], kind, text)
       else => (kind, symbol.size)
     }
   }
@@ -42,7 +43,24 @@ fn symbols(language: Language) -> List<(Text, Kind)> {
   var listed = List<(Text, Kind)>()
   for index, operator in language.operators { listed.push((operator, :operator(index))) }
   for index, style in language.strings { listed.push((style.open, :string(index))) }
+  for index, style in language.comments {
+    match style {
+      :line(open) | :block(open, _) => listed.push((open, :comment(index)))
+    }
+  }
+
   listed
+}
+
+fn comment_token(style: CommentStyle, kind: Kind, text: [u8]) -> (Kind, Int) {
+  match style {
+    :line(open) => (kind, line_end(text, open.size))
+    :block(open, close) => {
+      body_size =
+        text[open.size..].find_bytes(close) else return (:error(:unclosed_comment), text.size)
+      (kind, open.size + body_size + close.size)
+    }
+  }
 }
 
 fn string_token(style: StringStyle, kind: Kind, text: [u8]) -> (Kind, Int) {
