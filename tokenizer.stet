@@ -4,6 +4,7 @@ pub module
 
 import ./src/class
 import ./src/language
+import ./src/lines
 import ./src/scanner
 import ./src/token_list
 
@@ -25,3 +26,7 @@ pub type Tokens = token_list.Tokens
 pub type Token = token_list.Token
 pub type Kind = token_list.Kind
 pub type Mistake = token_list.Mistake
+
+// Saying where a token is.
+pub type Lines = lines.Lines
+pub type Position = lines.Position
