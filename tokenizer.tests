@@ -180,3 +180,41 @@ test "a comment that couldn't be opened or closed is refused" {
   expect Tokenizer(Language { comments: [:line("rem")] }) fails :symbol_is_name_or_number("rem")
   expect Tokenizer(Language { comments: [:block("/*", "")] }) fails :empty_symbol
 }
+
+const everything = Language {
+  ..commented,
+  keywords: ["if", "k".repeat(63), "k".repeat(64)],
+  operators: ["=", "==", ";"],
+}
+
+test "a token is the same wherever it lies in a window" {
+  text = each(
+    "if",
+    "iff",
+    "=",
+    "==",
+    "1.5e-3",
+    `"a\"b"`,
+    "/*;*/",
+    "??",
+    " \n",
+    "k".repeat(63),
+    "k".repeat(64),
+    "k".repeat(65),
+  )
+  [alone] = cut(everything, text) else panic("it isn't one token")
+  scanner = Tokenizer(everything)
+  for before in 0..70 {
+    source = ";".repeat(before) + text + ";".repeat(70)
+    tokens = scanner.tokenize(source)
+    expect tokens.count() == before + 71
+    expect tokens.get(before)
+      == Token { kind: alone.0, start: before, end: before + text.size, text }
+  }
+}
+
+test "the tokens after a wrong guess are right" {
+  // The window takes e-x for a name, though the number has the e.
+  language = Language { name_rest: Class.letters().plus(Class.of("- ")), operators: ["-", ";"] }
+  expect pieces(language, "1e-x y \t ;".repeat(20)) == List.filled(20, "1e|-|x y |\t |;").join("|")
+}

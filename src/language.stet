@@ -54,6 +54,11 @@ pub fn CommentStyle.open(self) -> Str {
   }
 }
 
+// The operators, and the openers of strings and comments.
+pub fn Language.symbols(self) -> List<Text> {
+  @operators + @strings.map(style => style.open) + @comments.map(style => copy style.open())
+}
+
 pub type LanguageError =
   | ambiguous_start(u8)
   | too_many_declarations
@@ -105,9 +110,7 @@ pub fn check(language: Language) fails LanguageError {
     }
   }
 
-  symbols = language.operators
-    + language.strings.map(style => style.open)
-    + language.comments.map(style => copy style.open())
+  symbols = language.symbols()
   check_unique(symbols)
   for symbol in symbols { check_symbol(language, symbol) }
   for style in language.strings { check_closer(style) }

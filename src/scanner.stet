@@ -1,7 +1,9 @@
 // The tables that a Language is turned into, and the loop that cuts a source by them.
 
+import masks
 import ./class { Class, ClassTable }
 import ./enclosure { Enclosure }
+import ./guesses { Guesses, window_size }
 import ./keywords { Keywords }
 import ./language { Language, LanguageError }
 import ./symbols { Symbols }
@@ -13,6 +15,7 @@ type Run = space | name | number | unexpected
 type Meaning = operator(Tag) | opener(Enclosure)
 
 pub type Tokenizer {
+  guesses: Guesses,
   runs: [Run; 256],
   spaces: ClassTable,
   name_rest: ClassTable,
@@ -35,6 +38,7 @@ pub fn Tokenizer.new(declared: Language) -> Tokenizer fails LanguageError {
   run_starts = declared.spaces.plus(declared.name_start).plus(declared.number_start)
 
   Tokenizer {
+    guesses: Guesses(declared),
     runs,
     spaces: ClassTable(declared.spaces),
     name_rest: ClassTable(declared.name_rest),
@@ -75,12 +79,50 @@ fn run_from(declared: Language, first: u8) -> Run {
 pub simd fn Tokenizer.tokenize(self, source: [u8]) -> Tokens {
   var tokens = token_list.empty(source), at: Size = 0
   while at < source.size {
-    (tag, end) = @token_at(source, at)
-    token_list.push(edit tokens, tag, end)
+    var end = if at + window_size <= source.size {
+      @cut_window(edit tokens, source, at)
+    } else {
+      at
+    }
+
+    // This takes a token that fills the window, and those in the source's last bytes.
+    if end == at { end = @cut_one(edit tokens, source, at) }
     at = end
   }
 
   tokens
+}
+
+// Adds tokens from `base` on, for as long as one window's guesses last. Returns where they end.
+inline fn Tokenizer.cut_window(self, edit tokens: Tokens, source: [u8], base: Size) -> Size {
+  require base + window_size <= source.size
+
+  window = source[base..base + window_size]
+  var ends = @guesses.ends(window), start: Size = 0
+  while ends != 0 {
+    end = masks.first_set_bit(ends)
+    if @guesses.sure_tag(window, start, end) is some(tag) {
+      token_list.push(edit tokens, tag, base + end)
+      start = end
+    } else {
+      start = @cut_one(edit tokens, source, base + start) - base
+      if start >= window_size or ((ends >> start) & 1) == 0 { break }
+      ends = (ends >> start) << start
+    }
+
+    ends = masks.clear_first_set_bit(ends)
+  }
+
+  base + start
+}
+
+// Adds the token that begins at `start`, and returns its end.
+inline fn Tokenizer.cut_one(self, edit tokens: Tokens, source: [u8], start: Size) -> Size {
+  require start < source.size
+
+  (tag, end) = @token_at(source, start)
+  token_list.push(edit tokens, tag, end)
+  end
 }
 
 // Returns the tag and the end of the token that begins at `start`.
