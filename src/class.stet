@@ -25,6 +25,11 @@ pub fn Class.of(bytes: [u8]) -> Class {
   Class { ranges: bytes.map(byte => Range { low: byte, high: byte }) }
 }
 
+// The bytes that pass a test.
+pub fn Class.matching(is_member: fn(u8) -> Bool) -> Class {
+  Class.of(List.filled_by(256, value => u8(value)).filter(is_member))
+}
+
 // The bytes that are in either class.
 pub fn Class.plus(self, other: Class) -> Class {
   claim every byte: u8 { result.has(byte) == (@has(byte) or other.has(byte)) }

@@ -5,6 +5,7 @@ fn members(class: Class) -> List<u8> { every_byte().filter(byte => class.has(byt
 expect members(Class.empty()).is_empty()
 expect members(Class.digits()) == "0123456789".bytes
 expect members(Class.letters()) == every_byte().filter(byte => byte.is_letter())
+expect members(Class.matching(byte => byte % 255 == 0)) == [0, 255]
 expect members(Class.non_ascii()) == every_byte()[128..]
 expect members(Class.of("_-_").plus(Class.range('a', 'c'))) == "-_abc".bytes
 

@@ -34,7 +34,7 @@ pub fn Tokenizer.new(declared: Language) -> Tokenizer fails LanguageError {
   var runs = [Run.unexpected; 256]
   for byte, edit run in runs { run = run_from(declared, u8(byte)) }
 
-  symbols = symbols_of(declared)
+  symbol_starts = Class.of(declared.symbols().map(symbol => symbol[0]))
   run_starts = declared.spaces.plus(declared.name_start).plus(declared.number_start)
 
   Tokenizer {
@@ -45,9 +45,9 @@ pub fn Tokenizer.new(declared: Language) -> Tokenizer fails LanguageError {
     number_rest: ClassTable(declared.number_rest),
     number_joiners: ClassTable(declared.number_joiners),
     exponent_marks: ClassTable(declared.exponent_marks),
-    token_starts: ClassTable(run_starts.plus(Class.of(symbols.first_bytes()))),
+    token_starts: ClassTable(run_starts.plus(symbol_starts)),
     keywords: Keywords(declared.keywords),
-    symbols,
+    symbols: symbols_of(declared),
   }
 }
 
@@ -98,10 +98,11 @@ inline fn Tokenizer.cut_window(self, edit tokens: Tokens, source: [u8], base: Si
   require base + window_size <= source.size
 
   window = source[base..base + window_size]
-  var ends = @guesses.ends(window), start: Size = 0
+  cuts = @guesses.cuts(window)
+  var ends = cuts.ends, start: Size = 0
   while ends != 0 {
     end = masks.first_set_bit(ends)
-    if @guesses.sure_tag(window, start, end) is some(tag) {
+    if @guesses.sure_tag(window, cuts, start, end) is some(tag) {
       token_list.push(edit tokens, tag, base + end)
       start = end
     } else {

@@ -17,10 +17,6 @@ pub fn Symbols.add(edit self, take spelling: Spelling, take meaning: Meaning) {
   @by_first_byte[first].push(Symbol { spelling, meaning })
 }
 
-pub fn Symbols.first_bytes(self) -> List<u8> {
-  List.filled_by(256, value => u8(value)).filter(byte => not @by_first_byte[byte].is_empty())
-}
-
 // Returns the longest symbol that `text` begins with.
 pub inline fn Symbols.longest(self, text: [u8]) -> read Symbol<Meaning>? {
   require text.size > 0

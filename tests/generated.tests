@@ -1,7 +1,7 @@
 // Compares the package with the model, on made-up languages and sources.
 
 import random { Rng }
-import tokenizer { Class, Language, StringStyle, Tokenizer }
+import tokenizer { Class, Language, StringStyle, Tokenizer, Tokens }
 import ./model { Piece }
 
 // With so few bytes, classes overlap and tokens run into each other often.
@@ -37,9 +37,12 @@ fn any_symbol(edit rng: Rng, language: Language) -> Text {
 fn any_closer(edit rng: Rng) -> Text { any_spelling(edit rng, [], characters.char_list()) }
 
 fn any_string(edit rng: Rng, language: Language) -> StringStyle {
+  // The scanner has a faster way for a quote of one byte that both opens and closes.
+  quote = "{rng.choice(characters.char_list()) else '"'}"
+  is_plain = rng.below(3) > 0
   StringStyle {
-    open: any_symbol(edit rng, language),
-    close: any_closer(edit rng),
+    open: if is_plain { quote } else { any_symbol(edit rng, language) },
+    close: if is_plain { quote } else { any_closer(edit rng) },
     escape: match rng.below(3) {
       0 => :nothing
       1 => :doubled_close
@@ -69,11 +72,11 @@ fn any_language(edit rng: Rng) -> Language {
   var language = any_classes(edit rng)
   for _ in 0..rng.below(30) {
     var extended = copy language
-    match rng.below(14) {
+    match rng.below(15) {
       0..=4 => extended.keywords.push(any_keyword(edit rng, language))
-      5 => extended.strings.push(any_string(edit rng, language))
-      6 => extended.comments.push(:line(any_symbol(edit rng, language)))
-      7 => extended.comments.push(:block(any_symbol(edit rng, language), any_closer(edit rng)))
+      5 | 6 => extended.strings.push(any_string(edit rng, language))
+      7 => extended.comments.push(:line(any_symbol(edit rng, language)))
+      8 => extended.comments.push(:block(any_symbol(edit rng, language), any_closer(edit rng)))
       else => extended.operators.push(any_symbol(edit rng, language))
     }
 
@@ -120,11 +123,13 @@ fn any_source(edit rng: Rng, language: Language) -> List<u8> {
   source
 }
 
+fn pieces_of(tokens: Tokens) -> List<Piece> {
+  tokens.iter().map(token => Piece { kind: token.kind, start: token.start, end: token.end })
+}
+
 fn expect_model_agrees(language: Language, source: [u8]) {
   tokens = Tokenizer(language).tokenize(source)
-  pieces =
-    tokens.iter().map(token => Piece { kind: token.kind, start: token.start, end: token.end })
-  expect pieces == model.cut(language, source)
+  expect pieces_of(tokens) == model.cut(language, source)
 
   var joined = List<u8>()
   for token in tokens.iter() {
@@ -138,9 +143,29 @@ fn expect_model_agrees(language: Language, source: [u8]) {
 test "a made-up language is cut as the model cuts it" (seed: u32) {
   var rng = random.new(seed)
   language = any_language(edit rng)
-  expect_model_agrees(language, any_source(edit rng, language))
+  for _ in 0..4 {
+    expect_model_agrees(language, any_source(edit rng, language))
+  }
 }
 
 test "any bytes are cut as the model cuts them" (source: List<u8>) {
   expect_model_agrees(Language {}, source)
+}
+
+test "every short source is cut as the model cuts it, at the start of a window" {
+  language = Language {
+    name_rest: Class.of("e-"),
+    keywords: ["e"],
+    operators: ["-", "--", "."],
+    strings: [StringStyle { open: `"`, close: `"` }],
+    comments: [:line("..")],
+  }
+
+  bytes = "e1.-\"\\\n"
+  scanner = Tokenizer(language)
+  for code in 0..bytes.size.pow(4) {
+    var source = List.filled_by(4, place => bytes[code / bytes.size.pow(place) % bytes.size])
+    source.extend("1\"e\"".pad_end(64))
+    expect pieces_of(scanner.tokenize(source)) == model.cut(language, source)
+  }
 }
