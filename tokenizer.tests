@@ -161,6 +161,22 @@ test "a line comment stops before the line break" {
     == [(:comment(0), "// a\r\"b\\"), (:space, line_break), (:comment(0), "//")]
 }
 
+test "an opener keeps its own CR" {
+  expect cut(Language { comments: [:line("#\r")] }, "#\r\n")
+    == [(:comment(0), "#\r"), (:space, "\n")]
+}
+
+test "a refusal names what to mend" {
+  refusals: List<(LanguageError, Text)> = [
+    (:ambiguous_start('_'), "byte 0x5f is in more than one of spaces, name_start and number_start"),
+    (:too_many_declarations, "a list has more than 8192 declarations"),
+    (:keyword_is_not_name("a b"), "the keyword `a b` isn't spelled like a name"),
+    (:declared_twice("+"), "`+` is declared twice"),
+  ]
+
+  for (refusal, message) in refusals { expect "{refusal}" == message }
+}
+
 test "a block comment ends at its first closer, or is an error" {
   expect pieces(commented, "/**//* /*\n **/*/") == "/**/|/* /*\n **/|*|/"
   expect cut(commented, "/*/\na") == [(:error(:unclosed_comment), "/*/\na")]
