@@ -31,8 +31,10 @@ pub fn Class.matching(is_member: fn(u8) -> Bool) -> Class {
 }
 
 // The bytes that are in either class.
-pub fn Class.plus(self, other: Class) -> Class {
-  claim every byte: u8 { result.has(byte) == (@has(byte) or other.has(byte)) }
+pub fn Class.plus(take self, other: Class) -> Class {
+  claim every byte: u8 {
+    result.has(byte) == ((old self).has(byte) or other.has(byte))
+  }
 
   Class { ranges: @ranges + other.ranges }
 }

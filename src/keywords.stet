@@ -1,12 +1,29 @@
 // Says whether a whole name is a keyword.
 
-import ./token_list { Tag, tag_of }
+import ./token_list { Tag, kind_of, max_declarations, tag_of }
 
 pub type Keywords { tags: Map<List<u8>, Tag> }
 
 pub fn Keywords.new(words: [Text]) -> Keywords {
+  require words.size <= max_declarations
+  claim every name: [u8] {
+    match kind_of(result.tag_for(name)) {
+      :keyword(index) => index < words.size and words[index].bytes == name
+      :name => every word in words { word.bytes != name }
+      else => false
+    }
+  }
+
   var tags = Map<List<u8>, Tag>()
-  for index, word in words { tags.put(copy word.bytes, tag_of(:keyword(index))) }
+  for index, word in words {
+    invariant every earlier in words[..index] { tags.has(earlier.bytes) }
+    invariant every name, tag in tags {
+      kind_of(tag) is :keyword(i) and i < index and words[i].bytes == name
+    }
+
+    tags.put(copy word.bytes, tag_of(:keyword(index)))
+  }
+
   Keywords { tags }
 }
 

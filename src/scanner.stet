@@ -52,6 +52,8 @@ pub fn Tokenizer.new(declared: Language) -> Tokenizer fails LanguageError {
 }
 
 fn symbols_of(declared: Language) -> Symbols<Meaning> {
+  claim every operator in declared.operators { result.has(operator.bytes) }
+
   var symbols = Symbols<Meaning>.new()
   for index, operator in declared.operators {
     symbols.add(copy operator.bytes, :operator(tag_of(:operator(index))))

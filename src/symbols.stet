@@ -8,11 +8,20 @@ pub data Symbol<Meaning> { spelling: Spelling, meaning: Meaning }
 pub type Symbols<Meaning> { by_first_byte: List<List<Symbol<Meaning>>> }
   where by_first_byte.size == 256
 
+pub spec fn Symbols.has(self, spelling: [u8]) -> Bool {
+  spelling.size > 0 and any symbol in @by_first_byte[spelling[0]] { symbol.spelling == spelling }
+}
+
 pub fn Symbols.new() -> Symbols<Meaning> {
   Symbols { by_first_byte: List.filled_by(256, _ => List<Symbol<Meaning>>()) }
 }
 
 pub fn Symbols.add(edit self, take spelling: Spelling, take meaning: Meaning) {
+  claim @has(old spelling)
+  claim every other: [u8] {
+    if (old self).has(other) { @has(other) }
+  }
+
   first = spelling[0]
   @by_first_byte[first].push(Symbol { spelling, meaning })
 }
@@ -20,10 +29,24 @@ pub fn Symbols.add(edit self, take spelling: Spelling, take meaning: Meaning) {
 // Returns the longest symbol that `text` begins with.
 pub inline fn Symbols.longest(self, text: [u8]) -> read Symbol<Meaning>? {
   require text.size > 0
+  claim if result is some(found) { text.starts_with(found.spelling) and @has(found.spelling) }
+  claim every spelling: [u8] {
+    if @has(spelling) and text.starts_with(spelling) {
+      result is some(found) and found.spelling.size >= spelling.size
+    }
+  }
 
   candidates = @by_first_byte[text[0]]
   var best = 0, best_size = 0
   for index, symbol in candidates {
+    invariant best_size == 0
+      or (0 <= best < index
+        and candidates[best].spelling.size == best_size
+        and text.starts_with(candidates[best].spelling))
+    invariant every earlier in candidates[..index] {
+      if text.starts_with(earlier.spelling) { earlier.spelling.size <= best_size }
+    }
+
     if symbol.spelling.size > best_size and text.starts_with(symbol.spelling) {
       (best, best_size) = (index, symbol.spelling.size)
     }

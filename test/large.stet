@@ -5,7 +5,7 @@ import /bench/samples { Sample, Style }
 
 const size = 8 << 20
 
-type WrongTokens { source: Text }
+data WrongTokens { source: Text }
 
 fn check(name: Str, source: [u8], expected: [(Kind, Size)]) {
   tokens = Tokenizer(samples.language()).tokenize(source)
