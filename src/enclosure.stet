@@ -53,9 +53,13 @@ fn stops(close: [u8], escape: Escape, is_multiline: Bool) -> ClassTable {
 // Returns the tag and the end of the token whose opener ends at `body`.
 pub inline fn Enclosure.finish(self, source: [u8], body: Size) -> (Tag, Size) {
   require body <= source.size
+  claim body <= result.1 <= source.size
 
   var at = body
   loop {
+    invariant body <= at <= source.size
+    decreases source.size - at
+
     at = @stops.find(source, at)
     if at == source.size { return (@unclosed_tag, at) }
 
@@ -67,7 +71,7 @@ pub inline fn Enclosure.finish(self, source: [u8], body: Size) -> (Tag, Size) {
     if @escape == :prefix(source[at]) {
       at += 1
       if at < source.size and not @ends_line(source[at]) { at += 1 }
-    } else if source[at..].starts_with(@close) {
+    } else if not @close.is_empty() and source[at..].starts_with(@close) {
       at += @close.size
       is_doubled = @escape is :doubled_close and source[at..].starts_with(@close)
       if not is_doubled { return (@closed_tag, at) }

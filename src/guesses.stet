@@ -108,6 +108,7 @@ pub data Cuts { ends: u64, doubtful: u64 }
 // A token has to begin at the window's first byte.
 pub inline fn Guesses.cuts(self, window: [u8]) -> Cuts {
   require window.size == window_size
+  claim not has_bit(result.ends, 0)
 
   continues_string = odd_so_far(@quote.mask(window, 0)) <<% 1
 

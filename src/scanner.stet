@@ -79,8 +79,14 @@ fn run_from(declared: Language, first: u8) -> Run {
 
 // Cuts any bytes into tokens. What the language doesn't allow becomes an error token.
 pub simd fn Tokenizer.tokenize(self, source: [u8]) -> Tokens {
+  claim never panics
+  claim terminates
+  claim result.source == source and result.covered() == source.size
+
   var tokens = token_list.empty(source), at: Size = 0
   while at < source.size {
+    invariant tokens.source == source and tokens.covered() == at and at <= source.size
+
     var end = if at + window_size <= source.size {
       @cut_window(edit tokens, source, at)
     } else {
@@ -98,11 +104,20 @@ pub simd fn Tokenizer.tokenize(self, source: [u8]) -> Tokens {
 // Adds tokens from `base` on, for as long as one window's guesses last. Returns where they end.
 inline fn Tokenizer.cut_window(self, edit tokens: Tokens, source: [u8], base: Size) -> Size {
   require base + window_size <= source.size
+  proved require tokens.source == source and tokens.covered() == base
+  claim tokens.source == source and tokens.covered() == result and base <= result <= source.size
 
   window = source[base..base + window_size]
   cuts = @guesses.cuts(window)
   var ends = cuts.ends, start: Size = 0
   while ends != 0 {
+    invariant tokens.source == source and tokens.covered() == base + start and start < window_size
+    invariant every k in 0..64 {
+      if has_bit(ends, k) { k > start }
+    }
+
+    decreases window_size - start
+
     end = masks.first_set_bit(ends)
     if @guesses.sure_tag(window, cuts, start, end) is some(tag) {
       token_list.push(edit tokens, tag, base + end)
@@ -122,6 +137,8 @@ inline fn Tokenizer.cut_window(self, edit tokens: Tokens, source: [u8], base: Si
 // Adds the token that begins at `start`, and returns its end.
 inline fn Tokenizer.cut_one(self, edit tokens: Tokens, source: [u8], start: Size) -> Size {
   require start < source.size
+  proved require tokens.source == source and tokens.covered() == start
+  claim tokens.source == source and tokens.covered() == result and start < result <= source.size
 
   (tag, end) = @token_at(source, start)
   token_list.push(edit tokens, tag, end)
@@ -131,6 +148,7 @@ inline fn Tokenizer.cut_one(self, edit tokens: Tokens, source: [u8], start: Size
 // Returns the tag and the end of the token that begins at `start`.
 inline fn Tokenizer.token_at(self, source: [u8], start: Size) -> (Tag, Size) {
   require start < source.size
+  claim start < result.1 <= source.size
 
   if @symbols.longest(source[start..]) is some(symbol) {
     symbol_end = start + symbol.spelling.size
@@ -153,6 +171,7 @@ inline fn Tokenizer.token_at(self, source: [u8], start: Size) -> (Tag, Size) {
 
 inline fn Tokenizer.number_end(self, source: [u8], start: Size) -> Size {
   require start < source.size
+  claim start < result <= source.size
 
   var end = start
   loop {

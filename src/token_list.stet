@@ -56,34 +56,65 @@ pub fn kind_of(tag: Tag) -> Kind {
     4 => :keyword(tag / 8)
     5 => :string(tag / 8)
     6 => :comment(tag / 8)
-    else => :error(Mistake.all[tag / 8])
+    else => match tag / 8 {
+      0 => :error(:unexpected_bytes)
+      1 => :error(:unclosed_string)
+      else => :error(:unclosed_comment)
+    }
   }
 }
 
 const tag_count = 1 << 16
 
-// Each entry is a token's end, above its tag. Starts aren't kept, since each token starts where the
-// one before it ends.
+// Each entry is the offset of a token's last byte, above its tag. Starts aren't kept, since each
+// token starts where the one before it ends.
 pub type Tokens { pub readonly source: [u8], entries: List<u64> }
+  claim every i in 0..@entries.size { start_in(@entries, i) < end_of(@entries[i]) <= @source.size }
 
-pub fn empty(source: [u8]) -> Tokens { Tokens { source, entries: [] } }
+inline fn end_of(entry: u64) -> Size { Int(entry / tag_count) + 1 }
+
+spec fn start_in(entries: [u64], index: Int) -> Int {
+  if 0 < index <= entries.size { end_of(entries[index - 1]) } else { 0 }
+}
+
+// How many of the source's bytes the first `count` tokens hold.
+pub spec fn Tokens.size_of_first(self, count: Int) -> Int { start_in(@entries, count) }
+
+pub spec fn Tokens.covered(self) -> Int { @size_of_first(@entries.size) }
+
+pub fn empty(source: [u8]) -> Tokens {
+  claim result.source == source and result.covered() == 0
+
+  Tokens { source, entries: [] }
+}
 
 // Adds a token that goes from the end of the last one to `end`.
 pub inline fn push(edit tokens: Tokens, tag: Tag, end: Size) {
-  tokens.entries.push(u64(end) * tag_count + tag)
+  require 0 < end <= tokens.source.size
+  proved require tokens.covered() < end
+  claim tokens.source == old tokens.source and tokens.covered() == end
+
+  tokens.entries.push(u64(end - 1) * tag_count + tag)
 }
 
 pub fn Tokens.count(self) -> Size { @entries.size }
 
 // Returns none past the last token.
 pub fn Tokens.get(self, index: Int) -> Token? {
+  claim never panics
+  claim (result is not none) == (0 <= index < @count())
+  claim if result is some(token) {
+    token.start == @size_of_first(index)
+      and token.end == @size_of_first(index + 1)
+      and token.start < token.end <= @source.size
+      and token.text == @source[token.start..token.end]
+  }
+
   entry = try @entries.get(index)
   start = if index == 0 { 0 } else { end_of(@entries[index - 1]) }
   end = end_of(entry)
   Token { kind: kind_of(u16.wrap(entry)), start, end, text: @source[start..end] }
 }
-
-fn end_of(entry: u64) -> Size { Int(entry / tag_count) }
 
 pub type TokenIterator { tokens: read Tokens, index: Size }
 
