@@ -1,7 +1,7 @@
-// Cuts large sources in a built program, and compares the tokens with those that were put in.
+// Checks what only an optimized build can: the real vector instructions, and large sources.
 
-import tokenizer { Kind, Tokenizer }
-import /bench/samples { Sample, Style }
+import tokenizer { Class, Kind, Language, Tokenizer }
+import ./samples { Sample, Style }
 
 const size = 8 << 20
 
@@ -19,7 +19,33 @@ fn check_one_token(open: Str, repeated: Str, close: Str, kind: Kind) {
   check("{open}{repeated}…{close}", source, [(kind, source.size)])
 }
 
+// With only `member` in name_rest, each other byte has to end a name, in each lane.
+fn check_class_of(member: u8) {
+  first = member ^ 1
+  scanner = Tokenizer(Language {
+    spaces: Class.empty(),
+    name_start: Class.of([first]),
+    name_rest: Class.of([member]),
+    number_start: Class.empty(),
+  })
+
+  for other in 0..256 {
+    if other == member { continue }
+
+    for name_size in 1..=130 {
+      var source = List.filled(200, member)
+      source[0] = first
+      source[name_size] = u8(other)
+      if scanner.tokenize(source).get(0)?.end != name_size {
+        fail WrongTokens { source: "byte {other} after {name_size - 1} of byte {member}" }
+      }
+    }
+  }
+}
+
 fn main() {
+  for member in 0..256 { check_class_of(u8(member)) }
+
   for style in Style.all {
     sample = Sample(style, size)
     check(style.name, sample.source, sample.tokens)
