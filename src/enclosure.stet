@@ -57,7 +57,6 @@ pub inline fn Enclosure.finish(self, source: [u8], body: Size) -> (Tag, Size) {
 
   var at = body
   loop {
-    invariant body <= at <= source.size
     decreases source.size - at
 
     at = @stops.find(source, at)

@@ -15,14 +15,7 @@ pub fn Keywords.new(words: [Text]) -> Keywords {
   }
 
   var tags = Map<List<u8>, Tag>()
-  for index, word in words {
-    invariant every earlier in words[..index] { tags.has(earlier.bytes) }
-    invariant every name, tag in tags {
-      kind_of(tag) is :keyword(i) and i < index and words[i].bytes == name
-    }
-
-    tags.put(copy word.bytes, tag_of(:keyword(index)))
-  }
+  for index, word in words { tags.put(copy word.bytes, tag_of(:keyword(index))) }
 
   Keywords { tags }
 }

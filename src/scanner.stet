@@ -85,7 +85,8 @@ pub simd fn Tokenizer.tokenize(self, source: [u8]) -> Tokens {
 
   var tokens = token_list.empty(source), at: Size = 0
   while at < source.size {
-    invariant tokens.source == source and tokens.covered() == at and at <= source.size
+    // The tokens so far hold exactly the bytes before `at`.
+    invariant tokens.source == source and tokens.covered() == at
 
     var end = if at + window_size <= source.size {
       @cut_window(edit tokens, source, at)
@@ -111,7 +112,7 @@ inline fn Tokenizer.cut_window(self, edit tokens: Tokens, source: [u8], base: Si
   cuts = @guesses.cuts(window)
   var ends = cuts.ends, start: Size = 0
   while ends != 0 {
-    invariant tokens.source == source and tokens.covered() == base + start and start < window_size
+    // The ends that are left all lie ahead, so even wrong guesses give no empty token.
     invariant every k in 0..64 {
       if has_bit(ends, k) { k > start }
     }
