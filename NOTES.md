@@ -11,3 +11,17 @@
 4. The vector tables classify all 256 byte values just as my declarations do.
 5. A mistake in the source gives an error token, and the tokens go on after it. No source makes the tokenizer fail or panic.
 6. Where a token lies in the file, and how long it is, never changes how it's read.
+
+## Other rules
+- Where a token begins, a matching operator or opener comes before a name or a number, so `r"` can open a string and `->` can stand beside `-1`. Inside a name, a number or a run of spaces, none is looked for.
+- A declaration is refused if:
+  - a byte is in two of `spaces`, `name_start` and `number_start`
+  - a keyword isn't spelled as a name
+  - an operator or an opener begins with a space, or is spelled as a name or as a plain number. To have line breaks as tokens, take LF out of `spaces` and declare it as an operator.
+  - a keyword is declared twice, or a spelling is twice among the operators and openers
+  - an operator, an opener or a closer is empty
+  - a string's closer begins with its escape byte, or has a CR or an LF though the string is of one line
+- Keywords are case-sensitive.
+- A number's form isn't checked, so `1.2.3` and `1abc` are numbers, and `0xe+1` is one number unless `exponent_marks` is empty. The digit after a joiner or a sign is an ASCII digit, whatever the classes are.
+- A line ends at LF or CR LF, and not at a CR alone. A line comment or an unclosed string stops before that break, even after an escape.
+- The source needn't be UTF-8, and a byte order mark gets no special treatment.

@@ -1,2 +1,77 @@
 # tokenizer
-A table-driven tokenizer for small languages, as a Stet package. SPEC.md says what it's for.
+The first stage of a parser for a small language, as a Stet package. You declare character classes, keywords, operators, strings and comments, and it builds lookup tables that SIMD code cuts text by. Every space and comment is kept, and a mistake becomes an error token, so a parser can carry on.
+
+Add it with `stet add DIR you/tokenizer`, where DIR is this folder.
+
+```stet
+import you/tokenizer { Language, Lines, StringStyle, Tokenizer }
+
+fn main() {
+  scanner = Tokenizer(Language {
+    keywords: ["true", "false"],
+    operators: ["=", "==", "[", "]", ","],
+    strings: [StringStyle { open: `"`, close: `"` }],
+    comments: [:line("#"), :block("/*", "*/")],
+  })
+
+  source = "debug = true  # for now\nname = \"oops"
+  tokens = scanner.tokenize(source)
+  lines = Lines(source)
+  for token in tokens.iter() {
+    if token.is_trivia() { continue }
+    Console.print("{lines.position(token.start)} {token.kind} {token.text.utf8_lossy()}")
+  }
+}
+```
+```text
+1:1 name debug
+1:7 operator(0) =
+1:9 keyword(0) true
+2:1 name name
+2:6 operator(0) =
+2:8 error(unclosed_string) "oops
+```
+demo/main.stet is a longer example. Build it with `stet build demo/main.stet -o tmp/demo`.
+
+## Declaring a language
+| Field of `Language` | Default | Meaning |
+|-|-|-|
+| `spaces` | Space, tab, CR, LF | A run of these is one token. |
+| `name_start`, `name_rest` | Letters and `_`, then digits too | A name is one byte of the first, and a run of the second. |
+| `number_start`, `number_rest` | Digits, then letters and `_` too | The same for a number, so `0xff` and `10ms` are one token each. |
+| `number_joiners` | `.` | A number goes on over one if a digit follows: `1.5`, but not `1..5`. |
+| `exponent_marks` | `e`, `E` | After one, a number goes on over `+` or `-` if a digit follows. |
+| `keywords` | None | Names that get a kind of their own. |
+| `operators` | None | Any other fixed spellings. The longest wins. |
+| `strings` | None | `StringStyle { open, close, escape, is_multiline }`. The escape is `:prefix('\\')` unless you choose another byte, `:doubled_close` or `:nothing`. |
+| `comments` | None | `:line(open)`, or `:block(open, close)`, which doesn't nest. |
+
+The fields above `keywords` are each a `Class`, which is a set of bytes. Make one with `Class.of("_-")`, `range('a', 'f')`, `matching(test)`, `letters()`, `digits()`, `non_ascii()` or `empty()`, and join two with `a.plus(b)`. Each of the four lists can have 8,192 entries.
+
+`Tokenizer(language)` fails with a `LanguageError` if the declaration is ambiguous or can't work, such as an operator `in` that would cut the name `index`. NOTES.md has the finer rules.
+
+## Reading the tokens
+`tokenize(source)` takes text or any bytes, and can't fail. Its result borrows the source, keeps each token in 8 bytes, and has `count()`, `get(index)` and `iter()`. A `Token` has a `kind`, its `text` as bytes, and the byte offsets `start` and `end`. `Lines` turns an offset into a line and a column, which count from 1. Columns count bytes.
+
+| Kind | What it covers |
+|-|-|
+| `:space`, `:name`, `:number` | |
+| `:keyword(i)`, `:operator(i)`, `:string(i)`, `:comment(i)` | `i` is the declaration's place in its list. A string's text still has its quotes and escapes. |
+| `:error(:unexpected_bytes)` | Bytes that begin no token, up to one that may. |
+| `:error(:unclosed_string)` | The rest of the line, or of the source if the string is multiline. |
+| `:error(:unclosed_comment)` | The rest of the source. |
+
+## Speed
+A class becomes a table of 32 bytes, which shuffles read for 64 bytes of source at a time. Arithmetic on the resulting masks gives the ends of all the simple tokens in that window (src/guesses.stet), and only the others are looked at one by one (src/scanner.stet).
+
+On one core of a 2 GHz Xeon, it cuts 350 to 600 MB a second, which is about 10 ns a token, and building the tables takes about 40 µs. To time yours, run `stet build bench/main.stet -o tmp/bench && tmp/bench`.
+
+## What's proved
+For every language and every source:
+- Joining the tokens gives the source back exactly, and no token is empty (proved.stet).
+- `tokenize` always ends, and never panics unless memory runs out.
+- A vector table agrees with the class that it's built from on all 256 byte values, in every lane.
+- The operator lookup finds the longest operator or opener that matches.
+- The keyword lookup gives a keyword exactly when the whole name that it's given is that keyword.
+
+Most tokens come from the masks, and skip those two lookups. So the kind and the end that each token finally gets are only tested, against a plain tokenizer on made-up languages and sources (tests/). That includes the longest operator and whole keywords. Refusing a bad declaration, `iter()` and `Lines` are only tested too. test/vectors.sh tries every pair of bytes and sources of 8 MB on the real vector instructions.
