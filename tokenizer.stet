@@ -6,9 +6,10 @@ import ./src/class
 import ./src/language
 import ./src/lines
 import ./src/scanner
+import ./src/token
 import ./src/token_list
 
-pub type DeclarationIndex = token_list.DeclarationIndex
+pub type DeclarationIndex = token.DeclarationIndex
 
 pub type TokenIterator = token_list.TokenIterator
 
@@ -23,9 +24,9 @@ pub type LanguageError = language.LanguageError
 // Cutting a source.
 pub type Tokenizer = scanner.Tokenizer
 pub type Tokens = token_list.Tokens
-pub type Token = token_list.Token
-pub type Kind = token_list.Kind
-pub type Mistake = token_list.Mistake
+pub type Token = token.Token
+pub type Kind = token.Kind
+pub type Mistake = token.Mistake
 
 // Saying where a token is.
 pub type Lines = lines.Lines

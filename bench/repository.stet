@@ -90,6 +90,7 @@ pub fn Author.file(edit self, format: Format, size: Size) -> List<u8> {
   file
 }
 
+// allow(may-not-terminate): It stops at a fixed depth.
 fn Author.add_member(edit self, depth: Size) {
   @add("{"  ".repeat(depth)}\"{@name("_")}\": ")
   if depth < 7 and @one_in(depth + 2) {
@@ -118,6 +119,7 @@ fn Author.add_setting(edit self) {
   @end_line()
 }
 
+// allow(may-not-terminate): It stops at a fixed depth.
 fn Author.add_statement(edit self, depth: Size) {
   @add("    ".repeat(depth))
   has_block = depth < 8 and @one_in(3)
@@ -146,6 +148,7 @@ fn Author.simple_statement(edit self) -> Text {
   }
 }
 
+// allow(may-not-terminate): The chance of going deeper is small enough for it to die out.
 fn Author.expression(edit self) -> Text {
   match @rng.below(12) {
     0 | 1 => "{@name("_")} {infixes[@rng.below(infixes.size)]} {@expression()}"
@@ -157,6 +160,7 @@ fn Author.expression(edit self) -> Text {
   }
 }
 
+// allow(may-not-terminate): The chance of going deeper is small enough for it to die out.
 fn Author.value(edit self, format: Format) -> Text {
   match @rng.below(20) {
     0..=2 => "{@rng.below(10_000)}"

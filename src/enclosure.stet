@@ -2,7 +2,7 @@
 
 import ./class { Class, ClassTable }
 import ./language { CommentStyle, Escape, StringStyle }
-import ./token_list { DeclarationIndex, Tag, tag_of }
+import ./token { DeclarationIndex, Tag, tag_of }
 
 pub type Enclosure {
   // This is empty for a line comment, whose only stop is the line's end.

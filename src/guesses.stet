@@ -6,7 +6,7 @@
 
 import ./class { Class, ClassTable }
 import ./language { Language, StringStyle }
-import ./token_list { Kind, Tag, tag_of }
+import ./token { Kind, Tag, tag_of }
 
 pub const window_size = 64
 

@@ -1,6 +1,6 @@
 // Says whether a whole name is a keyword.
 
-import ./token_list { Tag, kind_of, max_declarations, tag_of }
+import ./token { Tag, kind_of, max_declarations, tag_of }
 
 pub type Keywords { tags: Map<List<u8>, Tag> }
 

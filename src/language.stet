@@ -1,7 +1,7 @@
 // What an author declares, and why a declaration may be refused.
 
 import ./class { Class }
-import ./token_list { max_declarations }
+import ./token { max_declarations }
 
 // A space, a name or a number is one byte of its first class, and then a run of its second. No
 // byte may begin two of them.

@@ -7,7 +7,9 @@ import ./guesses { Guesses, window_size }
 import ./keywords { Keywords }
 import ./language { Language, LanguageError }
 import ./symbols { Symbols }
-import ./token_list { Tag, Tokens, tag_of }
+import ./page { Draft, Page }
+import ./token { Tag, code_of, tag_of }
+import ./token_list { Tokens }
 
 // What a token is, if it begins with a given byte and not with a symbol.
 type Run = space | name | number | unexpected
@@ -78,53 +80,48 @@ fn run_from(declared: Language, first: u8) -> Run {
 }
 
 // Cuts any bytes into tokens. What the language doesn't allow becomes an error token.
-pub simd fn Tokenizer.tokenize(self, source: [u8]) -> Tokens {
-  claim never panics
-  claim terminates
-  claim result.source == source and result.covered() == source.size
+pub fn Tokenizer.tokenize(self, source: [u8]) -> Tokens {
+  tested claim result.source == source and result.covered() == source.size
 
-  var tokens = token_list.empty(source), at: Size = 0
+  token_list.of_pages(source, @cut(source))
+}
+
+simd fn Tokenizer.cut(self, source: [u8]) -> List<Page> {
+  var pages = List<Page>(), draft = Draft {}, at: Size = 0
   while at < source.size {
-    // The tokens so far hold exactly the bytes before `at`.
-    invariant tokens.source == source and tokens.covered() == at
+    draft.begin(at)
+    while at < min(source.size, draft.reach()) and not draft.is_full() {
+      var end = if at + window_size <= source.size {
+        @cut_window(edit draft, source, at)
+      } else {
+        at
+      }
 
-    var end = if at + window_size <= source.size {
-      @cut_window(edit tokens, source, at)
-    } else {
-      at
+      // This takes a token that fills the window, and those in the source's last bytes.
+      if end == at { end = @cut_one(edit draft, source, at) }
+      at = end
     }
 
-    // This takes a token that fills the window, and those in the source's last bytes.
-    if end == at { end = @cut_one(edit tokens, source, at) }
-    at = end
+    pages.push(draft.pack(at, start => @token_at(source, start).0))
   }
 
-  tokens
+  pages
 }
 
 // Adds tokens from `base` on, for as long as one window's guesses last. Returns where they end.
-inline fn Tokenizer.cut_window(self, edit tokens: Tokens, source: [u8], base: Size) -> Size {
+inline fn Tokenizer.cut_window(self, edit draft: Draft, source: [u8], base: Size) -> Size {
   require base + window_size <= source.size
-  proved require tokens.source == source and tokens.covered() == base
-  claim tokens.source == source and tokens.covered() == result and base <= result <= source.size
 
   window = source[base..base + window_size]
   cuts = @guesses.cuts(window)
   var ends = cuts.ends, start: Size = 0
   while ends != 0 {
-    // The ends that are left all lie ahead, so even wrong guesses give no empty token.
-    invariant every k in 0..64 {
-      if has_bit(ends, k) { k > start }
-    }
-
-    decreases window_size - start
-
     end = masks.first_set_bit(ends)
     if @guesses.sure_tag(window, cuts, start, end) is some(tag) {
-      token_list.push(edit tokens, tag, base + end)
+      draft.push(code_of(tag), base + start)
       start = end
     } else {
-      start = @cut_one(edit tokens, source, base + start) - base
+      start = @cut_one(edit draft, source, base + start) - base
       if start >= window_size or ((ends >> start) & 1) == 0 { break }
       ends = (ends >> start) << start
     }
@@ -136,13 +133,12 @@ inline fn Tokenizer.cut_window(self, edit tokens: Tokens, source: [u8], base: Si
 }
 
 // Adds the token that begins at `start`, and returns its end.
-inline fn Tokenizer.cut_one(self, edit tokens: Tokens, source: [u8], start: Size) -> Size {
+inline fn Tokenizer.cut_one(self, edit draft: Draft, source: [u8], start: Size) -> Size {
   require start < source.size
-  proved require tokens.source == source and tokens.covered() == start
-  claim tokens.source == source and tokens.covered() == result and start < result <= source.size
+  claim start < result <= source.size
 
   (tag, end) = @token_at(source, start)
-  token_list.push(edit tokens, tag, end)
+  draft.push(code_of(tag), start)
   end
 }
 

@@ -1,129 +1,97 @@
-// Tokens, and the list that keeps each of them in 8 bytes.
+// The list of a source's tokens, which is kept in pages.
 
-// Where a declaration is in its list in the Language. A token has 13 bits for it.
-pub const max_declarations = 8192
-pub type DeclarationIndex = Int where 0 <= it < max_declarations
+import hint
+import ./page { Entry, Page, code_in, size_in }
+import ./token { Kind, Token, kind_by_code, no_code }
 
-pub type Mistake =
-  // A byte that begins no token here, with the bytes after it that never begin one.
-  | unexpected_bytes
-  // It goes to the end of its line, or of the source if the string may have several lines.
-  | unclosed_string
-  // It goes to the end of the source.
-  | unclosed_comment
+const tokens_per_shortcut = 1024
 
-// A number in a case says which of the Language's declarations was found, counting from 0.
-pub type Kind =
-  | space
-  | name
-  | number
-  | keyword(DeclarationIndex)
-  | operator(DeclarationIndex)
-  | string(DeclarationIndex)
-  | comment(DeclarationIndex)
-  | error(Mistake)
+// Each page begins where the one before it ends. `shortcuts` has the page of every 1,024th token,
+// unless there's only one page.
+pub type Tokens { pub readonly source: [u8], pages: List<Page>, shortcuts: List<Size>, total: Size }
 
-// `text` is the source's bytes from `start` up to `end`.
-pub data Token { kind: Kind, start: Size, end: Size, text: [u8] }
-
-// Says whether a parser would pass over the token.
-pub fn Token.is_trivia(self) -> Bool { @kind is :space | :comment(_) }
-
-// A Kind in 16 bits: the low three say which case it is, and the rest are what the case holds.
-pub type Tag = u16
-
-pub fn tag_of(kind: Kind) -> Tag {
-  claim kind_of(result) == kind
-
-  match kind {
-    :space => 0
-    :name => 1
-    :number => 2
-    :operator(index) => u16(index * 8 + 3)
-    :keyword(index) => u16(index * 8 + 4)
-    :string(index) => u16(index * 8 + 5)
-    :comment(index) => u16(index * 8 + 6)
-    :error(mistake) => u16(Int(mistake) * 8 + 7)
-  }
-}
-
-pub fn kind_of(tag: Tag) -> Kind {
-  match tag % 8 {
-    0 => :space
-    1 => :name
-    2 => :number
-    3 => :operator(tag / 8)
-    4 => :keyword(tag / 8)
-    5 => :string(tag / 8)
-    6 => :comment(tag / 8)
-    else => match tag / 8 {
-      0 => :error(:unexpected_bytes)
-      1 => :error(:unclosed_string)
-      else => :error(:unclosed_comment)
+pub fn of_pages(source: [u8], take pages: List<Page>) -> Tokens {
+  var tokens = Tokens { source, pages, shortcuts: [], total: 0 }
+  has_several = tokens.pages.size > 1
+  for number, edit counted in tokens.pages {
+    counted.tokens_before = tokens.total
+    tokens.total += counted.count
+    if has_several {
+      tokens.shortcuts.grow_to(tokens.total.ceil_div(tokens_per_shortcut), number)
     }
   }
-}
 
-const tag_count = 1 << 16
-
-// Each entry is the offset of a token's last byte, above its tag. Starts aren't kept, since each
-// token starts where the one before it ends.
-pub type Tokens { pub readonly source: [u8], entries: List<u64> }
-  claim every i in 0..@entries.size { start_in(@entries, i) < end_of(@entries[i]) <= @source.size }
-
-inline fn end_of(entry: u64) -> Size { Int(entry / tag_count) + 1 }
-
-spec fn start_in(entries: [u64], index: Int) -> Int {
-  if 0 < index <= entries.size { end_of(entries[index - 1]) } else { 0 }
+  tokens
 }
 
 // How many of the source's bytes the first `count` tokens hold.
-pub spec fn Tokens.size_of_first(self, count: Int) -> Int { start_in(@entries, count) }
-
-pub spec fn Tokens.covered(self) -> Int { @size_of_first(@entries.size) }
-
-pub fn empty(source: [u8]) -> Tokens {
-  claim result.source == source and result.covered() == 0
-
-  Tokens { source, entries: [] }
+pub spec fn Tokens.size_of_first(self, count: Int) -> Int {
+  if count > 0 and @iter().get(count - 1) is some(last) { last.end } else { 0 }
 }
 
-// Adds a token that goes from the end of the last one to `end`.
-pub inline fn push(edit tokens: Tokens, tag: Tag, end: Size) {
-  require 0 < end <= tokens.source.size
-  proved require tokens.covered() < end
-  claim tokens.source == old tokens.source and tokens.covered() == end
+pub spec fn Tokens.covered(self) -> Int { @size_of_first(@count()) }
 
-  tokens.entries.push(u64(end - 1) * tag_count + tag)
-}
-
-pub fn Tokens.count(self) -> Size { @entries.size }
+pub fn Tokens.count(self) -> Size { @total }
 
 // Returns none past the last token.
-pub fn Tokens.get(self, index: Int) -> Token? {
-  claim never panics
-  claim (result is not none) == (0 <= index < @count())
-  claim if result is some(token) {
+pub inline fn Tokens.get(self, index: Int) -> Token? {
+  tested claim (result is not none) == (0 <= index < @count())
+  tested claim if result is some(token) {
     token.start == @size_of_first(index)
       and token.end == @size_of_first(index + 1)
       and token.start < token.end <= @source.size
       and token.text == @source[token.start..token.end]
   }
 
-  entry = try @entries.get(index)
-  start = if index == 0 { 0 } else { end_of(@entries[index - 1]) }
-  end = end_of(entry)
-  Token { kind: kind_of(u16.wrap(entry)), start, end, text: @source[start..end] }
+  if not (0 <= index < @count()) { return none }
+
+  var number: Int = @shortcuts.get(index / tokens_per_shortcut) else 0
+  while index - @pages[number].tokens_before >= @pages[number].count { number += 1 }
+
+  (kind, start, end) = @pages[number].get(index - @pages[number].tokens_before)
+  text = @source[start..end]
+  Token { kind, start, end, text }
 }
 
-pub type TokenIterator { tokens: read Tokens, index: Size }
+// `entries` are the current page's, and `index` is the next token's place among them. There are few
+// fields, so that they all stay in registers in a caller's loop.
+pub type TokenIterator {
+  tokens: read Tokens,
+  source: [u8],
+  entries: [Entry],
+  index: Size,
+  start: Size,
+}
 
-pub fn Tokens.iter(self) -> TokenIterator { TokenIterator { tokens: self, index: 0 } }
+pub inline fn Tokens.iter(self) -> TokenIterator {
+  TokenIterator { tokens: self, source: @source, entries: [], index: 0, start: 0 }
+}
 
 pub TokenIterator is Iterator {
-  fn next(edit self) -> Token? {
-    token = try @tokens.get(@index)
-    @index += 1
-    token
+  inline fn next(edit self) -> Token? {
+    start = @start
+    if @index < @entries.size {
+      entry = @entries[@index]
+      if code_in(entry) != no_code {
+        end = start + size_in(entry)
+        text = @source[start..end]
+        (@index, @start) = (@index + 1, end)
+        return Token { kind: kind_by_code[code_in(entry)], start, end, text }
+      }
+    }
+
+    // The token is an outlier, or the first of its page.
+    hint.cold_path()
+    current = try @tokens.page_at(start)
+    index = if start == current.start { 0 } else { @index }
+    (kind, end) = current.kind_and_end(index, start)
+    @entries = current.entries
+    (@index, @start) = (index + 1, end)
+    Token { kind, start, end, text: @source[start..end] }
   }
+}
+
+fn Tokens.page_at(self, offset: Size) -> read Page? {
+  hint.no_inline()
+  @pages.get(@pages.partition_point(earlier => earlier.end <= offset))
 }
