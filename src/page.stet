@@ -82,7 +82,7 @@ pub fn Page.kind_and_end(self, index: Size, start: Size) -> (Kind, Size) {
   (kind_of(outlier.tag), outlier.end)
 }
 
-const tokens_per_page = 2048
+pub const tokens_per_page = 2048
 
 // Vector code reads and writes whole rows, which go past the last token.
 const draft_size = tokens_per_page + 192

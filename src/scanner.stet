@@ -1,15 +1,14 @@
 // The tables that a Language is turned into, and the loop that cuts a source by them.
 
-import masks
 import ./class { Class, ClassTable }
 import ./enclosure { Enclosure }
-import ./guesses { Guesses, window_size }
 import ./keywords { Keywords }
 import ./language { Language, LanguageError }
 import ./symbols { Symbols }
 import ./page { Draft, Page }
 import ./token { Tag, code_of, tag_of }
 import ./token_list { Tokens }
+import ./windows { Windows }
 
 // What a token is, if it begins with a given byte and not with a symbol.
 type Run = space | name | number | unexpected
@@ -17,7 +16,7 @@ type Run = space | name | number | unexpected
 type Meaning = operator(Tag) | opener(Enclosure)
 
 pub type Tokenizer {
-  guesses: Guesses,
+  windows: Windows,
   runs: [Run; 256],
   spaces: ClassTable,
   name_rest: ClassTable,
@@ -40,7 +39,7 @@ pub fn Tokenizer.new(declared: Language) -> Tokenizer fails LanguageError {
   run_starts = declared.spaces.plus(declared.name_start).plus(declared.number_start)
 
   Tokenizer {
-    guesses: Guesses(declared),
+    windows: Windows(declared),
     runs,
     spaces: ClassTable(declared.spaces),
     name_rest: ClassTable(declared.name_rest),
@@ -90,56 +89,19 @@ simd fn Tokenizer.cut(self, source: [u8]) -> List<Page> {
   var pages = List<Page>(), draft = Draft {}, at: Size = 0
   while at < source.size {
     draft.begin(at)
-    while at < min(source.size, draft.reach()) and not draft.is_full() {
-      var end = if at + window_size <= source.size {
-        @cut_window(edit draft, source, at)
-      } else {
-        at
-      }
-
-      // This takes a token that fills the window, and those in the source's last bytes.
-      if end == at { end = @cut_one(edit draft, source, at) }
+    stop = min(source.size, draft.reach())
+    while at < stop and not draft.is_full() {
+      start = @windows.cut_until_doubt(edit draft, source, at, stop)
+      (tag, end) = @token_at(source, start)
+      draft.push(code_of(tag), start)
       at = end
     }
 
+    @keywords.mark(edit draft, source)
     pages.push(draft.pack(at, start => @token_at(source, start).0))
   }
 
   pages
-}
-
-// Adds tokens from `base` on, for as long as one window's guesses last. Returns where they end.
-inline fn Tokenizer.cut_window(self, edit draft: Draft, source: [u8], base: Size) -> Size {
-  require base + window_size <= source.size
-
-  window = source[base..base + window_size]
-  cuts = @guesses.cuts(window)
-  var ends = cuts.ends, start: Size = 0
-  while ends != 0 {
-    end = masks.first_set_bit(ends)
-    if @guesses.sure_tag(window, cuts, start, end) is some(tag) {
-      draft.push(code_of(tag), base + start)
-      start = end
-    } else {
-      start = @cut_one(edit draft, source, base + start) - base
-      if start >= window_size or ((ends >> start) & 1) == 0 { break }
-      ends = (ends >> start) << start
-    }
-
-    ends = masks.clear_first_set_bit(ends)
-  }
-
-  base + start
-}
-
-// Adds the token that begins at `start`, and returns its end.
-inline fn Tokenizer.cut_one(self, edit draft: Draft, source: [u8], start: Size) -> Size {
-  require start < source.size
-  claim start < result <= source.size
-
-  (tag, end) = @token_at(source, start)
-  draft.push(code_of(tag), start)
-  end
 }
 
 // Returns the tag and the end of the token that begins at `start`.

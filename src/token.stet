@@ -70,6 +70,9 @@ pub type Code = u8
 // This stands for any kind whose declaration is too far down its list to have a code.
 pub const no_code: Code = 0
 
+// This is a second code for a name, which marks one that has yet to be compared with the keywords.
+pub const unchecked_name: Code = 3
+
 // The codes of a tag's case go from its entry here up to the next entry.
 const first_codes: [u16; 9] = [1, 2, 4, 5, 93, 221, 245, 253, 256]
 

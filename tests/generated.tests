@@ -2,6 +2,7 @@
 
 import random { Rng }
 import tokenizer { Class, Language, StringStyle, Tokenizer, Tokens }
+import ../bench/repository { Author, Format }
 import ./model { Piece }
 
 // With so few bytes, classes overlap and tokens run into each other often.
@@ -68,8 +69,8 @@ fn is_accepted(language: Language) -> Bool {
   true
 }
 
-fn any_language(edit rng: Rng) -> Language {
-  var language = any_classes(edit rng)
+fn any_language(edit rng: Rng, take classes: Language) -> Language {
+  var language = classes
   for _ in 0..rng.below(30) {
     var extended = copy language
     match rng.below(15) {
@@ -108,6 +109,25 @@ fn any_classes(edit rng: Rng) -> Language {
   }
 }
 
+// Like a real language's, these leave most punctuation out, so that the windows can find it.
+fn sparse_classes(edit rng: Rng) -> Language {
+  Language {
+    spaces: Class.of([" ", " \r", " \r\n"][rng.below(3)]),
+    name_start: Class.of(["abe", "abé"][rng.below(2)]),
+    name_rest: Class.of("abe1").plus(small_class(edit rng)),
+    number_start: Class.of(["01", "01-", "1."][rng.below(3)]),
+    number_rest: Class.digits().plus(Class.of("ae")).plus(small_class(edit rng)),
+    number_joiners: Class.of(".").plus(small_class(edit rng)),
+    exponent_marks: Class.of("e").plus(small_class(edit rng)),
+    strings: if rng.below(2) == 0 { [StringStyle { open: "'", close: "'" }] } else { [] },
+    comments: if rng.below(2) == 0 { [:line("#")] } else { [] },
+  }
+}
+
+fn small_class(edit rng: Rng) -> Class {
+  Class.of(List.filled_by(rng.below(3), _ => any_byte(edit rng)))
+}
+
 fn any_source(edit rng: Rng, language: Language) -> List<u8> {
   declared = spellings(language)
   var source = List<u8>()
@@ -142,10 +162,31 @@ fn expect_model_agrees(language: Language, source: [u8]) {
 
 test "a made-up language is cut as the model cuts it" (seed: u32) {
   var rng = random.new(seed)
-  language = any_language(edit rng)
+  language = any_language(edit rng, any_classes(edit rng))
   for _ in 0..4 {
     expect_model_agrees(language, any_source(edit rng, language))
   }
+}
+
+test "a made-up language with sparse classes is cut as the model cuts it" (seed: u32) {
+  var rng = random.new(seed)
+  language = any_language(edit rng, sparse_classes(edit rng))
+  for _ in 0..4 {
+    source = any_source(edit rng, language)
+    expect_model_agrees(language, source)
+
+    // The windows start again at each mistake, so with few of those, more tokens lie across two.
+    sound = model.cut(language, source).filter(piece => piece.kind is not :error(_))
+    expect_model_agrees(language, sound.flat_map(piece => copy source[piece.start..piece.end]))
+  }
+}
+
+test "realistic files are cut as the model cuts them, even if damaged" (format: Format, seed: u32) {
+  var author = Author(seed), rng = random.new(seed)
+  var source = author.file(format, 1 + rng.below(1500))
+  for _ in 0..rng.below(10) { source[rng.below(source.size)] = any_byte(edit rng) }
+
+  expect_model_agrees(format.language(), source[..source.size - rng.below(min(source.size, 20))])
 }
 
 test "any bytes are cut as the model cuts them" (source: List<u8>) {
@@ -168,4 +209,45 @@ test "every short source is cut as the model cuts it, at the start of a window" 
     source.extend("1\"e\"".pad_end(64))
     expect pieces_of(scanner.tokenize(source)) == model.cut(language, source)
   }
+}
+
+test "every short source is cut as the model cuts it, across two windows" {
+  set_time_limit(120s)
+  language = Language {
+    name_rest: Class.of("e-"),
+    keywords: ["e"],
+    operators: [";", "-", ".", "...", "*", "=", "**", "*=", "**=", "==", "\\"],
+    strings: [
+      StringStyle { open: `"`, close: `"` },
+      StringStyle { open: "'", close: "'", escape: :nothing },
+    ],
+    comments: [:line("#")],
+  }
+
+  bytes = each("e1.- ", "*=.", "\"'#\\\r\n")
+  scanner = Tokenizer(language)
+  for code in 0..bytes.size.pow(5) {
+    var short = List.filled_by(5, place => bytes[code / bytes.size.pow(place) % bytes.size])
+    short.extend("1\"e\"")
+    expected = model.cut(language, short).map(piece => (piece.kind, piece.end))
+    for before in 59..64 {
+      found = pieces_of(scanner.tokenize(concat([";".repeat(before), short])))
+      expect found[before..].map(piece => (piece.kind, piece.end - before)) == expected
+    }
+  }
+}
+
+test "a window can be full of quotes, comments and line breaks" {
+  repeated = each(`"'"`, `''""`, "#\n", "\r\n'#'", `"\\\""`)
+  expect_model_agrees(Format.settings.language(), repeated.repeat(100))
+}
+
+test "a language can have more operators than the vector tables hold" {
+  punctuation = List
+    .filled_by(128, value => u8(value))
+    .filter(byte => not (byte.is_letter() or byte.is_digit() or " \t\r\n_".has(byte)))
+    .map(byte => "{Char(byte)}")
+  pairs = punctuation.flat_map(first => ["{first}=", "{first}<", "{first}|"])
+  operators = if each(true, false) { copy punctuation } else { punctuation[30..] + pairs }
+  expect_model_agrees(Language { operators }, pairs.join("") + pairs.join(" a1 "))
 }

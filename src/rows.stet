@@ -1,0 +1,24 @@
+// A row is a vector of 64 bytes, and a mask has a bit for each of its lanes.
+
+import masks
+
+pub const row_size = 64
+
+pub type Row = [u8; row_size]
+
+pub inline fn load(bytes: [u8], at: Size) -> Row {
+  require at + row_size <= bytes.size
+
+  var row = [u8(0); row_size]
+  for k in 0..row_size { row[k] = bytes[at + k] }
+  row
+}
+
+// Reads the table at the low six bits of each index.
+pub inline fn look_up(table: Row, indexes: Row) -> Row {
+  var row = [u8(0); row_size]
+  for k in 0..row_size { row[k] = table[indexes[k] & 63] }
+  row
+}
+
+pub inline fn lanes_equal(row: Row, value: u8) -> u64 { masks.bitmask_x64(k => row[k] == value) }

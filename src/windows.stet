@@ -1,0 +1,198 @@
+// Cuts a source 64 bytes at a time, with no branch for each token, until it meets one that it isn't
+// sure of. The scanner looks at that one by itself, and then starts the windows again after it.
+
+import arrays
+import hint
+import lanes
+import masks
+import cpu/simd512
+import ./byte_table { ByteTable, Classified, Role, has_role }
+import ./language { Language }
+import ./page { Draft, tokens_per_page }
+import ./pairs { LongSymbol, Pairs }
+import ./quoting { Quoting, QuotingCarry }
+import ./rows { Row, lanes_equal, row_size }
+import ./token { Code, code_of, no_code, tag_of, unchecked_name }
+
+// An operator that begins in a row's last lane may need two more bytes.
+const window_size = row_size + 2
+
+pub type Windows { byte_table: ByteTable, pairs: Pairs, quoting: Quoting }
+
+pub fn Windows.new(language: Language) -> Windows {
+  quoting = Quoting(language)
+  var codes = first_byte_codes(language, quoting), pairs = Pairs()
+  for first, symbols in long_symbols(language, quoting).group_by(symbol => symbol.spelling[0]) {
+    if not pairs.add(first, symbols) { codes[first] = no_code }
+  }
+
+  // With an empty table, every token is in doubt, and so is looked at by itself.
+  byte_table = ByteTable.of(language, codes)
+    else return Windows { byte_table: ByteTable.empty(), pairs: Pairs(), quoting }
+
+  Windows { byte_table, pairs, quoting }
+}
+
+// Returns the code of a token that begins with each byte, if no longer symbol begins there.
+fn first_byte_codes(language: Language, quoting: Quoting) -> [Code; 256] {
+  // The masks take the digit after a joiner to be in number_rest.
+  has_plain_digits = "0123456789".bytes.all(digit => language.number_rest.has(digit))
+
+  var codes = [no_code; 256]
+  for byte, edit code in codes {
+    if language.spaces.has(u8(byte)) { code = code_of(tag_of(:space)) }
+    if language.name_start.has(u8(byte)) { code = code_of(tag_of(:name)) }
+    if language.number_start.has(u8(byte)) and has_plain_digits { code = code_of(tag_of(:number)) }
+  }
+
+  for keyword in language.keywords { codes[keyword[0]] = unchecked_name }
+  for (byte, kind) in quoting.openers { codes[byte] = code_of(tag_of(kind)) }
+
+  // An escape outside a string gets no code, since the masks take it to hide a quote.
+  for index, operator in language.operators {
+    if operator.size == 1 and not quoting.uses_byte(operator[0]) {
+      codes[operator[0]] = code_of(tag_of(:operator(index)))
+    }
+  }
+
+  codes
+}
+
+// Only an operator gets a code, and only if none of its bytes would begin a run or a string.
+fn long_symbols(language: Language, quoting: Quoting) -> List<LongSymbol> {
+  run_starts = [Role.space, :name_start, :number_start]
+  var symbols = List<LongSymbol>()
+  for index, symbol in language.symbols() {
+    if symbol.size < 2 { continue }
+
+    is_plain = index < language.operators.size and not symbol.bytes.any(byte => {
+      quoting.uses_byte(byte) or run_starts.any(role => has_role(language, byte, role))
+    })
+
+    code = if is_plain { code_of(tag_of(:operator(index))) } else { no_code }
+    symbols.push(LongSymbol { spelling: copy symbol.bytes, code })
+  }
+
+  symbols
+}
+
+// Adds the tokens from `from` on, and returns the start of the first one that it leaves out. That
+// one is in doubt, or has the last byte before `stop`, or is where the draft became full.
+pub simd fn Windows.cut_until_doubt(
+  self,
+  edit draft: Draft,
+  source: [u8],
+  from: Size,
+  stop: Size,
+) -> Size {
+  require draft.base <= from < stop <= source.size, stop <= draft.reach(), not draft.is_full()
+
+  hint.no_inline()
+  var at = from, count = draft.count, carry = Carry {}, padded = [u8(0); window_size]
+  loop {
+    window = if at + window_size <= source.size {
+      source[at..at + window_size]
+    } else {
+      hint.cold_path()
+      padded[..source.size - at].copy_from(source[at..])
+      padded[..]
+    }
+
+    cuts = @cut(window, edit carry)
+    write_tokens(edit draft, count, cuts, u16(at - draft.base))
+    total = count + cuts.starts.count_ones()
+    if cuts.doubtful != 0 or at + row_size >= stop or total >= tokens_per_page {
+      last_lane = min(masks.first_set_bit(cuts.doubtful), min(stop - at, row_size) - 1)
+      draft.count = total - (cuts.starts >> last_lane >> 1).count_ones() - 1
+      return draft.base + draft.starts[draft.count]
+    }
+
+    count = total
+    at += row_size
+  }
+}
+
+const lane_numbers: Row = arrays.filled_by(k => u8(k))
+
+// Writes a window's tokens from `index` on. It writes whole rows, whose other lanes mean nothing.
+inline fn write_tokens(edit draft: Draft, index: Size, cuts: Cuts, offset: u16) {
+  require index < tokens_per_page, offset <= u16.max_value() - 255
+
+  lanes.store(edit draft.codes, index, simd512.compress_u8x64(cuts.codes, cuts.starts))
+  starts = simd512.compress_u8x64(lane_numbers, cuts.starts)
+  for k in 0..32 { draft.starts[index + k] = offset + starts[k] }
+  if cuts.starts.count_ones() > 32 {
+    for k in 0..32 { draft.starts[index + 32 + k] = offset + starts[32 + k] }
+  }
+}
+
+// What one window passes to the next. Most fields are 1 if its last byte was of that sort.
+data Carry {
+  quoting: QuotingCarry = QuotingCarry {},
+  operator_tails: u64 = 0,
+  name: u64 = 0,
+  number: u64 = 0,
+  exponent_mark: u64 = 0,
+  space: u64 = 0,
+}
+
+// A token begins at each of `starts`, and has the code in that lane. The token that holds the first
+// lane of `doubtful` begins in the right place, but may be wrong otherwise, as may all after it.
+data Cuts { starts: u64, codes: Row, doubtful: u64 }
+
+inline fn Windows.cut(self, window: [u8], edit carry: Carry) -> Cuts {
+  require window.size == window_size
+
+  bytes = rows.load(window, 0)
+  seconds = rows.load(window, 1)
+  classified = @byte_table.classify(bytes)
+  enclosed = @quoting.find(bytes, seconds, edit carry.quoting)
+  words = find_words(classified, seconds, edit carry)
+
+  taken = enclosed.bodies | words.tails
+  spaces = classified.lanes(:space) & ~taken
+  var starts = ~(taken | (spaces & lanes_after(spaces, edit carry.space)))
+  var codes = classified.codes, doubtful = enclosed.broken | (words.tangled & ~enclosed.bodies)
+  if not @pairs.is_empty {
+    joined = @pairs.join(
+      [bytes, seconds, rows.load(window, 2)],
+      starts,
+      edit codes,
+      edit carry.operator_tails,
+    )
+    starts &= ~joined.tails
+    doubtful |= joined.tangled
+  }
+
+  Cuts { starts, codes, doubtful: doubtful | (starts & lanes_equal(codes, no_code)) }
+}
+
+// A word is a name or a number, and `tails` has each byte of one but its first. At a lane of
+// `tangled`, a number has ended, though a name that began at one of its letters would go on.
+data Words { tails: u64, tangled: u64 }
+
+inline fn find_words(classified: Classified, seconds: Row, edit carry: Carry) -> Words {
+  names = runs_after(classified.lanes(:name_start), classified.lanes(:name_rest), edit carry.name)
+
+  before_digit = masks.bitmask_x64(k => seconds[k] -% '0' < 10)
+  after_mark = lanes_after(classified.lanes(:exponent_mark), edit carry.exponent_mark)
+  joiners = classified.lanes(:number_joiner) | (classified.lanes(:sign) & after_mark)
+  members = classified.lanes(:number_rest) | (joiners & before_digit)
+
+  was_in_number = carry.number
+  numbers = runs_after(classified.lanes(:number_start) & ~names, members, edit carry.number)
+  Words { tails: names | numbers, tangled: ((numbers <<% 1) | was_in_number) & names & ~numbers }
+}
+
+// Returns each run of bits in `members` that directly follows a bit of `firsts`. Adding a run's
+// lowest bit to it carries through the whole run.
+inline fn runs_after(firsts: u64, members: u64, edit carry: u64) -> u64 {
+  seconds = ((firsts <<% 1) | carry) & members
+  runs = (members & ~(seconds +% members)) | seconds
+  carry = (firsts | runs) >> 63
+  runs
+}
+
+inline fn lanes_after(mask: u64, edit carry: u64) -> u64 {
+  (mask <<% 1) | replace(edit carry, mask >> 63)
+}
