@@ -234,3 +234,14 @@ test "the tokens after a wrong guess are right" {
   language = Language { name_rest: Class.letters().plus(Class.of("- ")), operators: ["-", ";"] }
   expect pieces(language, "1e-x y \t ;".repeat(20)) == List.filled(20, "1e|-|x y |\t |;").join("|")
 }
+
+test "keywords that begin alike are told apart, whatever their size" {
+  bytes = Class.of("a\0")
+  names = List.filled_by(24, i => "{["", "\0", "a\0"][i % 3]}{"a".repeat(5 + i / 3)}")
+  keywords = names.filter(name => name.size % 2 == 0)
+  language = Language { name_start: bytes, name_rest: bytes, keywords }
+  for name in names {
+    index = keywords.find(name)
+    expect cut(language, name.pad_end(30))[0] == (index.map(i => Kind.keyword(i)) else :name, name)
+  }
+}

@@ -84,8 +84,11 @@ pub fn Page.kind_and_end(self, index: Size, start: Size) -> (Kind, Size) {
 
 pub const tokens_per_page = 2048
 
-// Vector code reads and writes whole rows, which go past the last token.
-const draft_size = tokens_per_page + 192
+// A draft that isn't yet full may get one more window's tokens.
+pub const max_tokens = tokens_per_page + 64
+
+// Vector code reads and writes up to four rows past the last token.
+const draft_size = max_tokens + 256
 
 // This leaves room in 16 bits for one more window, and for the longest entry after that.
 const max_span = 65_000
@@ -114,7 +117,7 @@ pub inline fn Draft.push(edit self, code: Code, start: Size) {
 // Turns the draft into a page whose last token ends at `end`. `tag_at` is given the start of each
 // token that has no code. The draft has to begin again afterward.
 pub inline fn Draft.pack(edit self, end: Size, tag_at: fn(Size) -> Tag) -> Page {
-  require @count <= tokens_per_page + 128
+  require @count <= max_tokens
 
   // If the last token ends out of reach, it still looks too long for an entry.
   @starts[@count] = u16.of(end - @base) else u16.max_value()

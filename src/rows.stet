@@ -1,10 +1,13 @@
 // A row is a vector of 64 bytes, and a mask has a bit for each of its lanes.
 
+import arrays
 import masks
 
 pub const row_size = 64
 
 pub type Row = [u8; row_size]
+
+pub const lane_numbers: Row = arrays.filled_by(k => u8(k))
 
 pub inline fn load(bytes: [u8], at: Size) -> Row {
   require at + row_size <= bytes.size

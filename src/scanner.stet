@@ -4,6 +4,7 @@ import ./class { Class, ClassTable }
 import ./enclosure { Enclosure }
 import ./keywords { Keywords }
 import ./language { Language, LanguageError }
+import ./short_keywords { ShortKeywords }
 import ./symbols { Symbols }
 import ./page { Draft, Page }
 import ./token { Tag, code_of, tag_of }
@@ -25,6 +26,7 @@ pub type Tokenizer {
   exponent_marks: ClassTable,
   token_starts: ClassTable,
   keywords: Keywords,
+  short_keywords: ShortKeywords,
   symbols: Symbols<Meaning>,
 }
 
@@ -48,6 +50,7 @@ pub fn Tokenizer.new(declared: Language) -> Tokenizer fails LanguageError {
     exponent_marks: ClassTable(declared.exponent_marks),
     token_starts: ClassTable(run_starts.plus(symbol_starts)),
     keywords: Keywords(declared.keywords),
+    short_keywords: ShortKeywords(declared.keywords),
     symbols: symbols_of(declared),
   }
 }
@@ -97,7 +100,7 @@ simd fn Tokenizer.cut(self, source: [u8]) -> List<Page> {
       at = end
     }
 
-    @keywords.mark(edit draft, source)
+    @short_keywords.check_names(edit draft, source, @keywords)
     pages.push(draft.pack(at, start => @token_at(source, start).0))
   }
 

@@ -70,7 +70,7 @@ pub type Code = u8
 // This stands for any kind whose declaration is too far down its list to have a code.
 pub const no_code: Code = 0
 
-// This is a second code for a name, which marks one that has yet to be compared with the keywords.
+// This is a second code for a name, which marks one that begins as some keyword does.
 pub const unchecked_name: Code = 3
 
 // The codes of a tag's case go from its entry here up to the next entry.

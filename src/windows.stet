@@ -1,7 +1,6 @@
 // Cuts a source 64 bytes at a time, with no branch for each token, until it meets one that it isn't
 // sure of. The scanner looks at that one by itself, and then starts the windows again after it.
 
-import arrays
 import hint
 import lanes
 import masks
@@ -11,7 +10,7 @@ import ./language { Language }
 import ./page { Draft, tokens_per_page }
 import ./pairs { LongSymbol, Pairs }
 import ./quoting { Quoting, QuotingCarry }
-import ./rows { Row, lanes_equal, row_size }
+import ./rows { Row, lane_numbers, lanes_equal, row_size }
 import ./token { Code, code_of, no_code, tag_of, unchecked_name }
 
 // An operator that begins in a row's last lane may need two more bytes.
@@ -111,8 +110,6 @@ pub simd fn Windows.cut_until_doubt(
     at += row_size
   }
 }
-
-const lane_numbers: Row = arrays.filled_by(k => u8(k))
 
 // Writes a window's tokens from `index` on. It writes whole rows, whose other lanes mean nothing.
 inline fn write_tokens(edit draft: Draft, index: Size, cuts: Cuts, offset: u16) {
