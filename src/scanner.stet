@@ -5,6 +5,7 @@ import ./enclosure { Enclosure }
 import ./keywords { Keywords }
 import ./language { Language, LanguageError }
 import ./short_keywords { ShortKeywords }
+import ./stretches { Plan, Stretch }
 import ./symbols { Symbols }
 import ./page { Draft, Page }
 import ./token { Tag, code_of, tag_of }
@@ -28,6 +29,7 @@ pub type Tokenizer {
   keywords: Keywords,
   short_keywords: ShortKeywords,
   symbols: Symbols<Meaning>,
+  lookahead: Size,
 }
 
 // Builds the tables. Do it once, and use the Tokenizer for every source.
@@ -52,6 +54,7 @@ pub fn Tokenizer.new(declared: Language) -> Tokenizer fails LanguageError {
     keywords: Keywords(declared.keywords),
     short_keywords: ShortKeywords(declared.keywords),
     symbols: symbols_of(declared),
+    lookahead: lookahead_of(declared),
   }
 }
 
@@ -74,6 +77,18 @@ fn symbols_of(declared: Language) -> Symbols<Meaning> {
   symbols
 }
 
+// Returns how many bytes after a token may be read to find its end. For a number that's two.
+fn lookahead_of(declared: Language) -> Size {
+  var most: Size = 2
+  for symbol in declared.symbols() { most = max(most, symbol.size) }
+  for style in declared.strings { most = max(most, style.close.size) }
+  for style in declared.comments {
+    if style is :block(_, close) { most = max(most, close.size) }
+  }
+
+  most
+}
+
 fn run_from(declared: Language, first: u8) -> Run {
   if declared.spaces.has(first) { return :space }
   if declared.name_start.has(first) { return :name }
@@ -85,14 +100,31 @@ fn run_from(declared: Language, first: u8) -> Run {
 pub fn Tokenizer.tokenize(self, source: [u8]) -> Tokens {
   tested claim result.source == source and result.covered() == source.size
 
-  token_list.of_pages(source, @cut(source))
+  if source.size >= 4 * stretch_size { return @tokenize_in_stretches(source, stretch_size) }
+  token_list.of_pages(source, @cut(source, 0, source.size).pages)
 }
 
-simd fn Tokenizer.cut(self, source: [u8]) -> List<Page> {
-  var pages = List<Page>(), draft = Draft {}, at: Size = 0
-  while at < source.size {
+// A stretch takes about 100 µs, which is well above the cost of handing it to another core.
+const stretch_size = 256 << 10
+
+fn Tokenizer.tokenize_in_stretches(self, source: [u8], size: Size) -> Tokens {
+  require size > 0
+
+  plan = Plan { size, spaces: @spaces, lookahead: @lookahead }
+  token_list.of_pages(
+    source,
+    plan.cut_all(source, (text, start, limit) => @cut(text, start, limit)),
+  )
+}
+
+// Returns the tokens that begin from `first` up to `limit`.
+simd fn Tokenizer.cut(self, source: [u8], first: Size, limit: Size) -> Stretch {
+  require limit <= source.size
+
+  var pages = List<Page>(), draft = Draft {}, at = first
+  while at < limit {
     draft.begin(at)
-    stop = min(source.size, draft.reach())
+    stop = min(limit, draft.reach())
     while at < stop and not draft.is_full() {
       start = @windows.cut_until_doubt(edit draft, source, at, stop)
       (tag, end) = @token_at(source, start)
@@ -104,7 +136,7 @@ simd fn Tokenizer.cut(self, source: [u8]) -> List<Page> {
     pages.push(draft.pack(at, start => @token_at(source, start).0))
   }
 
-  pages
+  Stretch { start: first, end: at, pages }
 }
 
 // Returns the tag and the end of the token that begins at `start`.

@@ -1,0 +1,31 @@
+import random
+import ../bench/repository { Author, Format }
+import ../tests/made_up { any_classes, any_language, any_source, sparse_classes }
+
+fn expect_stretches_agree(declared: Language, source: [u8]) {
+  scanner = Tokenizer(declared)
+  whole = scanner.tokenize(source)
+  for size in [2, 3, 7, 40, 200] {
+    tokens = scanner.tokenize_in_stretches(source, size)
+    expect tokens.iter().list() == whole.iter().list()
+    expect tokens.count() == whole.count()
+    expect tokens.get(size) == whole.get(size)
+  }
+}
+
+test "cutting a made-up source in stretches changes no token" (seed: u32, is_sparse: Bool) {
+  var rng = random.new(seed)
+  classes = if is_sparse { sparse_classes(edit rng) } else { any_classes(edit rng) }
+  declared = any_language(edit rng, classes)
+  expect_stretches_agree(declared, any_source(edit rng, declared))
+}
+
+test "cutting a realistic file in stretches changes no token" (format: Format, seed: u32) {
+  var author = Author(seed)
+  expect_stretches_agree(format.language(), author.file(format, 1000))
+}
+
+test "an operator that's longer than a stretch still wins" {
+  long = "+\n".repeat(30)
+  expect_stretches_agree(Language { operators: ["+", long] }, "a\n{long}+\n+\n")
+}

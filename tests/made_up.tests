@@ -1,0 +1,142 @@
+// Makes up languages and sources.
+
+import random { Rng }
+import tokenizer { Class, Language, StringStyle, Tokenizer }
+
+// With so few bytes, classes overlap and tokens run into each other often.
+const characters = "abe01.-+ \n\r\"\\/*=\0é"
+const alphabet: List<u8> = concat([characters, [0xff]])
+
+pub fn any_byte(edit rng: Rng) -> u8 { alphabet[rng.below(alphabet.size)] }
+
+fn any_class(edit rng: Rng) -> Class {
+  Class.of(List.filled_by(rng.below(alphabet.size), _ => any_byte(edit rng)))
+}
+
+// It often extends an earlier spelling, so that the two compete.
+fn any_spelling(edit rng: Rng, earlier: [Text], choices: [Char]) -> Text {
+  var spelling: Text = ""
+  if rng.below(2) == 0 { spelling.add(rng.choice(earlier) else "") }
+  for _ in 0..=rng.below(if rng.below(8) == 0 { 12 } else { 2 }) {
+    spelling.push_char(rng.choice(choices) else 'a')
+  }
+
+  spelling
+}
+
+fn any_keyword(edit rng: Rng, language: Language) -> Text {
+  choices = characters.char_list().filter(c => language.name_rest.has("{c}"[0]))
+  any_spelling(edit rng, language.keywords, choices)
+}
+
+fn any_symbol(edit rng: Rng, language: Language) -> Text {
+  any_spelling(edit rng, spellings(language), characters.char_list())
+}
+
+fn any_closer(edit rng: Rng) -> Text { any_spelling(edit rng, [], characters.char_list()) }
+
+fn any_string(edit rng: Rng, language: Language) -> StringStyle {
+  // The scanner has a faster way for a quote of one byte that both opens and closes.
+  quote = "{rng.choice(characters.char_list()) else '"'}"
+  is_plain = rng.below(3) > 0
+  StringStyle {
+    open: if is_plain { quote } else { any_symbol(edit rng, language) },
+    close: if is_plain { quote } else { any_closer(edit rng) },
+    escape: match rng.below(3) {
+      0 => :nothing
+      1 => :doubled_close
+      else => :prefix(any_byte(edit rng))
+    },
+    is_multiline: rng.below(4) == 0,
+  }
+}
+
+fn spellings(language: Language) -> List<Text> {
+  var listed = language.keywords + language.operators
+  for style in language.strings { listed.extend([style.open, style.close]) }
+  for style in language.comments {
+    listed.push(style.open())
+    if style is :block(_, close) { listed.push(close) }
+  }
+
+  listed
+}
+
+fn is_accepted(language: Language) -> Bool {
+  _ = Tokenizer(language) catch _ { return false }
+  true
+}
+
+pub fn any_language(edit rng: Rng, take classes: Language) -> Language {
+  var language = classes
+  for _ in 0..rng.below(30) {
+    var extended = copy language
+    match rng.below(15) {
+      0..=4 => extended.keywords.push(any_keyword(edit rng, language))
+      5 | 6 => extended.strings.push(any_string(edit rng, language))
+      7 => extended.comments.push(:line(any_symbol(edit rng, language)))
+      8 => extended.comments.push(:block(any_symbol(edit rng, language), any_closer(edit rng)))
+      else => extended.operators.push(any_symbol(edit rng, language))
+    }
+
+    if is_accepted(extended) { language = extended }
+  }
+
+  language
+}
+
+pub fn any_classes(edit rng: Rng) -> Language {
+  var spaces = List<u8>(), names = List<u8>(), numbers = List<u8>()
+  for byte in alphabet {
+    match rng.below(8) {
+      0 => spaces.push(byte)
+      1 | 2 => names.push(byte)
+      3 => numbers.push(byte)
+      else => {}
+    }
+  }
+
+  Language {
+    spaces: Class.of(spaces),
+    name_start: Class.of(names),
+    name_rest: any_class(edit rng),
+    number_start: Class.of(numbers),
+    number_rest: any_class(edit rng),
+    number_joiners: any_class(edit rng),
+    exponent_marks: any_class(edit rng),
+  }
+}
+
+// Like a real language's, these leave most punctuation out, so that the windows can find it.
+pub fn sparse_classes(edit rng: Rng) -> Language {
+  Language {
+    spaces: Class.of([" ", " \r", " \r\n"][rng.below(3)]),
+    name_start: Class.of(["abe", "abé"][rng.below(2)]),
+    name_rest: Class.of("abe1").plus(small_class(edit rng)),
+    number_start: Class.of(["01", "01-", "1."][rng.below(3)]),
+    number_rest: Class.digits().plus(Class.of("ae")).plus(small_class(edit rng)),
+    number_joiners: Class.of(".").plus(small_class(edit rng)),
+    exponent_marks: Class.of("e").plus(small_class(edit rng)),
+    strings: if rng.below(2) == 0 { [StringStyle { open: "'", close: "'" }] } else { [] },
+    comments: if rng.below(2) == 0 { [:line("#")] } else { [] },
+  }
+}
+
+fn small_class(edit rng: Rng) -> Class {
+  Class.of(List.filled_by(rng.below(3), _ => any_byte(edit rng)))
+}
+
+pub fn any_source(edit rng: Rng, language: Language) -> List<u8> {
+  declared = spellings(language)
+  var source = List<u8>()
+  for _ in 0..rng.below(200) {
+    match rng.below(40) {
+      0 => source.grow_by(rng.below(140), any_byte(edit rng))
+      1 => source.push(u8(rng.below(256)))
+      2..=12 if declared.size > 0 => source.extend(declared[rng.below(declared.size)])
+      else => source.push(any_byte(edit rng))
+    }
+  }
+
+  source
+}
