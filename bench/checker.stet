@@ -78,5 +78,6 @@ fn main() {
   for (name, files) in [("small", small_files(edit author)), ("large", large_files(edit author))] {
     time("check {name} files", files, file => check(scanners[Int(file.format)], file.source))
     time("only cut them", files, file => scanners[Int(file.format)].tokenize(file.source).count())
+    time("only index lines", files, file => Lines(file.source).position(file.source.size).line)
   }
 }

@@ -1,6 +1,8 @@
 // Turns a token's offset into a line and a column. Few tokens ever need those, so the token list
 // doesn't keep them.
 
+import ./rows { lanes_equal, row_size }
+
 // Both count from 1, and the column counts bytes.
 pub data Position { line: Int, column: Int }
 
@@ -8,13 +10,68 @@ pub Position is Shown {
   fn text(self) -> Text { "{@line}:{@column}" }
 }
 
-// `breaks` has the offset of each LF in the source.
-pub type Lines { breaks: List<Int> }
+data Line { number: Int = 1, start: Int = 0 }
 
-pub fn Lines.new(source: [u8]) -> Lines { Lines { breaks: source.find_all_bytes("\n") } }
+const rows_per_block = 16
+const block_size = rows_per_block * row_size
+
+// `breaks` has a bit for each LF in a kilobyte of the source, and `line` holds its first byte.
+data Block { line: Line, breaks: [u64; rows_per_block] }
+
+pub type Lines { blocks: List<Block> where it.size > 0 }
+
+pub simd fn Lines.new(source: [u8]) -> Lines {
+  var blocks = List<Block>(), line = Line {}
+  blocks.reserve_exact(source.size / block_size + 1)
+  for start in 0..=source.size by block_size {
+    block = Block { line, breaks: breaks_in(source[start..]) }
+    blocks.push(block)
+    line = block.line_at(start, block_size)
+  }
+
+  Lines { blocks }
+}
+
+inline fn breaks_in(text: [u8]) -> [u64; rows_per_block] {
+  if text.size >= block_size { return breaks_in_whole(text) }
+
+  var padded = [u8(0); block_size]
+  padded[..text.size].copy_from(text)
+  breaks_in_whole(padded)
+}
+
+inline fn breaks_in_whole(text: [u8]) -> [u64; rows_per_block] {
+  require text.size >= block_size
+
+  var breaks = [u64(0); rows_per_block]
+  for row in 0..rows_per_block {
+    breaks[row] = lanes_equal(rows.load(text, row * row_size), '\n')
+  }
+
+  breaks
+}
+
+// Returns the line that holds the byte `distance` into a block that begins at `start`.
+inline fn Block.line_at(self, start: Size, distance: Size) -> Line {
+  var count = 0, last_row = 0, last_breaks: u64 = 0
+  for row in 0..rows_per_block {
+    width = (distance - row * row_size).clamp(0, row_size)
+    breaks = if width == row_size { @breaks[row] } else { @breaks[row] & ((u64(1) << width) - 1) }
+    count += breaks.count_ones()
+    last_row = if breaks != 0 { row } else { last_row }
+    last_breaks = if breaks != 0 { breaks } else { last_breaks }
+  }
+
+  if count == 0 { return @line }
+  Line {
+    number: @line.number + count,
+    start: start + last_row * row_size + last_breaks.bit_width(),
+  }
+}
 
 pub fn Lines.position(self, offset: Size) -> Position {
-  breaks_before = @breaks.partition_point(at => at < offset)
-  line_start = if breaks_before == 0 { 0 } else { @breaks[breaks_before - 1] + 1 }
-  Position { line: breaks_before + 1, column: offset - line_start + 1 }
+  // An offset past the source's end is on its last line.
+  number = min(offset / block_size, @blocks.size - 1)
+  line = @blocks[number].line_at(number * block_size, offset - number * block_size)
+  Position { line: line.number, column: offset - line.start + 1 }
 }
