@@ -32,7 +32,13 @@ pub fn has_role(language: Language, byte: u8, role: Role) -> Bool {
 
 // Bytes with the same roles and code make a group. Finding the group takes a table of 256 entries,
 // but then its roles and its code take one shuffle each.
-pub type ByteTable { groups: [Row; 4], roles: Row, codes: Row }
+pub type ByteTable {
+  groups: [Row; 4],
+  roles: Row,
+  codes: Row,
+  // Most languages have all the bytes outside ASCII in one group, which halves the work.
+  splits_non_ascii: Bool = false,
+}
 
 // `codes` has the code of a token that begins with each byte. Returns none if there are more groups
 // than a row holds, which takes some 50 operators of one byte.
@@ -60,6 +66,7 @@ pub fn ByteTable.of(language: Language, codes: [Code; 256]) -> ByteTable? {
     table.groups[byte / row_size][byte % row_size] = u8(group)
     table.roles[group] = roles
     table.codes[group] = code
+    if byte >= 0x80 and group != table.groups[2][0] { table.splits_non_ascii = true }
   }
 
   table
@@ -74,7 +81,12 @@ pub data Classified { roles: Row, codes: Row }
 
 pub inline fn ByteTable.classify(self, bytes: Row) -> Classified {
   ascii = simd512.permute2_u8x64(@groups[0], @groups[1], bytes)
-  non_ascii = simd512.permute2_u8x64(@groups[2], @groups[3], bytes)
+  non_ascii = if @splits_non_ascii {
+    simd512.permute2_u8x64(@groups[2], @groups[3], bytes)
+  } else {
+    @groups[2]
+  }
+
   var groups = [u8(0); row_size]
   for k in 0..row_size {
     groups[k] = if bytes[k] < 0x80 { ascii[k] } else { non_ascii[k] }

@@ -67,7 +67,7 @@ pub inline fn Enclosure.finish(self, source: [u8], body: Size) -> (Tag, Size) {
       return (@unclosed_tag, if is_cr_lf { at - 1 } else { at })
     }
 
-    if @escape == :prefix(source[at]) {
+    if @escape is :prefix(byte) and source[at] == byte {
       at += 1
       if at < source.size and not @ends_line(source[at]) { at += 1 }
     } else if not @close.is_empty() and source[at..].starts_with(@close) {

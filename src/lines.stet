@@ -1,7 +1,7 @@
 // Turns a token's offset into a line and a column. Few tokens ever need those, so the token list
 // doesn't keep them.
 
-import ./rows { lanes_equal, row_size }
+import ./rows { lanes_equal, prefetch_distance, row_size }
 
 // Both count from 1, and the column counts bytes.
 pub data Position { line: Int, column: Int }
@@ -26,26 +26,25 @@ pub simd fn Lines.new(source: [u8]) -> Lines {
   for start in 0..=source.size by block_size {
     block = Block { line, breaks: breaks_in(source[start..]) }
     blocks.push(block)
-    line = block.line_at(start, block_size)
+    if start + block_size <= source.size { line = block.line_at(start, block_size) }
   }
 
   Lines { blocks }
 }
 
 inline fn breaks_in(text: [u8]) -> [u64; rows_per_block] {
-  if text.size >= block_size { return breaks_in_whole(text) }
-
-  var padded = [u8(0); block_size]
-  padded[..text.size].copy_from(text)
-  breaks_in_whole(padded)
-}
-
-inline fn breaks_in_whole(text: [u8]) -> [u64; rows_per_block] {
-  require text.size >= block_size
-
   var breaks = [u64(0); rows_per_block]
   for row in 0..rows_per_block {
-    breaks[row] = lanes_equal(rows.load(text, row * row_size), '\n')
+    rest = text[row * row_size..]
+    if rest.size < row_size {
+      var padded = [u8(0); row_size]
+      padded[..rest.size].copy_from(rest)
+      breaks[row] = lanes_equal(padded, '\n')
+      break
+    }
+
+    text.prefetch(row * row_size + prefetch_distance)
+    breaks[row] = lanes_equal(rows.load(rest, 0), '\n')
   }
 
   breaks

@@ -122,10 +122,9 @@ pub inline fn Draft.pack(edit self, end: Size, tag_at: fn(Size) -> Tag) -> Page 
   // If the last token ends out of reach, it still looks too long for an entry.
   @starts[@count] = u16.of(end - @base) else u16.max_value()
 
-  marks = List.filled_by(
-    @count.ceil_div(tokens_per_mark) + 1,
-    mark => @starts[min(mark * tokens_per_mark, @count)],
-  )
+  for k in 0..tokens_per_mark { @starts[@count + k] = @starts[@count] }
+  var marks = List.filled(@count.ceil_div(tokens_per_mark) + 1, u16(0))
+  for number, edit mark in marks { mark = @starts[number * tokens_per_mark] }
 
   var outliers = List<Outlier>()
   for first in 0..@count by 32 {

@@ -5,6 +5,9 @@ import masks
 
 pub const row_size = 64
 
+// How far ahead a loop over rows asks for the source's bytes.
+pub const prefetch_distance = 2048
+
 pub type Row = [u8; row_size]
 
 pub const lane_numbers: Row = arrays.filled_by(k => u8(k))

@@ -4,6 +4,7 @@ import ./class { Class, ClassTable }
 import ./enclosure { Enclosure }
 import ./keywords { Keywords }
 import ./language { Language, LanguageError }
+import ./rows { prefetch_distance, row_size }
 import ./short_keywords { ShortKeywords }
 import ./stretches { Plan, Stretch }
 import ./symbols { Symbols }
@@ -117,16 +118,28 @@ fn Tokenizer.tokenize_in_stretches(self, source: [u8], size: Size) -> Tokens {
   )
 }
 
+// Starting the windows doesn't pay for less than this.
+const few_bytes = 6
+
 // Returns the tokens that begin from `first` up to `limit`.
 simd fn Tokenizer.cut(self, source: [u8], first: Size, limit: Size) -> Stretch {
   require limit <= source.size
+
+  for ahead in 0..min(prefetch_distance, limit - first) by row_size {
+    source.prefetch(first + ahead)
+  }
 
   var pages = List<Page>(), draft = Draft {}, at = first
   while at < limit {
     draft.begin(at)
     stop = min(limit, draft.reach())
     while at < stop and not draft.is_full() {
-      start = @windows.cut_until_doubt(edit draft, source, at, stop)
+      start = if stop - at < few_bytes {
+        at
+      } else {
+        @windows.cut_until_doubt(edit draft, source, at, stop)
+      }
+
       (tag, end) = @token_at(source, start)
       draft.push(code_of(tag), start)
       at = end

@@ -10,7 +10,7 @@ import ./language { Language }
 import ./page { Draft, tokens_per_page }
 import ./pairs { LongSymbol, Pairs }
 import ./quoting { Quoting, QuotingCarry }
-import ./rows { Row, lane_numbers, lanes_equal, row_size }
+import ./rows { Row, lane_numbers, lanes_equal, prefetch_distance, row_size }
 import ./token { Code, code_of, no_code, tag_of, unchecked_name }
 
 // An operator that begins in a row's last lane may need two more bytes.
@@ -76,7 +76,8 @@ fn long_symbols(language: Language, quoting: Quoting) -> List<LongSymbol> {
 }
 
 // Adds the tokens from `from` on, and returns the start of the first one that it leaves out. That
-// one is in doubt, or has the last byte before `stop`, or is where the draft became full.
+// one is in doubt, or has the last byte before `stop`, or is where the draft became full. Or it has
+// filled two windows, and its end is quicker to find alone.
 pub simd fn Windows.cut_until_doubt(
   self,
   edit draft: Draft,
@@ -87,7 +88,8 @@ pub simd fn Windows.cut_until_doubt(
   require draft.base <= from < stop <= source.size, stop <= draft.reach(), not draft.is_full()
 
   hint.no_inline()
-  var at = from, count = draft.count, carry = Carry {}, padded = [u8(0); window_size]
+  var count = draft.count, earlier_count = draft.count
+  var at = from, carry = Carry {}, padded = [u8(0); window_size]
   loop {
     window = if at + window_size <= source.size {
       source[at..at + window_size]
@@ -97,16 +99,20 @@ pub simd fn Windows.cut_until_doubt(
       padded[..]
     }
 
+    source.prefetch(at + prefetch_distance)
     cuts = @cut(window, edit carry)
     write_tokens(edit draft, count, cuts, u16(at - draft.base))
     total = count + cuts.starts.count_ones()
-    if cuts.doubtful != 0 or at + row_size >= stop or total >= tokens_per_page {
+    if cuts.doubtful != 0
+        or total == earlier_count
+        or at + row_size >= stop
+        or total >= tokens_per_page {
       last_lane = min(masks.first_set_bit(cuts.doubtful), min(stop - at, row_size) - 1)
       draft.count = total - (cuts.starts >> last_lane >> 1).count_ones() - 1
       return draft.base + draft.starts[draft.count]
     }
 
-    count = total
+    (earlier_count, count) = (count, total)
     at += row_size
   }
 }
