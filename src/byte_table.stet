@@ -33,58 +33,85 @@ pub fn has_role(language: Language, byte: u8, role: Role) -> Bool {
 // Bytes with the same roles and code make a group. Finding the group takes a table of 256 entries,
 // but then its roles and its code take one shuffle each.
 pub type ByteTable {
-  groups: [Row; 4],
+  groups: [u8; 256],
   roles: Row,
   codes: Row,
   // Most languages have all the bytes outside ASCII in one group, which halves the work.
   splits_non_ascii: Bool = false,
 }
+  claim @splits_non_ascii or every byte in 0x80..256 { @groups[byte] == @groups[0x80] }
+
+spec fn ByteTable.code_for(self, byte: u8) -> Code { @codes[@groups[byte] & 63] }
+spec fn ByteTable.roles_for(self, byte: u8) -> u8 { @roles[@groups[byte] & 63] }
 
 // `codes` has the code of a token that begins with each byte. Returns none if there are more groups
 // than a row holds, which takes some 50 operators of one byte.
 pub fn ByteTable.of(language: Language, codes: [Code; 256]) -> ByteTable? {
-  tested claim if result is some(table) {
-    every byte: u8 {
-      table.classify([byte; row_size]).codes == [codes[byte]; row_size] and every role: Role {
-        table.classify([byte; row_size]).lanes(role)
-          == if has_role(language, byte, role) { u64.max_value() } else { 0 }
-      }
+  claim if result is some(table) {
+    every byte in 0..256 {
+      table.code_for(u8(byte)) == codes[byte]
+        and table.roles_for(u8(byte)) == roles_of(language, u8(byte))
     }
   }
 
-  var table = ByteTable.empty(), seen = List<(u8, Code)>()
+  var groups = [u8(0); 256], table = ByteTable.empty(), count: Size = 0
   for byte, code in codes {
-    var roles: u8 = 0
-    for role in Role.all {
-      if has_role(language, u8(byte), role) { roles |= role.bit }
+    invariant count <= row_size
+    invariant every done in 0..byte {
+      groups[done] < count
+        and table.codes[groups[done]] == codes[done]
+        and table.roles[groups[done]] == roles_of(language, u8(done))
     }
 
-    group = seen.find((roles, code)) else seen.size
-    if group >= row_size { return none }
+    roles = roles_of(language, u8(byte))
+    var group: Size = 0
+    while group < count and (table.roles[group], table.codes[group]) != (roles, code) { group += 1 }
 
-    seen.push_unique((roles, code))
-    table.groups[byte / row_size][byte % row_size] = u8(group)
-    table.roles[group] = roles
-    table.codes[group] = code
-    if byte >= 0x80 and group != table.groups[2][0] { table.splits_non_ascii = true }
+    if group == row_size { return none }
+    if group == count {
+      table.roles[group] = roles
+      table.codes[group] = code
+      count += 1
+    }
+
+    groups[byte] = u8(group)
   }
 
-  table
+  ByteTable {
+    ..table,
+    groups,
+    splits_non_ascii: groups[0x80..].any(group => group != groups[0x80]),
+  }
+}
+
+fn roles_of(language: Language, byte: u8) -> u8 {
+  claim every role: Role { ((result & role.bit) != 0) == has_role(language, byte, role) }
+
+  var roles: u8 = 0
+  for role in Role.all {
+    if has_role(language, byte, role) { roles |= role.bit }
+  }
+
+  roles
 }
 
 // No byte has a role or a code.
 pub fn ByteTable.empty() -> ByteTable {
-  ByteTable { groups: [[0; row_size]; 4], roles: [0; row_size], codes: [no_code; row_size] }
+  ByteTable { groups: [0; 256], roles: [0; row_size], codes: [no_code; row_size] }
 }
 
 pub data Classified { roles: Row, codes: Row }
 
 pub inline fn ByteTable.classify(self, bytes: Row) -> Classified {
-  ascii = simd512.permute2_u8x64(@groups[0], @groups[1], bytes)
+  claim every k in 0..row_size {
+    result.roles[k] == @roles_for(bytes[k]) and result.codes[k] == @code_for(bytes[k])
+  }
+
+  ascii = simd512.permute2_u8x64(rows.load(@groups, 0), rows.load(@groups, 64), bytes)
   non_ascii = if @splits_non_ascii {
-    simd512.permute2_u8x64(@groups[2], @groups[3], bytes)
+    simd512.permute2_u8x64(rows.load(@groups, 128), rows.load(@groups, 192), bytes)
   } else {
-    @groups[2]
+    rows.load(@groups, 128)
   }
 
   var groups = [u8(0); row_size]
@@ -96,5 +123,7 @@ pub inline fn ByteTable.classify(self, bytes: Row) -> Classified {
 }
 
 pub inline fn Classified.lanes(self, role: Role) -> u64 {
+  claim every k in 0..row_size { has_bit(result, k) == ((@roles[k] & role.bit) != 0) }
+
   masks.bitmask_x64(k => (@roles[k] & role.bit) != 0)
 }

@@ -14,6 +14,7 @@ pub const lane_numbers: Row = arrays.filled_by(k => u8(k))
 
 pub inline fn load(bytes: [u8], at: Size) -> Row {
   require at + row_size <= bytes.size
+  claim every k in 0..row_size { result[k] == bytes[at + k] }
 
   var row = [u8(0); row_size]
   for k in 0..row_size { row[k] = bytes[at + k] }
@@ -22,6 +23,8 @@ pub inline fn load(bytes: [u8], at: Size) -> Row {
 
 // Reads the table at the low six bits of each index.
 pub inline fn look_up(table: Row, indexes: Row) -> Row {
+  claim every k in 0..row_size { result[k] == table[indexes[k] & 63] }
+
   var row = [u8(0); row_size]
   for k in 0..row_size { row[k] = table[indexes[k] & 63] }
   row

@@ -99,7 +99,8 @@ fn run_from(declared: Language, first: u8) -> Run {
 
 // Cuts any bytes into tokens. What the language doesn't allow becomes an error token.
 pub fn Tokenizer.tokenize(self, source: [u8]) -> Tokens {
-  tested claim result.source == source and result.covered() == source.size
+  claim result.source == source
+  tested claim result.covered() == source.size
 
   if source.size >= 4 * stretch_size { return @tokenize_in_stretches(source, stretch_size) }
   token_list.of_pages(source, @cut(source, 0, source.size).pages)

@@ -35,12 +35,12 @@ pub fn Tokens.count(self) -> Size { @total }
 
 // Returns none past the last token.
 pub inline fn Tokens.get(self, index: Int) -> Token? {
-  tested claim (result is not none) == (0 <= index < @count())
+  claim (result is not none) == (0 <= index < @count())
+  claim if result is some(token) { token.text == @source[token.start..token.end] }
   tested claim if result is some(token) {
     token.start == @size_of_first(index)
       and token.end == @size_of_first(index + 1)
       and token.start < token.end <= @source.size
-      and token.text == @source[token.start..token.end]
   }
 
   if not (0 <= index < @count()) { return none }
