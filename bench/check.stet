@@ -1,6 +1,10 @@
 // Checks what only an optimized build can: the real vector instructions, and large sources.
 
+import random
 import tokenizer { Class, Kind, Language, Tokenizer }
+import ../tests/made_up { any_classes, any_language, any_source, sparse_classes }
+import ../tests/model
+import ./repository { Author, Format }
 import ./samples { Sample, Style }
 
 const size = 8 << 20
@@ -43,7 +47,28 @@ fn check_class_of(member: u8) {
   }
 }
 
+fn check_by_model(name: Str, language: Language, source: [u8]) {
+  found = Tokenizer(language).tokenize(source).iter().map(token => (token.kind, token.end))
+  expected = model.cut(language, source).map(piece => (piece.kind, Size(piece.end)))
+  if found != expected { fail WrongTokens { source: name } }
+}
+
 fn main() {
+  // These are large enough to be cut on several cores.
+  var author = Author(1)
+  for format in Format.all {
+    check_by_model(format.name, format.language(), author.file(format, 2 << 20))
+  }
+
+  for seed in 0..1000 {
+    var rng = random.new(seed)
+    classes = if seed % 4 == 0 { any_classes(edit rng) } else { sparse_classes(edit rng) }
+    language = any_language(edit rng, classes)
+    for _ in 0..4 {
+      check_by_model("seed {seed}", language, any_source(edit rng, language))
+    }
+  }
+
   for member in 0..256 { check_class_of(u8(member)) }
 
   for style in Style.all {

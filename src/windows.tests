@@ -1,0 +1,15 @@
+import ../bench/repository { Format }
+
+// Windows that always gave up would still give the right tokens, but slowly.
+test "the windows have no doubts about ordinary text" {
+  (format, line) = each(
+    (Format.json, `  "a\"b\\": [-1.5e-3, true, "", "é"],`),
+    (Format.settings, `[[a-b.c]] d = ['e\', "it's #1", 2027-01-06]  # "f`),
+    (Format.script, `    if a**=b.c(1.5, '')>=2 and d: ...  # é`),
+  )
+
+  source = "{line}{each("\n", "\r\n")}".repeat(64) + "last"
+  var draft = Draft {}
+  expect Windows(format.language()).cut_until_doubt(edit draft, source, 0, source.size)
+    == source.size - "last".size
+}
