@@ -51,7 +51,7 @@ The fields above `keywords` are each a `Class`, which is a set of bytes. Make on
 `Tokenizer(language)` fails with a `LanguageError` if the declaration is ambiguous or can't work, such as an operator `in` that would cut the name `index`. NOTES.md has the finer rules.
 
 ## Reading the tokens
-`tokenize(source)` takes text or any bytes, and can't fail. Its result borrows the source, keeps each token in 8 bytes, and has `count()`, `get(index)` and `iter()`. A `Token` has a `kind`, its `text` as bytes, and the byte offsets `start` and `end`. `Lines` turns an offset into a line and a column, which count from 1. Columns count bytes.
+`tokenize(source)` takes text or any bytes, and can't fail. Its result borrows the source, keeps most tokens in a little over 2 bytes, and has `count()`, `get(index)` and `iter()`. To read tokens in order, use `iter()`, which takes about 1.5 ns for each where `get` takes 6. A `Token` has a `kind`, its `text` as bytes, and the byte offsets `start` and `end`. `Lines` turns an offset into a line and a column, which count from 1. Columns count bytes.
 
 | Kind | What it covers |
 |-|-|
@@ -62,16 +62,30 @@ The fields above `keywords` are each a `Class`, which is a set of bytes. Make on
 | `:error(:unclosed_comment)` | The rest of the source. |
 
 ## Speed
-A class becomes a table of 32 bytes, which shuffles read for 64 bytes of source at a time. Arithmetic on the resulting masks gives the ends of all the simple tokens in that window (src/guesses.stet), and only the others are looked at one by one (src/scanner.stet).
+Shuffles look up the classes of 64 bytes of source at a time. Arithmetic on the resulting masks finds all the tokens in that window, with no branch for each (src/windows.stet). A source of a megabyte or more is divided at line breaks and cut on all cores (src/stretches.stet), which adds about 1 MB of runtime to a program.
 
-On one core of a 2 GHz Xeon, it cuts 350 to 600 MB a second, which is about 10 ns a token, and building the tables takes about 40 µs. To time yours, run `stet build bench/main.stet -o tmp/bench && tmp/bench`.
+bench/checker.stet is a checker's pass over 209 MB of JSON, settings and scripts, in 30,000 small files and five large ones. On a 2 GHz Xeon with four cores and AVX-512, it takes about 0.35 s, and three quarters of that is its own loop over the tokens. One core cuts 1.5 to 3 GB a second, or 0.6 to 0.9 with only AVX2. A call costs about 0.15 µs more, and building the tables takes about 50 µs. To time yours, run `stet build bench/checker.stet -o tmp/checker && tmp/checker`.
+
+These tokens are looked at one by one, at 50 to 100 ns each:
+- errors
+- strings, unless they're on one line, in one of the first two styles that open and close with the same single byte and don't double it
+- comments, except for the first style of line comment that opens with one byte
+- operators of over three bytes, or with a byte that could begin a space, a name, a number or a string
+- operators after the first 88 that you declare, and keywords after the first 128
 
 ## What's proved
 For every language and every source:
-- Joining the tokens gives the source back exactly, and no token is empty (proved.stet).
-- `tokenize` always ends, and never panics unless memory runs out.
-- A vector table agrees with the class that it's built from on all 256 byte values, in every lane.
+- The vector tables agree with the declared classes on all 256 byte values, in every lane.
+- A token that `get` returns has the source's bytes from its start to its end as its text.
 - The operator lookup finds the longest operator or opener that matches.
 - The keyword lookup gives a keyword exactly when the whole name that it's given is that keyword.
 
-Most tokens come from the masks, and skip those two lookups. So the kind and the end that each token finally gets are only tested, against a plain tokenizer on made-up languages and sources (tests/). That includes the longest operator and whole keywords. Refusing a bad declaration, `iter()` and `Lines` are only tested too. test/vectors.sh tries every pair of bytes and sources of 8 MB on the real vector instructions.
+Most tokens come from the masks and from smaller tables, and skip those two lookups. So the kind and the end that each token finally gets are only tested, against a plain tokenizer on made-up languages and sources (tests/). That includes the longest operator and whole keywords.
+
+These are only tested too:
+- Joining the tokens gives the source back exactly, and no token is empty (the `tested` claims in proved.stet and on `tokenize`).
+- `tokenize` always ends, and neither it nor `get` panics.
+- Cutting on several cores changes no token.
+- Refusing a bad declaration, `iter()` and `Lines`.
+
+test/vectors.sh tries every pair of bytes, made-up languages and sources of 8 MB on the real vector instructions and on several cores.

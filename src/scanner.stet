@@ -1,4 +1,5 @@
-// The tables that a Language is turned into, and the loop that cuts a source by them.
+// The tables that a Language is turned into, and the loop that cuts a source by them. Most tokens
+// come from src/windows.stet, and `token_at` settles those that it isn't sure of.
 
 import ./class { Class, ClassTable }
 import ./enclosure { Enclosure }
@@ -100,7 +101,7 @@ fn run_from(declared: Language, first: u8) -> Run {
 // Cuts any bytes into tokens. What the language doesn't allow becomes an error token.
 pub fn Tokenizer.tokenize(self, source: [u8]) -> Tokens {
   claim result.source == source
-  tested claim result.covered() == source.size
+  tested claim result.covers_source()
 
   if source.size >= 4 * stretch_size { return @tokenize_in_stretches(source, stretch_size) }
   token_list.of_pages(source, @cut(source, 0, source.size).pages)

@@ -24,12 +24,18 @@ pub fn of_pages(source: [u8], take pages: List<Page>) -> Tokens {
   tokens
 }
 
-// How many of the source's bytes the first `count` tokens hold.
-pub spec fn Tokens.size_of_first(self, count: Int) -> Int {
-  if count > 0 and @iter().get(count - 1) is some(last) { last.end } else { 0 }
+// Says whether the tokens follow each other from the source's start to its end, with none empty,
+// and `get` and `iter` give the same ones.
+pub spec fn Tokens.covers_source(self) -> Bool {
+  listed = @iter().list()
+  listed.size == @count()
+    and (listed.last()?.end else 0) == @source.size
+    and every i in 0..listed.size {
+      @get(i) == listed[i]
+        and (listed.get(i - 1)?.end else 0) == listed[i].start
+        and listed[i].start < listed[i].end
+    }
 }
-
-pub spec fn Tokens.covered(self) -> Int { @size_of_first(@count()) }
 
 pub fn Tokens.count(self) -> Size { @total }
 
@@ -37,11 +43,6 @@ pub fn Tokens.count(self) -> Size { @total }
 pub inline fn Tokens.get(self, index: Int) -> Token? {
   claim (result is not none) == (0 <= index < @count())
   claim if result is some(token) { token.text == @source[token.start..token.end] }
-  tested claim if result is some(token) {
-    token.start == @size_of_first(index)
-      and token.end == @size_of_first(index + 1)
-      and token.start < token.end <= @source.size
-  }
 
   if not (0 <= index < @count()) { return none }
 
