@@ -1,7 +1,6 @@
 // A page keeps a few thousand tokens in about 2 bytes each. They're first listed in a draft, so
 // that a page is allocated once, at its exact size.
 
-import hint
 import masks
 import ./token { Code, Kind, Tag, kind_by_code, kind_of, no_code, tag_of }
 
@@ -50,7 +49,6 @@ pub inline fn Page.get(self, index: Size) -> (Kind, Int, Int) {
   place = u16(index % tokens_per_mark)
   entry = group[place]
   if Int(@marks[mark + 1]) - @marks[mark] > max_entry_size or code_in(entry) == no_code {
-    hint.cold_path()
     return @walk_to(index)
   }
 
@@ -62,7 +60,6 @@ pub inline fn Page.get(self, index: Size) -> (Kind, Int, Int) {
 }
 
 fn Page.walk_to(self, index: Size) -> (Kind, Int, Int) {
-  hint.no_inline()
   var start = @start + @marks[index / tokens_per_mark]
   for earlier in index.round_down(tokens_per_mark)..index {
     start = @kind_and_end(earlier, start).1

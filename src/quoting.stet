@@ -1,7 +1,6 @@
 // Finds the strings and line comments in 64 bytes at once. It knows up to two styles of string and
 // one of comment, each of which opens with one byte. Others are left to src/enclosure.stet.
 
-import hint
 import cpu/simd
 import ./byte_table { Role, has_role }
 import ./language { Language }
@@ -152,7 +151,6 @@ inline fn run_machine(low: u64, high: u64, comments: u64, edit carry: QuotingCar
   edges |= step(lows, highs, events_per_step, edit state)
   var done = 2 * events_per_step
   while done < events.count_ones() {
-    hint.cold_path()
     edges |= step(lows, highs, done, edit state)
     done += events_per_step
   }

@@ -1,6 +1,5 @@
 // A row is a vector of 64 bytes, and a mask has a bit for each of its lanes.
 
-import arrays
 import masks
 
 pub const row_size = 64
@@ -10,7 +9,13 @@ pub const prefetch_distance = 2048
 
 pub type Row = [u8; row_size]
 
-pub const lane_numbers: Row = arrays.filled_by(k => u8(k))
+pub const lane_numbers = numbered_row()
+
+fn numbered_row() -> Row {
+  var row = [u8(0); row_size]
+  for k in 0..row_size { row[k] = u8(k) }
+  row
+}
 
 pub inline fn load(bytes: [u8], at: Size) -> Row {
   require at + row_size <= bytes.size

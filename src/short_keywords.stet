@@ -1,6 +1,5 @@
 // Tells most names from keywords with one multiplication and no branch, by their first 8 bytes.
 
-import hint
 import lanes
 import masks
 import cpu/simd512
@@ -64,7 +63,6 @@ const batch_size = 256
 pub simd fn ShortKeywords.check_names(self, edit draft: Draft, source: [u8], all: Keywords) {
   require draft.count <= max_tokens, draft.base <= source.size
 
-  hint.no_inline()
   text = source[draft.base..]
   longest = u16.of(@longest) else u16.max_value()
   var listed = [u8(0); batch_size]
@@ -100,11 +98,7 @@ inline fn ShortKeywords.code_for(self, text: [u8], start: Size, end: Size, all: 
     if code != unchecked_name { return code }
   }
 
-  hint.cold_path()
   look_up(all, text[start..end])
 }
 
-fn look_up(all: Keywords, name: [u8]) -> Code {
-  hint.no_inline()
-  code_of(all.tag_for(name))
-}
+fn look_up(all: Keywords, name: [u8]) -> Code { code_of(all.tag_for(name)) }

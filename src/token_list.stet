@@ -1,6 +1,5 @@
 // The list of a source's tokens, which is kept in pages.
 
-import hint
 import ./page { Entry, Page, code_in, size_in }
 import ./token { Kind, Token, kind_by_code, no_code }
 
@@ -82,7 +81,6 @@ pub TokenIterator is Iterator {
     }
 
     // The token is an outlier, or the first of its page.
-    hint.cold_path()
     current = try @tokens.page_at(start)
     index = if start == current.start { 0 } else { @index }
     (kind, end) = current.kind_and_end(index, start)
@@ -93,6 +91,5 @@ pub TokenIterator is Iterator {
 }
 
 fn Tokens.page_at(self, offset: Size) -> read Page? {
-  hint.no_inline()
   @pages.get(@pages.partition_point(earlier => earlier.end <= offset))
 }

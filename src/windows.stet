@@ -1,7 +1,6 @@
 // Cuts a source 64 bytes at a time, with no branch for each token, until it meets one that it isn't
 // sure of. The scanner looks at that one by itself, and then starts the windows again after it.
 
-import hint
 import lanes
 import masks
 import cpu/simd512
@@ -87,14 +86,12 @@ pub simd fn Windows.cut_until_doubt(
 ) -> Size {
   require draft.base <= from < stop <= source.size, stop <= draft.reach(), not draft.is_full()
 
-  hint.no_inline()
   var count = draft.count, earlier_count = draft.count
   var at = from, carry = Carry {}, padded = [u8(0); window_size]
   loop {
     window = if at + window_size <= source.size {
       source[at..at + window_size]
     } else {
-      hint.cold_path()
       padded[..source.size - at].copy_from(source[at..])
       padded[..]
     }
