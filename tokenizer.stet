@@ -28,6 +28,9 @@ pub type Token = token.Token
 pub type Kind = token.Kind
 pub type Mistake = token.Mistake
 
+// What claims know of a token.
+pub type Span = token.Span
+
 // Saying where a token is.
 pub type Lines = lines.Lines
 pub type Position = lines.Position

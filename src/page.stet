@@ -2,7 +2,7 @@
 // that a page is allocated once, at its exact size.
 
 import masks
-import ./token { Code, Kind, Tag, kind_by_code, kind_of, no_code, tag_of }
+import ./token { Code, Kind, Span, Tag, cover, kind_by_code, kind_of, no_code, tag_of }
 
 // A token's size in the high byte, and its code in the low one.
 pub type Entry = u16
@@ -27,22 +27,67 @@ fn lane_masks() -> [[u16; tokens_per_mark]; tokens_per_mark] {
   rows
 }
 
-pub data Page {
-  start: Size,
-  end: Size,
+pub type Page {
+  pub readonly start: Size,
+  pub readonly end: Size,
   // How many tokens the earlier pages have.
-  tokens_before: Size = 0,
-  count: Size,
+  pub tokens_before: Size = 0,
+  pub readonly count: Size,
   // These are padded with zeros up to the last mark.
-  entries: List<Entry>,
+  pub readonly entries: List<Entry>,
   outliers: List<Outlier>,
   // The offset in the page of every eighth token, and then of the page's end.
   marks: List<u16>,
+  // The tokens that the fields above stand for.
+  pub readonly spans: ProofOnly<List<Span>>,
+}
+  claim @spans.size == @count and 0 < @count <= @end - @start and cover(@spans, @start, @end)
+  claim @entries.size % tokens_per_mark == 0 and @count <= @entries.size < @count + tokens_per_mark
+  claim every i in 0..@count { is_entry_for(@entries[i], @spans[i]) }
+  claim every i in @count..@entries.size { @entries[i] == 0 }
+  claim are_outliers_for(@outliers, @entries, @spans, @count)
+  claim are_marks_for(@marks, @spans, @start)
+
+pub spec fn is_entry_for(entry: Entry, span: Span) -> Bool {
+  size = span.end - span.start
+  (code_in(entry) == no_code or kind_by_code[code_in(entry)] == span.kind)
+    and if size <= max_entry_size { size_in(entry) == size } else { code_in(entry) == no_code }
+}
+
+// They're in order, and each of the first `count` entries that has no code has one.
+spec fn are_outliers_for(outliers: [Outlier], entries: [Entry], spans: [Span], count: Int) -> Bool {
+  opaque
+  count <= entries.size
+    and count <= spans.size
+    and (every j in 0..outliers.size {
+      every i in 0..j { outliers[i].index < outliers[j].index }
+    })
+    and (every outlier in outliers {
+      outlier.index < count
+        and kind_of(outlier.tag) == spans[outlier.index].kind
+        and outlier.end == spans[outlier.index].end
+    })
+    and every i in 0..count {
+      code_in(entries[i]) != no_code or any outlier in outliers { outlier.index == i }
+    }
+}
+
+spec fn are_marks_for(marks: [u16], spans: [Span], start: Int) -> Bool {
+  opaque
+  marks.size == (spans.size + tokens_per_mark - 1) / tokens_per_mark + 1
+    and every i in 0..spans.size {
+      offset = spans[i].start - start
+      mark = i / tokens_per_mark
+      marks[mark] <= offset <= marks[mark + 1]
+        and (i % tokens_per_mark > 0 or marks[mark] == offset)
+    }
 }
 
 // Returns a token's kind, start and end.
 pub inline fn Page.get(self, index: Size) -> (Kind, Int, Int) {
   require index < @count
+  claim never panics
+  claim Span { kind: result.0, start: result.1, end: result.2 } == @spans[index]
 
   mark = index / tokens_per_mark
   group = @entries.chunk(mark, tokens_per_mark)
@@ -60,8 +105,14 @@ pub inline fn Page.get(self, index: Size) -> (Kind, Int, Int) {
 }
 
 fn Page.walk_to(self, index: Size) -> (Kind, Int, Int) {
+  proved require index < @count
+  claim never panics
+  claim Span { kind: result.0, start: result.1, end: result.2 } == @spans[index]
+
   var start = @start + @marks[index / tokens_per_mark]
   for earlier in index.round_down(tokens_per_mark)..index {
+    invariant start == @spans[earlier].start
+
     start = @kind_and_end(earlier, start).1
   }
 
@@ -70,6 +121,10 @@ fn Page.walk_to(self, index: Size) -> (Kind, Int, Int) {
 }
 
 pub fn Page.kind_and_end(self, index: Size, start: Size) -> (Kind, Size) {
+  proved require index < @count and start == @spans[index].start
+  claim never panics
+  claim result.0 == @spans[index].kind and result.1 == @spans[index].end
+
   entry = @entries[index]
   if code_in(entry) != no_code {
     return (kind_by_code[code_in(entry)], start + size_in(entry))
@@ -105,40 +160,90 @@ pub inline fn Draft.is_full(self) -> Bool { @count >= tokens_per_page }
 // Tokens that begin here or later belong in another page.
 pub inline fn Draft.reach(self) -> Int { @base + max_span }
 
-pub inline fn Draft.push(edit self, code: Code, start: Size) {
+pub spec fn Draft.start_of(self, index: Int) -> Int { @base + (@starts.get(index) else 0) }
+pub spec fn Draft.code_at(self, index: Int) -> Code { @codes.get(index) else no_code }
+
+// The draft doesn't keep the end of its last token, so that's given as `end`.
+pub spec fn Draft.end_of(self, index: Int, end: Int) -> Int {
+  if index + 1 < @count { @start_of(index + 1) } else { end }
+}
+
+// The tokens follow each other from `base` to `end`, and none is empty or begins out of reach.
+pub spec fn Draft.covers(self, end: Int) -> Bool {
+  @count <= max_tokens and @end_of(-1, end) == @base and every i in 0..@count {
+    @starts[i] < max_span and @start_of(i) < @end_of(i, end) <= end
+  }
+}
+
+pub inline fn Draft.push(edit self, code: Code, start: Size, end: ProofOnly<Size>) {
+  proved require @covers(start) and @count < max_tokens and start < @reach() and start < end
+  claim @base == old @base and @covers(end) and @code_at(@count - 1) == code
+
   @starts[@count] = u16(start - @base)
   @codes[@count] = code
   @count += 1
+}
+
+spec fn Draft.span(self, index: Int, end: Int) -> Span {
+  Span { kind: kind_by_code[@code_at(index)], start: @start_of(index), end: @end_of(index, end) }
 }
 
 // Turns the draft into a page whose last token ends at `end`. `tag_at` is given the start of each
 // token that has no code. The draft has to begin again afterward.
 pub inline fn Draft.pack(edit self, end: Size, tag_at: fn(Size) -> Tag) -> Page {
   require @count <= max_tokens
+  proved require @count > 0 and @covers(end)
+  claim result.start == old @base and result.end == end and result.count == old @count
+
+  spec drafted = range_list(0, @count).map(i => @span(i, end))
+  spec var spans = drafted
+  prove every i in 0..@count { @starts[i] >= i }
+  prove @count <= end - @base
+  prove cover(spans, @base, end)
 
   // If the last token ends out of reach, it still looks too long for an entry.
   @starts[@count] = u16.of(end - @base) else u16.max_value()
 
   for k in 0..tokens_per_mark { @starts[@count + k] = @starts[@count] }
+  spec starts = @starts
+  prove are_starts_of(starts, spans, @base)
+
   var marks = List.filled(@count.ceil_div(tokens_per_mark) + 1, u16(0))
   for number, edit mark in marks { mark = @starts[number * tokens_per_mark] }
 
   var outliers = List<Outlier>()
   for first in 0..@count by 32 {
-    var row = [u16(0); 32]
-    for k in 0..32 {
-      size = @starts[first + k + 1] -% @starts[first + k]  // Lanes past the last token may wrap.
-      code = if size <= max_entry_size { u16(@codes[first + k]) } else { u16(no_code) }
-      row[k] = (size <<% 8) | code
-    }
+    invariant have_same_places(spans, drafted)
+    invariant every i in first..draft_size { @starts[i] == starts[i] }
+    invariant every i in 0..min(first, @count) { is_entry_for(@starts[i], spans[i]) }
+    invariant every i in first..@count { spans[i] == drafted[i] }
+    invariant are_outliers_for(outliers, @starts, spans, min(first, @count))
+
+    row = @entries_from(first)
+    prove every i in first..min(first + 32, @count) { is_entry_for(row[i - first], drafted[i]) }
 
     var unfit = u64(masks.bitmask_x32(k => (row[k] & 255) == no_code))
+    spec var from = first
+    spec entries = @starts[..first] + row
+    prove every i in 0..min(first + 32, @count) { is_entry_for(entries[i], spans[i]) }
+    proof no_more_outliers(outliers, @starts, spans, first, entries, first)
     while unfit != 0 {
+      invariant first <= from <= min(first + 32, @count)
+      invariant every k in 0..64 {
+        has_bit(unfit, k)
+          == (from <= first + k and k < 32 and code_in(entries[first + k]) == no_code)
+      }
+
+      invariant have_same_places(spans, drafted)
+      invariant every i in from..@count { spans[i] == drafted[i] }
+      invariant every i in 0..min(first + 32, @count) { is_entry_for(entries[i], spans[i]) }
+      invariant are_outliers_for(outliers, entries, spans, from)
+
       index = first + masks.first_set_bit(unfit)
       if index >= @count { break }
 
       code = @codes[index]
-      outliers.push(Outlier {
+      outlier = Outlier {
         index: u16(index),
         tag: if code == no_code {
           tag_at(@base + @starts[index])
@@ -146,16 +251,127 @@ pub inline fn Draft.pack(edit self, end: Size, tag_at: fn(Size) -> Tag) -> Page 
           tag_of(kind_by_code[code])
         },
         end: if index + 1 == @count { end } else { @base + @starts[index + 1] },
-      })
+      }
 
+      prove every i in from..index {
+        not has_bit(unfit, i - first) and code_in(entries[i]) != no_code
+      }
+
+      proof one_more_outlier(outliers, entries, spans, from, outlier)
+      spec spans = with_outlier(spans, outlier)
+      spec from = index + 1
+      outliers.push(outlier)
       unfit = masks.clear_first_set_bit(unfit)
+    }
+
+    prove every i in from..min(first + 32, @count) {
+      not has_bit(unfit, i - first) and code_in(entries[i]) != no_code
     }
 
     // The entries take the place of the starts, which aren't needed again.
     for k in 0..32 { @starts[first + k] = row[k] }
+    proof no_more_outliers(outliers, entries, spans, from, @starts, min(first + 32, @count))
   }
 
+  spec unpadded = @starts
   for k in 0..tokens_per_mark { @starts[@count + k] = 0 }
   entries = copy @starts[..@count.round_up(tokens_per_mark)]
-  Page { start: @base, end, count: @count, entries, outliers, marks }
+  proof no_more_outliers(outliers, unpadded, spans, @count, entries, @count)
+  proof marks_are_right(marks, starts, spans, @base)
+  Page { start: @base, end, count: @count, entries, outliers, marks, spans: proof_only(spans) }
+}
+
+// Returns the entries of 32 tokens.
+inline fn Draft.entries_from(self, first: Size) -> [Entry; 32] {
+  require first <= max_tokens
+  claim every k in 0..32 {
+    size = @starts[first + k + 1] - @starts[first + k]
+    if size > max_entry_size {
+      code_in(result[k]) == no_code
+    } else if size >= 0 {
+      size_in(result[k]) == size and code_in(result[k]) == @codes[first + k]
+    }
+  }
+
+  var row = [u16(0); 32]
+  for k in 0..32 {
+    size = @starts[first + k + 1] -% @starts[first + k]  // Lanes past the last token may wrap.
+    row[k] = entry_of(size, @codes[first + k])
+  }
+
+  row
+}
+
+inline fn entry_of(size: u16, code: Code) -> Entry {
+  claim code_in(result) == if size <= max_entry_size { code } else { no_code }
+  claim if size <= max_entry_size { size_in(result) == size }
+
+  (size <<% 8) | if size <= max_entry_size { u16(code) } else { u16(no_code) }
+}
+
+spec fn have_same_places(a: [Span], b: [Span]) -> Bool {
+  a.size == b.size and every i in 0..a.size { a[i].start == b[i].start and a[i].end == b[i].end }
+}
+
+spec fn with_outlier(spans: [Span], outlier: Outlier) -> [Span] {
+  require outlier.index < spans.size
+
+  spans.with_item_at(outlier.index, Span { ..spans[outlier.index], kind: kind_of(outlier.tag) })
+}
+
+proof fn one_more_outlier(
+  outliers: [Outlier],
+  entries: [Entry],
+  spans: [Span],
+  count: Int,
+  next: Outlier,
+) {
+  require 0 <= count <= next.index, next.index < spans.size, next.index < entries.size
+  require are_outliers_for(outliers, entries, spans, count), next.end == spans[next.index].end
+  require every i in count..Int(next.index) { code_in(entries[i]) != no_code }
+  claim are_outliers_for(outliers + [next], entries, with_outlier(spans, next), next.index + 1)
+
+  unfold are_outliers_for(outliers, entries, spans, count)
+  unfold are_outliers_for(outliers + [next], entries, with_outlier(spans, next), next.index + 1)
+}
+
+proof fn no_more_outliers(
+  outliers: [Outlier],
+  entries: [Entry],
+  spans: [Span],
+  count: Int,
+  more: [Entry],
+  total: Int,
+) {
+  require 0 <= count <= total, count <= entries.size, total <= spans.size, total <= more.size
+  require are_outliers_for(outliers, entries, spans, count)
+  require every i in 0..count { more[i] == entries[i] }
+  require every i in count..total { code_in(more[i]) != no_code }
+  claim are_outliers_for(outliers, more, spans, total)
+
+  unfold are_outliers_for(outliers, entries, spans, count)
+  unfold are_outliers_for(outliers, more, spans, total)
+}
+
+// `starts` has each span's offset from `base`, and then a mark's worth of the last one's end.
+spec fn are_starts_of(starts: [u16], spans: [Span], base: Int) -> Bool {
+  spans.size + tokens_per_mark <= starts.size
+    and (every i in 0..spans.size {
+      starts[i] == spans[i].start - base
+        and starts[i] < max_span
+        and starts[i] < starts[i + 1]
+        and starts[i + 1] == min(spans[i].end - base, 65_535)
+    })
+    and every i in spans.size..spans.size + tokens_per_mark { starts[i] == starts[spans.size] }
+}
+
+proof fn marks_are_right(marks: [u16], starts: [u16], spans: [Span], base: Int) {
+  require are_starts_of(starts, spans, base)
+  require marks.size == (spans.size + tokens_per_mark - 1) / tokens_per_mark + 1
+  require every number in 0..marks.size { marks[number] == starts[number * tokens_per_mark] }
+  claim are_marks_for(marks, spans, base)
+
+  prove every j in 0..spans.size + tokens_per_mark {
+    every i in 0..j { starts[i] <= starts[j] }
+  }
 }

@@ -86,6 +86,8 @@ pub inline fn Pairs.join(
   edit codes: Row,
   edit carry: u64,
 ) -> Joined {
+  claim if old carry == 0 { not has_bit(result.tails, 0) }
+
   var slots = look_up(@offsets, bytes[0])
   for k in 0..row_size { slots[k] = slots[k] +% bytes[1][k] }
 

@@ -121,6 +121,8 @@ pub data QuotingCarry { state: u64 = 0, is_open: u64 = 0, is_escaped: u64 = 0 }
 pub data Enclosed { bodies: u64, broken: u64 }
 
 pub inline fn Quoting.find(self, bytes: Row, seconds: Row, edit carry: QuotingCarry) -> Enclosed {
+  claim if old carry.is_open == 0 { not has_bit(result.bodies, 0) }
+
   escaped = escaped_lanes(@escape.find(bytes), edit carry.is_escaped)
   first_quotes = @quotes[0].find(bytes) & ~(escaped & @escapable[0])
   var line_ends = lanes_equal(bytes, '\n'), edges = first_quotes
@@ -179,4 +181,8 @@ inline fn escaped_lanes(escapes: u64, edit is_escaped: u64) -> u64 {
 }
 
 // Bit k of the result is set if an odd number of bits 0 to k are.
-inline fn odd_so_far(bits: u64) -> u64 { simd.clmul_ll([bits, 0], [u64.max_value(), 0])[0] }
+inline fn odd_so_far(bits: u64) -> u64 {
+  claim result ^ (result <<% 1) == bits
+
+  simd.clmul_ll([bits, 0], [u64.max_value(), 0])[0]
+}

@@ -1,6 +1,7 @@
 // A row is a vector of 64 bytes, and a mask has a bit for each of its lanes.
 
 import masks
+import cpu/simd512
 
 pub const row_size = 64
 
@@ -35,4 +36,96 @@ pub inline fn look_up(table: Row, indexes: Row) -> Row {
   row
 }
 
-pub inline fn lanes_equal(row: Row, value: u8) -> u64 { masks.bitmask_x64(k => row[k] == value) }
+pub inline fn lanes_equal(row: Row, value: u8) -> u64 {
+  claim every k in 0..row_size { has_bit(result, k) == (row[k] == value) }
+
+  masks.bitmask_x64(k => row[k] == value)
+}
+
+// Returns the numbers of the mask's lanes, in order. The rest of the row means nothing.
+pub inline fn list_lanes(mask: u64) -> Row {
+  claim every width in 0..=row_size {
+    every n in 0..count_ones(mask, width) { result[n] < width }
+  }
+
+  claim every n in 0..count_ones(mask, row_size) {
+    has_bit(mask, result[n]) and every earlier in 0..n { result[earlier] < result[n] }
+  }
+
+  listed = simd512.compress_u8x64(lane_numbers, mask)
+  prove every k in 0..row_size { lane_numbers[k] == k }
+  prove every k in 0..row_size {
+    if has_bit(mask, k) { listed[count_ones(mask, k)] == k }
+  }
+
+  prove every width in 0..=row_size { lists_lanes(listed, mask, width) } by {
+    lanes_are_listed(listed, mask, width)
+  }
+
+  listed
+}
+
+spec fn lists_lanes(listed: Row, mask: u64, width: Int) -> Bool {
+  require 0 <= width <= row_size
+
+  every n in 0..count_ones(mask, width) {
+    listed[n] < width
+      and has_bit(mask, listed[n])
+      and every earlier in 0..n { listed[earlier] < listed[n] }
+  }
+}
+
+proof fn lanes_are_listed(listed: Row, mask: u64, width: Int) {
+  require 0 <= width <= row_size
+  require every k in 0..row_size {
+    if has_bit(mask, k) { listed[count_ones(mask, k)] == k }
+  }
+
+  claim lists_lanes(listed, mask, width)
+
+  if width > 0 {
+    lanes_are_listed(listed, mask, width - 1)
+    one_more_lane(mask, width - 1)
+  }
+}
+
+pub proof fn one_more_lane(mask: u64, lane: Int) {
+  require 0 <= lane < row_size
+  claim count_ones(mask, lane + 1) == count_ones(mask, lane) + Int(has_bit(mask, lane))
+}
+
+pub proof fn ones_never_fall(mask: u64) {
+  claim every width in 0..=row_size {
+    every less in 0..=width { count_ones(mask, less) <= count_ones(mask, width) }
+  }
+}
+
+pub proof fn first_lane_comes_first(mask: u64) {
+  claim mask.count_ones() == count_ones(mask, row_size)
+  claim if has_bit(mask, 0) {
+    every width in 1..=row_size { count_ones(mask, width) > 0 }
+  }
+
+  one_more_lane(mask, 0)
+  ones_never_fall(mask)
+}
+
+pub proof fn ones_up_to(mask: u64, lane: Int) {
+  require 0 <= lane < row_size
+  claim mask.count_ones() - (mask >> lane >> 1).count_ones() == count_ones(mask, lane + 1)
+
+  ones_after(mask, lane, row_size)
+}
+
+proof fn ones_after(mask: u64, lane: Int, width: Int) {
+  require 0 <= lane < row_size, 0 <= width <= row_size
+  claim count_ones(mask >> lane >> 1, width) + count_ones(mask, lane + 1)
+    == count_ones(mask, min(lane + 1 + width, row_size))
+
+  if width > 0 {
+    ones_after(mask, lane, width - 1)
+    one_more_lane(mask >> lane >> 1, width - 1)
+    prove has_bit(mask >> lane >> 1, width - 1) == has_bit(mask, lane + width)
+    if lane + width < row_size { one_more_lane(mask, lane + width) }
+  }
+}

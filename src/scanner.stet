@@ -10,8 +10,8 @@ import ./short_keywords { ShortKeywords }
 import ./stretches { Plan, Stretch }
 import ./symbols { Symbols }
 import ./page { Draft, Page }
-import ./token { Tag, code_of, tag_of }
-import ./token_list { Tokens }
+import ./token { Tag, code_of, tag_of, unchecked_name }
+import ./token_list { Tokens, pages_cover }
 import ./windows { Windows }
 
 // What a token is, if it begins with a given byte and not with a symbol.
@@ -100,8 +100,11 @@ fn run_from(declared: Language, first: u8) -> Run {
 
 // Cuts any bytes into tokens. What the language doesn't allow becomes an error token.
 pub fn Tokenizer.tokenize(self, source: [u8]) -> Tokens {
+  claim never panics
+  claim terminates
+
+  // The claims on Tokens say that they cover their source, and that none is empty.
   claim result.source == source
-  tested claim result.covers_source()
 
   if source.size >= 4 * stretch_size { return @tokenize_in_stretches(source, stretch_size) }
   token_list.of_pages(source, @cut(source, 0, source.size).pages)
@@ -111,21 +114,22 @@ pub fn Tokenizer.tokenize(self, source: [u8]) -> Tokens {
 const stretch_size = 256 << 10
 
 fn Tokenizer.tokenize_in_stretches(self, source: [u8], size: Size) -> Tokens {
-  require size > 0
+  require 0 < size <= stretch_size
+  claim result.source == source
 
   plan = Plan { size, spaces: @spaces, lookahead: @lookahead }
-  token_list.of_pages(
-    source,
-    plan.cut_all(source, (text, start, limit) => @cut(text, start, limit)),
-  )
+  token_list.of_pages(source, plan.cut_all(source, self))
 }
 
 // Starting the windows doesn't pay for less than this.
 const few_bytes = 6
 
 // Returns the tokens that begin from `first` up to `limit`.
-simd fn Tokenizer.cut(self, source: [u8], first: Size, limit: Size) -> Stretch {
+internal simd fn Tokenizer.cut(self, source: [u8], first: Size, limit: Size) -> Stretch {
   require limit <= source.size
+  claim never panics
+  claim terminates
+  claim result.start == first and limit <= result.end <= max(first, source.size)
 
   for ahead in 0..min(prefetch_distance, limit - first) by row_size {
     source.prefetch(first + ahead)
@@ -133,9 +137,17 @@ simd fn Tokenizer.cut(self, source: [u8], first: Size, limit: Size) -> Stretch {
 
   var pages = List<Page>(), draft = Draft {}, at = first
   while at < limit {
+    invariant first <= at <= max(first, source.size) and pages_cover(pages, first, at)
+    decreases limit - at
+
+    spec base = at
     draft.begin(at)
     stop = min(limit, draft.reach())
     while at < stop and not draft.is_full() {
+      invariant draft.base == base and base <= at <= source.size and draft.covers(at)
+      invariant draft.code_at(draft.count - 1) != unchecked_name
+      decreases stop - at
+
       start = if stop - at < few_bytes {
         at
       } else {
@@ -143,7 +155,7 @@ simd fn Tokenizer.cut(self, source: [u8], first: Size, limit: Size) -> Stretch {
       }
 
       (tag, end) = @token_at(source, start)
-      draft.push(code_of(tag), start)
+      draft.push(code_of(tag), start, proof_only(end))
       at = end
     }
 
@@ -151,12 +163,13 @@ simd fn Tokenizer.cut(self, source: [u8], first: Size, limit: Size) -> Stretch {
     pages.push(draft.pack(at, start => @token_at(source, start).0))
   }
 
-  Stretch { start: first, end: at, pages }
+  Stretch(first, at, pages)
 }
 
 // Returns the tag and the end of the token that begins at `start`.
 inline fn Tokenizer.token_at(self, source: [u8], start: Size) -> (Tag, Size) {
   require start < source.size
+  claim never panics
   claim start < result.1 <= source.size
 
   if @symbols.longest(source[start..]) is some(symbol) {

@@ -2,10 +2,9 @@
 
 import lanes
 import masks
-import cpu/simd512
 import ./keywords { Keywords }
 import ./page { Draft, max_tokens }
-import ./rows { lane_numbers, lanes_equal, row_size }
+import ./rows { Row, lanes_equal, row_size }
 import ./token { Code, code_of, max_declarations, tag_of, unchecked_name }
 
 const key_size = 8
@@ -62,6 +61,11 @@ const batch_size = 256
 // Finds the keywords among the draft's unchecked names. The last token can't be such a name.
 pub simd fn ShortKeywords.check_names(self, edit draft: Draft, source: [u8], all: Keywords) {
   require draft.count <= max_tokens, draft.base <= source.size
+  proved require draft.covers(source.size) and draft.code_at(draft.count - 1) != unchecked_name
+  claim never panics
+  claim draft.base == old draft.base
+    and draft.count == old draft.count
+    and draft.starts == old draft.starts
 
   text = source[draft.base..]
   longest = u16.of(@longest) else u16.max_value()
@@ -71,22 +75,50 @@ pub simd fn ShortKeywords.check_names(self, edit draft: Draft, source: [u8], all
   for k in 0..batch_size { draft.codes[draft.count + k] = name_code }
 
   for first in 0..draft.count by batch_size {
+    invariant every i in max(draft.count - 1, 0)..draft.count + batch_size {
+      draft.codes[i] != unchecked_name
+    }
+
     var count: Size = 0
     for row in 0..batch_size / row_size {
+      invariant count <= row * row_size
+      invariant every n in 0..count { first + listed[n] < draft.count - 1 }
+
       at = first + row * row_size
       unchecked = lanes_equal(rows.load(draft.codes, at), unchecked_name)
         & masks.bitmask_x64(k => draft.starts[at + k + 1] -% draft.starts[at + k] <= longest)
-      var places = lane_numbers
-      for k in 0..row_size { places[k] |= u8(row * row_size) }
-      lanes.store(edit listed, count, simd512.compress_u8x64(places, unchecked))
+      prove every k in 0..row_size {
+        if has_bit(unchecked, k) { at + k < draft.count - 1 }
+      }
+
+      lanes.store(edit listed, count, places_of(unchecked, row))
       count += unchecked.count_ones()
     }
 
     for place in listed[..count] {
+      invariant every i in max(draft.count - 1, 0)..draft.count + batch_size {
+        draft.codes[i] != unchecked_name
+      }
+
       index = first + place
       draft.codes[index] = @code_for(text, draft.starts[index], draft.starts[index + 1], all)
     }
   }
+}
+
+// Returns the places in a batch of the mask's lanes.
+inline fn places_of(mask: u64, row: Size) -> Row {
+  require row < batch_size / row_size
+  claim every n in 0..mask.count_ones() { has_bit(mask, result[n] - row * row_size) }
+
+  listed = rows.list_lanes(mask)
+  var places = [u8(0); row_size]
+  for k in 0..row_size { places[k] = listed[k] +% u8(row * row_size) }
+  prove every n in 0..count_ones(mask, row_size) {
+    listed[n] < row_size and places[n] == listed[n] + row * row_size
+  }
+
+  places
 }
 
 inline fn ShortKeywords.code_for(self, text: [u8], start: Size, end: Size, all: Keywords) -> Code {

@@ -4,29 +4,52 @@
 import parallel
 import ./class { ClassTable }
 import ./page { Page }
+import ./scanner as scanning { Tokenizer }
+import ./token_list { pages_cover }
 
 // The tokens from `start` up to `end`, if a token does begin at `start`.
-pub data Stretch { start: Size, end: Size, pages: List<Page> }
+pub type Stretch {
+  pub readonly start: Size,
+  pub readonly end: Size,
+  pub readonly pages: List<Page>,
+}
+  claim @start <= @end and pages_cover(@pages, @start, @end)
+
+pub inline fn Stretch.new(start: Size, end: Size, take pages: List<Page>) -> Stretch {
+  proved require start <= end and pages_cover(pages, start, end)
+
+  Stretch { start, end, pages }
+}
 
 // `size` is roughly how long a stretch is. Where a token ends never depends on a byte that's more
 // than `lookahead` after it.
 pub data Plan { size: Size where it > 0, spaces: ClassTable, lookahead: Size }
 
-// `cut(text, start, limit)` has to give the tokens that begin from `start` up to `limit`.
-pub fn Plan.cut_all(self, source: [u8], cut: pure fn([u8], Size, Size) -> Stretch) -> List<Page> {
+pub fn Plan.cut_all(self, source: [u8], scanner: Tokenizer) -> List<Page> {
+  claim never panics
+  claim terminates
+  claim pages_cover(result, 0, source.size)
+
   bounds = @guess_bounds(source)
   var guessed =
-    parallel.filled_by(bounds.size - 1, k => @attempt(source, bounds[k], bounds[k + 1], cut))
+    parallel.filled_by(bounds.size - 1, k => @attempt(source, bounds[k], bounds[k + 1], scanner))
 
   // If a guess fell inside a token, such as a multiline string, the stretch before it has most
   // likely found that token's end.
   var corrected = parallel.filled_by(guessed.size, k => {
     start = (try (try guessed.get(k - 1))).end
-    if start == bounds[k] { none } else { @attempt(source, start, bounds[k + 1], cut) }
+    if start == bounds[k] { none } else { @attempt(source, start, bounds[k + 1], scanner) }
   })
 
   var pages = List<Page>(), at: Size = 0
   for k in 0..guessed.size {
+    invariant guessed.size == bounds.size - 1 and corrected.size == guessed.size
+    invariant bounds[k] <= at <= source.size and pages_cover(pages, 0, at)
+    invariant every n in k..guessed.size {
+      ends_between(guessed[n], bounds[n + 1], source.size)
+        and ends_between(corrected[n], bounds[n + 1], source.size)
+    }
+
     ready = if guessed[k]?.start == at {
       guessed[k].take()
     } else if corrected[k]?.start == at {
@@ -35,7 +58,8 @@ pub fn Plan.cut_all(self, source: [u8], cut: pure fn([u8], Size, Size) -> Stretc
       none
     }
 
-    stretch = ready else cut(source, at, bounds[k + 1])
+    stretch = ready else scanner.cut(source, at, bounds[k + 1])
+    proof pages_join(pages, stretch.pages, at, stretch.end)
     at = stretch.end
     pages.append(take stretch.pages)
   }
@@ -43,8 +67,20 @@ pub fn Plan.cut_all(self, source: [u8], cut: pure fn([u8], Size, Size) -> Stretc
   pages
 }
 
+spec fn ends_between(stretch: Stretch?, low: Int, high: Int) -> Bool {
+  if stretch is some(found) { low <= found.end <= high }
+}
+
+proof fn pages_join(first: [Page], second: [Page], middle: Int, end: Int) {
+  require middle <= end, pages_cover(first, 0, middle), pages_cover(second, middle, end)
+  claim pages_cover(first + second, 0, end)
+}
+
 // Returns 0, some places where a token probably begins, and the source's size.
 fn Plan.guess_bounds(self, source: [u8]) -> List<Size> {
+  claim result.size >= 2 and result[0] == 0 and result[result.size - 1] == source.size
+  claim every bound in result { bound <= source.size }
+
   var bounds: List<Size> = [0]
   for number in 1..source.size / @size {
     piece = source.chunk(number, @size)
@@ -59,13 +95,12 @@ fn Plan.guess_bounds(self, source: [u8]) -> List<Size> {
 
 // Gives up on a token that goes far past the limit. Otherwise every guess inside one huge comment
 // could read on to its end, which would take quadratic time.
-fn Plan.attempt(
-  self,
-  source: [u8],
-  start: Size,
-  limit: Size,
-  cut: pure fn([u8], Size, Size) -> Stretch,
-) -> Stretch? {
-  stretch = cut(source.first_items(limit + @size + @lookahead), start, limit)
+fn Plan.attempt(self, source: [u8], start: Size, limit: Size, scanner: Tokenizer) -> Stretch? {
+  require limit <= source.size
+  claim never panics
+  claim terminates
+  claim ends_between(result, limit, max(start, source.size))
+
+  stretch = scanner.cut(source.first_items(limit + @size + @lookahead), start, limit)
   if stretch.end <= limit + @size { stretch } else { none }
 }

@@ -26,11 +26,27 @@ pub type Kind =
 // `text` is the source's bytes from `start` up to `end`.
 pub data Token { kind: Kind, start: Size, end: Size, text: [u8] }
 
+// What proofs know of a token, however it's stored.
+pub spec data Span { kind: Kind, start: Int, end: Int }
+
+// The spans follow each other from `start` to `end`, and none is empty.
+pub spec fn cover(spans: [Span], start: Int, end: Int) -> Bool {
+  end_of_first(spans, spans.size, start) == end and every i in 0..spans.size {
+    spans[i].start == end_of_first(spans, i, start)
+      and start <= spans[i].start < spans[i].end <= end
+  }
+}
+
+pub spec fn end_of_first(spans: [Span], count: Int, start: Int) -> Int {
+  if 0 < count <= spans.size { spans[count - 1].end } else { start }
+}
+
 // Says whether a parser would pass over the token.
 pub fn Token.is_trivia(self) -> Bool { @kind is :space | :comment(_) }
 
 // A Kind in 16 bits: the low three say which case it is, and the rest are what the case holds.
-pub type Tag = u16
+// A name holds nothing, so no tag has the code `unchecked_name`.
+pub type Tag = u16 where it != 9
 
 pub fn tag_of(kind: Kind) -> Tag {
   claim kind_of(result) == kind
@@ -47,7 +63,7 @@ pub fn tag_of(kind: Kind) -> Tag {
   }
 }
 
-pub fn kind_of(tag: Tag) -> Kind {
+pub fn kind_of(tag: u16) -> Kind {
   match tag % 8 {
     0 => :space
     1 => :name
@@ -77,6 +93,8 @@ pub const unchecked_name: Code = 3
 const first_codes: [u16; 9] = [1, 2, 4, 5, 93, 221, 245, 253, 256]
 
 pub inline fn code_of(tag: Tag) -> Code {
+  claim result != unchecked_name
+
   code = Int(first_codes[tag % 8]) + tag / 8
   if code < first_codes[tag % 8 + 1] { u8(code) } else { no_code }
 }

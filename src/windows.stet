@@ -6,10 +6,13 @@ import masks
 import cpu/simd512
 import ./byte_table { ByteTable, Classified, Role, has_role }
 import ./language { Language }
-import ./page { Draft, tokens_per_page }
+import ./page { Draft, max_tokens, tokens_per_page }
 import ./pairs { LongSymbol, Pairs }
 import ./quoting { Quoting, QuotingCarry }
-import ./rows { Row, lane_numbers, lanes_equal, prefetch_distance, row_size }
+import ./rows {
+  Row, first_lane_comes_first, ones_never_fall, ones_up_to, lanes_equal, prefetch_distance,
+  row_size,
+}
 import ./token { Code, code_of, no_code, tag_of, unchecked_name }
 
 // An operator that begins in a row's last lane may need two more bytes.
@@ -85,10 +88,27 @@ pub simd fn Windows.cut_until_doubt(
   stop: Size,
 ) -> Size {
   require draft.base <= from < stop <= source.size, stop <= draft.reach(), not draft.is_full()
+  proved require draft.covers(from)
+  claim never panics
+  claim terminates
+  claim draft.base == old draft.base and draft.count < max_tokens
+  claim from <= result < stop and draft.covers(result)
 
   var count = draft.count, earlier_count = draft.count
   var at = from, carry = Carry {}, padded = [u8(0); window_size]
   loop {
+    invariant from <= at < stop and old draft.count <= count < tokens_per_page
+    invariant draft.base == old draft.base and draft.count == old draft.count
+    invariant are_rising(draft.starts, count, at - draft.base)
+    invariant draft.count == 0 or draft.starts[0] == 0
+    invariant if at == from {
+      count == draft.count and carry == Carry {}
+    } else {
+      count > draft.count and draft.start_of(draft.count) == from
+    }
+
+    decreases stop - at
+
     window = if at + window_size <= source.size {
       source[at..at + window_size]
     } else {
@@ -99,12 +119,17 @@ pub simd fn Windows.cut_until_doubt(
     source.prefetch(at + prefetch_distance)
     cuts = @cut(window, edit carry)
     write_tokens(edit draft, count, cuts, u16(at - draft.base))
+    proof first_lane_comes_first(cuts.starts)
     total = count + cuts.starts.count_ones()
     if cuts.doubtful != 0
         or total == earlier_count
         or at + row_size >= stop
         or total >= tokens_per_page {
       last_lane = min(masks.first_set_bit(cuts.doubtful), min(stop - at, row_size) - 1)
+      proof ones_up_to(cuts.starts, last_lane)
+      spec kept = count + count_ones(cuts.starts, last_lane + 1)
+      prove are_rising(draft.starts, kept, at - draft.base + last_lane + 1)
+      prove kept > draft.count and draft.start_of(draft.count) == from
       draft.count = total - (cuts.starts >> last_lane >> 1).count_ones() - 1
       return draft.base + draft.starts[draft.count]
     }
@@ -114,16 +139,36 @@ pub simd fn Windows.cut_until_doubt(
   }
 }
 
+// The first `count` starts are in order, with no two alike, and are all below `limit`.
+spec fn are_rising(starts: [u16], count: Int, limit: Int) -> Bool {
+  count <= starts.size and every j in 0..count {
+    starts[j] < limit and every i in 0..j { starts[i] < starts[j] }
+  }
+}
+
 // Writes a window's tokens from `index` on. It writes whole rows, whose other lanes mean nothing.
 inline fn write_tokens(edit draft: Draft, index: Size, cuts: Cuts, offset: u16) {
   require index < tokens_per_page, offset <= u16.max_value() - 255
+  proved require are_rising(draft.starts, index, offset)
+  claim draft.base == old draft.base and draft.count == old draft.count
+  claim every i in 0..index { draft.starts[i] == (old draft.starts)[i] }
+  claim if has_bit(cuts.starts, 0) { draft.starts[index] == offset }
+  claim every width in 0..=row_size {
+    are_rising(draft.starts, index + count_ones(cuts.starts, width), offset + width)
+  }
 
   lanes.store(edit draft.codes, index, simd512.compress_u8x64(cuts.codes, cuts.starts))
-  starts = simd512.compress_u8x64(lane_numbers, cuts.starts)
+  starts = rows.list_lanes(cuts.starts)
   for k in 0..32 { draft.starts[index + k] = offset + starts[k] }
   if cuts.starts.count_ones() > 32 {
     for k in 0..32 { draft.starts[index + 32 + k] = offset + starts[32 + k] }
   }
+
+  prove every i in index..index + count_ones(cuts.starts, row_size) {
+    draft.starts[i] == offset + starts[i - index]
+  }
+
+  proof ones_never_fall(cuts.starts)
 }
 
 // What one window passes to the next. Most fields are 1 if its last byte was of that sort.
@@ -142,6 +187,8 @@ data Cuts { starts: u64, codes: Row, doubtful: u64 }
 
 inline fn Windows.cut(self, window: [u8], edit carry: Carry) -> Cuts {
   require window.size == window_size
+  claim never panics
+  claim if old carry == Carry {} { has_bit(result.starts, 0) }
 
   bytes = rows.load(window, 0)
   seconds = rows.load(window, 1)
@@ -172,6 +219,9 @@ inline fn Windows.cut(self, window: [u8], edit carry: Carry) -> Cuts {
 data Words { tails: u64, tangled: u64 }
 
 inline fn find_words(classified: Classified, seconds: Row, edit carry: Carry) -> Words {
+  claim carry.operator_tails == old carry.operator_tails and carry.space == old carry.space
+  claim if old carry.name == 0 and old carry.number == 0 { not has_bit(result.tails, 0) }
+
   names = runs_after(classified.lanes(:name_start), classified.lanes(:name_rest), edit carry.name)
 
   before_digit = masks.bitmask_x64(k => seconds[k] -% '0' < 10)
