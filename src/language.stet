@@ -56,7 +56,22 @@ pub fn CommentStyle.open(self) -> Str {
 
 // The operators, and the openers of strings and comments.
 pub fn Language.symbols(self) -> List<Text> {
+  claim result.size == @symbol_count()
+  claim every number in 0..result.size { result[number].bytes == @symbol(number) }
+
   @operators + @strings.map(style => style.open) + @comments.map(style => copy style.open())
+}
+
+pub spec fn Language.symbol_count(self) -> Int { @operators.size + @strings.size + @comments.size }
+
+pub spec fn Language.symbol(self, number: Int) -> [u8] {
+  string = number - @operators.size
+  if @operators.get(number) is some(operator) { return operator.bytes }
+  if @strings.get(string) is some(style) { return style.open.bytes }
+  match @comments.get(string - @strings.size) {
+    some(:line(open)) | some(:block(open, _)) => open.bytes
+    none => []
+  }
 }
 
 pub type LanguageError =
@@ -87,10 +102,92 @@ pub LanguageError is Shown {
   }
 }
 
+// The declarations that are accepted. NOTES.md has the same list in words.
+pub spec fn Language.is_valid(self) -> Bool {
+  opaque
+  (every byte: u8 { not @is_ambiguous_start(byte) })
+    and @fits()
+    and are_distinct(@keywords)
+    and (every keyword in @keywords { is_spelled_by(keyword.bytes, @name_start, @name_rest) })
+    and (every number in 0..@symbol_count() {
+      @allows_symbol(@symbol(number))
+        and every earlier in 0..number { @symbol(earlier) != @symbol(number) }
+    })
+    and (every style in @strings { style.close.size > 0 and not style.never_closes() })
+    and every style in @comments { style is not :block(_, "") }
+}
+
+pub spec fn Language.is_ambiguous_start(self, byte: u8) -> Bool {
+  Int(@spaces.has(byte)) + Int(@name_start.has(byte)) + Int(@number_start.has(byte)) > 1
+}
+
+pub spec fn Language.fits(self) -> Bool {
+  max(max(@keywords.size, @operators.size), max(@strings.size, @comments.size)) <= max_declarations
+}
+
+pub spec fn are_distinct(spellings: [Text]) -> Bool {
+  every j in 0..spellings.size {
+    every i in 0..j { spellings[i] != spellings[j] }
+  }
+}
+
+pub spec fn is_spelled_by(text: [u8], start: Class, rest: Class) -> Bool {
+  text.size > 0 and start.has(text[0]) and every i in 1..text.size { rest.has(text[i]) }
+}
+
+pub spec fn Language.allows_symbol(self, symbol: [u8]) -> Bool {
+  symbol.size > 0 and not @spaces.has(symbol[0]) and not @is_name_or_number(symbol)
+}
+
+spec fn Language.is_name_or_number(self, text: [u8]) -> Bool {
+  is_spelled_by(text, @name_start, @name_rest) or is_spelled_by(text, @number_start, @number_rest)
+}
+
+pub spec fn StringStyle.never_closes(self) -> Bool {
+  (@escape is :prefix(byte) and @close.bytes.first() == byte)
+    or (not @is_multiline and any byte in @close.bytes { byte is '\r' | '\n' })
+}
+
+// Says whether the language has the fault that a refusal names.
+pub spec fn Language.has_fault(self, refusal: LanguageError) -> Bool {
+  match refusal {
+    :ambiguous_start(byte) => @is_ambiguous_start(byte)
+    :too_many_declarations => not @fits()
+    :keyword_is_not_name(text) =>
+      @keywords.has(text) and not is_spelled_by(text.bytes, @name_start, @name_rest)
+    :empty_symbol => @has_symbol([])
+      or (any style in @strings { style.close.size == 0 })
+      or any style in @comments { style is :block(_, "") }
+    :declared_twice(text) => is_repeated(@keywords, text) or any j in 0..@symbol_count() {
+      any i in 0..j { @symbol(i) == text.bytes and @symbol(j) == text.bytes }
+    }
+    :symbol_begins_with_space(text) =>
+      @has_symbol(text.bytes) and text.size > 0 and @spaces.has(text[0])
+    :symbol_is_name_or_number(text) => @has_symbol(text.bytes) and @is_name_or_number(text.bytes)
+    :never_closes(open) => any style in @strings { style.open == open and style.never_closes() }
+  }
+}
+
+spec fn Language.has_symbol(self, text: [u8]) -> Bool {
+  any number in 0..@symbol_count() { @symbol(number) == text }
+}
+
+spec fn is_repeated(spellings: [Text], text: Text) -> Bool {
+  any j in 0..spellings.size {
+    any i in 0..j { spellings[i] == text and spellings[j] == text }
+  }
+}
+
 // Fails if the language could be read in two ways, or declares something that could never be found.
 pub fn check(language: Language) fails LanguageError {
+  claim succeeds == language.is_valid()
+  claim if fails refusal { language.has_fault(refusal) }
+
+  proof unfold language.is_valid()
   starts = [language.spaces, language.name_start, language.number_start]
   for value in 0..256 {
+    invariant every done: u8 { done >= value or not language.is_ambiguous_start(done) }
+
     byte = u8(value)
     if starts.count(start => start.has(byte)) > 1 { fail :ambiguous_start(byte) }
   }
@@ -118,6 +215,11 @@ pub fn check(language: Language) fails LanguageError {
 }
 
 fn check_closer(style: StringStyle) fails LanguageError {
+  claim succeeds == (style.close.size > 0 and not style.never_closes())
+  claim if fails refusal {
+    refusal == if style.close.size == 0 { :empty_symbol } else { :never_closes(style.open) }
+  }
+
   if style.close.is_empty() { fail :empty_symbol }
 
   has_line_break = style.close.has('\n') or style.close.has('\r')
@@ -127,8 +229,16 @@ fn check_closer(style: StringStyle) fails LanguageError {
 }
 
 fn check_unique(spellings: [Text]) fails LanguageError {
+  claim succeeds == are_distinct(spellings)
+  claim if fails refusal {
+    refusal is :declared_twice(text) and is_repeated(spellings, text)
+  }
+
   var seen = Set<Text>()
-  for spelling in spellings {
+  for done, spelling in spellings {
+    invariant are_distinct(spellings[..done]) and seen.size <= done
+    invariant every text: Text { seen.has(text) == spellings[..done].has(text) }
+
     if seen.has(spelling) { fail :declared_twice(spelling) }
     seen.add(spelling)
   }
@@ -146,5 +256,7 @@ fn check_symbol(language: Language, symbol: Str) fails LanguageError {
 }
 
 fn is_run(text: [u8], start: Class, rest: Class) -> Bool {
+  claim result == is_spelled_by(text, start, rest)
+
   text.size > 0 and start.has(text[0]) and text[1..].all(byte => rest.has(byte))
 }

@@ -36,6 +36,9 @@ pub type Tokenizer {
 
 // Builds the tables. Do it once, and use the Tokenizer for every source.
 pub fn Tokenizer.new(declared: Language) -> Tokenizer fails LanguageError {
+  claim succeeds == declared.is_valid()
+  claim if fails refusal { declared.has_fault(refusal) }
+
   language.check(declared)
 
   var runs = [Run.unexpected; 256]
