@@ -52,8 +52,12 @@ pub type ClassTable { ascii: [u8; 16], non_ascii: [u8; 16] }
 
 const bit_for_high_nibble: [u8; 16] = [1, 2, 4, 8, 16, 32, 64, 128, 1, 2, 4, 8, 16, 32, 64, 128]
 
+pub spec fn ClassTable.is_for(self, class: Class) -> Bool {
+  every byte: u8 { @has(byte) == class.has(byte) }
+}
+
 pub fn ClassTable.new(class: Class) -> ClassTable {
-  claim every byte: u8 { result.has(byte) == class.has(byte) }
+  claim result.is_for(class)
 
   var table = ClassTable { ascii: [0; 16], non_ascii: [0; 16] }
   for value in 0..256 {

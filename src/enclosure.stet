@@ -2,7 +2,8 @@
 
 import ./class { Class, ClassTable }
 import ./language { CommentStyle, Escape, StringStyle }
-import ./token { DeclarationIndex, Tag, tag_of }
+import ./rules { Ending, byte_at, enclosed_end, is_line_break, is_spelled_at }
+import ./token { DeclarationIndex, Kind, Tag, kind_of, tag_of }
 
 pub type Enclosure {
   // This is empty for a line comment, whose only stop is the line's end.
@@ -14,8 +15,44 @@ pub type Enclosure {
   closed_tag: Tag,
   unclosed_tag: Tag,
 }
+  claim every byte: u8 {
+    @stops.has(byte) == is_stop(@close, @escape, @is_multiline, byte)
+  }
+  claim @is_multiline or every byte in @close { byte != '\r' }
+
+spec fn is_stop(close: [u8], escape: Escape, is_multiline: Bool, byte: u8) -> Bool {
+  close.first() == byte or escape == :prefix(byte) or (byte == '\n' and not is_multiline)
+}
+
+spec fn Enclosure.has_form(self, close: [u8], escape: Escape, is_multiline: Bool) -> Bool {
+  @close == close and @escape == escape and @is_multiline == is_multiline
+}
+
+spec fn Enclosure.has_kinds(self, closed: Kind, unclosed: Kind) -> Bool {
+  kind_of(@closed_tag) == closed and kind_of(@unclosed_tag) == unclosed
+}
+
+pub spec fn Enclosure.is_for_string(self, style: StringStyle, kind: Kind) -> Bool {
+  @has_form(style.close.bytes, style.escape, style.is_multiline)
+    and @has_kinds(kind, :error(:unclosed_string))
+}
+
+pub spec fn Enclosure.is_for_comment(self, style: CommentStyle, kind: Kind) -> Bool {
+  match style {
+    :line(_) => @has_form([], :nothing, false) and @has_kinds(kind, kind)
+    :block(_, close) =>
+      @has_form(close.bytes, :nothing, true) and @has_kinds(kind, :error(:unclosed_comment))
+  }
+}
+
+spec fn Enclosure.ending(self, source: [u8], at: Int) -> Ending {
+  enclosed_end(@close, @escape, @is_multiline, source, at)
+}
 
 pub fn of_string(style: StringStyle, index: DeclarationIndex) -> Enclosure {
+  proved require not style.never_closes()
+  claim result.is_for_string(style, :string(index))
+
   Enclosure {
     close: copy style.close.bytes,
     escape: style.escape,
@@ -27,6 +64,8 @@ pub fn of_string(style: StringStyle, index: DeclarationIndex) -> Enclosure {
 }
 
 pub fn of_comment(style: CommentStyle, index: DeclarationIndex) -> Enclosure {
+  claim result.is_for_comment(style, :comment(index))
+
   tag = tag_of(:comment(index))
   (close, is_multiline, unclosed_tag) = match style {
     :line(_) => ("", false, tag)
@@ -44,6 +83,10 @@ pub fn of_comment(style: CommentStyle, index: DeclarationIndex) -> Enclosure {
 }
 
 fn stops(close: [u8], escape: Escape, is_multiline: Bool) -> ClassTable {
+  claim every byte: u8 {
+    result.has(byte) == is_stop(close, escape, is_multiline, byte)
+  }
+
   var bytes = copy close.first_items(1)
   if escape is :prefix(byte) { bytes.push(byte) }
   if not is_multiline { bytes.push('\n') }
@@ -54,12 +97,18 @@ fn stops(close: [u8], escape: Escape, is_multiline: Bool) -> ClassTable {
 pub inline fn Enclosure.finish(self, source: [u8], body: Size) -> (Tag, Size) {
   require body <= source.size
   claim body <= result.1 <= source.size
+  claim result.1 == @ending(source, body).end
+  claim result.0 == if @ending(source, body).is_closed { @closed_tag } else { @unclosed_tag }
 
   var at = body
   loop {
+    invariant body <= at <= source.size
+    invariant @ending(source, body) == @ending(source, @before_break(source, body, at))
     decreases source.size - at
 
+    spec from = at
     at = @stops.find(source, at)
+    proof passes_over_others(self, source, body, from, at)
     if at == source.size { return (@unclosed_tag, at) }
 
     if @ends_line(source[at]) {
@@ -82,3 +131,18 @@ pub inline fn Enclosure.finish(self, source: [u8], body: Size) -> (Tag, Size) {
 }
 
 inline fn Enclosure.ends_line(self, byte: u8) -> Bool { byte == '\n' and not @is_multiline }
+
+// The code only looks for an LF, so it may have stepped over the CR at which the rules stop.
+spec fn Enclosure.before_break(self, source: [u8], body: Int, at: Int) -> Int {
+  is_inside = byte_at(source, at - 1) == '\r' and byte_at(source, at) == '\n'
+  if is_inside and at > body and not @is_multiline { at - 1 } else { at }
+}
+
+proof fn passes_over_others(enclosed: Enclosure, source: [u8], body: Int, from: Int, to: Int) {
+  require 0 <= body <= from <= to <= source.size
+  require every at in from..to { not enclosed.stops.has(source[at]) }
+  claim enclosed.ending(source, enclosed.before_break(source, body, from))
+    == enclosed.ending(source, enclosed.before_break(source, body, to))
+
+  if from < to { passes_over_others(enclosed, source, body, from, to - 1) }
+}

@@ -6,11 +6,12 @@ import ./enclosure { Enclosure }
 import ./keywords { Keywords }
 import ./language { Language, LanguageError }
 import ./rows { prefetch_distance, row_size }
+import ./rules { end_at, is_spelled_at, kind_at, may_begin_token, run_end, symbol_at, symbol_kind }
 import ./short_keywords { ShortKeywords }
 import ./stretches { Plan, Stretch }
-import ./symbols { Symbols }
+import ./symbols { Symbol, Symbols }
 import ./page { Draft, Page }
-import ./token { Tag, code_of, tag_of, unchecked_name }
+import ./token { Tag, code_of, kind_of, tag_of, unchecked_name }
 import ./token_list { Tokens, pages_cover }
 import ./windows { Windows }
 
@@ -32,20 +33,51 @@ pub type Tokenizer {
   short_keywords: ShortKeywords,
   symbols: Symbols<Meaning>,
   lookahead: Size,
+  pub readonly declared: ProofOnly<Language>,
+}
+  // Each table is built from the right part of the declaration.
+  claim @declared.is_valid()
+  claim every byte: u8 { @runs[byte] == run_from(@declared, byte) }
+  claim @spaces.is_for(@declared.spaces) and @name_rest.is_for(@declared.name_rest)
+  claim @number_rest.is_for(@declared.number_rest)
+  claim @number_joiners.is_for(@declared.number_joiners)
+  claim @exponent_marks.is_for(@declared.exponent_marks)
+  claim every byte: u8 { @token_starts.has(byte) == may_begin_token(@declared, byte) }
+  claim @keywords.is_for(@declared.keywords)
+  claim are_first_symbols(@symbols, @declared, @declared.symbol_count())
+
+// The table has the first `count` symbols that were declared, and none that wasn't.
+spec fn are_first_symbols(symbols: Symbols<Meaning>, declared: Language, count: Int) -> Bool {
+  (every number in 0..count { symbols.has(declared.symbol(number)) }) and every first: u8 {
+    every symbol in symbols.beginning_with(first) {
+      any number in 0..count { is_symbol(symbol.spelling, symbol.meaning, declared, number) }
+    }
+  }
+}
+
+spec fn is_symbol(spelling: [u8], meaning: Meaning, declared: Language, number: Int) -> Bool {
+  opaque
+  kind = symbol_kind(declared, number)
+  string = number - declared.operators.size
+  spelling == declared.symbol(number) and match meaning {
+    :operator(tag) => string < 0 and kind_of(tag) == kind
+    :opener(enclosed) => (declared.strings.get(string) is some(style)
+        and enclosed.is_for_string(style, kind))
+      or (declared.comments.get(string - declared.strings.size) is some(style)
+        and enclosed.is_for_comment(style, kind))
+  }
 }
 
 // Builds the tables. Do it once, and use the Tokenizer for every source.
 pub fn Tokenizer.new(declared: Language) -> Tokenizer fails LanguageError {
   claim succeeds == declared.is_valid()
+  claim if succeeds { identical(result.declared, declared) }
   claim if fails refusal { declared.has_fault(refusal) }
 
   language.check(declared)
 
   var runs = [Run.unexpected; 256]
   for byte, edit run in runs { run = run_from(declared, u8(byte)) }
-
-  symbol_starts = Class.of(declared.symbols().map(symbol => symbol[0]))
-  run_starts = declared.spaces.plus(declared.name_start).plus(declared.number_start)
 
   Tokenizer {
     windows: Windows(declared),
@@ -55,31 +87,54 @@ pub fn Tokenizer.new(declared: Language) -> Tokenizer fails LanguageError {
     number_rest: ClassTable(declared.number_rest),
     number_joiners: ClassTable(declared.number_joiners),
     exponent_marks: ClassTable(declared.exponent_marks),
-    token_starts: ClassTable(run_starts.plus(symbol_starts)),
+    token_starts: ClassTable(token_starts_of(declared)),
     keywords: Keywords(declared.keywords),
     short_keywords: ShortKeywords(declared.keywords),
     symbols: symbols_of(declared),
     lookahead: lookahead_of(declared),
+    declared: proof_only(declared),
   }
 }
 
+fn token_starts_of(declared: Language) -> Class {
+  claim every byte: u8 { result.has(byte) == may_begin_token(declared, byte) }
+
+  firsts = declared.symbols().map(symbol => symbol[0])
+  prove every number in 0..declared.symbol_count() {
+    declared.symbol(number).first() == firsts[number]
+  }
+
+  declared.spaces.plus(declared.name_start).plus(declared.number_start).plus(Class.of(firsts))
+}
+
 fn symbols_of(declared: Language) -> Symbols<Meaning> {
-  claim every operator in declared.operators { result.has(operator.bytes) }
+  proved require declared.is_valid()
+  claim are_first_symbols(result, declared, declared.symbol_count())
 
+  proof unfold declared.is_valid()
   var symbols = Symbols<Meaning>.new()
-  for index, operator in declared.operators {
-    symbols.add(copy operator.bytes, :operator(tag_of(:operator(index))))
-  }
+  for number, spelling in declared.symbols() {
+    invariant are_first_symbols(symbols, declared, number)
 
-  for index, style in declared.strings {
-    symbols.add(copy style.open.bytes, :opener(enclosure.of_string(style, index)))
-  }
-
-  for index, style in declared.comments {
-    symbols.add(copy style.open().bytes, :opener(enclosure.of_comment(style, index)))
+    symbols.add(copy spelling.bytes, meaning_of(declared, number))
   }
 
   symbols
+}
+
+fn meaning_of(declared: Language, number: Size) -> Meaning {
+  proved require declared.is_valid() and number < declared.symbol_count()
+  claim is_symbol(declared.symbol(number), result, declared, number)
+
+  proof unfold declared.is_valid()
+  string = number - declared.operators.size
+  comment = string - declared.strings.size
+  if string < 0 { return :operator(tag_of(:operator(number))) }
+  if comment < 0 {
+    return :opener(enclosure.of_string(declared.strings[string], string))
+  }
+
+  :opener(enclosure.of_comment(declared.comments[comment], comment))
 }
 
 // Returns how many bytes after a token may be read to find its end. For a number that's two.
@@ -174,8 +229,12 @@ inline fn Tokenizer.token_at(self, source: [u8], start: Size) -> (Tag, Size) {
   require start < source.size
   claim never panics
   claim start < result.1 <= source.size
+  claim kind_of(result.0) == kind_at(@declared, source, start)
+  claim result.1 == end_at(@declared, source, start)
 
-  if @symbols.longest(source[start..]) is some(symbol) {
+  proof unfold kind_at(@declared, source, start)
+  proof unfold end_at(@declared, source, start)
+  if @symbol_from(source, start) is some(symbol) {
     symbol_end = start + symbol.spelling.size
     return match symbol.meaning {
       :operator(tag) => (tag, symbol_end)
@@ -194,13 +253,39 @@ inline fn Tokenizer.token_at(self, source: [u8], start: Size) -> (Tag, Size) {
   }
 }
 
+inline fn Tokenizer.symbol_from(self, source: [u8], start: Size) -> read Symbol<Meaning>? {
+  require start < source.size
+  claim match symbol_at(@declared, source, start) {
+    some(number) =>
+      result is some(found) and is_symbol(found.spelling, found.meaning, @declared, number)
+    none => result is none
+  }
+
+  proof unfold @declared.is_valid()
+  prove every number in 0..@declared.symbol_count() {
+    spelling = @declared.symbol(number)
+    @symbols.has(spelling)
+      and is_spelled_at(source, start, spelling) == source[start..].starts_with(spelling)
+  }
+
+  @symbols.longest(source[start..])
+}
+
 inline fn Tokenizer.number_end(self, source: [u8], start: Size) -> Size {
   require start < source.size
   claim start < result <= source.size
+  claim result == rules.number_end(@declared, source, start + 1)
 
   var end = start
   loop {
+    invariant start <= end < source.size
+    invariant rules.number_end(@declared, source, end + 1)
+      == rules.number_end(@declared, source, start + 1)
+
+    spec from = end + 1
     end = @number_rest.skip(source, end + 1)
+    proof rules.number_goes_on(@declared, source, from, end)
+    proof unfold rules.number_end(@declared, source, end)
     if end + 1 >= source.size or not source[end + 1].is_digit() { return end }
 
     is_exponent_sign = source[end] is '+' | '-' and @exponent_marks.has(source[end - 1])

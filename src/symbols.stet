@@ -12,12 +12,23 @@ pub spec fn Symbols.has(self, spelling: [u8]) -> Bool {
   spelling.size > 0 and any symbol in @by_first_byte[spelling[0]] { symbol.spelling == spelling }
 }
 
+pub spec fn Symbols.beginning_with(self, first: u8) -> [Symbol<Meaning>] { @by_first_byte[first] }
+
 pub fn Symbols.new() -> Symbols<Meaning> {
+  claim every first: u8 { result.beginning_with(first).size == 0 }
+
   Symbols { by_first_byte: List.filled_by(256, _ => List<Symbol<Meaning>>()) }
 }
 
 pub fn Symbols.add(edit self, take spelling: Spelling, take meaning: Meaning) {
   claim @has(old spelling)
+  claim every first: u8 {
+    every symbol in @beginning_with(first) {
+      (symbol.spelling == old spelling and identical(symbol.meaning, old meaning))
+        or any earlier in (old self).beginning_with(first) { identical(earlier, symbol) }
+    }
+  }
+
   claim every other: [u8] {
     if (old self).has(other) { @has(other) }
   }
@@ -30,6 +41,10 @@ pub fn Symbols.add(edit self, take spelling: Spelling, take meaning: Meaning) {
 pub inline fn Symbols.longest(self, text: [u8]) -> read Symbol<Meaning>? {
   require text.size > 0
   claim if result is some(found) { text.starts_with(found.spelling) and @has(found.spelling) }
+  claim if result is some(found) {
+    any symbol in @beginning_with(text[0]) { identical(symbol, found) }
+  }
+
   claim every spelling: [u8] {
     if @has(spelling) and text.starts_with(spelling) {
       result is some(found) and found.spelling.size >= spelling.size

@@ -1,0 +1,212 @@
+// What the tokens of a source are, in terms of the declaration alone. None of this runs. The claims
+// on the tokenizer say that it follows these rules, so they share no code with it.
+
+import ./class { Class }
+import ./language { Escape, Language }
+import ./token { DeclarationIndex, Kind, Span }
+
+// Says whether the span is the token that begins at its start.
+pub spec fn is_token(language: Language, source: [u8], span: Span) -> Bool {
+  span.kind == kind_at(language, source, span.start)
+    and span.end == end_at(language, source, span.start)
+}
+
+pub spec fn kind_at(language: Language, source: [u8], start: Int) -> Kind {
+  opaque
+  if symbol_at(language, source, start) is some(symbol) {
+    kind = symbol_kind(language, symbol)
+    is_closed = symbol_end(language, source, start, symbol).is_closed
+    return if is_closed {
+      kind
+    } else if kind is :string(_) {
+      :error(:unclosed_string)
+    } else {
+      :error(:unclosed_comment)
+    }
+  }
+
+  first = byte_at(source, start)
+  if language.spaces.has(first) { return :space }
+  if language.name_start.has(first) and 0 <= start < source.size {
+    return word_kind(
+      language.keywords,
+      source[start..run_end(language.name_rest, source, start + 1)],
+    )
+  }
+
+  if language.number_start.has(first) { :number } else { :error(:unexpected_bytes) }
+}
+
+pub spec fn end_at(language: Language, source: [u8], start: Int) -> Int {
+  opaque
+  if symbol_at(language, source, start) is some(symbol) {
+    return symbol_end(language, source, start, symbol).end
+  }
+
+  first = byte_at(source, start)
+  if language.spaces.has(first) { return run_end(language.spaces, source, start + 1) }
+  if language.name_start.has(first) { return run_end(language.name_rest, source, start + 1) }
+  if language.number_start.has(first) { return number_end(language, source, start + 1) }
+  unexpected_end(language, source, start + 1)
+}
+
+pub spec fn byte_at(source: [u8], at: Int) -> u8 {
+  if 0 <= at < source.size { source[at] } else { 0 }
+}
+
+pub spec fn is_spelled_at(source: [u8], at: Int, spelling: [u8]) -> Bool {
+  0 <= at and at + spelling.size <= source.size and source[at..at + spelling.size] == spelling
+}
+
+// The number of the longest symbol that's spelled at `start`.
+pub spec fn symbol_at(language: Language, source: [u8], start: Int) -> Int? {
+  longest_among(language, source, start, language.symbol_count())
+}
+
+pub spec fn longest_among(language: Language, source: [u8], start: Int, count: Int) -> Int? {
+  decreases max(count, 0)
+  claim if result is some(best) {
+    0 <= best < count and is_spelled_at(source, start, language.symbol(best))
+  }
+
+  claim every other in 0..count {
+    if is_spelled_at(source, start, language.symbol(other)) {
+      result is some(best) and language.symbol(other).size <= language.symbol(best).size
+    }
+  }
+
+  if count <= 0 { return none }
+  earlier = longest_among(language, source, start, count - 1)
+  last = language.symbol(count - 1)
+  if not is_spelled_at(source, start, last) { return earlier }
+  if earlier is some(best) and language.symbol(best).size >= last.size {
+    earlier
+  } else {
+    count - 1
+  }
+}
+
+pub spec fn symbol_kind(language: Language, symbol: Int) -> Kind {
+  string = symbol - language.operators.size
+  comment = string - language.strings.size
+  if string < 0 { return :operator(as_index(symbol)) }
+  if comment < 0 { :string(as_index(string)) } else { :comment(as_index(comment)) }
+}
+
+// No language that's accepted has an index out of this range.
+spec fn as_index(index: Int) -> DeclarationIndex {
+  if 0 <= index < token.max_declarations { index } else { 0 }
+}
+
+// The kind of a whole name.
+pub spec fn word_kind(keywords: [Text], word: [u8]) -> Kind {
+  index = keywords.find_where(keyword => keyword.bytes == word) else return :name
+  :keyword(as_index(index))
+}
+
+pub spec fn run_end(class: Class, source: [u8], at: Int) -> Int {
+  decreases max(source.size - at, 0)
+  claim at <= result <= max(at, source.size)
+  claim every i in at..result { class.has(byte_at(source, i)) }
+  claim result >= source.size or not class.has(byte_at(source, result))
+
+  if at < source.size and class.has(byte_at(source, at)) {
+    run_end(class, source, at + 1)
+  } else {
+    at
+  }
+}
+
+pub spec fn number_end(language: Language, source: [u8], at: Int) -> Int {
+  decreases max(source.size - at, 0)
+  claim at <= result
+
+  if at >= source.size { return at }
+  if language.number_rest.has(byte_at(source, at)) { return number_end(language, source, at + 1) }
+  if joins_number(language, source, at) { number_end(language, source, at + 2) } else { at }
+}
+
+// Says whether a joiner or an exponent's sign is at `at`, with a digit after it.
+pub spec fn joins_number(language: Language, source: [u8], at: Int) -> Bool {
+  byte = byte_at(source, at)
+  is_sign = byte is '+' | '-' and language.exponent_marks.has(byte_at(source, at - 1))
+  (is_sign or language.number_joiners.has(byte)) and '0' <= byte_at(source, at + 1) <= '9'
+}
+
+pub spec fn unexpected_end(language: Language, source: [u8], at: Int) -> Int {
+  decreases max(source.size - at, 0)
+  claim at <= result <= max(at, source.size)
+  claim every i in at..result { not may_begin_token(language, byte_at(source, i)) }
+  claim result >= source.size or may_begin_token(language, byte_at(source, result))
+
+  if at >= source.size or may_begin_token(language, byte_at(source, at)) { return at }
+  unexpected_end(language, source, at + 1)
+}
+
+pub spec fn may_begin_token(language: Language, byte: u8) -> Bool {
+  language.spaces.has(byte)
+    or language.name_start.has(byte)
+    or language.number_start.has(byte)
+    or any symbol in 0..language.symbol_count() { language.symbol(symbol).first() == byte }
+}
+
+pub spec data Ending { is_closed: Bool, end: Int }
+
+// How the token ends that begins with the given symbol.
+pub spec fn symbol_end(language: Language, source: [u8], start: Int, symbol: Int) -> Ending {
+  body = start + language.symbol(symbol).size
+  string = symbol - language.operators.size
+  if language.strings.get(string) is some(style) {
+    return enclosed_end(style.close.bytes, style.escape, style.is_multiline, source, body)
+  }
+
+  match language.comments.get(string - language.strings.size) {
+    some(:line(_)) => Ending {
+      is_closed: true,
+      end: enclosed_end([], :nothing, false, source, body).end,
+    }
+    some(:block(_, close)) => enclosed_end(close.bytes, :nothing, true, source, body)
+    none => Ending { is_closed: true, end: body }
+  }
+}
+
+// Reads a string or a comment on from `at`. A line comment's `close` is empty.
+pub spec fn enclosed_end(
+  close: [u8],
+  escape: Escape,
+  is_multiline: Bool,
+  source: [u8],
+  at: Int,
+) -> Ending {
+  decreases max(source.size - at, 0)
+  claim at <= result.end
+
+  if is_cut_off(is_multiline, source, at) { return Ending { is_closed: false, end: at } }
+
+  var next = at + 1
+  if escape == :prefix(byte_at(source, at)) {
+    if not is_cut_off(is_multiline, source, next) { next += 1 }
+  } else if close.size > 0 and is_spelled_at(source, at, close) {
+    is_doubled = escape is :doubled_close and is_spelled_at(source, at + close.size, close)
+    if not is_doubled { return Ending { is_closed: true, end: at + close.size } }
+    next = at + 2 * close.size
+  }
+
+  enclosed_end(close, escape, is_multiline, source, next)
+}
+
+pub spec fn is_cut_off(is_multiline: Bool, source: [u8], at: Int) -> Bool {
+  at >= source.size or (not is_multiline and is_line_break(source, at))
+}
+
+pub spec fn is_line_break(source: [u8], at: Int) -> Bool {
+  byte_at(source, at) == '\n' or (byte_at(source, at) == '\r' and byte_at(source, at + 1) == '\n')
+}
+
+pub proof fn number_goes_on(language: Language, source: [u8], from: Int, to: Int) {
+  require 0 <= from <= to <= source.size,
+    every at in from..to { language.number_rest.has(source[at]) }
+  claim number_end(language, source, from) == number_end(language, source, to)
+
+  if from < to { number_goes_on(language, source, from, to - 1) }
+}
