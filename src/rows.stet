@@ -44,6 +44,15 @@ pub inline fn lanes_equal(row: Row, value: u8) -> u64 {
 
 // Returns the numbers of the mask's lanes, in order. The rest of the row means nothing.
 pub inline fn list_lanes(mask: u64) -> Row {
+  claim every k in 0..row_size {
+    if has_bit(mask, k) {
+      count_ones(mask, k) < count_ones(mask, row_size) and result[count_ones(mask, k)] == k
+    }
+  } by {
+    one_more_lane(mask, k)
+    ones_never_fall(mask)
+  }
+
   claim every width in 0..=row_size {
     every n in 0..count_ones(mask, width) { result[n] < width }
   }

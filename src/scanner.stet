@@ -43,7 +43,7 @@ pub type Tokenizer {
   claim @number_joiners.is_for(@declared.number_joiners)
   claim @exponent_marks.is_for(@declared.exponent_marks)
   claim every byte: u8 { @token_starts.has(byte) == may_begin_token(@declared, byte) }
-  claim @keywords.is_for(@declared.keywords)
+  claim @keywords.is_for(@declared.keywords) and @short_keywords.is_for(@declared.keywords)
   claim are_first_symbols(@symbols, @declared, @declared.symbol_count())
 
 // The table has the first `count` symbols that were declared, and none that wasn't.
@@ -217,7 +217,7 @@ internal simd fn Tokenizer.cut(self, source: [u8], first: Size, limit: Size) -> 
       at = end
     }
 
-    @short_keywords.check_names(edit draft, source, @keywords)
+    @short_keywords.check_names(edit draft, source, @keywords, proof_only(@declared.keywords))
     pages.push(draft.pack(at, start => @token_at(source, start).0))
   }
 

@@ -92,8 +92,13 @@ pub const unchecked_name: Code = 3
 // The codes of a tag's case go from its entry here up to the next entry.
 const first_codes: [u16; 9] = [1, 2, 4, 5, 93, 221, 245, 253, 256]
 
+// `no_code` can stand for any kind, since the kind is then looked up again.
+pub spec fn is_code_for(code: Code, kind: Kind) -> Bool {
+  code == no_code or (code != unchecked_name and kind_by_code[code] == kind)
+}
+
 pub inline fn code_of(tag: Tag) -> Code {
-  claim result != unchecked_name
+  claim is_code_for(result, kind_of(tag))
 
   code = Int(first_codes[tag % 8]) + tag / 8
   if code < first_codes[tag % 8 + 1] { u8(code) } else { no_code }
