@@ -41,12 +41,21 @@ pub type ByteTable {
 }
   claim @splits_non_ascii or every byte in 0x80..256 { @groups[byte] == @groups[0x80] }
 
-spec fn ByteTable.code_for(self, byte: u8) -> Code { @codes[@groups[byte] & 63] }
-spec fn ByteTable.roles_for(self, byte: u8) -> u8 { @roles[@groups[byte] & 63] }
+pub spec fn ByteTable.code_for(self, byte: u8) -> Code { @codes[@groups[byte] & 63] }
+pub spec fn ByteTable.roles_for(self, byte: u8) -> u8 { @roles[@groups[byte] & 63] }
+
+pub spec fn ByteTable.has_roles_of(self, language: Language) -> Bool {
+  every byte: u8 {
+    every role: Role {
+      ((@roles_for(byte) & role.bit) != 0) == has_role(language, byte, role)
+    }
+  }
+}
 
 // `codes` has the code of a token that begins with each byte. Returns none if there are more groups
 // than a row holds, which takes some 50 operators of one byte.
 pub fn ByteTable.of(language: Language, codes: [Code; 256]) -> ByteTable? {
+  claim if result is some(table) { table.has_roles_of(language) }
   claim if result is some(table) {
     every byte in 0..256 {
       table.code_for(u8(byte)) == codes[byte]

@@ -3,12 +3,14 @@
 
 import cpu/simd
 import ./byte_table { Role, has_role }
-import ./language { Language }
+import ./language { Language, StringStyle }
 import ./rows { Row, lanes_equal }
 import ./token { Kind }
 
+type AllOrNone = u64 where it == 0 or it == u64.max_value()
+
 // `lanes` has every bit if the language has such a byte, and otherwise none.
-data Marker { byte: u8 = 0, lanes: u64 = 0 }
+data Marker { byte: u8 = 0, lanes: AllOrNone = 0 }
 
 fn Marker.of(byte: u8) -> Marker { Marker { byte, lanes: u64.max_value() } }
 fn Marker.matches(self, byte: u8) -> Bool { @is_used() and @byte == byte }
@@ -18,15 +20,79 @@ inline fn Marker.find(self, bytes: Row) -> u64 { lanes_equal(bytes, @byte) & @la
 pub type Quoting {
   quotes: [Marker; 2] = [Marker {}; 2],
   // For each quote, this has every bit if the escape hides it.
-  escapable: [u64; 2] = [0; 2],
+  escapable: [AllOrNone; 2] = [0; 2],
   escape: Marker = Marker {},
   comment: Marker = Marker {},
   pub readonly openers: List<(u8, Kind)> = [],
 }
 
+// The markers are all different, none has another use, and each opens what it's listed as opening.
+pub spec fn Quoting.is_for(self, language: Language) -> Bool {
+  (every byte: u8 {
+    if @uses_byte(byte) { @uses_of(byte) == 1 and has_no_role(language, byte) }
+  })
+    and (not @comment.is_used() or (ends_words(language, '\r') and ends_words(language, '\n')))
+    and every opener in @openers { @opens(language, opener.0, opener.1) }
+}
+
+spec fn Quoting.uses_of(self, byte: u8) -> Int {
+  Int(@quotes[0].matches(byte))
+    + Int(@quotes[1].matches(byte))
+    + Int(@escape.matches(byte))
+    + Int(@comment.matches(byte))
+}
+
+pub spec fn has_no_role(language: Language, byte: u8) -> Bool {
+  not (byte is '\r' | '\n') and ends_words(language, byte) and not begins_run(language, byte)
+}
+
+pub spec fn begins_run(language: Language, byte: u8) -> Bool {
+  language.spaces.has(byte) or language.name_start.has(byte) or language.number_start.has(byte)
+}
+
+pub spec fn ends_words(language: Language, byte: u8) -> Bool {
+  not (language.name_rest.has(byte)
+    or language.number_rest.has(byte)
+    or language.number_joiners.has(byte)
+    or byte is '+' | '-')
+}
+
+pub spec fn Quoting.opens(self, language: Language, byte: u8, kind: Kind) -> Bool {
+  match kind {
+    :string(index) => language.strings.get(index) is some(style)
+      and (@is_quote_of(0, byte, style) or @is_quote_of(1, byte, style))
+    :comment(index) => @comment.matches(byte)
+      and language.comments.get(index) is some(:line(open))
+      and open.bytes == [byte]
+    else => false
+  }
+}
+
+spec fn Quoting.is_quote_of(self, place: Int, byte: u8, style: StringStyle) -> Bool {
+  require 0 <= place < 2
+
+  @quotes[place].matches(byte)
+    and style.open.bytes == [byte]
+    and style.close.bytes == [byte]
+    and match style.escape {
+      :nothing => @escapable[place] == 0
+      :prefix(escape) => @escapable[place] != 0 and @escape.matches(escape)
+      :doubled_close => false
+    }
+}
+
 pub fn Quoting.new(language: Language) -> Quoting {
+  proved require language.is_valid()
+  claim result.is_for(language)
+
+  proof unfold language.is_valid()
   var quoting = Quoting {}
   for index, style in language.strings {
+    invariant quoting.is_for(language) and not quoting.comment.is_used()
+    invariant every later in quoting.openers.size..2 {
+      not quoting.quotes[later].is_used() and quoting.escapable[later] == 0
+    }
+
     place = quoting.openers.size
     is_plain = style.open.size == 1 and style.close == style.open
     if place >= 2 or not is_plain or not quoting.is_free(language, style.open[0]) { continue }
@@ -65,12 +131,16 @@ pub fn Quoting.new(language: Language) -> Quoting {
 
 // A marker has to mean the same wherever it is, so it can't be part of a name, for example.
 fn Quoting.is_free(self, language: Language, byte: u8) -> Bool {
+  claim if result { has_no_role(language, byte) and not @uses_byte(byte) }
+
   not (byte is '\r' | '\n'
     or @uses_byte(byte)
     or Role.all.any(role => has_role(language, byte, role)))
 }
 
 pub fn Quoting.uses_byte(self, byte: u8) -> Bool {
+  claim result == (@uses_of(byte) > 0)
+
   [@quotes[0], @quotes[1], @escape, @comment].any(marker => marker.matches(byte))
 }
 

@@ -37,6 +37,7 @@ pub type Tokenizer {
 }
   // Each table is built from the right part of the declaration.
   claim @declared.is_valid()
+  claim @windows.is_for(@declared)
   claim every byte: u8 { @runs[byte] == run_from(@declared, byte) }
   claim @spaces.is_for(@declared.spaces) and @name_rest.is_for(@declared.name_rest)
   claim @number_rest.is_for(@declared.number_rest)

@@ -8,49 +8,135 @@ import ./byte_table { ByteTable, Classified, Role, has_role }
 import ./language { Language }
 import ./page { Draft, max_tokens, tokens_per_page }
 import ./pairs { LongSymbol, Pairs }
-import ./quoting { Quoting, QuotingCarry }
+import ./quoting { Quoting, QuotingCarry, begins_run }
 import ./rows {
   Row, first_lane_comes_first, ones_never_fall, ones_up_to, lanes_equal, prefetch_distance,
   row_size,
 }
-import ./token { Code, code_of, no_code, tag_of, unchecked_name }
+import ./token { Code, code_of, kind_by_code, no_code, tag_of, unchecked_name }
 
 // An operator that begins in a row's last lane may need two more bytes.
 const window_size = row_size + 2
 
-pub type Windows { byte_table: ByteTable, pairs: Pairs, quoting: Quoting }
+pub type Windows {
+  // Without a byte table, every token is in doubt, and so is looked at by itself.
+  is_usable: Bool,
+  byte_table: ByteTable,
+  pairs: Pairs,
+  quoting: Quoting,
+  symbols: ProofOnly<List<LongSymbol>>,
+}
+
+pub spec fn Windows.is_for(self, language: Language) -> Bool {
+  opaque
+  if @is_usable {
+    language.is_valid()
+      and @byte_table.has_roles_of(language)
+      and @quoting.is_for(language)
+      and @pairs.is_for(@symbols)
+      and are_long_symbols(@symbols, language, @quoting, language.symbol_count())
+      and (every byte: u8 {
+        is_first_code(language, @quoting, byte, @byte_table.code_for(byte))
+      })
+      and every symbol in @symbols {
+        @pairs.has(symbol) or @byte_table.code_for(symbol.spelling[0]) == no_code
+      }
+  }
+}
 
 pub fn Windows.new(language: Language) -> Windows {
+  proved require language.is_valid()
+  claim result.is_for(language)
+
   quoting = Quoting(language)
+  symbols = long_symbols(language, quoting)
   var codes = first_byte_codes(language, quoting), pairs = Pairs()
-  for first, symbols in long_symbols(language, quoting).group_by(symbol => symbol.spelling[0]) {
-    if not pairs.add(first, symbols) { codes[first] = no_code }
+  for first in Set.of(symbols.map(symbol => symbol.spelling[0])) {
+    invariant pairs.is_for(symbols)
+
+    pairs.add(first, symbols)
   }
 
-  // With an empty table, every token is in doubt, and so is looked at by itself.
-  byte_table = ByteTable.of(language, codes)
-    else return Windows { byte_table: ByteTable.empty(), pairs: Pairs(), quoting }
+  for done, symbol in symbols {
+    invariant are_first_codes(language, quoting, codes)
+    invariant every earlier in symbols[..done] {
+      pairs.has(earlier) or codes[earlier.spelling[0]] == no_code
+    }
 
-  Windows { byte_table, pairs, quoting }
+    if not pairs.has(symbol) { codes[symbol.spelling[0]] = no_code }
+  }
+
+  table = ByteTable.of(language, codes)
+  Windows {
+    is_usable: table is not none,
+    byte_table: table else ByteTable.empty(),
+    pairs,
+    quoting,
+    symbols: proof_only(symbols),
+  }
+}
+
+spec fn are_first_codes(language: Language, quoting: Quoting, codes: [Code; 256]) -> Bool {
+  every byte: u8 { is_first_code(language, quoting, byte, codes[byte]) }
+}
+
+spec fn is_first_code(language: Language, quoting: Quoting, byte: u8, code: Code) -> Bool {
+  code == no_code or match kind_by_code[code] {
+    :space => language.spaces.has(byte)
+    :name => language.name_start.has(byte)
+      and (code == unchecked_name
+        or every keyword in language.keywords { keyword.bytes.first() != byte })
+    :number => language.number_start.has(byte) and has_plain_digits(language)
+    :operator(index) => index < language.operators.size
+      and language.symbol(index) == [byte]
+      and not quoting.uses_byte(byte)
+    else => quoting.opens(language, byte, kind_by_code[code])
+  }
+}
+
+// The masks take the digit after a joiner to be in number_rest.
+fn has_plain_digits(language: Language) -> Bool {
+  claim result == every digit: u8 { not ('0' <= digit <= '9') or language.number_rest.has(digit) }
+
+  every digit in 0..10 { language.number_rest.has('0' + u8(digit)) }
 }
 
 // Returns the code of a token that begins with each byte, if no longer symbol begins there.
 fn first_byte_codes(language: Language, quoting: Quoting) -> [Code; 256] {
-  // The masks take the digit after a joiner to be in number_rest.
-  has_plain_digits = "0123456789".bytes.all(digit => language.number_rest.has(digit))
+  proved require language.is_valid() and quoting.is_for(language)
+  claim are_first_codes(language, quoting, result)
 
+  proof unfold language.is_valid()
+  has_numbers = has_plain_digits(language)
   var codes = [no_code; 256]
-  for byte, edit code in codes {
-    if language.spaces.has(u8(byte)) { code = code_of(tag_of(:space)) }
-    if language.name_start.has(u8(byte)) { code = code_of(tag_of(:name)) }
-    if language.number_start.has(u8(byte)) and has_plain_digits { code = code_of(tag_of(:number)) }
+  for done, keyword in language.keywords {
+    invariant are_first_codes(language, quoting, codes)
+    invariant every earlier in language.keywords[..done] { codes[earlier[0]] == unchecked_name }
+
+    codes[keyword[0]] = unchecked_name
   }
 
-  for keyword in language.keywords { codes[keyword[0]] = unchecked_name }
-  for (byte, kind) in quoting.openers { codes[byte] = code_of(tag_of(kind)) }
+  for value in 0..256 {
+    invariant are_first_codes(language, quoting, codes)
+    invariant every keyword in language.keywords { codes[keyword[0]] == unchecked_name }
+
+    byte = u8(value)
+    if codes[byte] == unchecked_name { continue }
+    if language.spaces.has(byte) { codes[byte] = code_of(tag_of(:space)) }
+    if language.name_start.has(byte) { codes[byte] = code_of(tag_of(:name)) }
+    if language.number_start.has(byte) and has_numbers { codes[byte] = code_of(tag_of(:number)) }
+  }
+
+  for (byte, kind) in quoting.openers {
+    invariant are_first_codes(language, quoting, codes)
+
+    codes[byte] = code_of(tag_of(kind))
+  }
 
   // An escape outside a string gets no code, since the masks take it to hide a quote.
   for index, operator in language.operators {
+    invariant are_first_codes(language, quoting, codes)
+
     if operator.size == 1 and not quoting.uses_byte(operator[0]) {
       codes[operator[0]] = code_of(tag_of(:operator(index)))
     }
@@ -59,11 +145,40 @@ fn first_byte_codes(language: Language, quoting: Quoting) -> [Code; 256] {
   codes
 }
 
+// Each long one of the language's first `count` symbols is listed, and each code is right.
+spec fn are_long_symbols(
+  symbols: [LongSymbol],
+  language: Language,
+  quoting: Quoting,
+  count: Int,
+) -> Bool {
+  (every number in 0..count {
+    language.symbol(number).size < 2
+      or any symbol in symbols { symbol.spelling == language.symbol(number) }
+  })
+    and every symbol in symbols {
+      symbol.code == no_code or is_plain_operator(symbol, language, quoting)
+    }
+}
+
+spec fn is_plain_operator(symbol: LongSymbol, language: Language, quoting: Quoting) -> Bool {
+  kind_by_code[symbol.code] is :operator(index)
+    and index < language.operators.size
+    and language.symbol(index) == symbol.spelling
+    and every byte in symbol.spelling {
+      not quoting.uses_byte(byte) and not begins_run(language, byte)
+    }
+}
+
 // Only an operator gets a code, and only if none of its bytes would begin a run or a string.
 fn long_symbols(language: Language, quoting: Quoting) -> List<LongSymbol> {
+  claim are_long_symbols(result, language, quoting, language.symbol_count())
+
   run_starts = [Role.space, :name_start, :number_start]
   var symbols = List<LongSymbol>()
   for index, symbol in language.symbols() {
+    invariant are_long_symbols(symbols, language, quoting, index)
+
     if symbol.size < 2 { continue }
 
     is_plain = index < language.operators.size and not symbol.bytes.any(byte => {
