@@ -4,6 +4,7 @@
 import lanes
 import masks
 import ./rows { Row, look_up, row_size }
+import ./scan { Place, Scan }
 import ./token { Code, code_of, no_code, tag_of }
 
 // This stands for a pair that means nothing without its third byte. No symbol is a space.
@@ -146,25 +147,67 @@ fn ending_of(first: u8, second: u8, symbols: [LongSymbol]) -> (u8, Code, Code) {
   (third, pair_code, triple.code)
 }
 
-// `tails` has each byte of an operator but its first. At a lane of `tangled`, operators follow each
-// other too closely to be told apart.
-pub data Joined { tails: u64, tangled: u64 }
+spec fn Pairs.slot_at(self, scan: Scan, at: Int) -> Int {
+  claim 0 <= result < row_size
 
-// Looks for an operator at each of `starts`, and changes the codes of those that it finds. `bytes`
-// has the window's bytes, and those one and two further on. `carry` has the tails that reach into
-// the next window.
-pub inline fn Pairs.join(
+  @slot_for(scan.byte(at), scan.byte(at + 1))
+}
+
+pub spec fn Pairs.is_triple(self, scan: Scan, at: Int) -> Bool {
+  @thirds[@slot_at(scan, at)] == scan.byte(at + 2)
+}
+
+pub spec fn Pairs.code_at(self, scan: Scan, at: Int) -> Code {
+  if @is_triple(scan, at) {
+    @triple_codes[@slot_at(scan, at)]
+  } else {
+    @pair_codes[@slot_at(scan, at)]
+  }
+}
+
+pub spec fn Pairs.is_match(self, scan: Scan, at: Int) -> Bool {
+  not @is_empty
+    and @firsts[@slot_at(scan, at)] == scan.byte(at)
+    and @seconds[@slot_at(scan, at)] == scan.byte(at + 1)
+    and @code_at(scan, at) != no_symbol
+}
+
+// `triples` means nothing outside `lanes`.
+pub data Matches { lanes: u64, triples: u64 }
+
+// `heads` has each operator's first byte, and `tails` its others. At a lane of `tangled`, operators
+// follow each other too closely to be told apart.
+pub data Joined { heads: u64, tails: u64, tangled: u64 }
+
+// Looks for a symbol at every lane, and changes the codes of those where it finds one. `bytes` has
+// the window's bytes, and those one and two further on.
+pub inline fn Pairs.find(
   self,
   bytes: [Row; 3],
-  starts: u64,
   edit codes: Row,
-  edit carry: u64,
-) -> Joined {
-  claim if old carry == 0 { not has_bit(result.tails, 0) }
+  place: ProofOnly<Place>,
+) -> Matches {
+  proved require not @is_empty
+    and place.has_row(0, bytes[0])
+    and place.has_row(1, bytes[1])
+    and place.has_row(2, bytes[2])
+  claim every k in 0..row_size {
+    has_bit(result.lanes, k) == @is_match(place.scan, place.at + k)
+  }
+
+  claim every k in 0..row_size {
+    has_bit(result.triples, k) == @is_triple(place.scan, place.at + k)
+  }
+
+  claim every k in 0..row_size {
+    codes[k]
+      == if has_bit(result.lanes, k) { @code_at(place.scan, place.at + k) } else { (old codes)[k] }
+  }
 
   var slots = look_up(@offsets, bytes[0])
   for k in 0..row_size { slots[k] = slots[k] +% bytes[1][k] }
 
+  prove every k in 0..row_size { slots[k] & 63 == @slot_at(place.scan, place.at + k) }
   firsts = look_up(@firsts, slots)
   seconds = look_up(@seconds, slots)
   thirds = look_up(@thirds, slots)
@@ -174,17 +217,41 @@ pub inline fn Pairs.join(
     found[k] = if thirds[k] == bytes[2][k] { triple_codes[k] } else { found[k] }
   }
 
+  prove every k in 0..row_size { found[k] == @code_at(place.scan, place.at + k) }
   matches = masks.bitmask_x64(k => {
     (firsts[k] == bytes[0][k]) & (seconds[k] == bytes[1][k]) & (found[k] != no_symbol)
   })
 
   codes = lanes.select(matches, found, codes)
+  Matches { lanes: matches, triples: masks.bitmask_x64(k => thirds[k] == bytes[2][k]) }
+}
+
+// Joins the bytes of each operator that's at one of `starts`. `carry` has the tails that reach into
+// the next window.
+pub inline fn Matches.join(self, starts: u64, edit carry: u64) -> Joined {
+  proved require carry <= 3
+  claim every k in 0..row_size {
+    has_bit(result.tails, k) == (has_bit(old carry, k) or @has_tail(result.heads, k))
+  }
+
+  claim every k in 0..row_size {
+    has_bit(result.tangled, k)
+      or has_bit(result.heads, k)
+        == (has_bit(@lanes, k) and has_bit(starts, k) and not has_bit(result.tails, k))
+  }
+
+  claim carry <= 3
+    and every k in 0..2 { has_bit(carry, k) == @has_tail(result.heads, row_size + k) }
 
   // Of several matches in a row, the first is taken to be an operator, and to cover the others.
-  candidates = matches & starts & ~carry
+  candidates = @lanes & starts & ~carry
   heads = candidates & ~(candidates <<% 1)
-  triples = heads & masks.bitmask_x64(k => thirds[k] == bytes[2][k])
+  triples = heads & @triples
   tails = carry | (heads <<% 1) | (triples <<% 2)
   carry = (heads >> 63) | (triples >> 62)
-  Joined { tails, tangled: candidates & ~(heads ^ tails) }
+  Joined { heads, tails, tangled: candidates & ~(heads ^ tails) }
+}
+
+pub spec fn Matches.has_tail(self, heads: u64, k: Int) -> Bool {
+  has_bit(heads, k - 1) or (has_bit(heads, k - 2) and has_bit(@triples, k - 2))
 }

@@ -1,10 +1,13 @@
 // Finds the strings and line comments in 64 bytes at once. It knows up to two styles of string and
 // one of comment, each of which opens with one byte. Others are left to src/enclosure.stet.
 
+import masks
 import cpu/simd
 import ./byte_table { Role, has_role }
 import ./language { Language, StringStyle }
-import ./rows { Row, lanes_equal }
+import ./rows { Row, lanes_equal, row_size, runs_after }
+import ./rules { is_line_break }
+import ./scan { Place, Scan, follows }
 import ./token { Kind }
 
 type AllOrNone = u64 where it == 0 or it == u64.max_value()
@@ -15,7 +18,12 @@ data Marker { byte: u8 = 0, lanes: AllOrNone = 0 }
 fn Marker.of(byte: u8) -> Marker { Marker { byte, lanes: u64.max_value() } }
 fn Marker.matches(self, byte: u8) -> Bool { @is_used() and @byte == byte }
 inline fn Marker.is_used(self) -> Bool { @lanes != 0 }
-inline fn Marker.find(self, bytes: Row) -> u64 { lanes_equal(bytes, @byte) & @lanes }
+
+inline fn Marker.find(self, bytes: Row) -> u64 {
+  claim every k in 0..row_size { has_bit(result, k) == @matches(bytes[k]) }
+
+  lanes_equal(bytes, @byte) & @lanes
+}
 
 pub type Quoting {
   quotes: [Marker; 2] = [Marker {}; 2],
@@ -183,29 +191,294 @@ fn all_steps() -> [u8; 1 << 14] {
 }
 
 // What one window passes to the next. `state` is as in an entry of `steps`, and the others are 0
-// or 1.
-pub data QuotingCarry { state: u64 = 0, is_open: u64 = 0, is_escaped: u64 = 0 }
+// or 1. `in_quotes` means nothing unless something is open.
+pub data QuotingCarry {
+  state: u64 = 0,
+  is_open: u64 = 0,
+  in_quotes: [u64; 2] = [0; 2],
+  is_escaped: u64 = 0,
+}
+
+// With one style of string and no comments, every quote opens or closes a string.
+inline fn Quoting.needs_machine(self) -> Bool {
+  claim result == (@quotes[1].is_used() or @comment.is_used())
+
+  (@quotes[1].lanes | @comment.lanes) != 0
+}
+
+pub spec fn Quoting.is_escaped(self, scan: Scan, at: Int) -> Bool {
+  decreases max(at - scan.from, 0)
+
+  at > scan.from and @escape.matches(scan.byte(at - 1)) and not @is_escaped(scan, at - 1)
+}
+
+spec fn Quoting.is_quote(self, place: Int, scan: Scan, at: Int) -> Bool {
+  require 0 <= place < 2
+
+  @quotes[place].matches(scan.byte(at)) and not (@escapable[place] != 0 and @is_escaped(scan, at))
+}
+
+spec fn Quoting.is_line_end(self, scan: Scan, at: Int) -> Bool {
+  if @needs_machine() { is_line_break(scan.source, at) } else { scan.byte(at) == '\n' }
+}
+
+spec fn Quoting.event_at(self, scan: Scan, at: Int) -> Event? {
+  if @is_quote(0, scan, at) { return :first_quote }
+  if @is_quote(1, scan, at) { return :second_quote }
+  if @comment.matches(scan.byte(at)) { return :comment }
+  if @is_line_end(scan, at) { :line_end } else { none }
+}
+
+spec fn next_state(state: State, event: Event?) -> State {
+  if event is some(found) { state_after(state, found) } else { state }
+}
+
+// The state just before the byte at `at`.
+spec fn Quoting.state_at(self, scan: Scan, at: Int) -> State {
+  decreases max(at - scan.from, 0)
+  claim result != :in_comment or @comment.is_used()
+  claim result != :in_second_quotes or @quotes[1].is_used()
+
+  if at <= scan.from {
+    :outside
+  } else {
+    next_state(@state_at(scan, at - 1), @event_at(scan, at - 1))
+  }
+}
+
+pub spec fn Quoting.is_body(self, scan: Scan, at: Int) -> Bool {
+  is_body(@state_at(scan, at), @event_at(scan, at))
+}
+
+spec fn is_body(state: State, event: Event?) -> Bool {
+  state != :outside and not (state == :in_comment and event == Event.line_end)
+}
+
+pub spec fn Quoting.is_broken(self, scan: Scan, at: Int) -> Bool {
+  @is_body(scan, at) and @event_at(scan, at) == Event.line_end
+}
+
+pub spec fn Quoting.is_carry(self, carry: QuotingCarry, scan: Scan, at: Int) -> Bool {
+  carry.is_escaped == Int(@is_escaped(scan, at))
+    and carry.is_open == Int(@state_at(scan, at) != :outside)
+    and (not @needs_machine() or carry.is_in(@state_at(scan, at)))
+}
+
+spec fn QuotingCarry.is_in(self, state: State) -> Bool {
+  @is_open == Int(state != :outside)
+    and @in_quotes[0] <= 1
+    and @in_quotes[1] <= 1
+    and if state != :outside {
+      @in_quotes[0] == Int(state == :in_first_quotes)
+        and @in_quotes[1] == Int(state == :in_second_quotes)
+    }
+}
 
 // `bodies` has each byte of a string or a comment but its first. `broken` has the line breaks in
 // strings, after which nothing can be trusted.
 pub data Enclosed { bodies: u64, broken: u64 }
 
-pub inline fn Quoting.find(self, bytes: Row, seconds: Row, edit carry: QuotingCarry) -> Enclosed {
-  claim if old carry.is_open == 0 { not has_bit(result.bodies, 0) }
-
-  escaped = escaped_lanes(@escape.find(bytes), edit carry.is_escaped)
-  first_quotes = @quotes[0].find(bytes) & ~(escaped & @escapable[0])
-  var line_ends = lanes_equal(bytes, '\n'), edges = first_quotes
-  if (@quotes[1].lanes | @comment.lanes) != 0 {
-    second_quotes = @quotes[1].find(bytes) & ~(escaped & @escapable[1])
-    comments = @comment.find(bytes)
-    line_ends |= lanes_equal(bytes, '\r') & lanes_equal(seconds, '\n')
-    edges = run_machine(first_quotes | line_ends, second_quotes | line_ends, comments, edit carry)
+pub inline fn Quoting.find(
+  self,
+  bytes: Row,
+  seconds: Row,
+  edit carry: QuotingCarry,
+  place: ProofOnly<Place>,
+) -> Enclosed {
+  proved require @is_for(place.scan.language) and place.scan.from <= place.at
+  proved require place.has_row(0, bytes)
+    and place.has_row(1, seconds)
+    and @is_carry(carry, place.scan, place.at)
+  claim every k in 0..min(masks.first_set_bit(result.broken) + 1, row_size) {
+    has_bit(result.bodies, k) == @is_body(place.scan, place.at + k)
   }
 
-  open = odd_so_far(edges ^ carry.is_open)
-  carry.is_open = open >> 63
-  Enclosed { bodies: (open ^ edges) & ~(edges & line_ends), broken: open & line_ends }
+  claim every k in 0..masks.first_set_bit(result.broken) {
+    not @is_broken(place.scan, place.at + k)
+  }
+
+  claim result.broken != 0 or @is_carry(carry, place.scan, place.at + row_size)
+
+  events = @events(bytes, seconds, edit carry.is_escaped, place)
+  spec states = range_list(0, row_size + 1).map(k => @state_at(place.scan, place.at + k))
+  prove events.lead_through(states)
+  if @needs_machine() {
+    events.enclose(edit carry, proof_only(states))
+  } else {
+    events.enclose_by_first_quotes(edit carry.is_open, proof_only(states))
+  }
+}
+
+data Events { first_quotes: u64, second_quotes: u64 = 0, comments: u64 = 0, line_ends: u64 }
+
+spec fn Events.has_only(self, k: Int, event: Event?) -> Bool {
+  has_bit(@first_quotes, k) == (event == Event.first_quote)
+    and has_bit(@second_quotes, k) == (event == Event.second_quote)
+    and has_bit(@comments, k) == (event == Event.comment)
+    and has_bit(@line_ends, k) == (event == Event.line_end)
+}
+
+spec fn Events.at(self, k: Int) -> Event? {
+  if has_bit(@first_quotes, k) { return :first_quote }
+  if has_bit(@second_quotes, k) { return :second_quote }
+  if has_bit(@comments, k) { return :comment }
+  if has_bit(@line_ends, k) { :line_end } else { none }
+}
+
+// `states` has the state before each lane, and the one after the last.
+spec fn Events.lead_through(self, states: [State]) -> Bool {
+  states.size == row_size + 1 and every k in 0..row_size {
+    @has_only(k, @at(k)) and states[k + 1] == next_state(states[k], @at(k))
+  }
+}
+
+spec fn Enclosed.is_right(self, events: Events, states: [State]) -> Bool {
+  states.size > row_size and every k in 0..min(masks.first_set_bit(@broken) + 1, row_size) {
+    has_bit(@bodies, k) == is_body(states[k], events.at(k))
+      and (has_bit(@broken, k) or not (has_bit(@bodies, k) and has_bit(events.line_ends, k)))
+  }
+}
+
+inline fn Quoting.events(
+  self,
+  bytes: Row,
+  seconds: Row,
+  edit is_escaped: u64,
+  place: ProofOnly<Place>,
+) -> Events {
+  proved require @is_for(place.scan.language) and place.scan.from <= place.at
+  proved require place.has_row(0, bytes) and place.has_row(1, seconds)
+  proved require is_escaped == Int(@is_escaped(place.scan, place.at))
+  claim is_escaped == Int(@is_escaped(place.scan, place.at + row_size))
+  claim every k in 0..row_size { result.has_only(k, @event_at(place.scan, place.at + k)) } by {
+    events_differ(self, place.scan, place.at + k)
+  }
+
+  escaped = escaped_lanes(@escape.find(bytes), edit is_escaped)
+  prove every k in 0..row_size { has_bit(escaped, k) == @is_escaped(place.scan, place.at + k) }
+
+  var events = Events {
+    first_quotes: @quotes[0].find(bytes) & ~(escaped & @escapable[0]),
+    line_ends: lanes_equal(bytes, '\n'),
+  }
+
+  if @needs_machine() {
+    events.second_quotes = @quotes[1].find(bytes) & ~(escaped & @escapable[1])
+    events.comments = @comment.find(bytes)
+    events.line_ends |= lanes_equal(bytes, '\r') & lanes_equal(seconds, '\n')
+  }
+
+  prove every k in 0..row_size {
+    has_bit(events.first_quotes, k) == @is_quote(0, place.scan, place.at + k)
+  }
+
+  prove every k in 0..row_size {
+    has_bit(events.second_quotes, k) == @is_quote(1, place.scan, place.at + k)
+  }
+
+  prove every k in 0..row_size {
+    has_bit(events.comments, k) == @comment.matches(place.scan.byte(place.at + k))
+  }
+
+  prove every k in 0..row_size {
+    has_bit(events.line_ends, k) == @is_line_end(place.scan, place.at + k)
+  }
+
+  events
+}
+
+proof fn events_differ(quoting: Quoting, scan: Scan, at: Int) {
+  spec event = quoting.event_at(scan, at)
+
+  require quoting.is_for(scan.language)
+
+  claim quoting.is_quote(0, scan, at) == (event == Event.first_quote)
+  claim quoting.is_quote(1, scan, at) == (event == Event.second_quote)
+  claim quoting.comment.matches(scan.byte(at)) == (event == Event.comment)
+  claim quoting.is_line_end(scan, at) == (event == Event.line_end)
+
+  byte = scan.byte(at)
+  prove if quoting.uses_byte(byte) {
+    quoting.uses_of(byte) == 1 and has_no_role(scan.language, byte)
+  }
+}
+
+inline fn Events.enclose_by_first_quotes(
+  self,
+  edit is_open: u64,
+  states: ProofOnly<List<State>>,
+) -> Enclosed {
+  proved require @lead_through(states) and is_open == Int(states[0] != :outside)
+  proved require every state in states { state is :outside | :in_first_quotes }
+  claim result.is_right(self, states) and is_open == Int(states[row_size] != :outside)
+
+  bodies = lanes_inside(@first_quotes, edit is_open)
+  prove every k in 0..row_size { has_bit(bodies, k) == (states[k] != :outside) }
+  Enclosed { bodies, broken: bodies & @line_ends }
+}
+
+// Nothing is proved of `run_machine`, since the prover can't follow its packing of bits. So its
+// answer is checked, and a lane where it was wrong would count as broken.
+inline fn Events.enclose(
+  self,
+  edit carry: QuotingCarry,
+  states: ProofOnly<List<State>>,
+) -> Enclosed {
+  proved require @lead_through(states) and carry.is_in(states[0])
+  claim result.is_right(self, states) and (result.broken != 0 or carry.is_in(states[row_size]))
+  claim carry.is_escaped == old carry.is_escaped
+
+  edges =
+    run_machine(@first_quotes | @line_ends, @second_quotes | @line_ends, @comments, edit carry)
+  inside = lanes_inside(edges, edit carry.is_open)
+  in_first = runs_after(@first_quotes & ~inside, inside, edit carry.in_quotes[0])
+  in_second = runs_after(@second_quotes & ~inside, inside, edit carry.in_quotes[1])
+  comment_ends = @line_ends & inside & ~(in_first | in_second)
+  openers = (@first_quotes | @second_quotes | @comments) & ~inside
+  closers = (@first_quotes & in_first) | (@second_quotes & in_second) | comment_ends
+  bodies = inside & ~comment_ends
+  broken = (bodies & @line_ends) | (edges ^ (openers | closers))
+
+  spec sound = masks.first_set_bit(broken)
+  prove every k in 0..sound {
+    not has_bit(broken, k) and has_bit(edges, k) == (has_bit(openers, k) or has_bit(closers, k))
+  }
+
+  prove every k in 0..sound {
+    if shows(inside, in_first, in_second, k, states[k]) {
+      has_bit(edges, k) == (states[k] != states[k + 1])
+    }
+  }
+
+  prove every k in 0..min(sound, row_size - 1) {
+    if shows(inside, in_first, in_second, k, states[k]) {
+      shows(inside, in_first, in_second, k + 1, states[k + 1])
+    }
+  }
+
+  prove every k in 0..min(sound + 1, row_size) { shows(inside, in_first, in_second, k, states[k]) }
+  Enclosed { bodies, broken }
+}
+
+spec fn shows(inside: u64, in_first: u64, in_second: u64, k: Int, state: State) -> Bool {
+  has_bit(inside, k) == (state != :outside)
+    and has_bit(in_first, k) == (state == :in_first_quotes)
+    and has_bit(in_second, k) == (state == :in_second_quotes)
+}
+
+// Returns the lanes that come after an odd number of edges.
+inline fn lanes_inside(edges: u64, edit is_open: u64) -> u64 {
+  proved require is_open <= 1
+  claim every k in 0..row_size {
+    has_bit(result, k)
+      == if k == 0 { old is_open == 1 } else { has_bit(result, k - 1) != has_bit(edges, k - 1) }
+  }
+
+  claim is_open == Int(has_bit(result, 63) != has_bit(edges, 63))
+
+  open = odd_so_far(edges ^ is_open)
+  is_open = open >> 63
+  open ^ edges
 }
 
 // Returns the events that open or close something. `low` and `high` are the bits of their numbers.
@@ -242,6 +515,18 @@ inline fn step(lows: u64, highs: u64, done: Int, edit state: u64) -> u64 {
 // Returns the bytes that follow an odd number of escapes. Subtracting from a pattern of alternate
 // bits tells the runs of odd length from the others, as in simdjson.
 inline fn escaped_lanes(escapes: u64, edit is_escaped: u64) -> u64 {
+  proved require is_escaped <= 1
+  claim every k in 0..row_size {
+    has_bit(result, k)
+      == if k == 0 {
+        old is_escaped == 1
+      } else {
+        has_bit(escapes, k - 1) and not has_bit(result, k - 1)
+      }
+  }
+
+  claim is_escaped == Int(has_bit(escapes, 63) and not has_bit(result, 63))
+
   odd_lanes: u64 = 0xaaaa_aaaa_aaaa_aaaa
   live = escapes & ~is_escaped
   pattern = (((live <<% 1) | odd_lanes) -% live) ^ odd_lanes

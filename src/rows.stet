@@ -2,6 +2,7 @@
 
 import masks
 import cpu/simd512
+import ./scan { follows }
 
 pub const row_size = 64
 
@@ -40,6 +41,31 @@ pub inline fn lanes_equal(row: Row, value: u8) -> u64 {
   claim every k in 0..row_size { has_bit(result, k) == (row[k] == value) }
 
   masks.bitmask_x64(k => row[k] == value)
+}
+
+// Returns each run of bits in `members` that directly follows a bit of `firsts`. Adding a run's
+// lowest bit to it carries through the whole run.
+pub inline fn runs_after(firsts: u64, members: u64, edit carry: u64) -> u64 {
+  proved require carry <= 1
+  claim every k in 0..row_size {
+    has_bit(result, k)
+      == (has_bit(members, k) and (follows(firsts, old carry, k) or follows(result, old carry, k)))
+  }
+
+  claim carry == Int(has_bit(firsts, 63) or has_bit(result, 63))
+
+  seconds = ((firsts <<% 1) | carry) & members
+  runs = (members & ~(seconds +% members)) | seconds
+  carry = (firsts | runs) >> 63
+  runs
+}
+
+pub inline fn lanes_after(mask: u64, edit carry: u64) -> u64 {
+  proved require carry <= 1
+  claim every k in 0..row_size { has_bit(result, k) == follows(mask, old carry, k) }
+  claim carry == Int(has_bit(mask, 63))
+
+  (mask <<% 1) | replace(edit carry, mask >> 63)
 }
 
 // Returns the numbers of the mask's lanes, in order. The rest of the row means nothing.

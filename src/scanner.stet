@@ -210,7 +210,7 @@ internal simd fn Tokenizer.cut(self, source: [u8], first: Size, limit: Size) -> 
       start = if stop - at < few_bytes {
         at
       } else {
-        @windows.cut_until_doubt(edit draft, source, at, stop)
+        @windows.cut_until_doubt(edit draft, source, at, stop, @declared)
       }
 
       (tag, end) = @token_at(source, start)

@@ -4,16 +4,19 @@
 import lanes
 import masks
 import cpu/simd512
-import ./byte_table { ByteTable, Classified, Role, has_role }
+import ./byte_table { ByteTable, Role, has_role }
 import ./language { Language }
 import ./page { Draft, max_tokens, tokens_per_page }
-import ./pairs { LongSymbol, Pairs }
+import ./pairs { LongSymbol, Matches, Pairs }
 import ./quoting { Quoting, QuotingCarry, begins_run }
 import ./rows {
-  Row, first_lane_comes_first, ones_never_fall, ones_up_to, lanes_equal, prefetch_distance,
-  row_size,
+  Row, first_lane_comes_first, ones_never_fall, ones_up_to, lanes_after, lanes_equal, runs_after,
+  prefetch_distance, row_size,
 }
+import ./rules { joins_number }
+import ./scan { Place, Scan }
 import ./token { Code, code_of, kind_by_code, no_code, tag_of, unchecked_name }
+import ./words { WordCarry, is_in_name, is_in_number }
 
 // An operator that begins in a row's last lane may need two more bytes.
 const window_size = row_size + 2
@@ -201,14 +204,18 @@ pub simd fn Windows.cut_until_doubt(
   source: [u8],
   from: Size,
   stop: Size,
+  language: ProofOnly<Language>,
 ) -> Size {
   require draft.base <= from < stop <= source.size, stop <= draft.reach(), not draft.is_full()
-  proved require draft.covers(from)
+  proved require draft.covers(from) and @is_for(language)
   claim never panics
   claim terminates
   claim draft.base == old draft.base and draft.count < max_tokens
   claim from <= result < stop and draft.covers(result)
 
+  if not @is_usable { return from }
+
+  spec scan = Scan { language, source, from }
   var count = draft.count, earlier_count = draft.count
   var at = from, carry = Carry {}, padded = [u8(0); window_size]
   loop {
@@ -217,22 +224,25 @@ pub simd fn Windows.cut_until_doubt(
     invariant are_rising(draft.starts, count, at - draft.base)
     invariant draft.count == 0 or draft.starts[0] == 0
     invariant if at == from {
-      count == draft.count and carry == Carry {}
+      count == draft.count
     } else {
       count > draft.count and draft.start_of(draft.count) == from
     }
 
+    invariant @is_carry(carry, scan, at)
     decreases stop - at
 
     window = if at + window_size <= source.size {
       source[at..at + window_size]
     } else {
+      padded = [0; window_size]
       padded[..source.size - at].copy_from(source[at..])
       padded[..]
     }
 
     source.prefetch(at + prefetch_distance)
-    cuts = @cut(window, edit carry)
+    cuts = @cut(window, edit carry, proof_only(Place { scan, at }))
+    prove at > from or has_bit(cuts.starts, 0)
     write_tokens(edit draft, count, cuts, u16(at - draft.base))
     proof first_lane_comes_first(cuts.starts)
     total = count + cuts.starts.count_ones()
@@ -286,78 +296,219 @@ inline fn write_tokens(edit draft: Draft, index: Size, cuts: Cuts, offset: u16) 
   proof ones_never_fall(cuts.starts)
 }
 
-// What one window passes to the next. Most fields are 1 if its last byte was of that sort.
+// What one window passes to the next. `space` is 1 if its last byte was one.
 data Carry {
   quoting: QuotingCarry = QuotingCarry {},
+  words: WordCarry = WordCarry {},
   operator_tails: u64 = 0,
-  name: u64 = 0,
-  number: u64 = 0,
-  exponent_mark: u64 = 0,
   space: u64 = 0,
+}
+
+// What the masks say of each byte. Here it's in a word, a string or a comment, and isn't its first.
+spec fn Windows.is_taken(self, scan: Scan, at: Int) -> Bool {
+  @quoting.is_body(scan, at) or is_in_name(scan, at) or is_in_number(scan, at)
+}
+
+spec fn Windows.is_space(self, scan: Scan, at: Int) -> Bool {
+  at >= scan.from and scan.language.spaces.has(scan.byte(at)) and not @is_taken(scan, at)
+}
+
+spec fn Windows.may_start(self, scan: Scan, at: Int) -> Bool {
+  not @is_taken(scan, at) and not (@is_space(scan, at) and @is_space(scan, at - 1))
+}
+
+spec fn Windows.is_candidate(self, scan: Scan, at: Int) -> Bool {
+  opaque
+  at >= scan.from and @may_start(scan, at) and @pairs.is_match(scan, at)
+}
+
+// The byte is an operator's second or third.
+spec fn Windows.is_tail(self, scan: Scan, at: Int) -> Bool {
+  decreases max(at - scan.from, 0)
+
+  at > scan.from
+    and ((@is_candidate(scan, at - 1) and not @is_tail(scan, at - 1))
+      or (@is_candidate(scan, at - 2)
+        and @pairs.is_triple(scan, at - 2)
+        and not @is_tail(scan, at - 2)))
+}
+
+spec fn Windows.is_start(self, scan: Scan, at: Int) -> Bool {
+  @may_start(scan, at) and not @is_tail(scan, at)
+}
+
+spec fn Windows.code_at(self, scan: Scan, at: Int) -> Code {
+  if @pairs.is_match(scan, at) {
+    @pairs.code_at(scan, at)
+  } else {
+    @byte_table.code_for(scan.byte(at))
+  }
+}
+
+spec fn Windows.is_tangled(self, scan: Scan, at: Int) -> Bool {
+  words.is_tangled(scan, at) and not @quoting.is_body(scan, at)
+}
+
+spec fn Windows.is_sure(self, scan: Scan, at: Int) -> Bool {
+  not (@quoting.is_broken(scan, at)
+    or @is_tangled(scan, at)
+    or (@is_start(scan, at) and @code_at(scan, at) == no_code))
+}
+
+spec fn Windows.is_carry(self, carry: Carry, scan: Scan, at: Int) -> Bool {
+  @quoting.is_carry(carry.quoting, scan, at)
+    and carry.words.is_at(scan, at)
+    and carry.space == Int(@is_space(scan, at - 1))
+    and @are_tails(carry.operator_tails, scan, at)
+}
+
+spec fn Windows.are_tails(self, tails: u64, scan: Scan, at: Int) -> Bool {
+  tails <= 3
+    and has_bit(tails, 0) == @is_tail(scan, at)
+    and has_bit(tails, 1)
+      == (@is_candidate(scan, at - 1)
+        and @pairs.is_triple(scan, at - 1)
+        and not @is_tail(scan, at - 1))
 }
 
 // A token begins at each of `starts`, and has the code in that lane. The token that holds the first
 // lane of `doubtful` begins in the right place, but may be wrong otherwise, as may all after it.
 data Cuts { starts: u64, codes: Row, doubtful: u64 }
 
-inline fn Windows.cut(self, window: [u8], edit carry: Carry) -> Cuts {
+spec fn Cuts.sure_lanes(self) -> Int { masks.first_set_bit(@doubtful) }
+
+inline fn Windows.cut(self, window: [u8], edit carry: Carry, place: ProofOnly<Place>) -> Cuts {
   require window.size == window_size
+  proved require @is_usable and @is_for(place.scan.language) and place.scan.from <= place.at
+  proved require every k in 0..window_size { window[k] == place.scan.byte(place.at + k) }
+  proved require @is_carry(carry, place.scan, place.at)
   claim never panics
-  claim if old carry == Carry {} { has_bit(result.starts, 0) }
-
-  bytes = rows.load(window, 0)
-  seconds = rows.load(window, 1)
-  classified = @byte_table.classify(bytes)
-  enclosed = @quoting.find(bytes, seconds, edit carry.quoting)
-  words = find_words(classified, seconds, edit carry)
-
-  taken = enclosed.bodies | words.tails
-  spaces = classified.lanes(:space) & ~taken
-  var starts = ~(taken | (spaces & lanes_after(spaces, edit carry.space)))
-  var codes = classified.codes, doubtful = enclosed.broken | (words.tangled & ~enclosed.bodies)
-  if not @pairs.is_empty {
-    joined = @pairs.join(
-      [bytes, seconds, rows.load(window, 2)],
-      starts,
-      edit codes,
-      edit carry.operator_tails,
-    )
-    starts &= ~joined.tails
-    doubtful |= joined.tangled
+  claim every k in 0..min(result.sure_lanes() + 1, row_size) {
+    has_bit(result.starts, k) == @is_start(place.scan, place.at + k)
   }
 
-  Cuts { starts, codes, doubtful: doubtful | (starts & lanes_equal(codes, no_code)) }
+  claim every k in 0..row_size { result.codes[k] == @code_at(place.scan, place.at + k) }
+  claim every k in 0..result.sure_lanes() { @is_sure(place.scan, place.at + k) }
+  claim result.doubtful != 0 or @is_carry(carry, place.scan, place.at + row_size)
+
+  proof unfold @is_for(place.scan.language)
+  bytes = rows.load(window, 0)
+  seconds = rows.load(window, 1)
+  var cuts = @cut_runs(bytes, seconds, edit carry, place)
+  if not @pairs.is_empty {
+    matches = @pairs.find([bytes, seconds, rows.load(window, 2)], edit cuts.codes, place)
+    @join_operators(matches, edit cuts, edit carry.operator_tails, place)
+  }
+
+  prove if @pairs.is_empty {
+    every k in 0..row_size + 1 { not @is_tail(place.scan, place.at + k) }
+  }
+
+  prove every k in 0..min(cuts.sure_lanes() + 1, row_size) {
+    has_bit(cuts.starts, k) == @is_start(place.scan, place.at + k)
+  }
+
+  prove every k in 0..row_size { cuts.codes[k] == @code_at(place.scan, place.at + k) }
+  uncoded = cuts.starts & lanes_equal(cuts.codes, no_code)
+  prove every k in 0..masks.first_set_bit(uncoded) {
+    not has_bit(uncoded, k) and not (has_bit(cuts.starts, k) and cuts.codes[k] == no_code)
+  }
+
+  cuts.doubtful = either_doubt(cuts.doubtful, uncoded)
+  cuts
 }
 
-// A word is a name or a number, and `tails` has each byte of one but its first. At a lane of
-// `tangled`, a number has ended, though a name that began at one of its letters would go on.
-data Words { tails: u64, tangled: u64 }
+inline fn either_doubt(a: u64, b: u64) -> u64 {
+  claim masks.first_set_bit(result) == min(masks.first_set_bit(a), masks.first_set_bit(b))
 
-inline fn find_words(classified: Classified, seconds: Row, edit carry: Carry) -> Words {
-  claim carry.operator_tails == old carry.operator_tails and carry.space == old carry.space
-  claim if old carry.name == 0 and old carry.number == 0 { not has_bit(result.tails, 0) }
-
-  names = runs_after(classified.lanes(:name_start), classified.lanes(:name_rest), edit carry.name)
-
-  before_digit = masks.bitmask_x64(k => seconds[k] -% '0' < 10)
-  after_mark = lanes_after(classified.lanes(:exponent_mark), edit carry.exponent_mark)
-  joiners = classified.lanes(:number_joiner) | (classified.lanes(:sign) & after_mark)
-  members = classified.lanes(:number_rest) | (joiners & before_digit)
-
-  was_in_number = carry.number
-  numbers = runs_after(classified.lanes(:number_start) & ~names, members, edit carry.number)
-  Words { tails: names | numbers, tangled: ((numbers <<% 1) | was_in_number) & names & ~numbers }
+  a | b
 }
 
-// Returns each run of bits in `members` that directly follows a bit of `firsts`. Adding a run's
-// lowest bit to it carries through the whole run.
-inline fn runs_after(firsts: u64, members: u64, edit carry: u64) -> u64 {
-  seconds = ((firsts <<% 1) | carry) & members
-  runs = (members & ~(seconds +% members)) | seconds
-  carry = (firsts | runs) >> 63
-  runs
+// Cuts a window as if every operator had one byte.
+inline fn Windows.cut_runs(
+  self,
+  bytes: Row,
+  seconds: Row,
+  edit carry: Carry,
+  place: ProofOnly<Place>,
+) -> Cuts {
+  proved require @byte_table.has_roles_of(place.scan.language)
+    and @quoting.is_for(place.scan.language)
+  proved require place.scan.from <= place.at
+    and place.has_row(0, bytes)
+    and place.has_row(1, seconds)
+  proved require @is_carry(carry, place.scan, place.at)
+  claim every k in 0..min(result.sure_lanes() + 1, row_size) {
+    has_bit(result.starts, k) == @may_start(place.scan, place.at + k)
+  }
+
+  claim every k in 0..row_size { result.codes[k] == @byte_table.code_for(bytes[k]) }
+  claim every k in 0..result.sure_lanes() {
+    not @quoting.is_broken(place.scan, place.at + k) and not @is_tangled(place.scan, place.at + k)
+  }
+
+  claim carry.operator_tails == old carry.operator_tails
+  claim if result.doubtful == 0 {
+    @quoting.is_carry(carry.quoting, place.scan, place.at + row_size)
+      and carry.words.is_at(place.scan, place.at + row_size)
+      and carry.space == Int(@is_space(place.scan, place.at + row_size - 1))
+  }
+
+  classified = @byte_table.classify(bytes)
+  enclosed = @quoting.find(bytes, seconds, edit carry.quoting, place)
+  found = words.find(classified, seconds, edit carry.words, place)
+
+  taken = enclosed.bodies | found.tails
+  spaces = classified.lanes(:space) & ~taken
+  starts = ~(taken | (spaces & lanes_after(spaces, edit carry.space)))
+  tangled = found.tangled & ~enclosed.bodies
+
+  spec known = min(masks.first_set_bit(enclosed.broken) + 1, row_size)
+  prove every k in 0..known { has_bit(taken, k) == @is_taken(place.scan, place.at + k) }
+  prove every k in 0..known { has_bit(spaces, k) == @is_space(place.scan, place.at + k) }
+  prove every k in 0..known {
+    has_bit(tangled, k) or not @is_tangled(place.scan, place.at + k)
+  }
+
+  Cuts { starts, codes: classified.codes, doubtful: either_doubt(enclosed.broken, tangled) }
 }
 
-inline fn lanes_after(mask: u64, edit carry: u64) -> u64 {
-  (mask <<% 1) | replace(edit carry, mask >> 63)
+inline fn Windows.join_operators(
+  self,
+  matches: Matches,
+  edit cuts: Cuts,
+  edit carry: u64,
+  place: ProofOnly<Place>,
+) {
+  proved require place.scan.from <= place.at and @are_tails(carry, place.scan, place.at)
+  proved require every k in 0..row_size {
+    has_bit(matches.lanes, k) == @pairs.is_match(place.scan, place.at + k)
+      and has_bit(matches.triples, k) == @pairs.is_triple(place.scan, place.at + k)
+  }
+
+  proved require every k in 0..min(cuts.sure_lanes() + 1, row_size) {
+    has_bit(cuts.starts, k) == @may_start(place.scan, place.at + k)
+  }
+
+  claim cuts.codes == old cuts.codes and cuts.sure_lanes() <= (old cuts).sure_lanes()
+  claim every k in 0..min(cuts.sure_lanes() + 1, row_size) {
+    has_bit(cuts.starts, k) == @is_start(place.scan, place.at + k)
+  }
+
+  claim cuts.doubtful != 0 or @are_tails(carry, place.scan, place.at + row_size)
+
+  prove every k in 2..row_size { not has_bit(carry, k) }
+  joined = matches.join(cuts.starts, edit carry)
+  cuts.doubtful = either_doubt(cuts.doubtful, joined.tangled)
+  prove every k in 0..cuts.sure_lanes() {
+    not has_bit(joined.tangled, k)
+      and has_bit(joined.heads, k)
+        == (@is_candidate(place.scan, place.at + k) and not has_bit(joined.tails, k))
+  }
+
+  prove every k in 0..min(cuts.sure_lanes() + 1, row_size) {
+    has_bit(joined.tails, k) == @is_tail(place.scan, place.at + k)
+  }
+
+  cuts.starts &= ~joined.tails
 }

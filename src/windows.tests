@@ -10,6 +10,7 @@ test "the windows have no doubts about ordinary text" {
 
   source = "{line}{each("\n", "\r\n")}".repeat(64) + "last"
   var draft = Draft {}
-  expect Windows(format.language()).cut_until_doubt(edit draft, source, 0, source.size)
+  language = format.language()
+  expect Windows(language).cut_until_doubt(edit draft, source, 0, source.size, proof_only(language))
     == source.size - "last".size
 }
