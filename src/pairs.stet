@@ -4,6 +4,7 @@
 import lanes
 import masks
 import ./rows { Row, look_up, row_size }
+import ./rules { is_spelled_at }
 import ./scan { Place, Scan }
 import ./token { Code, code_of, no_code, tag_of }
 
@@ -170,6 +171,27 @@ pub spec fn Pairs.is_match(self, scan: Scan, at: Int) -> Bool {
     and @firsts[@slot_at(scan, at)] == scan.byte(at)
     and @seconds[@slot_at(scan, at)] == scan.byte(at + 1)
     and @code_at(scan, at) != no_symbol
+}
+
+pub spec fn Pairs.size_at(self, scan: Scan, at: Int) -> Int {
+  if @is_triple(scan, at) { 3 } else { 2 }
+}
+
+pub proof fn match_is_longest(pairs: Pairs, symbols: [LongSymbol], scan: Scan, at: Int) {
+  spec size = pairs.size_at(scan, at)
+
+  require pairs.is_for(symbols), 0 <= at, at + size <= scan.source.size
+  require pairs.is_match(scan, at), pairs.code_at(scan, at) != no_code
+
+  claim has_symbol(symbols, scan.source[at..at + size], pairs.code_at(scan, at))
+  claim every symbol in symbols {
+    symbol.spelling.size <= size or not is_spelled_at(scan.source, at, symbol.spelling)
+  }
+
+  slot = pairs.slot_at(scan, at)
+  bytes: [u8; 3] = [pairs.firsts[slot], pairs.seconds[slot], pairs.thirds[slot]]
+  unfold is_slot_for(bytes, pairs.pair_codes[slot], pairs.triple_codes[slot], symbols)
+  prove scan.source[at..at + size] == bytes[..size]
 }
 
 // `triples` means nothing outside `lanes`.

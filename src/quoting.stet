@@ -1,12 +1,14 @@
 // Finds the strings and line comments in 64 bytes at once. It knows up to two styles of string and
 // one of comment, each of which opens with one byte. Others are left to src/enclosure.stet.
 
+part proofs/quoting
+
 import masks
 import cpu/simd
 import ./byte_table { Role, has_role }
 import ./language { Language, StringStyle }
 import ./rows { Row, lanes_equal, row_size, runs_after }
-import ./rules { is_line_break }
+import ./rules { Ending, enclosed_end, end_at, is_line_break, is_spelled_at, kind_at, symbol_at }
 import ./scan { Place, Scan, follows }
 import ./token { Kind }
 
@@ -396,6 +398,7 @@ proof fn events_differ(quoting: Quoting, scan: Scan, at: Int) {
   claim quoting.is_quote(1, scan, at) == (event == Event.second_quote)
   claim quoting.comment.matches(scan.byte(at)) == (event == Event.comment)
   claim quoting.is_line_end(scan, at) == (event == Event.line_end)
+  claim quoting.uses_of(scan.byte(at)) <= Int(scan.byte(at) is not '\r' | '\n')
 
   byte = scan.byte(at)
   prove if quoting.uses_byte(byte) {

@@ -3,7 +3,7 @@
 
 import ./class { Class }
 import ./language { Escape, Language }
-import ./token { DeclarationIndex, Kind, Span }
+import ./token { DeclarationIndex, Code, Kind, Span, is_code_for, unchecked_name }
 
 // Says whether the span is the token that begins at its start.
 pub spec fn is_token(language: Language, source: [u8], span: Span) -> Bool {
@@ -209,4 +209,44 @@ pub proof fn number_goes_on(language: Language, source: [u8], from: Int, to: Int
   claim number_end(language, source, from) == number_end(language, source, to)
 
   if from < to { number_goes_on(language, source, from, to - 1) }
+}
+
+// Says whether a draft has the right token, though it may not yet know a name from a keyword.
+pub spec fn is_drafted(language: Language, source: [u8], code: Code, start: Int, end: Int) -> Bool {
+  kind = kind_at(language, source, start)
+  0 <= start < end <= source.size
+    and end == end_at(language, source, start)
+    and if code == unchecked_name {
+      kind == word_kind(language.keywords, source[start..end])
+    } else {
+      is_code_for(code, kind)
+    }
+}
+
+// No symbol of one byte begins as a space, a name or a number does.
+pub proof fn run_is_no_symbol(language: Language, source: [u8], start: Int) {
+  spec first = byte_at(source, start)
+
+  require language.is_valid()
+
+  claim not language.is_ambiguous_start(first)
+  claim if symbol_at(language, source, start) is some(number) and language.symbol(number).size < 2 {
+    not (language.spaces.has(first)
+      or language.name_start.has(first)
+      or language.number_start.has(first))
+  }
+
+  unfold language.is_valid()
+}
+
+pub proof fn only_symbol_of_size(language: Language, source: [u8], start: Int, number: Int) {
+  require language.is_valid(), 0 <= number < language.symbol_count()
+  require is_spelled_at(source, start, language.symbol(number))
+  require if symbol_at(language, source, start) is some(best) {
+    language.symbol(best).size <= language.symbol(number).size
+  }
+
+  claim symbol_at(language, source, start) == number
+
+  unfold language.is_valid()
 }

@@ -1,6 +1,8 @@
 // Cuts a source 64 bytes at a time, with no branch for each token, until it meets one that it isn't
 // sure of. The scanner looks at that one by itself, and then starts the windows again after it.
 
+part proofs/windows
+
 import lanes
 import masks
 import cpu/simd512
@@ -8,14 +10,14 @@ import ./byte_table { ByteTable, Role, has_role }
 import ./language { Language }
 import ./page { Draft, max_tokens, tokens_per_page }
 import ./pairs { LongSymbol, Matches, Pairs }
-import ./quoting { Quoting, QuotingCarry, begins_run }
+import ./quoting { Quoting, QuotingCarry, begins_run, has_no_role }
 import ./rows {
   Row, first_lane_comes_first, ones_never_fall, ones_up_to, lanes_after, lanes_equal, runs_after,
   prefetch_distance, row_size,
 }
-import ./rules { joins_number }
+import ./rules { is_drafted, is_spelled_at, kind_at, number_end, run_end, symbol_at, word_kind }
 import ./scan { Place, Scan }
-import ./token { Code, code_of, kind_by_code, no_code, tag_of, unchecked_name }
+import ./token { Code, Kind, code_of, kind_by_code, no_code, tag_of, unchecked_name }
 import ./words { WordCarry, is_in_name, is_in_number }
 
 // An operator that begins in a row's last lane may need two more bytes.
