@@ -75,17 +75,16 @@ These tokens are looked at one by one, at 50 to 100 ns each:
 
 ## What's proved
 For every language and every source:
-- The vector tables agree with the declared classes on all 256 byte values, in every lane.
-- A token that `get` returns has the source's bytes from its start to its end as its text.
-- The operator lookup finds the longest operator or opener that matches.
-- The keyword lookup gives a keyword exactly when the whole name that it's given is that keyword.
+- Joining the tokens gives the source back exactly, and no token is empty. `get` and `iter()` give the same tokens, and `iter()` gives each once, in order.
+- Each token that `tokenize` returns has the kind and the end that src/rules.stet gives it, whether it came from the windows, the short keywords or another core. Those rules read only your declaration. By them the longest operator or opener wins, a keyword is always a whole name, and each index is the declared one.
+- The vector tables agree with the declared classes on all 256 byte values, in every lane, and each is built from the right class.
+- `tokenize`, `get` and the iterator's `next` always end, and never panic.
+- A declaration is refused exactly when it has one of the faults that NOTES.md lists, or a list that's too long. The error names a fault that it really has.
+- `Lines` gives the line and the column that counting LFs gives, and never panics.
 
-Most tokens come from the masks and from smaller tables, and skip those two lookups. So the kind and the end that each token finally gets are only tested, against a plain tokenizer on made-up languages and sources (tests/). That includes the longest operator and whole keywords.
-
-These are only tested too:
-- Joining the tokens gives the source back exactly, and no token is empty (the `tested` claims in proved.stet and on `tokenize`).
-- `tokenize` always ends, and neither it nor `get` panics.
-- Cutting on several cores changes no token.
-- Refusing a bad declaration, `iter()` and `Lines`.
-
-test/vectors.sh tries every pair of bytes, made-up languages and sources of 8 MB on the real vector instructions and on several cores.
+Where the proofs stop:
+- That src/rules.stet says what this page does is for a reader to judge. Tests compare the tokenizer with a separate plain one, on made-up languages and sources (tests/).
+- The table that steps through quotes and comments (`run_machine`) isn't proved. Its answer is checked in every window, and a token that it got wrong would be looked at by itself.
+- That `Tokenizer(language)` never panics is only tested. So are the refusals' messages, `is_trivia`, `Class.matching` and the ready-made classes.
+- Nothing is proved about time or memory. A test sees that ordinary text stays in the windows.
+- The vector instructions and the threads are taken to do what Stet says. test/vectors.sh tries every pair of bytes, made-up languages and sources of 8 MB on the real ones.

@@ -2,6 +2,8 @@
 // that a page is allocated once, at its exact size.
 
 import masks
+import ./language { Language }
+import ./rules { is_drafted }
 import ./token { Code, Kind, Span, Tag, cover, kind_by_code, kind_of, no_code, tag_of }
 
 // A token's size in the high byte, and its code in the low one.
@@ -175,28 +177,50 @@ pub spec fn Draft.covers(self, end: Int) -> Bool {
   }
 }
 
+pub spec fn Draft.follows_rules(self, language: Language, source: [u8], end: Int) -> Bool {
+  every i in 0..@count {
+    is_drafted(language, source, @code_at(i), @start_of(i), @end_of(i, end))
+  }
+}
+
 pub inline fn Draft.push(edit self, code: Code, start: Size, end: ProofOnly<Size>) {
   proved require @covers(start) and @count < max_tokens and start < @reach() and start < end
   claim @base == old @base and @covers(end) and @code_at(@count - 1) == code
+  claim @count == old @count + 1 and @start_of(old @count) == start
+  claim every i in 0..old @count {
+    @start_of(i) == (old self).start_of(i) and @code_at(i) == (old self).code_at(i)
+  }
 
   @starts[@count] = u16(start - @base)
   @codes[@count] = code
   @count += 1
 }
 
-spec fn Draft.span(self, index: Int, end: Int) -> Span {
-  Span { kind: kind_by_code[@code_at(index)], start: @start_of(index), end: @end_of(index, end) }
+// Says whether `spans` are the draft's tokens, as far as their codes tell.
+pub spec fn Draft.lists(self, spans: [Span], end: Int) -> Bool {
+  spans.size == @count and every i in 0..@count {
+    spans[i].start == @start_of(i)
+      and spans[i].end == @end_of(i, end)
+      and (@code_at(i) == no_code or kind_by_code[@code_at(i)] == spans[i].kind)
+  }
 }
 
 // Turns the draft into a page whose last token ends at `end`. `tag_at` is given the start of each
 // token that has no code. The draft has to begin again afterward.
-pub inline fn Draft.pack(edit self, end: Size, tag_at: fn(Size) -> Tag) -> Page {
+pub inline fn Draft.pack(
+  edit self,
+  end: Size,
+  spans: ProofOnly<List<Span>>,
+  tag_at: fn(Size) -> Tag,
+) -> Page {
   require @count <= max_tokens
-  proved require @count > 0 and @covers(end)
-  claim result.start == old @base and result.end == end and result.count == old @count
+  proved require @count > 0 and @covers(end) and @lists(spans, end)
+  proved require every span in spans {
+    if tag_at(Size(span.start)) returns tag { kind_of(tag) == span.kind }
+  }
 
-  spec drafted = range_list(0, @count).map(i => @span(i, end))
-  spec var spans = drafted
+  claim result.start == old @base and result.end == end and result.spans == spans
+
   prove every i in 0..@count { @starts[i] >= i }
   prove @count <= end - @base
   prove cover(spans, @base, end)
@@ -213,14 +237,12 @@ pub inline fn Draft.pack(edit self, end: Size, tag_at: fn(Size) -> Tag) -> Page 
 
   var outliers = List<Outlier>()
   for first in 0..@count by 32 {
-    invariant have_same_places(spans, drafted)
     invariant every i in first..draft_size { @starts[i] == starts[i] }
     invariant every i in 0..min(first, @count) { is_entry_for(@starts[i], spans[i]) }
-    invariant every i in first..@count { spans[i] == drafted[i] }
     invariant are_outliers_for(outliers, @starts, spans, min(first, @count))
 
     row = @entries_from(first)
-    prove every i in first..min(first + 32, @count) { is_entry_for(row[i - first], drafted[i]) }
+    prove every i in first..min(first + 32, @count) { is_entry_for(row[i - first], spans[i]) }
 
     var unfit = u64(masks.bitmask_x32(k => (row[k] & 255) == no_code))
     spec var from = first
@@ -234,8 +256,6 @@ pub inline fn Draft.pack(edit self, end: Size, tag_at: fn(Size) -> Tag) -> Page 
           == (from <= first + k and k < 32 and code_in(entries[first + k]) == no_code)
       }
 
-      invariant have_same_places(spans, drafted)
-      invariant every i in from..@count { spans[i] == drafted[i] }
       invariant every i in 0..min(first + 32, @count) { is_entry_for(entries[i], spans[i]) }
       invariant are_outliers_for(outliers, entries, spans, from)
 
@@ -258,7 +278,6 @@ pub inline fn Draft.pack(edit self, end: Size, tag_at: fn(Size) -> Tag) -> Page 
       }
 
       proof one_more_outlier(outliers, entries, spans, from, outlier)
-      spec spans = with_outlier(spans, outlier)
       spec from = index + 1
       outliers.push(outlier)
       unfit = masks.clear_first_set_bit(unfit)
@@ -278,7 +297,7 @@ pub inline fn Draft.pack(edit self, end: Size, tag_at: fn(Size) -> Tag) -> Page 
   entries = copy @starts[..@count.round_up(tokens_per_mark)]
   proof no_more_outliers(outliers, unpadded, spans, @count, entries, @count)
   proof marks_are_right(marks, starts, spans, @base)
-  Page { start: @base, end, count: @count, entries, outliers, marks, spans: proof_only(spans) }
+  Page { start: @base, end, count: @count, entries, outliers, marks, spans }
 }
 
 // Returns the entries of 32 tokens.
@@ -309,16 +328,6 @@ inline fn entry_of(size: u16, code: Code) -> Entry {
   (size <<% 8) | if size <= max_entry_size { u16(code) } else { u16(no_code) }
 }
 
-spec fn have_same_places(a: [Span], b: [Span]) -> Bool {
-  a.size == b.size and every i in 0..a.size { a[i].start == b[i].start and a[i].end == b[i].end }
-}
-
-spec fn with_outlier(spans: [Span], outlier: Outlier) -> [Span] {
-  require outlier.index < spans.size
-
-  spans.with_item_at(outlier.index, Span { ..spans[outlier.index], kind: kind_of(outlier.tag) })
-}
-
 proof fn one_more_outlier(
   outliers: [Outlier],
   entries: [Entry],
@@ -328,11 +337,12 @@ proof fn one_more_outlier(
 ) {
   require 0 <= count <= next.index, next.index < spans.size, next.index < entries.size
   require are_outliers_for(outliers, entries, spans, count), next.end == spans[next.index].end
+  require kind_of(next.tag) == spans[next.index].kind
   require every i in count..Int(next.index) { code_in(entries[i]) != no_code }
-  claim are_outliers_for(outliers + [next], entries, with_outlier(spans, next), next.index + 1)
+  claim are_outliers_for(outliers + [next], entries, spans, next.index + 1)
 
   unfold are_outliers_for(outliers, entries, spans, count)
-  unfold are_outliers_for(outliers + [next], entries, with_outlier(spans, next), next.index + 1)
+  unfold are_outliers_for(outliers + [next], entries, spans, next.index + 1)
 }
 
 proof fn no_more_outliers(

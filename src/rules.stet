@@ -250,3 +250,7 @@ pub proof fn only_symbol_of_size(language: Language, source: [u8], start: Int, n
 
   unfold language.is_valid()
 }
+
+pub spec fn are_tokens(language: Language, source: [u8], spans: [Span]) -> Bool {
+  every span in spans { is_token(language, source, span) }
+}

@@ -5,14 +5,17 @@ import ./class { Class, ClassTable }
 import ./enclosure { Enclosure }
 import ./keywords { Keywords }
 import ./language { Language, LanguageError }
+import ./lookahead
 import ./rows { prefetch_distance, row_size }
-import ./rules { end_at, is_spelled_at, kind_at, may_begin_token, run_end, symbol_at, symbol_kind }
-import ./short_keywords { ShortKeywords }
+import ./rules {
+  are_tokens, end_at, is_spelled_at, kind_at, may_begin_token, run_end, symbol_at, symbol_kind,
+}
+import ./short_keywords { ShortKeywords, is_checked }
 import ./stretches { Plan, Stretch }
 import ./symbols { Symbol, Symbols }
 import ./page { Draft, Page }
-import ./token { Tag, code_of, kind_of, tag_of, unchecked_name }
-import ./token_list { Tokens, pages_cover }
+import ./token { Span, Tag, code_of, kind_of, tag_of, unchecked_name }
+import ./token_list { Tokens, pages_cover, spans_of }
 import ./windows { Windows }
 
 // What a token is, if it begins with a given byte and not with a symbol.
@@ -38,6 +41,7 @@ pub type Tokenizer {
   // Each table is built from the right part of the declaration.
   claim @declared.is_valid()
   claim @windows.is_for(@declared)
+  claim lookahead.is_enough(@declared, @lookahead)
   claim every byte: u8 { @runs[byte] == run_from(@declared, byte) }
   claim @spaces.is_for(@declared.spaces) and @name_rest.is_for(@declared.name_rest)
   claim @number_rest.is_for(@declared.number_rest)
@@ -92,7 +96,7 @@ pub fn Tokenizer.new(declared: Language) -> Tokenizer fails LanguageError {
     keywords: Keywords(declared.keywords),
     short_keywords: ShortKeywords(declared.keywords),
     symbols: symbols_of(declared),
-    lookahead: lookahead_of(declared),
+    lookahead: lookahead.needed_by(declared),
     declared: proof_only(declared),
   }
 }
@@ -138,18 +142,6 @@ fn meaning_of(declared: Language, number: Size) -> Meaning {
   :opener(enclosure.of_comment(declared.comments[comment], comment))
 }
 
-// Returns how many bytes after a token may be read to find its end. For a number that's two.
-fn lookahead_of(declared: Language) -> Size {
-  var most: Size = 2
-  for symbol in declared.symbols() { most = max(most, symbol.size) }
-  for style in declared.strings { most = max(most, style.close.size) }
-  for style in declared.comments {
-    if style is :block(_, close) { most = max(most, close.size) }
-  }
-
-  most
-}
-
 fn run_from(declared: Language, first: u8) -> Run {
   if declared.spaces.has(first) { return :space }
   if declared.name_start.has(first) { return :name }
@@ -165,6 +157,9 @@ pub fn Tokenizer.tokenize(self, source: [u8]) -> Tokens {
   // The claims on Tokens say that they cover their source, and that none is empty.
   claim result.source == source
 
+  // Each has the kind and the end that src/rules.stet gives it.
+  claim are_tokens(@declared, source, result.spans)
+
   if source.size >= 4 * stretch_size { return @tokenize_in_stretches(source, stretch_size) }
   token_list.of_pages(source, @cut(source, 0, source.size).pages)
 }
@@ -174,7 +169,7 @@ const stretch_size = 256 << 10
 
 fn Tokenizer.tokenize_in_stretches(self, source: [u8], size: Size) -> Tokens {
   require 0 < size <= stretch_size
-  claim result.source == source
+  claim result.source == source and are_tokens(@declared, source, result.spans)
 
   plan = Plan { size, spaces: @spaces, lookahead: @lookahead }
   token_list.of_pages(source, plan.cut_all(source, self))
@@ -189,6 +184,7 @@ internal simd fn Tokenizer.cut(self, source: [u8], first: Size, limit: Size) -> 
   claim never panics
   claim terminates
   claim result.start == first and limit <= result.end <= max(first, source.size)
+  claim are_tokens(@declared, source, spans_of(result.pages))
 
   for ahead in 0..min(prefetch_distance, limit - first) by row_size {
     source.prefetch(first + ahead)
@@ -197,6 +193,7 @@ internal simd fn Tokenizer.cut(self, source: [u8], first: Size, limit: Size) -> 
   var pages = List<Page>(), draft = Draft {}, at = first
   while at < limit {
     invariant first <= at <= max(first, source.size) and pages_cover(pages, first, at)
+    invariant are_tokens(@declared, source, spans_of(pages))
     decreases limit - at
 
     spec base = at
@@ -205,6 +202,7 @@ internal simd fn Tokenizer.cut(self, source: [u8], first: Size, limit: Size) -> 
     while at < stop and not draft.is_full() {
       invariant draft.base == base and base <= at <= source.size and draft.covers(at)
       invariant draft.code_at(draft.count - 1) != unchecked_name
+      invariant draft.follows_rules(@declared, source, at)
       decreases stop - at
 
       start = if stop - at < few_bytes {
@@ -218,11 +216,42 @@ internal simd fn Tokenizer.cut(self, source: [u8], first: Size, limit: Size) -> 
       at = end
     }
 
+    spec unchecked = draft
     @short_keywords.check_names(edit draft, source, @keywords, proof_only(@declared.keywords))
-    pages.push(draft.pack(at, start => @token_at(source, start).0))
+    spec spans = spans_in(@declared, source, draft, at)
+    proof checked_draft_is_right(@declared, source, unchecked, draft, at)
+    pages.push(draft.pack(at, proof_only(spans), start => @token_at(source, start).0))
   }
 
   Stretch(first, at, pages)
+}
+
+spec fn spans_in(declared: Language, source: [u8], draft: Draft, end: Int) -> [Span] {
+  range_list(0, draft.count).map(i => Span {
+    kind: kind_at(declared, source, draft.start_of(i)),
+    start: draft.start_of(i),
+    end: draft.end_of(i, end),
+  })
+}
+
+proof fn checked_draft_is_right(
+  declared: Language,
+  source: [u8],
+  before: Draft,
+  after: Draft,
+  end: Int,
+) {
+  spec spans = spans_in(declared, source, after, end)
+
+  require before.follows_rules(declared, source, end),
+    before.code_at(before.count - 1) != unchecked_name
+  require after.base == before.base, after.count == before.count, after.starts == before.starts
+  require every i in 0..after.count {
+    is_checked(before, i, after.code_at(i), source, declared.keywords)
+  }
+
+  claim after.lists(spans, end) and are_tokens(declared, source, spans)
+  claim every span in spans { 0 <= span.start < source.size }
 }
 
 // Returns the tag and the end of the token that begins at `start`.

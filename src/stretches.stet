@@ -3,9 +3,11 @@
 
 import parallel
 import ./class { ClassTable }
+import ./lookahead
 import ./page { Page }
+import ./rules { are_tokens }
 import ./scanner as scanning { Tokenizer }
-import ./token_list { pages_cover }
+import ./token_list { pages_cover, spans_of }
 
 // The tokens from `start` up to `end`, if a token does begin at `start`.
 pub type Stretch {
@@ -26,9 +28,11 @@ pub inline fn Stretch.new(start: Size, end: Size, take pages: List<Page>) -> Str
 pub data Plan { size: Size where it > 0, spaces: ClassTable, lookahead: Size }
 
 pub fn Plan.cut_all(self, source: [u8], scanner: Tokenizer) -> List<Page> {
+  proved require lookahead.is_enough(scanner.declared, @lookahead)
   claim never panics
   claim terminates
   claim pages_cover(result, 0, source.size)
+  claim are_tokens(scanner.declared, source, spans_of(result))
 
   bounds = @guess_bounds(source)
   var guessed =
@@ -45,6 +49,11 @@ pub fn Plan.cut_all(self, source: [u8], scanner: Tokenizer) -> List<Page> {
   for k in 0..guessed.size {
     invariant guessed.size == bounds.size - 1 and corrected.size == guessed.size
     invariant bounds[k] <= at <= source.size and pages_cover(pages, 0, at)
+    invariant are_tokens(scanner.declared, source, spans_of(pages))
+    invariant every n in k..guessed.size {
+      is_right(guessed[n], scanner, source) and is_right(corrected[n], scanner, source)
+    }
+
     invariant every n in k..guessed.size {
       ends_between(guessed[n], bounds[n + 1], source.size)
         and ends_between(corrected[n], bounds[n + 1], source.size)
@@ -71,9 +80,14 @@ spec fn ends_between(stretch: Stretch?, low: Int, high: Int) -> Bool {
   if stretch is some(found) { low <= found.end <= high }
 }
 
+spec fn is_right(stretch: Stretch?, scanner: Tokenizer, source: [u8]) -> Bool {
+  if stretch is some(found) { are_tokens(scanner.declared, source, spans_of(found.pages)) }
+}
+
 proof fn pages_join(first: [Page], second: [Page], middle: Int, end: Int) {
   require middle <= end, pages_cover(first, 0, middle), pages_cover(second, middle, end)
   claim pages_cover(first + second, 0, end)
+  claim spans_of(first + second) == spans_of(first) + spans_of(second)
 }
 
 // Returns 0, some places where a token probably begins, and the source's size.
@@ -97,10 +111,18 @@ fn Plan.guess_bounds(self, source: [u8]) -> List<Size> {
 // could read on to its end, which would take quadratic time.
 fn Plan.attempt(self, source: [u8], start: Size, limit: Size, scanner: Tokenizer) -> Stretch? {
   require limit <= source.size
+  proved require lookahead.is_enough(scanner.declared, @lookahead)
   claim never panics
   claim terminates
-  claim ends_between(result, limit, max(start, source.size))
+  claim ends_between(result, limit, max(start, source.size)) and is_right(result, scanner, source)
 
-  stretch = scanner.cut(source.first_items(limit + @size + @lookahead), start, limit)
-  if stretch.end <= limit + @size { stretch } else { none }
+  text = source.first_items(limit + @size + @lookahead)
+  stretch = scanner.cut(text, start, limit)
+  if stretch.end > limit + @size { return none }
+
+  proof if text.size < source.size {
+    lookahead.tokens_stay(scanner.declared, @lookahead, source, text.size, spans_of(stretch.pages))
+  }
+
+  stretch
 }

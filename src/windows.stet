@@ -210,10 +210,12 @@ pub simd fn Windows.cut_until_doubt(
 ) -> Size {
   require draft.base <= from < stop <= source.size, stop <= draft.reach(), not draft.is_full()
   proved require draft.covers(from) and @is_for(language)
+  proved require draft.follows_rules(language, source, from)
   claim never panics
   claim terminates
   claim draft.base == old draft.base and draft.count < max_tokens
   claim from <= result < stop and draft.covers(result)
+  claim draft.follows_rules(language, source, result)
 
   if not @is_usable { return from }
 
@@ -232,6 +234,12 @@ pub simd fn Windows.cut_until_doubt(
     }
 
     invariant @is_carry(carry, scan, at)
+    invariant every earlier in from..at { @is_sure(scan, earlier) }
+    invariant every i in 0..draft.count {
+      draft.starts[i] == (old draft.starts)[i] and draft.codes[i] == (old draft.codes)[i]
+    }
+
+    invariant @has_listed(scan, draft, count, at)
     decreases stop - at
 
     window = if at + window_size <= source.size {
@@ -245,6 +253,8 @@ pub simd fn Windows.cut_until_doubt(
     source.prefetch(at + prefetch_distance)
     cuts = @cut(window, edit carry, proof_only(Place { scan, at }))
     prove at > from or has_bit(cuts.starts, 0)
+    prove every earlier in at..at + cuts.sure_lanes() { @is_sure(scan, at + (earlier - at)) }
+    spec before = draft
     write_tokens(edit draft, count, cuts, u16(at - draft.base))
     proof first_lane_comes_first(cuts.starts)
     total = count + cuts.starts.count_ones()
@@ -257,10 +267,13 @@ pub simd fn Windows.cut_until_doubt(
       spec kept = count + count_ones(cuts.starts, last_lane + 1)
       prove are_rising(draft.starts, kept, at - draft.base + last_lane + 1)
       prove kept > draft.count and draft.start_of(draft.count) == from
+      proof lists_window(self, scan, at, cuts, before, draft, count, last_lane + 1)
+      proof listed_tokens_are_right(self, scan, draft, kept, at + last_lane + 1)
       draft.count = total - (cuts.starts >> last_lane >> 1).count_ones() - 1
       return draft.base + draft.starts[draft.count]
     }
 
+    proof lists_window(self, scan, at, cuts, before, draft, count, row_size)
     (earlier_count, count) = (count, total)
     at += row_size
   }
@@ -273,12 +286,26 @@ spec fn are_rising(starts: [u16], count: Int, limit: Int) -> Bool {
   }
 }
 
+spec fn has_written(before: Draft, after: Draft, index: Int, cuts: Cuts, offset: Int) -> Bool {
+  after.base == before.base
+    and after.count == before.count
+    and (every i in 0..index {
+      after.start_of(i) == before.start_of(i) and after.code_at(i) == before.code_at(i)
+    })
+    and every k in 0..row_size {
+      place = index + count_ones(cuts.starts, k)
+      if has_bit(cuts.starts, k) {
+        after.start_of(place) == after.base + offset + k and after.code_at(place) == cuts.codes[k]
+      }
+    }
+}
+
 // Writes a window's tokens from `index` on. It writes whole rows, whose other lanes mean nothing.
 inline fn write_tokens(edit draft: Draft, index: Size, cuts: Cuts, offset: u16) {
   require index < tokens_per_page, offset <= u16.max_value() - 255
   proved require are_rising(draft.starts, index, offset)
   claim draft.base == old draft.base and draft.count == old draft.count
-  claim every i in 0..index { draft.starts[i] == (old draft.starts)[i] }
+  claim has_written(old draft, draft, index, cuts, offset)
   claim if has_bit(cuts.starts, 0) { draft.starts[index] == offset }
   claim every width in 0..=row_size {
     are_rising(draft.starts, index + count_ones(cuts.starts, width), offset + width)

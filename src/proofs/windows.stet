@@ -2,6 +2,74 @@
 
 part of windows
 
+// After the draft's own tokens and up to `count`, it lists the starts before `limit`, with no gaps.
+spec fn Windows.has_listed(self, scan: Scan, draft: Draft, count: Int, limit: Int) -> Bool {
+  every i in draft.count..count {
+    next = if i + 1 < count { draft.start_of(i + 1) } else { limit }
+    @is_only_start(scan, draft.start_of(i), next)
+      and next <= limit
+      and draft.code_at(i) == @code_at(scan, draft.start_of(i))
+  }
+}
+
+spec fn Windows.is_only_start(self, scan: Scan, start: Int, end: Int) -> Bool {
+  scan.from <= start < end
+    and @is_start(scan, start)
+    and every at in start + 1..end { not @is_start(scan, at) }
+}
+
+proof fn lists_window(
+  windows: Windows,
+  scan: Scan,
+  at: Int,
+  cuts: Cuts,
+  before: Draft,
+  after: Draft,
+  count: Int,
+  width: Int,
+) {
+  require 0 <= width <= row_size, scan.from <= at, before.count <= count
+  require windows.has_listed(scan, before, count, at),
+    has_written(before, after, count, cuts, at - before.base)
+  require every k in 0..width { has_bit(cuts.starts, k) == windows.is_start(scan, at + k) }
+  require every k in 0..width { cuts.codes[k] == windows.code_at(scan, at + k) }
+  decreases width
+  claim windows.has_listed(scan, after, count + count_ones(cuts.starts, width), at + width)
+
+  if width > 0 {
+    lists_window(windows, scan, at, cuts, before, after, count, width - 1)
+    rows.one_more_lane(cuts.starts, width - 1)
+  }
+}
+
+// That leaves out the last one, whose end isn't known.
+proof fn listed_tokens_are_right(
+  windows: Windows,
+  scan: Scan,
+  draft: Draft,
+  count: Int,
+  limit: Int,
+) {
+  require windows.is_usable,
+    windows.is_for(scan.language),
+    0 <= scan.from,
+    limit <= scan.source.size
+  require windows.has_listed(scan, draft, count, limit)
+  require every at in scan.from..limit - 1 { windows.is_sure(scan, at) }
+  claim every i in draft.count..count - 1 {
+    is_drafted(
+      scan.language,
+      scan.source,
+      draft.code_at(i),
+      draft.start_of(i),
+      draft.start_of(i + 1),
+    )
+  } by {
+    prove windows.is_start(scan, draft.start_of(i + 1)) and draft.start_of(i + 1) < limit
+    token_is_right(windows, scan, draft.start_of(i), draft.start_of(i + 1))
+  }
+}
+
 // The masks find a token from `start` to `end`, and had no doubt before its end.
 spec fn Windows.finds(self, scan: Scan, start: Int, end: Int) -> Bool {
   @is_usable
