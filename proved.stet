@@ -1,6 +1,7 @@
 // This file is only here for its claims, which are each about several calls together.
 
-import ./tokenizer { Tokenizer }
+import ./src/rules { is_spelled_at, is_token }
+import ./tokenizer { Kind, Language, Span, Tokenizer }
 
 // Joining all the tokens gives the source back, for any language and any bytes.
 pub fn cut_and_join(tokenizer: Tokenizer, source: [u8]) -> List<u8> {
@@ -32,4 +33,63 @@ pub fn iterate_and_join(tokenizer: Tokenizer, source: [u8]) -> List<u8> {
   }
 
   joined
+}
+
+// SPEC.md's promises about operators and keywords, for any token that a caller can get.
+pub fn token_of(tokenizer: Tokenizer, source: [u8], index: Int) -> (Kind, Size, Size)? {
+  spec declared = tokenizer.declared
+  claim never panics
+  claim if result is some((kind, start, end)) {
+    keeps_operators_whole(declared, source, Span { kind, start, end })
+  }
+
+  claim if result is some((kind, start, end)) {
+    keeps_names_whole(declared, source, Span { kind, start, end })
+  }
+
+  tokens = tokenizer.tokenize(source)
+  token = try tokens.get(index)
+  proof rules_keep_promises(tokenizer.declared, source, tokens.spans[index])
+  (token.kind, token.start, token.end)
+}
+
+// No token is shorter than an operator that's spelled at its start, and an operator's text is the
+// declared one.
+spec fn keeps_operators_whole(declared: Language, source: [u8], span: Span) -> Bool {
+  0 <= span.start < span.end <= source.size
+    and (every index, operator in declared.operators {
+      if is_spelled_at(source, span.start, operator.bytes) {
+        span.start + operator.size < span.end or (span.kind is :operator(found) and found == index)
+      }
+    })
+    and if span.kind is :operator(index) {
+      index < declared.operators.size
+        and declared.operators[index].bytes == source[span.start..span.end]
+    }
+}
+
+// A name goes on as far as it can, and is reported as a keyword exactly when all of it is one.
+spec fn keeps_names_whole(declared: Language, source: [u8], span: Span) -> Bool {
+  if not (0 <= span.start < span.end <= source.size) { return false }
+
+  text = source[span.start..span.end]
+  is_whole = span.end == source.size or not declared.name_rest.has(source[span.end])
+  match span.kind {
+    :keyword(index) =>
+      is_whole and index < declared.keywords.size and declared.keywords[index].bytes == text
+    :name => is_whole and every keyword in declared.keywords { keyword.bytes != text }
+    else => true
+  }
+}
+
+proof fn rules_keep_promises(declared: Language, source: [u8], span: Span) {
+  require declared.is_valid(),
+    0 <= span.start < span.end <= source.size,
+    is_token(declared, source, span)
+  claim keeps_operators_whole(declared, source, span) and keeps_names_whole(declared, source, span)
+
+  unfold declared.is_valid()
+  unfold rules.kind_at(declared, source, span.start)
+  unfold rules.end_at(declared, source, span.start)
+  prove every index, operator in declared.operators { declared.symbol(index) == operator.bytes }
 }
