@@ -2,7 +2,7 @@
 
 import random
 import tokenizer { Class, Kind, Language, Tokenizer }
-import ../tests/made_up { any_classes, any_language, any_source, sparse_classes }
+import ../tests/made_up { any_classes, any_language, any_large_source, any_source, sparse_classes }
 import ../tests/model
 import ./repository { Author, Format }
 import ./samples { Sample, Style }
@@ -48,9 +48,13 @@ fn check_class_of(member: u8) {
 }
 
 fn check_by_model(name: Str, language: Language, source: [u8]) {
-  found = Tokenizer(language).tokenize(source).iter().map(token => (token.kind, token.end))
+  tokens = Tokenizer(language).tokenize(source)
+  found = tokens.iter().map(token => (token.kind, token.end))
   expected = model.cut(language, source).map(piece => (piece.kind, Size(piece.end)))
   if found != expected { fail WrongTokens { source: name } }
+  for index, token in tokens.iter().list() {
+    if tokens.get(index) != token { fail WrongTokens { source: "{name}, by index" } }
+  }
 }
 
 fn main() {
@@ -66,6 +70,11 @@ fn main() {
     language = any_language(edit rng, classes)
     for _ in 0..4 {
       check_by_model("seed {seed}", language, any_source(edit rng, language))
+    }
+
+    // These fill many pages, and are cut in stretches of the real size.
+    if seed < 24 {
+      check_by_model("large seed {seed}", language, any_large_source(edit rng, language, 5 << 18))
     }
   }
 

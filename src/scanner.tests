@@ -1,6 +1,6 @@
 import random
 import ../bench/repository { Author, Format }
-import ../tests/made_up { any_classes, any_language, any_source, sparse_classes }
+import ../tests/made_up { any_classes, any_language, any_large_source, any_source, sparse_classes }
 
 fn expect_stretches_agree(declared: Language, source: [u8]) {
   scanner = Tokenizer(declared)
@@ -28,4 +28,13 @@ test "cutting a realistic file in stretches changes no token" (format: Format, s
 test "an operator that's longer than a stretch still wins" {
   long = "+\n".repeat(30)
   expect_stretches_agree(Language { operators: ["+", long] }, "a\n{long}+\n+\n")
+}
+
+test "stretches of several pages change no token" {
+  var rng = random.new(each(0..4))
+  declared = any_language(edit rng, sparse_classes(edit rng))
+  source = any_large_source(edit rng, declared, 40_000)
+  scanner = Tokenizer(declared)
+  tokens = scanner.tokenize_in_stretches(source, 12_000)
+  expect tokens.iter().list() == scanner.tokenize(source).iter().list()
 }

@@ -140,3 +140,14 @@ pub fn any_source(edit rng: Rng, language: Language) -> List<u8> {
 
   source
 }
+
+// Some of its tokens are longer than a page can span, or than a stretch.
+pub fn any_large_source(edit rng: Rng, language: Language, size: Size) -> List<u8> {
+  var source = List<u8>()
+  while source.size < size {
+    source.append(any_source(edit rng, language))
+    if rng.below(500) == 0 { source.grow_by(rng.below(size / 2 + 1), any_byte(edit rng)) }
+  }
+
+  source
+}
