@@ -25,7 +25,6 @@ pub fn iterate_and_join(tokenizer: Tokenizer, source: [u8]) -> List<u8> {
   tokens = tokenizer.tokenize(source)
   var joined = List<u8>(), iterator = tokens.iter()
   while iterator.next() is some(token) {
-    invariant identical(iterator.tokens, tokens)
     invariant joined == source[..tokens.size_of_first(iterator.given)]
     decreases source.size - joined.size
 
@@ -87,9 +86,4 @@ proof fn rules_keep_promises(declared: Language, source: [u8], span: Span) {
     0 <= span.start < span.end <= source.size,
     is_token(declared, source, span)
   claim keeps_operators_whole(declared, source, span) and keeps_names_whole(declared, source, span)
-
-  unfold declared.is_valid()
-  unfold rules.kind_at(declared, source, span.start)
-  unfold rules.end_at(declared, source, span.start)
-  prove every index, operator in declared.operators { declared.symbol(index) == operator.bytes }
 }

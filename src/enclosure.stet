@@ -102,7 +102,6 @@ pub inline fn Enclosure.finish(self, source: [u8], body: Size) -> (Tag, Size) {
 
   var at = body
   loop {
-    invariant body <= at <= source.size
     invariant @ending(source, body) == @ending(source, @before_break(source, body, at))
     decreases source.size - at
 

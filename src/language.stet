@@ -183,11 +183,8 @@ pub fn check(language: Language) fails LanguageError {
   claim succeeds == language.is_valid()
   claim if fails refusal { language.has_fault(refusal) }
 
-  proof unfold language.is_valid()
   starts = [language.spaces, language.name_start, language.number_start]
   for value in 0..256 {
-    invariant every done: u8 { done >= value or not language.is_ambiguous_start(done) }
-
     byte = u8(value)
     if starts.count(start => start.has(byte)) > 1 { fail :ambiguous_start(byte) }
   }
@@ -236,7 +233,6 @@ fn check_unique(spellings: [Text]) fails LanguageError {
 
   var seen = Set<Text>()
   for done, spelling in spellings {
-    invariant are_distinct(spellings[..done]) and seen.size <= done
     invariant every text: Text { seen.has(text) == spellings[..done].has(text) }
 
     if seen.has(spelling) { fail :declared_twice(spelling) }

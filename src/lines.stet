@@ -66,13 +66,10 @@ pub simd fn Lines.new(source: [u8]) -> Lines {
   var blocks = List<Block>(), line = Line {}
   blocks.reserve_exact(source.size / block_size + 1)
   for number in 0..source.size / block_size + 1 {
-    invariant blocks.size == number
-    invariant every done, block in blocks { block.is_at(source, done * block_size) }
     invariant number * block_size > source.size or line.holds(source, number * block_size)
 
     start = number * block_size
     block = Block { line, breaks: breaks_in(source[start..]) }
-    prove block.is_at(source, start)
     blocks.push(block)
     if start + block_size <= source.size {
       line = block.line_at(start, block_size, proof_only(source))
@@ -87,10 +84,6 @@ inline fn breaks_in(text: [u8]) -> [u64; rows_per_block] {
 
   var breaks = [u64(0); rows_per_block]
   for row in 0..rows_per_block {
-    invariant row * row_size <= text.size
-    invariant every done in 0..row { are_breaks_at(breaks[done], text, done * row_size) }
-    invariant every later in row..rows_per_block { breaks[later] == 0 }
-
     rest = text[row * row_size..]
     if rest.size < row_size {
       var padded = [u8(0); row_size]
@@ -183,9 +176,6 @@ proof fn row_moves_line(breaks: u64, width: Int, source: [u8], at: Int) {
   }
 
   highest_bit(breaks)
-  prove every later in at + breaks.bit_width()..at + width {
-    not has_bit(breaks, later - at) and not is_break(source, later)
-  }
 
   stays_on_line(source, at + breaks.bit_width(), at + width)
 }

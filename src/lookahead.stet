@@ -1,6 +1,5 @@
 // How far past a token's end the rules may look. A stretch is cut from only so much of the source.
 
-import ./class { Class }
 import ./language { Escape, Language }
 import ./rules {
   are_tokens, byte_at, enclosed_end, end_at, is_spelled_at, is_token, kind_at, longest_among,
@@ -57,7 +56,6 @@ proof fn token_stays(language: Language, lookahead: Int, source: [u8], size: Int
 
   text = source[..size]
   unfold kind_at(language, source, start)
-  unfold kind_at(language, text, start)
   unfold end_at(language, source, start)
   unfold end_at(language, text, start)
   symbol_stays(language, source, size, start, language.symbol_count())
@@ -66,11 +64,7 @@ proof fn token_stays(language: Language, lookahead: Int, source: [u8], size: Int
     return
   }
 
-  run_stays(language.spaces, source, size, start + 1)
-  run_stays(language.name_rest, source, size, start + 1)
   number_stays(language, source, size, start + 1)
-  unexpected_stays(language, source, size, start + 1)
-  prove text[start..end_at(language, text, start)] == source[start..end_at(language, text, start)]
 }
 
 proof fn symbol_stays(language: Language, source: [u8], size: Int, start: Int, count: Int) {
@@ -80,17 +74,7 @@ proof fn symbol_stays(language: Language, source: [u8], size: Int, start: Int, c
   claim longest_among(language, source, start, count)
     == longest_among(language, source[..size], start, count)
 
-  if count > 0 {
-    symbol_stays(language, source, size, start, count - 1)
-    spelling_stays(source, size, start, language.symbol(count - 1))
-  }
-}
-
-proof fn spelling_stays(source: [u8], size: Int, at: Int, spelling: [u8]) {
-  require 0 <= size <= source.size
-  claim if at + spelling.size <= size {
-    is_spelled_at(source, at, spelling) == is_spelled_at(source[..size], at, spelling)
-  }
+  if count > 0 { symbol_stays(language, source, size, start, count - 1) }
 }
 
 proof fn symbol_end_stays(
@@ -134,10 +118,6 @@ proof fn enclosed_stays(
   claim enclosed_end(close, escape, is_multiline, source, at)
     == enclosed_end(close, escape, is_multiline, source[..size], at)
 
-  unfold enclosed_end(close, escape, is_multiline, source, at)
-  unfold enclosed_end(close, escape, is_multiline, source[..size], at)
-  spelling_stays(source, size, at, close)
-  spelling_stays(source, size, at + close.size, close)
   if rules.is_cut_off(is_multiline, source, at) { return }
   if escape == :prefix(byte_at(source, at)) {
     next = if rules.is_cut_off(is_multiline, source, at + 1) { at + 1 } else { at + 2 }
@@ -153,17 +133,6 @@ proof fn enclosed_stays(
   if escape is :doubled_close and is_spelled_at(source, at + close.size, close) {
     enclosed_stays(close, escape, is_multiline, source, size, at + 2 * close.size)
   }
-}
-
-proof fn run_stays(class: Class, source: [u8], size: Int, at: Int) {
-  require 0 <= at <= size <= source.size
-  claim run_end(class, source[..size], at) == min(run_end(class, source, at), size)
-}
-
-proof fn unexpected_stays(language: Language, source: [u8], size: Int, at: Int) {
-  require 0 <= at <= size <= source.size
-  claim unexpected_end(language, source[..size], at)
-    == min(unexpected_end(language, source, at), size)
 }
 
 proof fn number_stays(language: Language, source: [u8], size: Int, at: Int) {

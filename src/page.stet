@@ -256,7 +256,6 @@ pub inline fn Draft.pack(
           == (from <= first + k and k < 32 and code_in(entries[first + k]) == no_code)
       }
 
-      invariant every i in 0..min(first + 32, @count) { is_entry_for(entries[i], spans[i]) }
       invariant are_outliers_for(outliers, entries, spans, from)
 
       index = first + masks.first_set_bit(unfit)
@@ -340,9 +339,6 @@ proof fn one_more_outlier(
   require kind_of(next.tag) == spans[next.index].kind
   require every i in count..Int(next.index) { code_in(entries[i]) != no_code }
   claim are_outliers_for(outliers + [next], entries, spans, next.index + 1)
-
-  unfold are_outliers_for(outliers, entries, spans, count)
-  unfold are_outliers_for(outliers + [next], entries, spans, next.index + 1)
 }
 
 proof fn no_more_outliers(
@@ -358,9 +354,6 @@ proof fn no_more_outliers(
   require every i in 0..count { more[i] == entries[i] }
   require every i in count..total { code_in(more[i]) != no_code }
   claim are_outliers_for(outliers, more, spans, total)
-
-  unfold are_outliers_for(outliers, entries, spans, count)
-  unfold are_outliers_for(outliers, more, spans, total)
 }
 
 // `starts` has each span's offset from `base`, and then a mark's worth of the last one's end.
@@ -380,8 +373,4 @@ proof fn marks_are_right(marks: [u16], starts: [u16], spans: [Span], base: Int) 
   require marks.size == (spans.size + tokens_per_mark - 1) / tokens_per_mark + 1
   require every number in 0..marks.size { marks[number] == starts[number * tokens_per_mark] }
   claim are_marks_for(marks, spans, base)
-
-  prove every j in 0..spans.size + tokens_per_mark {
-    every i in 0..j { starts[i] <= starts[j] }
-  }
 }

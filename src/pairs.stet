@@ -107,11 +107,7 @@ pub fn Pairs.add(edit self, first: u8, symbols: [LongSymbol]) {
     @used_slots |= pattern.rotate_left(offset)
     @used_offsets |= u64(1) << place
     @offsets[place] = u8(offset)
-    for second in seconds {
-      invariant @is_for(symbols)
-
-      @fill((offset + second) % row_size, first, second, symbols)
-    }
+    for second in seconds { @fill((offset + second) % row_size, first, second, symbols) }
 
     return
   }
@@ -134,7 +130,6 @@ fn ending_of(first: u8, second: u8, symbols: [LongSymbol]) -> (u8, Code, Code) {
   pair =
     symbols.first_where(symbol => symbol.begins_with(first, second) and symbol.spelling.size == 2)
   pair_code = pair?.code else no_symbol
-  prove pair_code == no_symbol or has_symbol(symbols, [first, second], pair_code)
 
   longer = symbols.filter(symbol => symbol.begins_with(first, second) and symbol.spelling.size > 2)
   triple = longer.first() else return (0, pair_code, no_code)
@@ -144,7 +139,6 @@ fn ending_of(first: u8, second: u8, symbols: [LongSymbol]) -> (u8, Code, Code) {
   if longer.any(symbol => symbol.spelling[2] != third) { return (0, no_code, no_code) }
   if longer.any(symbol => symbol.spelling.size > 3) { return (third, pair_code, no_code) }
 
-  prove triple.spelling == [first, second, third]
   (third, pair_code, triple.code)
 }
 
@@ -187,11 +181,6 @@ pub proof fn match_is_longest(pairs: Pairs, symbols: [LongSymbol], scan: Scan, a
   claim every symbol in symbols {
     symbol.spelling.size <= size or not is_spelled_at(scan.source, at, symbol.spelling)
   }
-
-  slot = pairs.slot_at(scan, at)
-  bytes: [u8; 3] = [pairs.firsts[slot], pairs.seconds[slot], pairs.thirds[slot]]
-  unfold is_slot_for(bytes, pairs.pair_codes[slot], pairs.triple_codes[slot], symbols)
-  prove scan.source[at..at + size] == bytes[..size]
 }
 
 // `triples` means nothing outside `lanes`.

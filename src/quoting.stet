@@ -95,7 +95,6 @@ pub fn Quoting.new(language: Language) -> Quoting {
   proved require language.is_valid()
   claim result.is_for(language)
 
-  proof unfold language.is_valid()
   var quoting = Quoting {}
   for index, style in language.strings {
     invariant quoting.is_for(language) and not quoting.comment.is_used()
@@ -303,7 +302,6 @@ pub inline fn Quoting.find(
 
   events = @events(bytes, seconds, edit carry.is_escaped, place)
   spec states = range_list(0, row_size + 1).map(k => @state_at(place.scan, place.at + k))
-  prove events.lead_through(states)
   if @needs_machine() {
     events.enclose(edit carry, proof_only(states))
   } else {
@@ -375,15 +373,7 @@ inline fn Quoting.events(
   }
 
   prove every k in 0..row_size {
-    has_bit(events.second_quotes, k) == @is_quote(1, place.scan, place.at + k)
-  }
-
-  prove every k in 0..row_size {
     has_bit(events.comments, k) == @comment.matches(place.scan.byte(place.at + k))
-  }
-
-  prove every k in 0..row_size {
-    has_bit(events.line_ends, k) == @is_line_end(place.scan, place.at + k)
   }
 
   events
@@ -399,11 +389,6 @@ proof fn events_differ(quoting: Quoting, scan: Scan, at: Int) {
   claim quoting.comment.matches(scan.byte(at)) == (event == Event.comment)
   claim quoting.is_line_end(scan, at) == (event == Event.line_end)
   claim quoting.uses_of(scan.byte(at)) <= Int(scan.byte(at) is not '\r' | '\n')
-
-  byte = scan.byte(at)
-  prove if quoting.uses_byte(byte) {
-    quoting.uses_of(byte) == 1 and has_no_role(scan.language, byte)
-  }
 }
 
 inline fn Events.enclose_by_first_quotes(
@@ -443,9 +428,6 @@ inline fn Events.enclose(
   broken = (bodies & @line_ends) | (edges ^ (openers | closers))
 
   spec sound = masks.first_set_bit(broken)
-  prove every k in 0..sound {
-    not has_bit(broken, k) and has_bit(edges, k) == (has_bit(openers, k) or has_bit(closers, k))
-  }
 
   prove every k in 0..sound {
     if shows(inside, in_first, in_second, k, states[k]) {

@@ -88,14 +88,11 @@ pub inline fn list_lanes(mask: u64) -> Row {
   }
 
   listed = simd512.compress_u8x64(lane_numbers, mask)
-  prove every k in 0..row_size { lane_numbers[k] == k }
   prove every k in 0..row_size {
     if has_bit(mask, k) { listed[count_ones(mask, k)] == k }
   }
 
-  prove every width in 0..=row_size { lists_lanes(listed, mask, width) } by {
-    lanes_are_listed(listed, mask, width)
-  }
+  prove every width in 0..=row_size { lists_lanes(listed, mask, width) }
 
   listed
 }
@@ -107,20 +104,6 @@ spec fn lists_lanes(listed: Row, mask: u64, width: Int) -> Bool {
     listed[n] < width
       and has_bit(mask, listed[n])
       and every earlier in 0..n { listed[earlier] < listed[n] }
-  }
-}
-
-proof fn lanes_are_listed(listed: Row, mask: u64, width: Int) {
-  require 0 <= width <= row_size
-  require every k in 0..row_size {
-    if has_bit(mask, k) { listed[count_ones(mask, k)] == k }
-  }
-
-  claim lists_lanes(listed, mask, width)
-
-  if width > 0 {
-    lanes_are_listed(listed, mask, width - 1)
-    one_more_lane(mask, width - 1)
   }
 }
 
@@ -140,9 +123,6 @@ pub proof fn first_lane_comes_first(mask: u64) {
   claim if has_bit(mask, 0) {
     every width in 1..=row_size { count_ones(mask, width) > 0 }
   }
-
-  one_more_lane(mask, 0)
-  ones_never_fall(mask)
 }
 
 pub proof fn ones_up_to(mask: u64, lane: Int) {
@@ -159,8 +139,6 @@ proof fn ones_after(mask: u64, lane: Int, width: Int) {
 
   if width > 0 {
     ones_after(mask, lane, width - 1)
-    one_more_lane(mask >> lane >> 1, width - 1)
     prove has_bit(mask >> lane >> 1, width - 1) == has_bit(mask, lane + width)
-    if lane + width < row_size { one_more_lane(mask, lane + width) }
   }
 }

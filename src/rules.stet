@@ -235,8 +235,6 @@ pub proof fn run_is_no_symbol(language: Language, source: [u8], start: Int) {
       or language.name_start.has(first)
       or language.number_start.has(first))
   }
-
-  unfold language.is_valid()
 }
 
 pub proof fn only_symbol_of_size(language: Language, source: [u8], start: Int, number: Int) {
@@ -247,8 +245,6 @@ pub proof fn only_symbol_of_size(language: Language, source: [u8], start: Int, n
   }
 
   claim symbol_at(language, source, start) == number
-
-  unfold language.is_valid()
 }
 
 pub spec fn are_tokens(language: Language, source: [u8], spans: [Span]) -> Bool {

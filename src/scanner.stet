@@ -105,9 +105,6 @@ fn token_starts_of(declared: Language) -> Class {
   claim every byte: u8 { result.has(byte) == may_begin_token(declared, byte) }
 
   firsts = declared.symbols().map(symbol => symbol[0])
-  prove every number in 0..declared.symbol_count() {
-    declared.symbol(number).first() == firsts[number]
-  }
 
   declared.spaces.plus(declared.name_start).plus(declared.number_start).plus(Class.of(firsts))
 }
@@ -116,11 +113,8 @@ fn symbols_of(declared: Language) -> Symbols<Meaning> {
   proved require declared.is_valid()
   claim are_first_symbols(result, declared, declared.symbol_count())
 
-  proof unfold declared.is_valid()
   var symbols = Symbols<Meaning>.new()
   for number, spelling in declared.symbols() {
-    invariant are_first_symbols(symbols, declared, number)
-
     symbols.add(copy spelling.bytes, meaning_of(declared, number))
   }
 
@@ -131,7 +125,6 @@ fn meaning_of(declared: Language, number: Size) -> Meaning {
   proved require declared.is_valid() and number < declared.symbol_count()
   claim is_symbol(declared.symbol(number), result, declared, number)
 
-  proof unfold declared.is_valid()
   string = number - declared.operators.size
   comment = string - declared.strings.size
   if string < 0 { return :operator(tag_of(:operator(number))) }
@@ -192,8 +185,6 @@ internal simd fn Tokenizer.cut(self, source: [u8], first: Size, limit: Size) -> 
 
   var pages = List<Page>(), draft = Draft {}, at = first
   while at < limit {
-    invariant first <= at <= max(first, source.size) and pages_cover(pages, first, at)
-    invariant are_tokens(@declared, source, spans_of(pages))
     decreases limit - at
 
     spec base = at
@@ -263,7 +254,6 @@ inline fn Tokenizer.token_at(self, source: [u8], start: Size) -> (Tag, Size) {
   claim result.1 == end_at(@declared, source, start)
 
   proof unfold kind_at(@declared, source, start)
-  proof unfold end_at(@declared, source, start)
   if @symbol_from(source, start) is some(symbol) {
     symbol_end = start + symbol.spelling.size
     return match symbol.meaning {
@@ -291,7 +281,6 @@ inline fn Tokenizer.symbol_from(self, source: [u8], start: Size) -> read Symbol<
     none => result is none
   }
 
-  proof unfold @declared.is_valid()
   prove every number in 0..@declared.symbol_count() {
     spelling = @declared.symbol(number)
     @symbols.has(spelling)
@@ -315,7 +304,6 @@ inline fn Tokenizer.number_end(self, source: [u8], start: Size) -> Size {
     spec from = end + 1
     end = @number_rest.skip(source, end + 1)
     proof rules.number_goes_on(@declared, source, from, end)
-    proof unfold rules.number_end(@declared, source, end)
     if end + 1 >= source.size or not source[end + 1].is_digit() { return end }
 
     is_exponent_sign = source[end] is '+' | '-' and @exponent_marks.has(source[end - 1])

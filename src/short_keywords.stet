@@ -272,17 +272,15 @@ spec fn byte_in(word: u64, k: Int) -> u8 {
 proof fn key_has_first_bytes(a: u64, b: u64, size: Int) {
   require 0 < size <= key_size
   claim (key_of(a, size) == key_of(b, size))
-      == every k in 0..key_size { k >= size or byte_in(a, k) == byte_in(b, k) } by {
-    cases size
-  }
+    == every k in 0..key_size { k >= size or byte_in(a, k) == byte_in(b, k) }
 }
 
 proof fn key_ignores_what_follows(text: [u8], start: Size, end: Size) {
   require start < end <= text.size, start + key_size <= text.size
   claim key_of(text.load_le64(start), end - start) == key_for(text[start..end])
 
-  loads_64(text, start)
   prove text.load_le64(start) == text[start..start + key_size].load_le64_padded()
+
   key_has_first_bytes(
     text.load_le64(start),
     text[start..end].load_le64_padded(),
@@ -295,11 +293,6 @@ proof fn short_keys_differ(a: [u8], b: [u8]) {
   claim a == b
 
   key_has_first_bytes(a.load_le64_padded(), b.load_le64_padded(), a.size)
-  prove every k in 0..a.size {
-    byte_in(a.load_le64_padded(), k) == a[k]
-      and byte_in(b.load_le64_padded(), k) == b[k]
-      and a[k] == b[k]
-  }
 }
 
 proof fn long_name_is_checked(

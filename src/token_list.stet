@@ -62,14 +62,6 @@ pub fn of_pages(source: [u8], take pages: List<Page>) -> Tokens {
   spec given = pages
   spec var spans: [Span] = []
   for number, edit counted in pages {
-    invariant pages.size == given.size
-    invariant every n in 0..pages.size {
-      pages[n].start == given[n].start
-        and pages[n].end == given[n].end
-        and pages[n].spans == given[n].spans
-    }
-
-    invariant spans == spans_of(given[..number])
     invariant total == spans.size and total <= end_of_pages(given, number, 0)
     invariant cover(spans, 0, end_of_pages(given, number, 0))
     invariant are_numbered(pages, number, spans)
@@ -78,7 +70,6 @@ pub fn of_pages(source: [u8], take pages: List<Page>) -> Tokens {
       n < number and pages[n].tokens_before <= k * tokens_per_shortcut
     }
 
-    proof covers_join(spans, counted.spans, counted.start, counted.end)
     spec spans = spans + counted.spans
     counted.tokens_before = total
     total += counted.count
@@ -88,11 +79,6 @@ pub fn of_pages(source: [u8], take pages: List<Page>) -> Tokens {
   }
 
   Tokens { source, pages, shortcuts, total, spans: proof_only(spans) }
-}
-
-proof fn covers_join(first: [Span], second: [Span], middle: Int, end: Int) {
-  require 0 <= middle <= end, cover(first, 0, middle), cover(second, middle, end)
-  claim cover(first + second, 0, end)
 }
 
 // How many of the source's bytes the first `count` tokens hold.
@@ -119,7 +105,6 @@ pub inline fn Tokens.get(self, index: Int) -> Token? {
 
   var number: Int = @shortcuts.get(index / tokens_per_shortcut) else 0
   while index - @pages[number].tokens_before >= @pages[number].count {
-    invariant 0 <= number < @pages.size and @pages[number].tokens_before <= index
     decreases @pages.size - number
 
     number += 1

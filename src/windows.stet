@@ -56,11 +56,7 @@ pub fn Windows.new(language: Language) -> Windows {
   quoting = Quoting(language)
   symbols = long_symbols(language, quoting)
   var codes = first_byte_codes(language, quoting), pairs = Pairs()
-  for first in Set.of(symbols.map(symbol => symbol.spelling[0])) {
-    invariant pairs.is_for(symbols)
-
-    pairs.add(first, symbols)
-  }
+  for first in Set.of(symbols.map(symbol => symbol.spelling[0])) { pairs.add(first, symbols) }
 
   for done, symbol in symbols {
     invariant are_first_codes(language, quoting, codes)
@@ -111,20 +107,15 @@ fn first_byte_codes(language: Language, quoting: Quoting) -> [Code; 256] {
   proved require language.is_valid() and quoting.is_for(language)
   claim are_first_codes(language, quoting, result)
 
-  proof unfold language.is_valid()
   has_numbers = has_plain_digits(language)
   var codes = [no_code; 256]
   for done, keyword in language.keywords {
-    invariant are_first_codes(language, quoting, codes)
     invariant every earlier in language.keywords[..done] { codes[earlier[0]] == unchecked_name }
 
     codes[keyword[0]] = unchecked_name
   }
 
   for value in 0..256 {
-    invariant are_first_codes(language, quoting, codes)
-    invariant every keyword in language.keywords { codes[keyword[0]] == unchecked_name }
-
     byte = u8(value)
     if codes[byte] == unchecked_name { continue }
     if language.spaces.has(byte) { codes[byte] = code_of(tag_of(:space)) }
@@ -132,16 +123,10 @@ fn first_byte_codes(language: Language, quoting: Quoting) -> [Code; 256] {
     if language.number_start.has(byte) and has_numbers { codes[byte] = code_of(tag_of(:number)) }
   }
 
-  for (byte, kind) in quoting.openers {
-    invariant are_first_codes(language, quoting, codes)
-
-    codes[byte] = code_of(tag_of(kind))
-  }
+  for (byte, kind) in quoting.openers { codes[byte] = code_of(tag_of(kind)) }
 
   // An escape outside a string gets no code, since the masks take it to hide a quote.
   for index, operator in language.operators {
-    invariant are_first_codes(language, quoting, codes)
-
     if operator.size == 1 and not quoting.uses_byte(operator[0]) {
       codes[operator[0]] = code_of(tag_of(:operator(index)))
     }
@@ -182,8 +167,6 @@ fn long_symbols(language: Language, quoting: Quoting) -> List<LongSymbol> {
   run_starts = [Role.space, :name_start, :number_start]
   var symbols = List<LongSymbol>()
   for index, symbol in language.symbols() {
-    invariant are_long_symbols(symbols, language, quoting, index)
-
     if symbol.size < 2 { continue }
 
     is_plain = index < language.operators.size and not symbol.bytes.any(byte => {
@@ -224,7 +207,6 @@ pub simd fn Windows.cut_until_doubt(
   var at = from, carry = Carry {}, padded = [u8(0); window_size]
   loop {
     invariant from <= at < stop and old draft.count <= count < tokens_per_page
-    invariant draft.base == old draft.base and draft.count == old draft.count
     invariant are_rising(draft.starts, count, at - draft.base)
     invariant draft.count == 0 or draft.starts[0] == 0
     invariant if at == from {
@@ -233,7 +215,6 @@ pub simd fn Windows.cut_until_doubt(
       count > draft.count and draft.start_of(draft.count) == from
     }
 
-    invariant @is_carry(carry, scan, at)
     invariant every earlier in from..at { @is_sure(scan, earlier) }
     invariant every i in 0..draft.count {
       draft.starts[i] == (old draft.starts)[i] and draft.codes[i] == (old draft.codes)[i]
@@ -321,8 +302,6 @@ inline fn write_tokens(edit draft: Draft, index: Size, cuts: Cuts, offset: u16) 
   prove every i in index..index + count_ones(cuts.starts, row_size) {
     draft.starts[i] == offset + starts[i - index]
   }
-
-  proof ones_never_fall(cuts.starts)
 }
 
 // What one window passes to the next. `space` is 1 if its last byte was one.
@@ -420,7 +399,6 @@ inline fn Windows.cut(self, window: [u8], edit carry: Carry, place: ProofOnly<Pl
   claim every k in 0..result.sure_lanes() { @is_sure(place.scan, place.at + k) }
   claim result.doubtful != 0 or @is_carry(carry, place.scan, place.at + row_size)
 
-  proof unfold @is_for(place.scan.language)
   bytes = rows.load(window, 0)
   seconds = rows.load(window, 1)
   var cuts = @cut_runs(bytes, seconds, edit carry, place)
@@ -433,15 +411,7 @@ inline fn Windows.cut(self, window: [u8], edit carry: Carry, place: ProofOnly<Pl
     every k in 0..row_size + 1 { not @is_tail(place.scan, place.at + k) }
   }
 
-  prove every k in 0..min(cuts.sure_lanes() + 1, row_size) {
-    has_bit(cuts.starts, k) == @is_start(place.scan, place.at + k)
-  }
-
-  prove every k in 0..row_size { cuts.codes[k] == @code_at(place.scan, place.at + k) }
   uncoded = cuts.starts & lanes_equal(cuts.codes, no_code)
-  prove every k in 0..masks.first_set_bit(uncoded) {
-    not has_bit(uncoded, k) and not (has_bit(cuts.starts, k) and cuts.codes[k] == no_code)
-  }
 
   cuts.doubtful = either_doubt(cuts.doubtful, uncoded)
   cuts
@@ -493,11 +463,7 @@ inline fn Windows.cut_runs(
   tangled = found.tangled & ~enclosed.bodies
 
   spec known = min(masks.first_set_bit(enclosed.broken) + 1, row_size)
-  prove every k in 0..known { has_bit(taken, k) == @is_taken(place.scan, place.at + k) }
   prove every k in 0..known { has_bit(spaces, k) == @is_space(place.scan, place.at + k) }
-  prove every k in 0..known {
-    has_bit(tangled, k) or not @is_tangled(place.scan, place.at + k)
-  }
 
   Cuts { starts, codes: classified.codes, doubtful: either_doubt(enclosed.broken, tangled) }
 }

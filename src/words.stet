@@ -87,7 +87,6 @@ pub inline fn find(
 
   var was_in_number = carry.number
   firsts = lanes(classified, :number_start, place) & ~names
-  prove every k in 0..row_size { has_bit(firsts, k) == begins_number(scan, place.at + k) }
   numbers = runs_after(firsts, members, edit carry.number)
   prove every k in 0..row_size { has_bit(numbers, k) == is_in_number(scan, place.at + k) }
   Words {

@@ -14,19 +14,10 @@ pub proof fn only_markers_and_breaks_close(quoting: Quoting, scan: Scan, at: Int
   claim if quoting.is_body(scan, at) and not quoting.is_body(scan, at + 1) {
     has_no_role(scan.language, scan.byte(at)) or ends_words(scan.language, scan.byte(at + 1))
   }
-
-  prove if quoting.uses_byte(scan.byte(at)) { has_no_role(scan.language, scan.byte(at)) }
 }
 
 spec fn Quoting.is_unbroken(self, scan: Scan, from: Int, to: Int) -> Bool {
   every at in from..to { @is_body(scan, at) and not @is_broken(scan, at) }
-}
-
-proof fn unbroken_at(quoting: Quoting, scan: Scan, from: Int, to: Int, at: Int) {
-  require quoting.is_unbroken(scan, from, to)
-  claim if from <= at < to {
-    quoting.is_body(scan, at) and not quoting.is_broken(scan, at)
-  }
 }
 
 pub proof fn body_ends_token(quoting: Quoting, scan: Scan, kind: Kind, start: Int, end: Int) {
@@ -50,24 +41,13 @@ pub proof fn body_ends_token(quoting: Quoting, scan: Scan, kind: Kind, start: In
 
   events_differ(quoting, scan, start)
   events_differ(quoting, scan, start - 1)
-  prove quoting.state_at(scan, start) == :outside
-  prove not quoting.is_escaped(scan, start) and not quoting.is_escaped(scan, start + 1)
   if kind is :string(index) {
     style = language.strings[index]
     place = if quoting.is_quote_of(0, scan.byte(start), style) { 0 } else { 1 }
     string_ends(quoting, scan, place, scan.byte(start), style, start + 1, end)
-    rules.only_symbol_of_size(language, scan.source, start, language.operators.size + index)
   }
 
-  if kind is :comment(index) {
-    comment_ends(quoting, scan, start + 1, end)
-    rules.only_symbol_of_size(
-      language,
-      scan.source,
-      start,
-      language.operators.size + language.strings.size + index,
-    )
-  }
+  if kind is :comment(index) { comment_ends(quoting, scan, start + 1, end) }
 }
 
 proof fn string_ends(
@@ -91,22 +71,13 @@ proof fn string_ends(
 
   events_differ(quoting, scan, at)
   no_break_in_string(quoting, scan, at, end)
-  unfold enclosed_end([quote], style.escape, style.is_multiline, scan.source, at)
-  prove is_spelled_at(scan.source, at, [quote]) == (scan.byte(at) == quote)
   if scan.byte(at) == quote {
-    prove if place == 0 { quoting.is_quote(0, scan, at) } else { quoting.is_quote(1, scan, at) }
     prove quoting.state_at(scan, at + 1) == :outside
-    prove not quoting.is_body(scan, at + 1)
-    prove end == at + 1 by { unbroken_at(quoting, scan, at, end, at + 1) }
     return
   }
 
-  prove quoting.state_at(scan, at + 1) == quoting.state_at(scan, at)
   if style.escape == :prefix(scan.byte(at)) {
     events_differ(quoting, scan, at + 1)
-    no_break_in_string(quoting, scan, at + 1, end)
-    prove quoting.is_escaped(scan, at + 1)
-      and quoting.state_at(scan, at + 2) == quoting.state_at(scan, at)
     string_ends(quoting, scan, place, quote, style, at + 2, end)
   } else {
     string_ends(quoting, scan, place, quote, style, at + 1, end)
@@ -119,12 +90,7 @@ proof fn no_break_in_string(quoting: Quoting, scan: Scan, at: Int, end: Int) {
   require quoting.is_unbroken(scan, at, end), not quoting.is_body(scan, end)
   claim at < end and not is_line_break(scan.source, at)
 
-  events_differ(quoting, scan, at)
   events_differ(quoting, scan, at + 1)
-  prove at < end and not quoting.is_broken(scan, at)
-  if scan.byte(at) == '\r' {
-    prove quoting.is_body(scan, at + 1) and not quoting.is_broken(scan, at + 1)
-  }
 }
 
 proof fn comment_ends(quoting: Quoting, scan: Scan, at: Int, end: Int) {
@@ -134,7 +100,5 @@ proof fn comment_ends(quoting: Quoting, scan: Scan, at: Int, end: Int) {
   decreases end - at
   claim enclosed_end([], :nothing, false, scan.source, at).end == end
 
-  events_differ(quoting, scan, at)
-  prove quoting.is_body(scan, at) == (at < end)
   if at < end { comment_ends(quoting, scan, at + 1, end) }
 }

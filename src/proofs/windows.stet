@@ -38,7 +38,6 @@ proof fn lists_window(
 
   if width > 0 {
     lists_window(windows, scan, at, cuts, before, after, count, width - 1)
-    rows.one_more_lane(cuts.starts, width - 1)
   }
 }
 
@@ -65,7 +64,6 @@ proof fn listed_tokens_are_right(
       draft.start_of(i + 1),
     )
   } by {
-    prove windows.is_start(scan, draft.start_of(i + 1)) and draft.start_of(i + 1) < limit
     token_is_right(windows, scan, draft.start_of(i), draft.start_of(i + 1))
   }
 }
@@ -136,12 +134,6 @@ proof fn without_pair(windows: Windows, scan: Scan, start: Int, end: Int) {
   claim every at in start..end + 1 { windows.may_start(scan, at) == (at == start or at == end) }
 
   unfold windows.is_for(language)
-  prove windows.is_sure(scan, start) and code != no_code
-  prove every symbol in windows.symbols { not is_spelled_at(scan.source, start, symbol.spelling) }
-  prove every at in start..end + 1 {
-    not windows.is_tail(scan, at)
-      and not (windows.is_candidate(scan, at - 1) and not windows.is_tail(scan, at - 1))
-  }
 }
 
 spec fn has_no_long_symbol(scan: Scan, start: Int) -> Bool {
@@ -157,9 +149,6 @@ proof fn plain_byte(windows: Windows, scan: Scan, at: Int) {
   claim if not windows.quoting.is_body(scan, at) and windows.quoting.is_body(scan, at + 1) {
     windows.quoting.uses_byte(scan.byte(at)) and has_no_role(scan.language, scan.byte(at))
   }
-
-  unfold scan.language.is_valid()
-  quoting.only_markers_open(windows.quoting, scan, at)
 }
 
 proof fn space_is_right(windows: Windows, scan: Scan, start: Int, end: Int) {
@@ -194,11 +183,7 @@ proof fn name_is_right(windows: Windows, scan: Scan, start: Int, end: Int) {
     stays_in_name(windows, scan, start, at)
   }
 
-  stays_in_name(windows, scan, start, end - 1)
-  prove windows.may_start(scan, end) and not language.name_rest.has(scan.byte(end))
   prove run_end(language.name_rest, scan.source, start + 1) == end
-  prove kind_at(language, scan.source, start)
-    == word_kind(language.keywords, scan.source[start..end])
 }
 
 proof fn stays_in_name(windows: Windows, scan: Scan, start: Int, at: Int) {
@@ -210,11 +195,7 @@ proof fn stays_in_name(windows: Windows, scan: Scan, start: Int, at: Int) {
     and not is_in_number(scan, at)
     and not windows.quoting.is_body(scan, at)
 
-  if at > start {
-    stays_in_name(windows, scan, start, at - 1)
-    plain_byte(windows, scan, at - 1)
-    prove not windows.may_start(scan, at)
-  }
+  if at > start { stays_in_name(windows, scan, start, at - 1) }
 }
 
 proof fn number_is_right(windows: Windows, scan: Scan, start: Int, end: Int) {
@@ -250,10 +231,6 @@ proof fn stays_in_number(windows: Windows, scan: Scan, start: Int, at: Int) {
   if at > start {
     stays_in_number(windows, scan, start, at - 1)
     plain_byte(windows, scan, at - 1)
-    prove windows.is_sure(scan, at) and not windows.may_start(scan, at)
-    prove is_in_number(scan, at) and words.continues_number(scan, at)
-    unfold number_end(language, scan.source, at)
-    unfold number_end(language, scan.source, at + 1)
   }
 }
 
@@ -275,8 +252,6 @@ proof fn after_operator_byte(windows: Windows, scan: Scan, at: Int) {
   require windows.quoting.is_for(scan.language), scan.from <= at, windows.may_start(scan, at)
   require not windows.quoting.uses_byte(scan.byte(at)), not begins_run(scan.language, scan.byte(at))
   claim windows.may_start(scan, at + 1)
-
-  quoting.only_markers_open(windows.quoting, scan, at)
 }
 
 // A pair that has a code is a declared operator, and no longer symbol begins there.
@@ -297,12 +272,6 @@ proof fn coded_pair(windows: Windows, scan: Scan, start: Int) {
 
   claim if symbol_at(language, scan.source, start) is some(number) {
     language.symbol(number).size <= size
-  }
-
-  unfold windows.is_for(language)
-  pairs.match_is_longest(windows.pairs, windows.symbols, scan, start)
-  prove every at in start..start + size {
-    scan.byte(at) == scan.source[start..start + size][at - start]
   }
 }
 
@@ -335,31 +304,9 @@ proof fn no_stray_escape(windows: Windows, scan: Scan, at: Int) {
 
   if windows.quoting.is_body(scan, at) or not windows.quoting.is_escaped(scan, at + 1) { return }
   byte = scan.byte(at)
-  prove windows.quoting.is_for(scan.language)
-      and is_first_code(
-        scan.language,
-        windows.quoting,
-        byte,
-        windows.byte_table.code_for(byte),
-      ) by {
-    unfold windows.is_for(scan.language)
-  }
 
   prove windows.quoting.uses_byte(byte) and has_no_role(scan.language, byte)
   prove windows.may_start(scan, at) and windows.byte_table.code_for(byte) == no_code
-  head = if not windows.is_tail(scan, at) {
-    at
-  } else if windows.is_candidate(scan, at - 1) and not windows.is_tail(scan, at - 1) {
-    at - 1
-  } else {
-    at - 2
-  }
-
-  prove scan.from <= head
-    and windows.is_start(scan, head)
-    and windows.is_sure(scan, head)
-    and windows.pairs.is_match(scan, head)
-  coded_pair(windows, scan, head)
 }
 
 proof fn enclosed_is_right(windows: Windows, scan: Scan, start: Int, end: Int) {
@@ -369,8 +316,6 @@ proof fn enclosed_is_right(windows: Windows, scan: Scan, start: Int, end: Int) {
 
   kind = windows.first_kind(scan, start)
   without_pair(windows, scan, start, end)
-  prove windows.quoting.opens(scan.language, scan.byte(start), kind)
-    and windows.may_start(scan, start)
   if start > scan.from { no_stray_escape(windows, scan, start - 1) }
   prove every at in start + 1..end {
     if at == start + 1 or windows.quoting.is_body(scan, at - 1) {
@@ -380,12 +325,6 @@ proof fn enclosed_is_right(windows: Windows, scan: Scan, start: Int, end: Int) {
     after_enclosed(windows, scan, at)
   }
 
-  prove every at in start + 1..end { windows.quoting.is_body(scan, at) }
-  prove every at in start + 1..end {
-    windows.is_sure(scan, at) and not windows.quoting.is_broken(scan, at)
-  }
-
-  prove windows.may_start(scan, end)
   quoting.body_ends_token(windows.quoting, scan, kind, start, end)
 }
 
@@ -394,8 +333,4 @@ proof fn after_enclosed(windows: Windows, scan: Scan, at: Int) {
   require windows.quoting.is_for(scan.language), scan.from < at
   require windows.quoting.is_body(scan, at - 1) or windows.quoting.uses_byte(scan.byte(at - 1))
   claim windows.quoting.is_body(scan, at) or windows.may_start(scan, at)
-
-  quoting.only_markers_and_breaks_close(windows.quoting, scan, at - 1)
-  unfold is_in_name(scan, at) 2
-  unfold is_in_number(scan, at) 2
 }
