@@ -276,7 +276,7 @@ proof fn key_has_first_bytes(a: u64, b: u64, size: Int) {
 }
 
 proof fn key_ignores_what_follows(text: [u8], start: Size, end: Size) {
-  require start < end <= text.size, start + key_size <= text.size
+  require start < end <= text.size <= Size.max_items(), start + key_size <= text.size
   claim key_of(text.load_le64(start), end - start) == key_for(text[start..end])
 
   prove text.load_le64(start) == text[start..start + key_size].load_le64_padded()
