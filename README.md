@@ -78,13 +78,13 @@ For every language and every source:
 - Joining the tokens gives the source back exactly, and no token is empty. `get` and `iter()` give the same tokens, and `iter()` gives each once, in order.
 - Each token that `tokenize` returns has the kind and the end that src/rules.stet gives it, whether it came from the windows, the short keywords or another core. Those rules read only your declaration. By them the longest operator or opener wins, a keyword is always a whole name, and each index is the declared one.
 - The vector tables agree with the declared classes on all 256 byte values, in every lane, and each is built from the right class.
-- `tokenize`, `get` and the iterator's `next` always end, and never panic.
+- `Tokenizer(language)`, `tokenize`, `get` and the iterator's `next` always end, and never panic.
 - A declaration is refused exactly when it has one of the faults that NOTES.md lists, or a list that's too long. The error names a fault that it really has.
 - `Lines` gives the line and the column that counting LFs gives, and never panics.
 
 Where the proofs stop:
 - That src/rules.stet says what this page does is for a reader to judge. Tests compare the tokenizer with a separate plain one, on made-up languages and sources (tests/).
 - The table that steps through quotes and comments (`run_machine`) isn't proved. Its answer is checked in every window, and a token that it got wrong would be looked at by itself.
-- That `Tokenizer(language)` never panics is only tested. So are the refusals' messages, `is_trivia`, `Class.matching` and the ready-made classes.
+- The refusals' messages, `is_trivia`, `Class.matching` and the ready-made classes are only tested.
 - Nothing is proved about time or memory. A test sees that ordinary text stays in the windows.
 - The vector instructions and the threads are taken to do what Stet says. test/vectors.sh tries every pair of bytes, made-up languages and sources of 8 MB on the real ones.

@@ -75,6 +75,8 @@ spec fn is_symbol(spelling: [u8], meaning: Meaning, declared: Language, number: 
 
 // Builds the tables. Do it once, and use the Tokenizer for every source.
 pub fn Tokenizer.new(declared: Language) -> Tokenizer fails LanguageError {
+  claim never panics
+  claim terminates
   claim succeeds == declared.is_valid()
   claim if succeeds { identical(result.declared, declared) }
   claim if fails refusal { declared.has_fault(refusal) }
