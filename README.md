@@ -85,6 +85,6 @@ For every language and every source:
 Where the proofs stop:
 - That src/rules.stet says what this page does is for a reader to judge. Tests compare the tokenizer with a separate plain one, on made-up languages and sources (tests/).
 - The table that steps through quotes and comments (`run_machine`) is only tested. Its answer is also checked in every window, and a token that it got wrong would be looked at by itself.
-- The refusals' messages, `is_trivia`, `Class.matching` and the ready-made classes are only tested.
+- The refusals' messages, `is_trivia`, `Class.matching`, the ready-made classes and the defaults are only tested.
 - Nothing is proved about time or memory. A test sees that ordinary text stays in the windows.
 - The vector instructions and the threads are taken to do what Stet says. test/vectors.sh tries every pair of bytes, made-up languages and sources of 8 MB on the real ones.

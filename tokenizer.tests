@@ -13,6 +13,18 @@ const plain = Language {}
 expect cut(plain, "").is_empty()
 expect cut(plain, "port_2 \t\n80") == [(:name, "port_2"), (:space, " \t\n"), (:number, "80")]
 
+test "the default classes have just the bytes that README.md gives" {
+  byte = u8(each(0..256))
+  is_word_start = byte.is_letter() or byte == '_'
+  expect plain.spaces.has(byte) == (byte is ' ' | '\t' | '\r' | '\n')
+  expect plain.name_start.has(byte) == is_word_start
+  expect plain.name_rest.has(byte) == (is_word_start or byte.is_digit())
+  expect plain.number_start.has(byte) == byte.is_digit()
+  expect plain.number_rest.has(byte) == (is_word_start or byte.is_digit())
+  expect plain.number_joiners.has(byte) == (byte == '.')
+  expect plain.exponent_marks.has(byte) == (byte is 'e' | 'E')
+}
+
 test "a token has its place in the source" {
   tokens = Tokenizer(plain).tokenize("ab 12")
   expect tokens.count() == 3
@@ -114,6 +126,15 @@ test "a language has up to 8,192 keywords" {
   expect Tokenizer(Language { keywords: keywords + ["k"] }) fails :too_many_declarations
 }
 
+test "a language has up to 8,192 styles of string and of comment" {
+  strings = List.filled_by(8193, i => StringStyle { open: "<{i}<", close: ">" })
+  comments = List.filled_by(8193, i => CommentStyle.block("({i}(", ")"))
+  expect cut(Language { strings: strings[..8192], comments: comments[..8192] }, "<8191<>(8191()")
+    == [(:string(8191), "<8191<>"), (:comment(8191), "(8191()")]
+  expect Tokenizer(Language { strings }) fails :too_many_declarations
+  expect Tokenizer(Language { comments }) fails :too_many_declarations
+}
+
 const quoting = Language {
   strings: [
     StringStyle { open: `"`, close: `"` },
@@ -171,7 +192,17 @@ test "a refusal names what to mend" {
     (:ambiguous_start('_'), "byte 0x5f is in more than one of spaces, name_start and number_start"),
     (:too_many_declarations, "a list has more than 8192 declarations"),
     (:keyword_is_not_name("a b"), "the keyword `a b` isn't spelled like a name"),
+    (:empty_symbol, "an operator, an opener or a closer is empty"),
     (:declared_twice("+"), "`+` is declared twice"),
+    (:symbol_begins_with_space(" +"), "` +` begins with a byte that is also in spaces"),
+    (
+      :symbol_is_name_or_number("in"),
+      "`in` is spelled like a name or a number, so it would cut a longer one in two",
+    ),
+    (
+      :never_closes("<"),
+      "the closer of `<` begins with its escape, or has a line break that isn't allowed",
+    ),
   ]
 
   for (refusal, message) in refusals { expect "{refusal}" == message }
@@ -189,6 +220,12 @@ test "openers compete with operators, and mean nothing in a string" {
 test "spaces and comments are trivia, and errors aren't" {
   tokens = Tokenizer(commented).tokenize("a /**/ /*")
   expect tokens.iter().map(token => token.is_trivia()) == [false, true, true, true, false]
+}
+
+test "a parser that passes over trivia misses nothing else" {
+  tokens = Tokenizer(everything).tokenize(`if;a;1"b"?"c`)
+  expect tokens.count() == 8
+  expect not tokens.iter().any(token => token.is_trivia())
 }
 
 test "a comment that couldn't be opened or closed is refused" {
