@@ -76,7 +76,7 @@ These tokens are looked at one by one, at 50 to 100 ns each:
 ## What's proved
 For every language and every source:
 - Joining the tokens gives the source back exactly, and no token is empty. `get` and `iter()` give the same tokens, and `iter()` gives each once, in order.
-- Each token that `tokenize` returns has the kind and the end that src/rules.stet gives it, whether it came from the windows, the short keywords or another core. Those rules read only your declaration. By them the longest operator or opener wins, a keyword is always a whole name, and each index is the declared one.
+- Each token that `tokenize` returns has the kind and the end that src/rules.stet gives it, whether it came from the windows, the short keywords or another core. Those rules read only your declaration. By them the longest operator or opener wins where a token begins, a keyword is never just the beginning of a name, and each index is the declared one. A name may still begin inside a word, if an operator such as `!is` has taken the word's first letters (see NOTES.md).
 - The vector tables agree with the declared classes on all 256 byte values, in every lane, and each is built from the right class.
 - `Tokenizer(language)`, `tokenize`, `get` and the iterator's `next` always end, and never panic.
 - A declaration is refused exactly when it has one of the faults that NOTES.md lists, or a list that's too long. The error names a fault that it really has.

@@ -84,6 +84,18 @@ test "an operator may begin as a name or a number does" {
   expect cut(language, "-1->") == [(:number, "-1"), (:operator(0), "->")]
 }
 
+// NOTES.md asks the owner about this and the next.
+test "an operator that ends like a name wins, even in the middle of a word" {
+  language = Language { keywords: ["null"], operators: ["!", "!is", "not in"] }
+  expect cut(language, "!isnull") == [(:operator(1), "!is"), (:keyword(0), "null")]
+  expect pieces(language, "not index") == "not in|dex"
+}
+
+test "no operator is looked for inside a name" {
+  language = Language { name_rest: Class.letters().plus(Class.of("-")), operators: ["=", "-="] }
+  expect pieces(language, "a-=1 a -=1") == "a-|=|1| |a| |-=|1"
+}
+
 test "a line break can be an operator" {
   language = Language { spaces: Class.of(" \r"), operators: ["\n"] }
   expect pieces(language, "a \r\n\n b") == "a| \r|\n|\n| |b"
