@@ -71,7 +71,10 @@ These tokens are looked at one by one, at 50 to 100 ns each:
 - strings, unless they're on one line, in one of the first two styles that open and close with the same single byte and don't double it
 - comments, except for the first style of line comment that opens with one byte
 - operators of over three bytes, or with a byte that could begin a space, a name, a number or a string
+- operators that run into each other, as in `====`, or that differ only in their third byte, as `>>=` and `>>>` do
 - operators after the first 88 that you declare, and keywords after the first 128
+
+Such a token is compared with every operator and opener that begins with the same byte, so with 8,192 of those it takes up to 18 µs. A very long operator or closer costs its length each time it nearly matches.
 
 ## What's proved
 For every language and every source:
@@ -81,6 +84,8 @@ For every language and every source:
 - `Tokenizer(language)`, `tokenize`, `get` and the iterator's `next` always end, and never panic.
 - A declaration is refused exactly when it has one of the faults that NOTES.md lists, or a list that's too long. The error names a fault that it really has.
 - `Lines` gives the line and the column that counting LFs gives, and never panics.
+
+To rely on these in your own program, put a claim such as `claim never panics` on your function that calls the package, as slow/importer.sh does. A file's `must not panic` line is refused, at guards in the package that only its claims rule out.
 
 Where the proofs stop:
 - That src/rules.stet says what this page does is for a reader to judge. Tests compare the tokenizer with a separate plain one, on made-up languages and sources (tests/).

@@ -1,4 +1,4 @@
-// Times a checker's pass over 200 MB of configuration files, which is the load in TICKET.md.
+// Times a checker's pass over 200 MB of configuration files.
 
 import random
 import tokenizer { Lines, Tokenizer }
