@@ -84,11 +84,17 @@ test "an operator may begin as a name or a number does" {
   expect cut(language, "-1->") == [(:number, "-1"), (:operator(0), "->")]
 }
 
-// NOTES.md asks the owner about this and the next.
-test "an operator that ends like a name wins, even in the middle of a word" {
-  language = Language { keywords: ["null"], operators: ["!", "!is", "not in"] }
-  expect cut(language, "!isnull") == [(:operator(1), "!is"), (:keyword(0), "null")]
-  expect pieces(language, "not index") == "not in|dex"
+// The message that a declaration is refused with.
+fn refusal_of(declared: Language) -> Text? {
+  _ = Tokenizer(declared) catch refusal { return "{refusal}" }
+  none
+}
+
+test "an operator that ends like a name is refused" {
+  operator = each("!is", "not in", "@import", "@v2", "<_")
+  operators: List<Text> = if each(true, false) { [operator] } else { ["!", operator] }
+  expect refusal_of(Language { operators }) is some(message)
+    and message.starts_with("`{operator}` ends like a name")
 }
 
 test "no operator is looked for inside a name" {
