@@ -1,6 +1,6 @@
 // This file is only here for its claims, which are each about several calls together.
 
-import ./src/rules { is_spelled_at, is_token }
+import ./src/rules { is_spelled_at, is_token, run_end }
 import ./tokenizer { Kind, Language, Span, Tokenizer }
 
 // Joining all the tokens gives the source back, for any language and any bytes.
@@ -46,6 +46,8 @@ pub fn token_of(tokenizer: Tokenizer, source: [u8], index: Int) -> (Kind, Size, 
     keeps_names_whole(declared, source, Span { kind, start, end })
   }
 
+  claim if result is some((:operator(_), start, end)) { cuts_no_name(declared, source, start, end) }
+
   tokens = tokenizer.tokenize(source)
   token = try tokens.get(index)
   proof rules_keep_promises(tokenizer.declared, source, tokens.spans[index])
@@ -81,9 +83,20 @@ spec fn keeps_names_whole(declared: Language, source: [u8], span: Span) -> Bool 
   }
 }
 
+// Wherever a reader could see a name begin between `start` and `end`, all of it lies between them.
+// So none of its letters are left over, to be read as a keyword or another name.
+spec fn cuts_no_name(declared: Language, source: [u8], start: Int, end: Int) -> Bool {
+  0 <= start < end <= source.size and every first in start..end {
+    if declared.name_start.has(source[first]) {
+      run_end(declared.name_rest, source, first + 1) <= end
+    }
+  }
+}
+
 proof fn rules_keep_promises(declared: Language, source: [u8], span: Span) {
   require declared.is_valid(),
     0 <= span.start < span.end <= source.size,
     is_token(declared, source, span)
   claim keeps_operators_whole(declared, source, span) and keeps_names_whole(declared, source, span)
+  claim if span.kind is :operator(_) { cuts_no_name(declared, source, span.start, span.end) }
 }
