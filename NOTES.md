@@ -1,7 +1,6 @@
 # Notes
 
 ## Open questions
-- **May an operator that ends like a name cut the name after it?** Today it does, since the longest operator always wins. With the operator `!is` and the keyword `null`, `!isnull` is `!is` and then that keyword, though a reader sees the one name `isnull`. Likewise `not in` cuts `not index`, and the same goes for openers. The alternatives are to refuse such a declaration, as `in` is refused, or to match it only where the name ends, so that it doesn't always win.
 - **Should an operator win inside a name or a number?** Today none is looked for there. So if `-` is in `name_rest`, `a-=1` is `a-`, `=` and `1`, though `-=` is declared. The alternatives are to end the name where an operator begins, which would cut `max-wait` if `-` is one too, or to refuse the declaration.
 - **Does a comment or a string count when "the longest operator wins"?** Operators and the openers of strings and comments compete as one set, so `//` opens a comment though `/` is an operator, and an operator `//=` beats that comment.
 - **What if an operator is spelled like a name, as `in` is?** If it always won, it would cut `index` in two. So the declaration is refused, and the author declares a keyword.
@@ -9,10 +8,11 @@
 ## Rules that must always hold
 1. Joining all the tokens gives my source back, byte for byte, whatever is in it. No token is empty.
 2. Where a token begins, the longest operator that I declared always wins.
-3. A keyword never matches part of a longer name, and a name that is a keyword is always reported as one. A name begins where the token before it ends (see the first question).
+3. A keyword never matches part of a longer name, and a name that is a keyword is always reported as one. A name begins where the token before it ends. No operator ever takes the first letters of a name, so a keyword never matches the rest of one.
 4. The vector tables classify all 256 byte values just as my declarations do.
-5. A mistake in the source gives an error token, and the tokens go on after it. No source makes the tokenizer fail or panic.
+5. A mistake in the source gives an error token, and the tokens go on after it. No source makes the tokenizer fail or panic, and a program that imports the package can prove that its calls never panic.
 6. Where a token lies in the file, and how long it is, never changes how it's read.
+7. A declaration is refused exactly when it has one of the faults below, or a list that's too long, and the refusal names a fault that it has.
 
 ## Other rules
 - Where a token begins, a matching operator or opener comes before a name or a number, so `r"` can open a string and `->` can stand beside `-1`. Inside a name, a number or a run of spaces, none is looked for.
@@ -20,6 +20,7 @@
   - a byte is in two of `spaces`, `name_start` and `number_start`
   - a keyword isn't spelled as a name
   - an operator or an opener begins with a space, or is spelled as a name or as a plain number. To have line breaks as tokens, take LF out of `spaces` and declare it as an operator.
+  - an operator ends like a name: some ending of it is one byte of `name_start`, and then only bytes of `name_rest`, or nothing. So `!is`, `not in`, `@v2` and `<_` are refused, and `.and.`, `@1` and `r#` aren't. One that is wholly a name or a number gets the refusal above. Openers and closers may end like a name.
   - a keyword is declared twice, or a spelling is twice among the operators and openers
   - an operator, an opener or a closer is empty
   - a string's closer begins with its escape byte, or has a CR or an LF though the string is of one line

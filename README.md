@@ -42,13 +42,15 @@ demo/main.stet is a longer example. Build it with `stet build demo/main.stet -o 
 | `number_joiners` | `.` | A number goes on over one if a digit follows: `1.5`, but not `1..5`. |
 | `exponent_marks` | `e`, `E` | After one, a number goes on over `+` or `-` if a digit follows. |
 | `keywords` | None | Names that get a kind of their own. |
-| `operators` | None | Any other fixed spellings. The longest wins. |
+| `operators` | None | Any other fixed spellings. The longest wins. None may end like a name. |
 | `strings` | None | `StringStyle { open, close, escape, is_multiline }`. The escape is `:prefix('\\')` unless you choose another byte, `:doubled_close` or `:nothing`. |
 | `comments` | None | `:line(open)`, or `:block(open, close)`, which doesn't nest. |
 
 The fields above `keywords` are each a `Class`, which is a set of bytes. Make one with `Class.of("_-")`, `range('a', 'f')`, `matching(test)`, `letters()`, `digits()`, `non_ascii()` or `empty()`, and join two with `a.plus(b)`. Each of the four lists can have 8,192 entries.
 
-`Tokenizer(language)` fails with a `LanguageError` if the declaration is ambiguous or can't work, such as an operator `in` that would cut the name `index`. NOTES.md has the finer rules.
+`Tokenizer(language)` fails with a `LanguageError` if the declaration is ambiguous or can't work, such as an operator `in` that would cut the name `index`. An operator that only ends like a name is refused too, since `!is` would cut `!isEmpty`. Declare `!` and the keyword `is` instead. NOTES.md has the finer rules.
+
+The openers and closers of strings and comments may end like a name, as `=begin` and `=end` do. They match even where a word goes on, so `=endif` closes that comment and leaves `if`.
 
 ## Reading the tokens
 `tokenize(source)` takes text or any bytes, and can't fail. Its result borrows the source, keeps most tokens in a little over 2 bytes, and has `count()`, `get(index)` and `iter()`. To read tokens in order, use `iter()`, which takes about 1.5 ns for each where `get` takes 6. A `Token` has a `kind`, its `text` as bytes, and the byte offsets `start` and `end`. `Lines` turns an offset into a line and a column, which count from 1. Columns count bytes.
@@ -79,7 +81,8 @@ Such a token is compared with every operator and opener that begins with the sam
 ## What's proved
 For every language and every source:
 - Joining the tokens gives the source back exactly, and no token is empty. `get` and `iter()` give the same tokens, and `iter()` gives each once, in order.
-- Each token that `tokenize` returns has the kind and the end that src/rules.stet gives it, whether it came from the windows, the short keywords or another core. Those rules read only your declaration. By them the longest operator or opener wins where a token begins, a keyword is never just the beginning of a name, and each index is the declared one. A name may still begin inside a word, if an operator such as `!is` has taken the word's first letters (see NOTES.md).
+- Each token that `tokenize` returns has the kind and the end that src/rules.stet gives it, whether it came from the windows, the short keywords or another core. Those rules read only your declaration. By them the longest operator or opener wins where a token begins, a keyword is never just the beginning of a name, and each index is the declared one.
+- No operator takes the first letters of a name: a name that could begin at any byte of an operator also ends within it. That isn't so of a closer such as `=end`, or of a number.
 - The vector tables agree with the declared classes on all 256 byte values, in every lane, and each is built from the right class.
 - `Tokenizer(language)`, `tokenize`, `get` and the iterator's `next` always end, and never panic.
 - A declaration is refused exactly when it has one of the faults that NOTES.md lists, or a list that's too long. The error names a fault that it really has.

@@ -97,6 +97,53 @@ test "an operator that ends like a name is refused" {
     and message.starts_with("`{operator}` ends like a name")
 }
 
+test "the word of such an operator can be a keyword" {
+  language = Language { keywords: ["null", "is"], operators: ["!"] }
+  expect cut(language, "!isnull") == [(:operator(0), "!"), (:name, "isnull")]
+  expect cut(language, "!is null")
+    == [(:operator(0), "!"), (:keyword(1), "is"), (:space, " "), (:keyword(0), "null")]
+}
+
+test "an operator may hold a whole name, or end in digits" {
+  language = Language { keywords: ["null"], operators: [".and.", "@1", "r#"] }
+  expect cut(language, "a.and.null")
+    == [(:name, "a"), (:operator(0), ".and."), (:keyword(0), "null")]
+}
+
+test "the language's own classes say what ends like a name" {
+  dash = Class.of("-")
+  dashed = Language { name_rest: plain.name_rest.plus(dash), operators: ["=", "-=", "<-"] }
+  expect cut(dashed, "a-=1") == [(:name, "a-"), (:operator(0), "="), (:number, "1")]
+
+  dash_first = Language { ..dashed, name_start: plain.name_start.plus(dash) }
+  expect Tokenizer(dash_first) fails :operator_ends_like_name("<-")
+}
+
+test "an operator ends like a name even if that name's first byte isn't in name_rest" {
+  shell = Language { name_start: Class.of("$") }
+  text = each("!$", "!$a", "$a$")
+  expect Tokenizer(Language { ..shell, operators: [text] }) fails :operator_ends_like_name(text)
+  expect Tokenizer(Language { ..shell, operators: ["!is", "in", "$!a"] }) succeeds
+}
+
+test "an operator that's wholly a name is refused as that" {
+  expect refusal_of(Language { operators: ["in"] })
+    == "`in` is spelled like a name or a number, so it would cut a longer one in two"
+  expect Tokenizer(Language { operators: ["!is", "in"] }) fails :symbol_is_name_or_number("in")
+}
+
+test "an opener or a closer may end like a name, and matches where a word goes on" {
+  language = Language {
+    keywords: ["if"],
+    strings: [StringStyle { open: "<<a", close: "end" }],
+    comments: [:block("=begin", "=end"), :line("@rem")],
+  }
+
+  expect cut(language, "=begin x =endif") == [(:comment(0), "=begin x =end"), (:keyword(0), "if")]
+  expect cut(language, "<<ab endif") == [(:string(0), "<<ab end"), (:keyword(0), "if")]
+  expect cut(language, "@remove") == [(:comment(1), "@remove")]
+}
+
 test "no operator is looked for inside a name" {
   language = Language { name_rest: Class.letters().plus(Class.of("-")), operators: ["=", "-="] }
   expect pieces(language, "a-=1 a -=1") == "a-|=|1| |a| |-=|1"
@@ -220,6 +267,10 @@ test "a refusal names what to mend" {
     (
       :never_closes("<"),
       "the closer of `<` begins with its escape, or has a line break that isn't allowed",
+    ),
+    (
+      :operator_ends_like_name("!is"),
+      "`!is` ends like a name, so it would cut a longer one in two; make that word a keyword",
     ),
   ]
 

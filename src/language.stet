@@ -22,6 +22,7 @@ pub data Language {
   keywords: List<Text> = [],
 
   // Punctuation too. The order only decides each one's number, since the longest always wins.
+  // None may end like a name, as `!is` does.
   operators: List<Text> = [],
 
   strings: List<StringStyle> = [],
@@ -83,6 +84,7 @@ pub type LanguageError =
   | symbol_begins_with_space(Text)
   | symbol_is_name_or_number(Text)
   | never_closes(Text)
+  | operator_ends_like_name(Text)
 
 pub LanguageError is Shown {
   fn text(self) -> Text {
@@ -98,6 +100,8 @@ pub LanguageError is Shown {
         "`{text}` is spelled like a name or a number, so it would cut a longer one in two"
       :never_closes(open) =>
         "the closer of `{open}` begins with its escape, or has a line break that isn't allowed"
+      :operator_ends_like_name(text) =>
+        "`{text}` ends like a name, so it would cut a longer one in two; make that word a keyword"
     }
   }
 }
@@ -114,7 +118,8 @@ pub spec fn Language.is_valid(self) -> Bool {
         and every earlier in 0..number { @symbol(earlier) != @symbol(number) }
     })
     and (every style in @strings { style.close.size > 0 and not style.never_closes() })
-    and every style in @comments { style is not :block(_, "") }
+    and (every style in @comments { style is not :block(_, "") })
+    and every operator in @operators { not @ends_like_name(operator.bytes) }
 }
 
 pub spec fn Language.is_ambiguous_start(self, byte: u8) -> Bool {
@@ -143,6 +148,10 @@ spec fn Language.is_name_or_number(self, text: [u8]) -> Bool {
   is_spelled_by(text, @name_start, @name_rest) or is_spelled_by(text, @number_start, @number_rest)
 }
 
+pub spec fn Language.ends_like_name(self, text: [u8]) -> Bool {
+  any first in 0..text.size { is_spelled_by(text[first..], @name_start, @name_rest) }
+}
+
 pub spec fn StringStyle.never_closes(self) -> Bool {
   (@escape is :prefix(byte) and @close.bytes.first() == byte)
     or (not @is_multiline and any byte in @close.bytes { byte is '\r' | '\n' })
@@ -165,6 +174,8 @@ pub spec fn Language.has_fault(self, refusal: LanguageError) -> Bool {
       @has_symbol(text.bytes) and text.size > 0 and @spaces.has(text[0])
     :symbol_is_name_or_number(text) => @has_symbol(text.bytes) and @is_name_or_number(text.bytes)
     :never_closes(open) => any style in @strings { style.open == open and style.never_closes() }
+    :operator_ends_like_name(text) =>
+      @operators.has(text) and @ends_like_name(text.bytes) and not @is_name_or_number(text.bytes)
   }
 }
 
@@ -209,6 +220,13 @@ pub fn check(language: Language) fails LanguageError {
   for symbol in symbols { check_symbol(language, symbol) }
   for style in language.strings { check_closer(style) }
   if language.comments.any(style => style is :block(_, "")) { fail :empty_symbol }
+
+  // This comes after check_symbol, which has its own refusal for a whole name or number.
+  for operator in language.operators {
+    if ends_in_run(operator, language.name_start, language.name_rest) {
+      fail :operator_ends_like_name(operator)
+    }
+  }
 }
 
 fn check_closer(style: StringStyle) fails LanguageError {
@@ -255,4 +273,12 @@ fn is_run(text: [u8], start: Class, rest: Class) -> Bool {
   claim result == is_spelled_by(text, start, rest)
 
   text.size > 0 and start.has(text[0]) and text[1..].all(byte => rest.has(byte))
+}
+
+fn ends_in_run(text: [u8], start: Class, rest: Class) -> Bool {
+  claim result == any first in 0..text.size { is_spelled_by(text[first..], start, rest) }
+
+  // The run's first byte needn't be in `rest`, but each later one is.
+  earliest = text.find_last_where(byte => not rest.has(byte)) else 0
+  text[earliest..].any(byte => start.has(byte))
 }
