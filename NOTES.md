@@ -1,10 +1,5 @@
 # Notes
 
-## Open questions
-- **Should an operator win inside a name or a number?** Today none is looked for there. So if `-` is in `name_rest`, `a-=1` is `a-`, `=` and `1`, though `-=` is declared. The alternatives are to end the name where an operator begins, which would cut `max-wait` if `-` is one too, or to refuse the declaration.
-- **Does a comment or a string count when "the longest operator wins"?** Operators and the openers of strings and comments compete as one set, so `//` opens a comment though `/` is an operator, and an operator `//=` beats that comment.
-- **What if an operator is spelled like a name, as `in` is?** If it always won, it would cut `index` in two. So the declaration is refused, and the author declares a keyword.
-
 ## Rules that must always hold
 1. Joining all the tokens gives my source back, byte for byte, whatever is in it. No token is empty.
 2. Where a token begins, the longest operator that I declared always wins.
@@ -15,7 +10,10 @@
 7. A declaration is refused exactly when it has one of the faults below, or a list that's too long, and the refusal names a fault that it has.
 
 ## Other rules
-- Where a token begins, a matching operator or opener comes before a name or a number, so `r"` can open a string and `->` can stand beside `-1`. Inside a name, a number or a run of spaces, none is looked for.
+- Where a token begins, a matching operator or opener comes before a name or a number, so `r"` can open a string and `->` can stand beside `-1`.
+- No operator or opener is looked for inside a name, a number or a run of spaces. So if `-` is in `name_rest`, `a-=1` is `a-`, `=` and `1`, though `-=` is declared.
+- The openers of strings and comments compete with operators for the longest match. So `//` opens a comment though `/` is an operator, and an operator `//=` beats that comment.
+- An operator that is spelled as a name, as `in` is, is refused, since it would cut `index` in two. The author declares a keyword.
 - A declaration is refused if:
   - a byte is in two of `spaces`, `name_start` and `number_start`
   - a keyword isn't spelled as a name

@@ -1,7 +1,7 @@
 # tokenizer
 The first stage of a parser for a small language, as a Stet package. You declare character classes, keywords, operators, strings and comments, and it builds lookup tables that SIMD code cuts text by. Every space and comment is kept, and a mistake becomes an error token, so a parser can carry on.
 
-Add it with `stet add DIR you/tokenizer`, where DIR is this folder.
+Add it with `stet add DIR you/tokenizer`, where DIR is this folder. Only x86-64 has been tried.
 
 ```stet
 import you/tokenizer { Language, Lines, StringStyle, Tokenizer }
