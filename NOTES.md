@@ -8,6 +8,7 @@
 5. A mistake in the source gives an error token, and the tokens go on after it. No source makes the tokenizer fail or panic, and a program that imports the package can prove that its calls never panic.
 6. Where a token lies in the file, and how long it is, never changes how it's read.
 7. A declaration is refused exactly when it has one of the faults below, or a list that's too long, and the refusal names a fault that it has.
+8. A large source of ordinary text is cut on all cores, and their work is used.
 
 ## Other rules
 - Where a token begins, a matching operator or opener comes before a name or a number, so `r"` can open a string and `->` can stand beside `-1`.

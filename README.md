@@ -94,5 +94,5 @@ Where the proofs stop:
 - That src/rules.stet says what this page does is for a reader to judge. Tests compare the tokenizer with a separate plain one, on made-up languages and sources (tests/).
 - The table that steps through quotes and comments (`run_machine`) is only tested. Its answer is also checked in every window, and a token that it got wrong would be looked at by itself.
 - The refusals' messages, `is_trivia`, `Class.matching`, the ready-made classes and the defaults are only tested.
-- Nothing is proved about time or memory. A test sees that ordinary text stays in the windows.
+- Nothing is proved about time or memory. A test sees that ordinary text stays in the windows. Others count the bytes that are cut, to see that a large source is shared out in stretches and that none of that work is thrown away (src/stretches.tests). Tests run a parallel loop in order, so only the benchmark shows that the stretches are cut at the same time.
 - The vector instructions and the threads are taken to do what Stet says. test/vectors.sh tries every pair of bytes, made-up languages and sources of 8 MB on the real ones.
