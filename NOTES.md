@@ -1,14 +1,21 @@
 # Notes
 
+## Open question
+- Does "a large source with holes is still cut on all cores" reach inside a single huge string? I took it not to. The cores share out a source between its strings, and one core cuts each outermost string with all its holes, as one core finds the end of a huge string without any.
+
 ## Rules that must always hold
 1. Joining all the tokens gives my source back, byte for byte, whatever is in it. No token is empty.
-2. Where a token begins, the longest operator that I declared always wins.
+2. Where a token begins, the longest operator that I declared always wins, in a hole too. So a declared `}}` isn't two closers.
 3. A keyword never matches part of a longer name, and a name that is a keyword is always reported as one. A name begins where the token before it ends. No operator ever takes the first letters of a name, so a keyword never matches the rest of one.
 4. The vector tables classify all 256 byte values just as my declarations do.
 5. A mistake in the source gives an error token, and the tokens go on after it. No source makes the tokenizer fail or panic, and a program that imports the package can prove that its calls never panic.
 6. Where a token lies in the file, and how long it is, never changes how it's read.
 7. A declaration is refused exactly when it has one of the faults below, or a list that's too long, and the refusal names a fault that it has.
-8. A large source of ordinary text is cut on all cores, and their work is used.
+8. A large source of ordinary text, with holes or without, is cut on all cores, and their work is used.
+9. Every head has exactly one later tail of its style, middles come only between them, and strings nest properly, whatever the source. My parser never meets half a string.
+10. Code in a hole is cut just as it is outside a string.
+11. Nesting has no limit, and time grows in step with the source, whether its strings close or not.
+12. A language without holes or literals pays nothing for them.
 
 ## Other rules
 - Where a token begins, a matching operator or opener comes before a name or a number, so `r"` can open a string and `->` can stand beside `-1`.
@@ -23,7 +30,15 @@
   - a keyword is declared twice, or a spelling is twice among the operators and openers
   - an operator, an opener or a closer is empty
   - a string's closer begins with its escape byte, or has a CR or an LF though the string is of one line
+  - a hole's opener or a literal is empty, or a spelling is twice among those of one style
+  - a string's closer begins with one of its style's hole openers or literals, or is one
+  - a hole's closer or bracket isn't a declared operator, or its closer is among its brackets
+- At each place in a string's text, the longest of its style's hole openers and literals is tried first, and only then the escape and the closer. So `\(` can open a hole, and `\${` stays text.
+- Each of a hole's brackets, as an operator token directly in that hole, pairs with one later closer, which stays an operator. The first closer with no bracket to pair with ends the hole. Other operators aren't counted.
+- A one-line string must close on its own line, holes and all, and any string must close before the source ends. One that doesn't is a single `unclosed_string`, and nothing inside it is reported. If several are open there, the outermost one that can't go on is the error. So an unclosed one-line string in a hole of a multiline string spoils only the rest of its line, and that hole goes on.
+- A literal, a hole's opener or an operator that runs over a line break still matches in a one-line string, which is then unclosed at that break.
 - Keywords are case-sensitive.
 - A number's form isn't checked, so `1.2.3` and `1abc` are numbers, and `0xe+1` is one number unless `exponent_marks` is empty. The digit after a joiner or a sign is an ASCII digit, whatever the classes are.
+- A number may take a word's first letters. If `number_rest` has `e` and not `l`, `1else` is `1e` and `lse`.
 - A line ends at LF or CR LF, and not at a CR alone. A line comment or an unclosed string stops before that break, even after an escape.
 - The source needn't be UTF-8, and a byte order mark gets no special treatment.
