@@ -17,6 +17,7 @@ pub type TokenIterator = token_list.TokenIterator
 pub type Language = language.Language
 pub type Class = class.Class
 pub type StringStyle = language.StringStyle
+pub type Hole = language.Hole
 pub type Escape = language.Escape
 pub type CommentStyle = language.CommentStyle
 pub type LanguageError = language.LanguageError

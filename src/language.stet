@@ -34,6 +34,34 @@ pub data StringStyle {
   close: Text,
   escape: Escape = :prefix('\\'),
   is_multiline: Bool = false,
+  holes: List<Hole> = [],
+
+  // Spellings that stay text, such as `$${`.
+  literals: List<Text> = [],
+}
+
+// A place for code in a string. The closer and the brackets have to be declared as operators.
+pub data Hole {
+  open: Text,
+  close: Text,
+
+  // The operators that the closer also closes, such as `{` for `}`.
+  brackets: List<Text> = [],
+}
+
+// A style's marks are its holes' openers, and then its literals.
+pub fn StringStyle.marks(self) -> List<Text> {
+  claim result.size == @mark_count()
+  claim every number in 0..result.size { result[number].bytes == @mark(number) }
+
+  @holes.map(hole => hole.open) + @literals
+}
+
+pub spec fn StringStyle.mark_count(self) -> Int { @holes.size + @literals.size }
+
+pub spec fn StringStyle.mark(self, number: Int) -> [u8] {
+  if @holes.get(number) is some(hole) { return hole.open.bytes }
+  if @literals.get(number - @holes.size) is some(literal) { literal.bytes } else { [] }
 }
 
 // How a string holds its own closer.
@@ -85,6 +113,11 @@ pub type LanguageError =
   | symbol_is_name_or_number(Text)
   | never_closes(Text)
   | operator_ends_like_name(Text)
+  // This holds the string's opener.
+  | empty_hole_opener_or_literal(Text)
+  | hides_closer(Text)
+  | not_an_operator(Text)
+  | closer_is_bracket(Text)
 
 pub LanguageError is Shown {
   fn text(self) -> Text {
@@ -102,6 +135,12 @@ pub LanguageError is Shown {
         "the closer of `{open}` begins with its escape, or has a line break that isn't allowed"
       :operator_ends_like_name(text) =>
         "`{text}` ends like a name, so it would cut a longer one in two; make that word a keyword"
+      :empty_hole_opener_or_literal(open) =>
+        "the string that opens with `{open}` has an empty hole opener or literal"
+      :hides_closer(text) =>
+        "the hole opener or literal `{text}` begins its string's closer, so it would never close"
+      :not_an_operator(text) => "`{text}` is a hole's closer or bracket, but isn't an operator"
+      :closer_is_bracket(text) => "`{text}` is both a hole's closer and one of its brackets"
     }
   }
 }
@@ -119,7 +158,23 @@ pub spec fn Language.is_valid(self) -> Bool {
     })
     and (every style in @strings { style.close.size > 0 and not style.never_closes() })
     and (every style in @comments { style is not :block(_, "") })
-    and every operator in @operators { not @ends_like_name(operator.bytes) }
+    and (every operator in @operators { not @ends_like_name(operator.bytes) })
+    and every style in @strings { style.has_valid_marks() and @allows_holes(style.holes) }
+}
+
+pub spec fn StringStyle.has_valid_marks(self) -> Bool {
+  every number in 0..@mark_count() {
+    @mark(number).size > 0
+      and not @close.bytes.starts_with(@mark(number))
+      and every earlier in 0..number { @mark(earlier) != @mark(number) }
+  }
+}
+
+spec fn Language.allows_holes(self, holes: [Hole]) -> Bool {
+  every hole in holes {
+    @operators.has(hole.close)
+      and every bracket in hole.brackets { @operators.has(bracket) and bracket != hole.close }
+  }
 }
 
 pub spec fn Language.is_ambiguous_start(self, byte: u8) -> Bool {
@@ -167,15 +222,39 @@ pub spec fn Language.has_fault(self, refusal: LanguageError) -> Bool {
     :empty_symbol => @has_symbol([])
       or (any style in @strings { style.close.size == 0 })
       or any style in @comments { style is :block(_, "") }
-    :declared_twice(text) => is_repeated(@keywords, text) or any j in 0..@symbol_count() {
-      any i in 0..j { @symbol(i) == text.bytes and @symbol(j) == text.bytes }
-    }
+    :declared_twice(text) => is_repeated(@keywords, text)
+      or (any style in @strings { style.has_mark_twice(text.bytes) })
+      or any j in 0..@symbol_count() {
+        any i in 0..j { @symbol(i) == text.bytes and @symbol(j) == text.bytes }
+      }
     :symbol_begins_with_space(text) =>
       @has_symbol(text.bytes) and text.size > 0 and @spaces.has(text[0])
     :symbol_is_name_or_number(text) => @has_symbol(text.bytes) and @is_name_or_number(text.bytes)
     :never_closes(open) => any style in @strings { style.open == open and style.never_closes() }
     :operator_ends_like_name(text) =>
       @operators.has(text) and @ends_like_name(text.bytes) and not @is_name_or_number(text.bytes)
+    :empty_hole_opener_or_literal(open) => any style in @strings {
+      style.open == open and style.has_mark([])
+    }
+    :hides_closer(text) => any style in @strings {
+      style.has_mark(text.bytes) and style.close.bytes.starts_with(text.bytes)
+    }
+    :not_an_operator(text) => not @operators.has(text) and any style in @strings {
+      any hole in style.holes { hole.close == text or hole.brackets.has(text) }
+    }
+    :closer_is_bracket(text) => any style in @strings {
+      any hole in style.holes { hole.close == text and hole.brackets.has(text) }
+    }
+  }
+}
+
+spec fn StringStyle.has_mark(self, text: [u8]) -> Bool {
+  any number in 0..@mark_count() { @mark(number) == text }
+}
+
+spec fn StringStyle.has_mark_twice(self, text: [u8]) -> Bool {
+  any j in 0..@mark_count() {
+    any i in 0..j { @mark(i) == text and @mark(j) == text }
   }
 }
 
@@ -227,6 +306,49 @@ pub fn check(language: Language) fails LanguageError {
       fail :operator_ends_like_name(operator)
     }
   }
+
+  check_holes_and_literals(language)
+}
+
+fn check_holes_and_literals(language: Language) fails LanguageError {
+  claim succeeds == every style in language.strings {
+    style.has_valid_marks() and language.allows_holes(style.holes)
+  }
+
+  claim if fails refusal { language.has_fault(refusal) }
+
+  operators = Set.of(language.operators)
+  for style in language.strings {
+    check_marks(style)
+    for hole in style.holes {
+      if not operators.has(hole.close) { fail :not_an_operator(hole.close) }
+      for bracket in hole.brackets {
+        if not operators.has(bracket) { fail :not_an_operator(bracket) }
+        if bracket == hole.close { fail :closer_is_bracket(bracket) }
+      }
+    }
+  }
+}
+
+fn check_marks(style: StringStyle) fails LanguageError {
+  claim succeeds == style.has_valid_marks()
+  claim if fails refusal {
+    match refusal {
+      :empty_hole_opener_or_literal(open) => open == style.open and style.has_mark([])
+      :hides_closer(text) =>
+        style.has_mark(text.bytes) and style.close.bytes.starts_with(text.bytes)
+      :declared_twice(text) => style.has_mark_twice(text.bytes)
+      else => false
+    }
+  }
+
+  marks = style.marks()
+  for mark in marks {
+    if mark.is_empty() { fail :empty_hole_opener_or_literal(style.open) }
+    if style.close.bytes.starts_with(mark.bytes) { fail :hides_closer(mark) }
+  }
+
+  check_unique(marks)
 }
 
 fn check_closer(style: StringStyle) fails LanguageError {
