@@ -37,7 +37,8 @@ fn check(scanner: Tokenizer, source: [u8]) -> Int {
       :space | :comment(_) => token.text.size
       :name | :number => token.text.size + token.text[0]
       :keyword(index) | :operator(index) => index
-      :string(index) => index + token.text.size
+      :string(index) | :string_head(index) | :string_middle(index) | :string_tail(index) =>
+        index + token.text.size
       :error(_) => {
         mistakes.push(token.start)
         0

@@ -30,7 +30,7 @@ fn describe(token: Token) -> Text {
     :comment(_) => "comment"
     :name => "name"
     :number => "number"
-    :string(_) => "string"
+    :string(_) | :string_head(_) | :string_middle(_) | :string_tail(_) => "string"
     :operator(_) => "operator"
     :keyword(index) => if Keyword.all[index] is :server { "section" } else { "switch" }
     :error(mistake) => "ERROR {mistake.name}"

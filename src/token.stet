@@ -20,6 +20,11 @@ pub type Kind =
   | keyword(DeclarationIndex)
   | operator(DeclarationIndex)
   | string(DeclarationIndex)
+  // The text of a string with holes: through the first hole's opener, from one hole's closer
+  // through the next one's opener, and from the last one's closer on.
+  | string_head(DeclarationIndex)
+  | string_middle(DeclarationIndex)
+  | string_tail(DeclarationIndex)
   | comment(DeclarationIndex)
   | error(Mistake)
 
@@ -44,53 +49,60 @@ pub spec fn end_of_first(spans: [Span], count: Int, start: Int) -> Int {
 // Says whether a parser would pass over the token.
 pub fn Token.is_trivia(self) -> Bool { @kind is :space | :comment(_) }
 
-// A Kind in 16 bits: the low three say which case it is, and the rest are what the case holds.
-// A name holds nothing, so no tag has the code `unchecked_name`.
-pub type Tag = u16 where it != 9
+// A Kind in 16 bits: the low three say which case it is, and the rest are its declaration's index.
+// The kinds with no declaration share case 0, and leave a gap for the code `unchecked_name`.
+pub type Tag = u16 where it != 16
 
 pub fn tag_of(kind: Kind) -> Tag {
   claim kind_of(result) == kind
 
   match kind {
     :space => 0
-    :name => 1
-    :number => 2
-    :operator(index) => u16(index * 8 + 3)
-    :keyword(index) => u16(index * 8 + 4)
-    :string(index) => u16(index * 8 + 5)
-    :comment(index) => u16(index * 8 + 6)
-    :error(mistake) => u16(Int(mistake) * 8 + 7)
+    :name => 8
+    :number => 24
+    :error(mistake) => u16(Int(mistake) * 8 + 32)
+    :operator(index) => u16(index * 8 + 1)
+    :keyword(index) => u16(index * 8 + 2)
+    :string(index) => u16(index * 8 + 3)
+    :comment(index) => u16(index * 8 + 4)
+    :string_head(index) => u16(index * 8 + 5)
+    :string_middle(index) => u16(index * 8 + 6)
+    :string_tail(index) => u16(index * 8 + 7)
   }
 }
 
 pub fn kind_of(tag: u16) -> Kind {
   match tag % 8 {
-    0 => :space
-    1 => :name
-    2 => :number
-    3 => :operator(tag / 8)
-    4 => :keyword(tag / 8)
-    5 => :string(tag / 8)
-    6 => :comment(tag / 8)
-    else => match tag / 8 {
-      0 => :error(:unexpected_bytes)
-      1 => :error(:unclosed_string)
+    0 => match tag / 8 {
+      0 => :space
+      1 | 2 => :name
+      3 => :number
+      4 => :error(:unexpected_bytes)
+      5 => :error(:unclosed_string)
       else => :error(:unclosed_comment)
     }
+    1 => :operator(tag / 8)
+    2 => :keyword(tag / 8)
+    3 => :string(tag / 8)
+    4 => :comment(tag / 8)
+    5 => :string_head(tag / 8)
+    6 => :string_middle(tag / 8)
+    else => :string_tail(tag / 8)
   }
 }
 
 // A Kind in 8 bits, which is what vector code and the token list work with.
 pub type Code = u8
 
-// This stands for any kind whose declaration is too far down its list to have a code.
+// This stands for any kind that has no code, as when its declaration is too far down its list.
 pub const no_code: Code = 0
 
 // This is a second code for a name, which marks one that begins as some keyword does.
 pub const unchecked_name: Code = 3
 
-// The codes of a tag's case go from its entry here up to the next entry.
-const first_codes: [u16; 9] = [1, 2, 4, 5, 93, 221, 245, 253, 256]
+// The codes of a tag's case go from its entry here up to the next entry. Heads, middles and
+// tails have none, since that would take codes from languages without holes.
+const first_codes: [u16; 9] = [1, 8, 96, 224, 248, 256, 256, 256, 256]
 
 // `no_code` can stand for any kind, since the kind is then looked up again.
 pub spec fn is_code_for(code: Code, kind: Kind) -> Bool {
