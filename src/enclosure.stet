@@ -12,7 +12,7 @@ pub type Enclosure {
   is_multiline: Bool,
   // The bytes that may end or escape something. Vectors pass over all the others.
   stops: ClassTable,
-  closed_tag: Tag,
+  pub readonly closed_tag: Tag,
   unclosed_tag: Tag,
 }
   claim every byte: u8 {

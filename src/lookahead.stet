@@ -13,7 +13,11 @@ pub fn needed_by(language: Language) -> Size {
 
   var most: Size = 2
   for symbol in language.symbols() { most = max(most, symbol.size) }
-  for style in language.strings { most = max(most, style.close.size) }
+  for style in language.strings {
+    most = max(most, style.close.size)
+    for mark in style.marks() { most = max(most, mark.size) }
+  }
+
   for style in language.comments {
     if style is :block(_, close) { most = max(most, close.size) }
   }

@@ -205,18 +205,18 @@ pub spec fn Draft.lists(self, spans: [Span], end: Int) -> Bool {
   }
 }
 
-// Turns the draft into a page whose last token ends at `end`. `tag_at` is given the start of each
-// token that has no code. The draft has to begin again afterward.
+// Turns the draft into a page whose last token ends at `end`. `tag_at` is given the index and the
+// start of each token that has no code. The draft has to begin again afterward.
 pub inline fn Draft.pack(
   edit self,
   end: Size,
   spans: ProofOnly<List<Span>>,
-  tag_at: fn(Size) -> Tag,
+  tag_at: fn(Size, Size) -> Tag,
 ) -> Page {
   require @count <= max_tokens
   proved require @count > 0 and @covers(end) and @lists(spans, end)
-  proved require every span in spans {
-    if tag_at(Size(span.start)) returns tag { kind_of(tag) == span.kind }
+  proved require every index, span in spans {
+    if tag_at(Size(index), Size(span.start)) returns tag { kind_of(tag) == span.kind }
   }
 
   claim result.start == old @base and result.end == end and result.spans == spans
@@ -265,7 +265,7 @@ pub inline fn Draft.pack(
       outlier = Outlier {
         index: u16(index),
         tag: if code == no_code {
-          tag_at(@base + @starts[index])
+          tag_at(index, @base + @starts[index])
         } else {
           tag_of(kind_by_code[code])
         },

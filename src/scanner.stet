@@ -6,6 +6,7 @@ import ./enclosure { Enclosure }
 import ./keywords { Keywords }
 import ./language { Language, LanguageError }
 import ./lookahead
+import ./nest { Nest }
 import ./rows { prefetch_distance, row_size }
 import ./rules {
   are_tokens, end_at, is_spelled_at, kind_at, may_begin_token, run_end, symbol_at, symbol_kind,
@@ -14,7 +15,8 @@ import ./short_keywords { ShortKeywords, is_checked }
 import ./stretches { Plan, Stretch }
 import ./symbols { Symbol, Symbols }
 import ./page { Draft, Page }
-import ./token { Span, Tag, code_of, kind_of, tag_of, unchecked_name }
+import ./template { Templates }
+import ./token { DeclarationIndex, Span, Tag, code_of, kind_of, tag_of, unchecked_name }
 import ./token_list { Tokens, pages_cover, spans_of }
 import ./windows { Windows }
 
@@ -35,6 +37,7 @@ pub type Tokenizer {
   keywords: Keywords,
   short_keywords: ShortKeywords,
   symbols: Symbols<Meaning>,
+  internal readonly templates: Templates,
   lookahead: Size,
   pub readonly declared: ProofOnly<Language>,
 }
@@ -98,6 +101,7 @@ pub fn Tokenizer.new(declared: Language) -> Tokenizer fails LanguageError {
     keywords: Keywords(declared.keywords),
     short_keywords: ShortKeywords(declared.keywords),
     symbols: symbols_of(declared),
+    templates: Templates(declared),
     lookahead: lookahead.needed_by(declared),
     declared: proof_only(declared),
   }
@@ -173,7 +177,7 @@ fn Tokenizer.tokenize_in_stretches(self, source: [u8], size: Size) -> Tokens {
 // Starting the windows doesn't pay for less than this.
 const few_bytes = 6
 
-// Returns the tokens that begin from `first` up to `limit`.
+// Returns the tokens that begin from `first` up to `limit`, and the rest of a string that does.
 internal simd fn Tokenizer.cut(self, source: [u8], first: Size, limit: Size) -> Stretch {
   require limit <= source.size
   claim never panics
@@ -185,35 +189,46 @@ internal simd fn Tokenizer.cut(self, source: [u8], first: Size, limit: Size) -> 
     source.prefetch(first + ahead)
   }
 
-  var pages = List<Page>(), draft = Draft {}, at = first
-  while at < limit {
-    decreases limit - at
-
-    spec base = at
+  var pages = List<Page>(), draft = Draft {}, at = first, goal = limit
+  var nest = Nest(), taken: Size = 0, held_tags = List<Tag?>()
+  var mark = @templates.find_mark(source, min(first, limit), limit)
+  while at < goal {
     draft.begin(at)
-    stop = min(limit, draft.reach())
-    while at < stop and not draft.is_full() {
-      invariant draft.base == base and base <= at <= source.size and draft.covers(at)
-      invariant draft.code_at(draft.count - 1) != unchecked_name
-      invariant draft.follows_rules(@declared, source, at)
-      decreases stop - at
+    held_tags.clear()
+    while at < min(goal, draft.reach()) and not draft.is_full() {
+      if taken == nest.held.size {
+        // The windows know nothing of holes and literals, so they stop where one may begin.
+        if mark < at { mark = @templates.find_mark(source, at, limit) }
+        stop = min(min(limit, draft.reach()), mark + 1)
+        if stop - at >= few_bytes {
+          at = @windows.cut_until_doubt(edit draft, source, at, stop, @declared)
+        }
 
-      start = if stop - at < few_bytes {
-        at
-      } else {
-        @windows.cut_until_doubt(edit draft, source, at, stop, @declared)
+        if @template_at(source, at) is none {
+          (tag, end) = @token_at(source, at)
+          draft.push(code_of(tag), at, proof_only(end))
+          at = end
+          continue
+        }
+
+        goal = max(goal, nest.cut(self, source, at))
+        taken = 0
       }
 
-      (tag, end) = @token_at(source, start)
-      draft.push(code_of(tag), start, proof_only(end))
-      at = end
+      held = nest.held[taken]
+      held_tags.grow_to(draft.count, none)
+      held_tags.push(held.tag)
+      draft.push(code_of(held.tag), at, proof_only(held.end))
+      (at, taken) = (held.end, taken + 1)
     }
 
     spec unchecked = draft
     @short_keywords.check_names(edit draft, source, @keywords, proof_only(@declared.keywords))
     spec spans = spans_in(@declared, source, draft, at)
     proof checked_draft_is_right(@declared, source, unchecked, draft, at)
-    pages.push(draft.pack(at, proof_only(spans), start => @token_at(source, start).0))
+    pages.push(draft.pack(at, proof_only(spans), (index, start) => {
+      if held_tags.get(index) is some(some(tag)) { tag } else { @token_at(source, start).0 }
+    }))
   }
 
   Stretch(first, at, pages)
@@ -247,8 +262,25 @@ proof fn checked_draft_is_right(
   claim every span in spans { 0 <= span.start < source.size }
 }
 
-// Returns the tag and the end of the token that begins at `start`.
-inline fn Tokenizer.token_at(self, source: [u8], start: Size) -> (Tag, Size) {
+// Returns the style of the string that begins at `start`, if that has holes or literals.
+internal inline fn Tokenizer.template_at(self, source: [u8], start: Size) -> DeclarationIndex? {
+  require start < source.size
+
+  if @templates.is_empty { return none }
+  :opener(enclosed) = (try @symbol_from(source, start)).meaning else return none
+  :string(style) = kind_of(enclosed.closed_tag) else return none
+  if @templates.by_style[style] is none { none } else { style }
+}
+
+// Returns enough of the source to find any token that ends by `limit`. Without that bound, a
+// comment that's left open in a hole on every line would be read to the source's end each time.
+internal inline fn Tokenizer.enough_of(self, source: [u8], limit: Size) -> [u8] {
+  source.first_items(limit + @lookahead)
+}
+
+// Returns the tag and the end of the token that begins at `start`, as if no style had holes or
+// literals.
+internal inline fn Tokenizer.token_at(self, source: [u8], start: Size) -> (Tag, Size) {
   require start < source.size
   claim never panics
   claim start < result.1 <= source.size
