@@ -1,6 +1,10 @@
 import random
 import ../bench/repository { Author, Format }
-import ../tests/made_up { any_classes, any_language, any_large_source, any_source, sparse_classes }
+import ./language { StringStyle }
+import ../tests/made_up {
+  any_classes, any_language, any_large_source, any_nested_source, any_source, sparse_classes,
+  with_holes,
+}
 
 fn expect_stretches_agree(declared: Language, source: [u8]) {
   scanner = Tokenizer(declared)
@@ -20,6 +24,12 @@ test "cutting a made-up source in stretches changes no token" (seed: u32, is_spa
   expect_stretches_agree(declared, any_source(edit rng, declared))
 }
 
+test "cutting a made-up source with holes in stretches changes no token" (seed: u32) {
+  var rng = random.new(seed)
+  declared = with_holes(edit rng, any_language(edit rng, sparse_classes(edit rng)))
+  expect_stretches_agree(declared, any_nested_source(edit rng, declared))
+}
+
 test "cutting a realistic file in stretches changes no token" (format: Format, seed: u32) {
   var author = Author(seed)
   expect_stretches_agree(format.language(), author.file(format, 1000))
@@ -28,6 +38,12 @@ test "cutting a realistic file in stretches changes no token" (format: Format, s
 test "an operator that's longer than a stretch still wins" {
   long = "+\n".repeat(30)
   expect_stretches_agree(Language { operators: ["+", long] }, "a\n{long}+\n+\n")
+}
+
+test "a literal that's longer than a stretch still wins" {
+  long = "\"" + "a\n".repeat(30)
+  style = StringStyle { open: `"`, close: `"`, is_multiline: true, literals: [long] }
+  expect_stretches_agree(Language { strings: [style] }, "a\n\"b{long}\"\nc\n")
 }
 
 test "stretches of several pages change no token" {

@@ -1,9 +1,11 @@
 // Compares the package with the model, on made-up languages and sources.
 
 import random
-import tokenizer { Class, Language, StringStyle, Tokenizer, Tokens }
+import tokenizer { Class, Hole, Language, StringStyle, Tokenizer, Tokens }
 import ../bench/repository { Author, Format }
-import ./made_up { any_byte, any_classes, any_language, any_source, sparse_classes }
+import ./made_up {
+  any_byte, any_classes, any_language, any_nested_source, any_source, sparse_classes, with_holes,
+}
 import ./model { Piece }
 
 fn pieces_of(tokens: Tokens) -> List<Piece> {
@@ -21,6 +23,21 @@ fn expect_model_agrees(language: Language, source: [u8]) {
   }
 
   expect joined == source
+  expect_strings_nest(tokens)
+}
+
+fn expect_strings_nest(tokens: Tokens) {
+  var open = List<Int>()
+  for token in tokens.iter() {
+    match token.kind {
+      :string_head(style) => open.push(style)
+      :string_middle(style) => expect open.last() == style
+      :string_tail(style) => expect open.pop() == style
+      else => {}
+    }
+  }
+
+  expect open.is_empty()
 }
 
 test "a made-up language is cut as the model cuts it" (seed: u32) {
@@ -41,6 +58,37 @@ test "a made-up language with sparse classes is cut as the model cuts it" (seed:
     // The windows start again at each mistake, so with few of those, more tokens lie across two.
     sound = model.cut(language, source).filter(piece => piece.kind is not :error(_))
     expect_model_agrees(language, sound.flat_map(piece => copy source[piece.start..piece.end]))
+  }
+}
+
+test "a made-up language with holes is cut as the model cuts it" (seed: u32, is_sparse: Bool) {
+  var rng = random.new(seed)
+  classes = if is_sparse { sparse_classes(edit rng) } else { any_classes(edit rng) }
+  language = with_holes(edit rng, any_language(edit rng, classes))
+  for _ in 0..2 {
+    expect_model_agrees(language, any_source(edit rng, language))
+    expect_model_agrees(language, any_nested_source(edit rng, language))
+  }
+}
+
+test "every short source with holes is cut as the model cuts it" {
+  set_time_limit(120s)
+  holes: List<Hole> = [Hole { open: "<", close: ">", brackets: ["<"] }]
+  language = Language {
+    operators: ["<", ">"],
+    strings: [
+      StringStyle { open: `"`, close: `"`, holes },
+      StringStyle { open: "'", close: "'", is_multiline: true, holes },
+    ],
+  }
+
+  bytes = "\"'<>\n"
+  scanner = Tokenizer(language)
+  (before, after) = each(("", ""), (`'<"<`, `>">'`))
+  for code in 0..bytes.size.pow(6) {
+    short = List.filled_by(6, place => bytes[code / bytes.size.pow(place) % bytes.size])
+    source = concat([before, short, after])
+    expect pieces_of(scanner.tokenize(source)) == model.cut(language, source)
   }
 }
 

@@ -1,7 +1,7 @@
 // Makes up languages and sources.
 
 import random { Rng }
-import tokenizer { Class, Language, StringStyle, Tokenizer }
+import tokenizer { Class, Hole, Language, StringStyle, Tokenizer }
 
 // With so few bytes, classes overlap and tokens run into each other often.
 const characters = "abe01.-+ \n\r\"\\/*=\0é"
@@ -53,7 +53,7 @@ fn any_string(edit rng: Rng, language: Language) -> StringStyle {
 
 fn spellings(language: Language) -> List<Text> {
   var listed = language.keywords + language.operators
-  for style in language.strings { listed.extend([style.open, style.close]) }
+  for style in language.strings { listed.append([style.open, style.close] + style.marks()) }
   for style in language.comments {
     listed.push(style.open())
     if style is :block(_, close) { listed.push(close) }
@@ -83,6 +83,36 @@ pub fn any_language(edit rng: Rng, take classes: Language) -> Language {
   }
 
   language
+}
+
+// Gives some of the language's strings holes and literals.
+pub fn with_holes(edit rng: Rng, take plain: Language) -> Language {
+  var language = plain
+  for _ in 0..4 + rng.below(16) {
+    var extended = copy language
+    if language.operators.size < 2 {
+      extended.operators.push(any_symbol(edit rng, language))
+    } else if language.strings.is_empty() or rng.below(8) == 0 {
+      extended.strings.push(any_string(edit rng, language))
+    } else {
+      edit style = extended.strings[rng.below(language.strings.size)]
+      mark = any_spelling(edit rng, style.marks() + [style.close], characters.char_list())
+      if rng.below(4) == 0 {
+        style.literals.push(mark)
+      } else {
+        brackets = List.filled_by(rng.below(3), _ => any_operator(edit rng, language))
+        style.holes.push(Hole { open: mark, close: any_operator(edit rng, language), brackets })
+      }
+    }
+
+    if is_accepted(extended) { language = extended }
+  }
+
+  language
+}
+
+fn any_operator(edit rng: Rng, language: Language) -> Text {
+  language.operators[rng.below(language.operators.size)]
 }
 
 pub fn any_classes(edit rng: Rng) -> Language {
@@ -141,11 +171,38 @@ pub fn any_source(edit rng: Rng, language: Language) -> List<u8> {
   source
 }
 
+// It's written as strings in strings' holes, though the bytes between may well spoil them.
+pub fn any_nested_source(edit rng: Rng, language: Language) -> List<u8> {
+  declared = spellings(language)
+  var source = List<u8>(), closers = List<Text>()
+  for _ in 0..rng.below(200) {
+    match rng.below(12) {
+      0..=2 if rng.choice(language.strings) is some(style) => {
+        source.extend(style.open)
+        closers.push(style.close)
+        for _ in 0..rng.below(3) {
+          if rng.choice(style.holes) is some(hole) { closers.extend([hole.close, hole.open]) }
+        }
+      }
+      3..=8 => source.extend(closers.pop() else "")
+      9 => source.extend(rng.choice(declared) else "")
+      else => source.push(any_byte(edit rng))
+    }
+  }
+
+  for closer in reverse closers { source.extend(closer) }
+  source
+}
+
 // Some of its tokens are longer than a page can span, or than a stretch.
 pub fn any_large_source(edit rng: Rng, language: Language, size: Size) -> List<u8> {
   var source = List<u8>()
   while source.size < size {
     source.append(any_source(edit rng, language))
+    if language.strings.any(style => not style.holes.is_empty()) {
+      source.append(any_nested_source(edit rng, language))
+    }
+
     if rng.below(500) == 0 { source.grow_by(rng.below(size / 2 + 1), any_byte(edit rng)) }
   }
 

@@ -1,25 +1,82 @@
 // A slow, plain tokenizer. It reads the declaration a byte at a time, and uses none of the tables.
 
-import tokenizer { Class, CommentStyle, Kind, Language, StringStyle }
+import tokenizer { Class, CommentStyle, DeclarationIndex, Hole, Kind, Language, StringStyle }
 
 pub data Piece { kind: Kind, start: Int, end: Int }
 
+// A string whose head has been cut. `pieces` is how many tokens came before it, and `room` is where
+// its line or the source ends.
+data Open { style: DeclarationIndex, start: Int, pieces: Int, room: Int, hole: Hole, brackets: Int }
+
 pub fn cut(language: Language, source: [u8]) -> List<Piece> {
-  var pieces = List<Piece>(), start = 0
-  while start < source.size {
-    (kind, size) = first_token(language, source[start..])
-    pieces.push(Piece { kind, start, end: start + size })
-    start += size
+  var pieces = List<Piece>(), open = List<Open>(), start = 0
+  while start < source.size or not open.is_empty() {
+    if start < source.size {
+      start += add_token(language, source, start, edit pieces, edit open)
+    }
+
+    // Of the strings whose room ends first, the outermost is the error if it's still open there.
+    if open.find_min_by(string => string.room) is some(depth) and start >= open[depth].room {
+      string = open[depth]
+      pieces.truncate(string.pieces)
+      pieces.push(Piece { kind: :error(:unclosed_string), start: string.start, end: string.room })
+      start = string.room
+      open.truncate(depth)
+    }
   }
 
   pieces
 }
 
+// Returns the token's size.
+fn add_token(
+  language: Language,
+  source: [u8],
+  start: Int,
+  edit pieces: List<Piece>,
+  edit open: List<Open>,
+) -> Int {
+  text = source[start..]
+  var (kind, size) = first_token(language, text)
+  if kind is :string(index) {
+    style = language.strings[index]
+    room = if style.is_multiline { source.size } else { line_end(source, start + size) }
+    match read_text(style, text, size) {
+      some((none, end)) if start + end <= room => size = end
+      some((some(hole), end)) => {
+        open.push(Open { style: index, start, pieces: pieces.size, room, hole, brackets: 0 })
+        (kind, size) = (:string_head(index), end)
+      }
+      else => (kind, size) = (:error(:unclosed_string), room - start)
+    }
+  } else if kind is :operator(index) and edit open.last() is some(string) {
+    operator = language.operators[index]
+    if string.hole.brackets.has(operator) {
+      string.brackets += 1
+    } else if operator == string.hole.close and string.brackets > 0 {
+      string.brackets -= 1
+    } else if operator == string.hole.close {
+      (next, end) = read_text(language.strings[string.style], text, size) else return text.size
+      size = end
+      if next is some(hole) {
+        string.hole = hole
+        kind = :string_middle(string.style)
+      } else if start + end <= string.room {
+        kind = :string_tail(string.style)
+        _ = open.pop()
+      }
+    }
+  }
+
+  pieces.push(Piece { kind, start, end: start + size })
+  size
+}
+
+// For a string, the size is only that of its opener.
 fn first_token(language: Language, text: [u8]) -> (Kind, Int) {
   found = symbols(language).filter(((symbol, _)) => text.starts_with(symbol))
   if found.max_by(((symbol, _)) => symbol.size) is some((symbol, kind)) {
     return match kind {
-      :string(index) => string_token(language.strings[index], kind, text)
       :comment(index) => comment_token(language.comments[index], kind, text)
       else => (kind, symbol.size)
     }
@@ -63,22 +120,30 @@ fn comment_token(style: CommentStyle, kind: Kind, text: [u8]) -> (Kind, Int) {
   }
 }
 
-fn string_token(style: StringStyle, kind: Kind, text: [u8]) -> (Kind, Int) {
-  room = if style.is_multiline { text } else { text[..line_end(text, style.open.size)] }
-  var size = style.open.size
-  while size < room.size {
-    if style.escape == :prefix(room[size]) {
+// Returns the hole that a string's text leads to, or none for its closer, and where that ends.
+fn read_text(style: StringStyle, text: [u8], from: Int) -> (Hole?, Int)? {
+  spellings = style.literals + style.holes.map(hole => hole.open)
+  var size = from
+  while size < text.size {
+    rest = text[size..]
+    found = spellings.filter(spelling => rest.starts_with(spelling))
+    if found.max_by(spelling => spelling.size) is some(spelling) {
+      size += spelling.size
+      if style.holes.first_where(hole => hole.open == spelling) is some(hole) {
+        return (hole, size)
+      }
+    } else if style.escape == :prefix(rest[0]) {
       size += 2
-    } else if style.escape == :doubled_close and room[size..].starts_with(style.close.repeat(2)) {
+    } else if style.escape == :doubled_close and rest.starts_with(style.close.repeat(2)) {
       size += 2 * style.close.size
-    } else if room[size..].starts_with(style.close) {
-      return (kind, size + style.close.size)
+    } else if rest.starts_with(style.close) {
+      return (none, size + style.close.size)
     } else {
       size += 1
     }
   }
 
-  (:error(:unclosed_string), room.size)
+  none
 }
 
 fn line_end(text: [u8], from: Int) -> Int {

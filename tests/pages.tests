@@ -1,7 +1,7 @@
 // Tries the edges of how tokens are stored: sizes, kinds and counts that don't fit the short forms.
 
 import random
-import tokenizer { Kind, Language, StringStyle, Token, Tokenizer }
+import tokenizer { Hole, Kind, Language, StringStyle, Token, Tokenizer }
 
 const count = 300
 
@@ -12,10 +12,18 @@ const crowded = Language {
   comments: List.filled_by(count, i => :block("({i}(", ")")),
 }
 
+const holed = Language {
+  ..crowded,
+  strings: crowded.strings.map(style => StringStyle {
+    ..style,
+    holes: [Hole { open: "$", close: ";" }],
+  }),
+}
+
 // Joins the tokens into a source, and expects `iter` and `get` to give each one back.
-fn expect_kept(pieces: [(Kind, Text)]) {
+fn expect_kept(pieces: [(Kind, Text)], language: Language = crowded) {
   source = pieces.map(((_, text)) => text).join("")
-  tokens = Tokenizer(crowded).tokenize(source)
+  tokens = Tokenizer(language).tokenize(source)
   expect tokens.count() == pieces.size
 
   var iterator = tokens.iter(), start = 0
@@ -55,4 +63,23 @@ test "tokens of mixed sizes go on over several pages" {
   }
 
   expect_kept(pieces)
+}
+
+test "every declaration keeps its number in a hole, and so does every piece of a string" {
+  var pieces = List<(Kind, Text)>()
+  for i in 1..count {
+    pieces.extend([(:string_head(i), "<{i}<$"), (:keyword(i), "k{i}"), (:operator(i), "%{i}")])
+    pieces.extend([(:string_middle(i), ";{"-".repeat(i)}$"), (:string(i), "<{i}<>")])
+    pieces.extend([(:comment(i), "({i}()"), (:string_tail(i), ";>"), (:keyword(i), "k{i}")])
+  }
+
+  expect_kept(pieces, holed)
+}
+
+test "one string goes on over several pages" {
+  size = each(1, 65_536)
+  var pieces: List<(Kind, Text)> = [(:string_head(1), "<1<{"-".repeat(size)}$")]
+  for _ in 0..2500 { pieces.extend([(:name, "a"), (:string_middle(1), ";$")]) }
+  pieces.extend([(:string_tail(1), ";{"-".repeat(size)}>"), (:keyword(299), "k299")])
+  expect_kept(pieces, holed)
 }
