@@ -1,4 +1,5 @@
-// Times a checker's pass over 200 MB of configuration files.
+// Times a checker's pass over 200 MB of configuration files, and then settings with and without
+// holes.
 
 import random
 import tokenizer { Lines, Tokenizer }
@@ -80,5 +81,14 @@ fn main() {
     time("check {name} files", files, file => check(scanners[Int(file.format)], file.source))
     time("only cut them", files, file => scanners[Int(file.format)].tokenize(file.source).count())
     time("only index lines", files, file => Lines(file.source).position(file.source.size).line)
+  }
+
+  // The small files are each cut on one core, and the large one on all.
+  for format in [Format.settings, :templates] {
+    scanner = scanners[Int(format)]
+    for (name, count, size) in [("small", 10_000, 4000), ("large", 1, 40_000_000)] {
+      files = List.filled_by(count, _ => File { format, source: author.file(format, size) })
+      time("cut {name} {format}", files, file => scanner.tokenize(file.source).count())
+    }
   }
 }

@@ -1,9 +1,10 @@
-// Makes up the files of a large repository of configuration, in three languages.
+// Makes up the files of a large repository of configuration, in three languages and one with holes.
 
 import random { Rng }
-import tokenizer { Class, Language, StringStyle }
+import tokenizer { Class, Hole, Language, StringStyle }
 
-pub type Format = json | settings | script
+// Templates are settings in which one string in five has a hole.
+pub type Format = json | settings | script | templates
 
 fn words_of(text: Str) -> List<Text> { text.words().map(word => copy word) }
 
@@ -24,22 +25,38 @@ pub fn Format.language(self) -> Language {
       operators: words_of(`{ } [ ] : ,`),
       strings: [StringStyle { open: `"`, close: `"` }],
     }
-    :settings => Language {
-      spaces: Class.of(" \t"),
-      name_rest: Class.letters().plus(Class.digits()).plus(Class.of("_-")),
-      number_start: Class.digits().plus(Class.of("+-")),
-      number_joiners: Class.of(".-:"),
-      keywords: ["true", "false"],
-      operators: words_of(`= . , [ ] [[ ]] { }`) + ["\n", "\r\n"],
-      strings: quotes(single_escape: :nothing),
-      comments: [:line("#")],
-    }
+    :settings => settings_language()
     :script => Language {
       keywords: script_keywords,
       operators: infixes + words_of(`( ) [ ] { } , : . ; = ~ -> ...`),
       strings: quotes(single_escape: :prefix('\\')),
       comments: [:line("#")],
     }
+    :templates => Language {
+      ..settings_language(),
+      strings: quotes(single_escape: :nothing).map(with_holes),
+    }
+  }
+}
+
+fn settings_language() -> Language {
+  Language {
+    spaces: Class.of(" \t"),
+    name_rest: Class.letters().plus(Class.digits()).plus(Class.of("_-")),
+    number_start: Class.digits().plus(Class.of("+-")),
+    number_joiners: Class.of(".-:"),
+    keywords: ["true", "false"],
+    operators: words_of(`= . , [ ] [[ ]] { }`) + ["\n", "\r\n"],
+    strings: quotes(single_escape: :nothing),
+    comments: [:line("#")],
+  }
+}
+
+fn with_holes(style: StringStyle) -> StringStyle {
+  StringStyle {
+    ..style,
+    holes: [Hole { open: `${`, close: `}`, brackets: [`{`] }],
+    literals: [`$${`],
   }
 }
 
@@ -73,7 +90,7 @@ pub fn Author.file(edit self, format: Format, size: Size) -> List<u8> {
     @out.clear()
     match format {
       :json => @add_member(1)
-      :settings => @add_setting()
+      :settings | :templates => @add_setting(format)
       :script => @add_statement(0)
     }
 
@@ -106,14 +123,14 @@ fn Author.add_member(edit self, depth: Size) {
   @end_line()
 }
 
-fn Author.add_setting(edit self) {
+fn Author.add_setting(edit self, format: Format) {
   @add(match @rng.below(60) {
     0..=3 => "{@line_break}[{@name("-")}.{@name("-")}]"
     4 => "{@line_break}[[{@name("-")}]]"
     5..=11 => "# {@phrase(12)}"
-    12 => "{@name("-")} = {@long_string(5)}"
-    13..=16 => "{@name("-")} = {@value(:settings)}  # {@phrase(5)}"
-    else => "{@name("-")} = {@value(:settings)}"
+    12 => "{@name("-")} = {@long_string(format, 5)}"
+    13..=16 => "{@name("-")} = {@value(format)}  # {@phrase(5)}"
+    else => "{@name("-")} = {@value(format)}"
   })
 
   @end_line()
@@ -141,7 +158,7 @@ fn Author.block_header(edit self) -> Text {
 
 fn Author.simple_statement(edit self) -> Text {
   match @rng.below(40) {
-    0 => @long_string(16)
+    0 => @long_string(:script, 16)
     1..=5 => "# {@phrase(12)}"
     6..=13 => "{script_keywords[@rng.below(script_keywords.size)]} {@expression()}"
     else => "{@name("_")} = {@expression()}"
@@ -169,16 +186,29 @@ fn Author.value(edit self, format: Format) -> Text {
     6 => if format is :script { "True" } else { "true" }
     7 => if format is :script { "False" } else { "false" }
     8 | 9 => "[{List.filled_by(@rng.below(5), _ => @value(format)).join(", ")}]"
-    10 => "\"{@phrase(2)} \\\"{@phrase(1)}\\\"\\n\""
-    11..=13 if format is not :json => "'{@name("/")}'"
-    else => if @one_in(40) { `""` } else { "\"{@phrase(4)}\"" }
+    10 => "\"{@phrase(2)}{@hole(format)} \\\"{@phrase(1)}\\\"\\n\""
+    11..=13 if format is not :json => "'{@hole(format)}{@name("/")}'"
+    else => if @one_in(40) { `""` } else { "\"{@phrase(4)}{@hole(format)}\"" }
   }
 }
 
-fn Author.long_string(edit self, max_lines: Int) -> Text {
+fn Author.long_string(edit self, format: Format, max_lines: Int) -> Text {
   quote = if @one_in(5) { "'''" } else { `"""` }
   lines = List.filled_by(1 + @rng.below(max_lines), _ => @phrase(12) + @line_break)
-  "{quote}{@line_break}{lines.join("")}{quote}"
+  "{quote}{@line_break}{lines.join("")}{@hole(format)}{quote}"
+}
+
+// Returns nothing four times in five, and always for a format without holes.
+fn Author.hole(edit self, format: Format) -> Text {
+  if format is not :templates or not @one_in(5) { return "" }
+  code = match @rng.below(10) {
+    0..=3 => @name("_")
+    4..=7 => "{@name("_")}.{@name("_")}"
+    8 => "{@name("_")}[\"{@word()}\"]"
+    else => "\{{@name("_")} = {@rng.below(100)}}"
+  }
+
+  "$\{{code}}"
 }
 
 fn Author.phrase(edit self, max_words: Int) -> Text {
