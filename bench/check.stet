@@ -9,7 +9,7 @@ import ./samples { Sample, Style }
 
 const size = 8 << 20
 
-data WrongTokens { source: Text }
+pub data WrongTokens { source: Text }
 
 fn check(name: Str, source: [u8], expected: [(Kind, Size)]) {
   tokens = Tokenizer(samples.language()).tokenize(source)
@@ -47,7 +47,7 @@ fn check_class_of(member: u8) {
   }
 }
 
-fn check_by_model(name: Str, language: Language, source: [u8]) {
+pub fn check_by_model(name: Str, language: Language, source: [u8]) {
   tokens = Tokenizer(language).tokenize(source)
   found = tokens.iter().map(token => (token.kind, token.end))
   expected = model.cut(language, source).map(piece => (piece.kind, Size(piece.end)))

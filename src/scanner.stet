@@ -272,10 +272,11 @@ internal inline fn Tokenizer.template_at(self, source: [u8], start: Size) -> Dec
   if @templates.by_style[style] is none { none } else { style }
 }
 
-// Returns enough of the source to find any token that ends by `limit`. Without that bound, a
-// comment that's left open in a hole on every line would be read to the source's end each time.
+// Returns enough of the source to find any token that ends by `limit`, and a row more so that
+// vectors can reach that far. With all of it, a comment that's left open in a hole on every line
+// would be read to the source's end each time.
 internal inline fn Tokenizer.enough_of(self, source: [u8], limit: Size) -> [u8] {
-  source.first_items(limit + @lookahead)
+  source.first_items(limit + @lookahead + row_size)
 }
 
 // Returns the tag and the end of the token that begins at `start`, as if no style had holes or

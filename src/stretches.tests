@@ -1,8 +1,10 @@
 // A stretch that's thrown away is cut again, so the tokens are still right and only time is lost.
 // These tests count the work instead. A `tested claim` sees each call that `tokenize` really makes.
 
+import ./language { Language, StringStyle }
 import ../bench/repository { Author, Format }
 import ../bench/samples
+import ../tests/templates as declared { templates }
 
 // Every byte is cut just once, in the stretches that are handed to the cores.
 fn cut_once(tokenizer: Tokenizer, source: [u8]) -> Size {
@@ -41,4 +43,17 @@ test "stretches that begin inside comments are mended on all cores" {
   comment = "/*{"\n * a".repeat(each(100, 20_000))} */\n"
   count = 2_000_000 / comment.size
   expect cut_on_all_cores(Tokenizer(samples.language()), comment.repeat(count)) == 2 * count
+}
+
+test "no stretch is cut a second time though every string has holes" {
+  line = `k = "a${f("${b}")}c%{{}}"` + each("\n", "\"$\{\n")
+  expect cut_once(Tokenizer(templates), line.repeat(1_200_000 / line.size)) > 0
+}
+
+test "stretches that begin inside holes are mended on all cores" {
+  style = StringStyle { open: "<", close: ">", is_multiline: true, holes: [declared.dollar] }
+  scanner = Tokenizer(Language { operators: [`{`, `}`], strings: [style] })
+  string = "<$\{{"\n  a_long_name".repeat(20)}}>\n"
+  count = 1_200_000 / string.size
+  expect cut_on_all_cores(scanner, string.repeat(count)) == 43 * count
 }

@@ -1,30 +1,7 @@
 // Strings with holes and literals.
 
 import tokenizer { Hole, Kind, Language, StringStyle, Tokenizer }
-
-const dollar = Hole { open: `${`, close: `}`, brackets: [`{`] }
-
-const quoted = StringStyle {
-  open: `"`,
-  close: `"`,
-  holes: [dollar, Hole { ..dollar, open: `%{` }],
-  literals: [`$${`],
-}
-
-const templates = Language {
-  keywords: ["true"],
-  operators: [`{`, `}`, "(", ")", ",", "="],
-  strings: [
-    quoted,
-    StringStyle { open: `"""`, close: `"""`, is_multiline: true, holes: [dollar] },
-    StringStyle {
-      open: "'",
-      close: "'",
-      holes: [Hole { open: `\(`, close: ")", brackets: ["("] }],
-    },
-  ],
-  comments: [:line("#"), :block("/*", "*/")],
-}
+import ./templates as declared { dollar, quoted, templates }
 
 fn with_first_style(style: StringStyle) -> Language {
   Language { ..templates, strings: [style] + templates.strings[1..] }
