@@ -1,6 +1,8 @@
 // This file is only here for its claims, which are each about several calls together.
 
+import ./src/promises
 import ./src/rules { is_spelled_at, is_token, run_end }
+import ./src/string_rules { read_code }
 import ./tokenizer { Kind, Language, Span, Tokenizer }
 
 // Joining all the tokens gives the source back, for any language and any bytes.
@@ -48,9 +50,24 @@ pub fn token_of(tokenizer: Tokenizer, source: [u8], index: Int) -> (Kind, Size, 
 
   claim if result is some((:operator(_), start, end)) { cuts_no_name(declared, source, start, end) }
 
+  // Code in a hole is cut just as it is outside a string, since only its start says what a token
+  // is.
+  claim if result is some((kind, start, end)) and kind is not :string_middle(_) | :string_tail(_) {
+    read_code(declared, source, start).spans.first() == Span { kind, start, end }
+  }
+
+  // A language without holes or literals is cut by src/rules.stet alone.
+  claim if result is some((kind, start, end))
+      and every style in declared.strings { style.mark_count() == 0 } {
+    is_token(declared, source, Span { kind, start, end })
+  }
+
   tokens = tokenizer.tokenize(source)
   token = try tokens.get(index)
-  proof rules_keep_promises(tokenizer.declared, source, tokens.spans[index])
+  spec span = tokens.spans[index]
+  proof promises.tokens_are_in_place(declared, source, tokens.spans)
+  proof promises.plain_or_template(declared, source, span)
+  proof if is_token(declared, source, span) { rules_keep_promises(declared, source, span) }
   (token.kind, token.start, token.end)
 }
 

@@ -64,6 +64,10 @@ pub spec fn StringStyle.mark(self, number: Int) -> [u8] {
   if @literals.get(number - @holes.size) is some(literal) { literal.bytes } else { [] }
 }
 
+pub spec fn StringStyle.begins_mark(self, byte: u8) -> Bool {
+  any number in 0..@mark_count() { @mark(number).first() == byte }
+}
+
 // How a string holds its own closer.
 pub type Escape =
   // It can't, as in a raw string.

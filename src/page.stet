@@ -177,8 +177,21 @@ pub spec fn Draft.covers(self, end: Int) -> Bool {
   }
 }
 
-pub spec fn Draft.follows_rules(self, language: Language, source: [u8], end: Int) -> Bool {
-  every i in 0..@count {
+pub spec fn Draft.extends(self, earlier: Draft) -> Bool {
+  earlier.count <= @count and every i in 0..earlier.count {
+    @start_of(i) == earlier.start_of(i) and @code_at(i) == earlier.code_at(i)
+  }
+}
+
+// This is about the tokens from number `first` on.
+pub spec fn Draft.follows_rules(
+  self,
+  language: Language,
+  source: [u8],
+  first: Int,
+  end: Int,
+) -> Bool {
+  every i in first..@count {
     is_drafted(language, source, @code_at(i), @start_of(i), @end_of(i, end))
   }
 }

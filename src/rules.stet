@@ -1,5 +1,6 @@
 // What the tokens of a source are, in terms of the declaration alone. None of this runs. The claims
 // on the tokenizer say that it follows these rules, so they share no code with it.
+// Here no string has holes or literals. src/string_rules.stet adds those.
 
 import ./class { Class }
 import ./language { Escape, Language }
@@ -94,7 +95,7 @@ pub spec fn symbol_kind(language: Language, symbol: Int) -> Kind {
 }
 
 // No language that's accepted has an index out of this range.
-spec fn as_index(index: Int) -> DeclarationIndex {
+pub spec fn as_index(index: Int) -> DeclarationIndex {
   if 0 <= index < token.max_declarations { index } else { 0 }
 }
 
@@ -119,7 +120,7 @@ pub spec fn run_end(class: Class, source: [u8], at: Int) -> Int {
 
 pub spec fn number_end(language: Language, source: [u8], at: Int) -> Int {
   decreases max(source.size - at, 0)
-  claim at <= result
+  claim at <= result <= max(at, source.size)
 
   if at >= source.size { return at }
   if language.number_rest.has(byte_at(source, at)) { return number_end(language, source, at + 1) }
@@ -179,7 +180,7 @@ pub spec fn enclosed_end(
   at: Int,
 ) -> Ending {
   decreases max(source.size - at, 0)
-  claim at <= result.end
+  claim at <= result.end <= max(at, source.size)
 
   if is_cut_off(is_multiline, source, at) { return Ending { is_closed: false, end: at } }
 
@@ -245,8 +246,4 @@ pub proof fn only_symbol_of_size(language: Language, source: [u8], start: Int, n
   }
 
   claim symbol_at(language, source, start) == number
-}
-
-pub spec fn are_tokens(language: Language, source: [u8], spans: [Span]) -> Bool {
-  every span in spans { is_token(language, source, span) }
 }

@@ -1,22 +1,28 @@
 // The tables that a Language is turned into, and the loop that cuts a source by them. Most tokens
 // come from src/windows.stet, and `token_at` settles those that it isn't sure of.
 
+part proofs/scanner
+
 import ./class { Class, ClassTable }
 import ./enclosure { Enclosure }
 import ./keywords { Keywords }
 import ./language { Language, LanguageError }
 import ./lookahead
 import ./nest { Nest }
+import ./promises
 import ./rows { prefetch_distance, row_size }
 import ./rules {
-  are_tokens, end_at, is_spelled_at, kind_at, may_begin_token, run_end, symbol_at, symbol_kind,
+  end_at, is_drafted, is_spelled_at, kind_at, may_begin_token, run_end, symbol_at, symbol_kind,
 }
 import ./short_keywords { ShortKeywords, is_checked }
+import ./string_rules { are_tokens, is_alone, is_unmarked, read_code, template_at, text_end }
 import ./stretches { Plan, Stretch }
 import ./symbols { Symbol, Symbols }
 import ./page { Draft, Page }
-import ./template { Templates }
-import ./token { DeclarationIndex, Span, Tag, code_of, kind_of, tag_of, unchecked_name }
+import ./template { Stop, Template, Templates }
+import ./token {
+  DeclarationIndex, Span, Tag, code_of, is_code_for, kind_of, strings_nest, tag_of, unchecked_name,
+}
 import ./token_list { Tokens, pages_cover, spans_of }
 import ./windows { Windows }
 
@@ -37,7 +43,7 @@ pub type Tokenizer {
   keywords: Keywords,
   short_keywords: ShortKeywords,
   symbols: Symbols<Meaning>,
-  internal readonly templates: Templates,
+  templates: Templates,
   lookahead: Size,
   pub readonly declared: ProofOnly<Language>,
 }
@@ -53,6 +59,7 @@ pub type Tokenizer {
   claim every byte: u8 { @token_starts.has(byte) == may_begin_token(@declared, byte) }
   claim @keywords.is_for(@declared.keywords) and @short_keywords.is_for(@declared.keywords)
   claim are_first_symbols(@symbols, @declared, @declared.symbol_count())
+  claim @templates.is_for(@declared)
 
 // The table has the first `count` symbols that were declared, and none that wasn't.
 spec fn are_first_symbols(symbols: Symbols<Meaning>, declared: Language, count: Int) -> Bool {
@@ -156,8 +163,11 @@ pub fn Tokenizer.tokenize(self, source: [u8]) -> Tokens {
   // The claims on Tokens say that they cover their source, and that none is empty.
   claim result.source == source
 
-  // Each has the kind and the end that src/rules.stet gives it.
+  // Each has the kind and the end that src/rules.stet and src/string_rules.stet give it.
   claim are_tokens(@declared, source, result.spans)
+
+  // A parser never meets half a string.
+  claim strings_nest(result.spans, []) by { promises.tokens_nest(@declared, source, result.spans) }
 
   if source.size >= 4 * stretch_size { return @tokenize_in_stretches(source, stretch_size) }
   token_list.of_pages(source, @cut(source, 0, source.size).pages)
@@ -189,82 +199,103 @@ internal simd fn Tokenizer.cut(self, source: [u8], first: Size, limit: Size) -> 
     source.prefetch(first + ahead)
   }
 
+  // `taken` counts the nest's tokens that have gone into a draft. They can't be found again from
+  // their starts alone, so `held_tags` has their tags, at their places in the draft.
   var pages = List<Page>(), draft = Draft {}, at = first, goal = limit
   var nest = Nest(), taken: Size = 0, held_tags = List<Tag?>()
   var mark = @templates.find_mark(source, min(first, limit), limit)
+  spec var found: [Span] = []
   while at < goal {
+    invariant first <= at <= max(first, source.size) and limit <= goal <= source.size
+    invariant pages_cover(pages, first, at)
+    invariant nest.is_ready(source) and are_waiting(nest.spans(), taken, at, limit, goal)
+    invariant mark <= limit and @has_no_mark(source, at, mark)
+    invariant are_tokens(@declared, source, found)
+    invariant found == spans_of(pages) + nest.spans()[taken..]
+    decreases source.size - at
+
+    spec base = at
+    spec var spans: [Span] = []
     draft.begin(at)
     held_tags.clear()
     while at < min(goal, draft.reach()) and not draft.is_full() {
+      invariant draft.base == base and base <= at <= source.size and draft.covers(at)
+      invariant draft.code_at(draft.count - 1) != unchecked_name
+      invariant limit <= goal <= source.size and base < goal
+      invariant nest.is_ready(source) and are_waiting(nest.spans(), taken, at, limit, goal)
+      invariant mark <= limit and @has_no_mark(source, at, mark)
+      invariant are_drafted(@declared, source, draft, held_tags, spans, at)
+      invariant are_tokens(@declared, source, found)
+      invariant found == spans_of(pages) + spans + nest.spans()[taken..]
+      decreases source.size - at
+
       if taken == nest.held.size {
         // The windows know nothing of holes and literals, so they stop where one may begin.
         if mark < at { mark = @templates.find_mark(source, at, limit) }
         stop = min(min(limit, draft.reach()), mark + 1)
         if stop - at >= few_bytes {
+          spec before = draft
+          spec from = at
           at = @windows.cut_until_doubt(edit draft, source, at, stop, @declared)
+          spec added = spans_in(@declared, source, draft, before.count, at)
+          proof windows_add_tokens(self, source, before, draft, held_tags, spans, from, at)
+          proof string_rules.tokens_join(@declared, source, found, added)
+          spec spans = spans + added
+          spec found = found + added
         }
 
-        if @template_at(source, at) is none {
+        style = @template_at(source, at) else {
           (tag, end) = @token_at(source, at)
+          spec span = Span { kind: kind_of(tag), start: at, end }
+          spec before = draft
           draft.push(code_of(tag), at, proof_only(end))
+          proof adds_plain_token(@declared, source, before, draft, held_tags, spans, span)
+          proof string_rules.tokens_join(@declared, source, found, [span])
+          spec spans = spans + [span]
+          spec found = found + [span]
           at = end
           continue
         }
 
-        goal = max(goal, nest.cut(self, source, at))
+        goal = max(goal, nest.cut(self, source, at, style))
         taken = 0
+        proof string_rules.code_is_inside(@declared, source, at)
+        proof string_rules.code_is_tokens(@declared, source, at)
+        proof string_rules.tokens_join(@declared, source, found, nest.spans())
+        spec found = found + nest.spans()
       }
 
       held = nest.held[taken]
+      prove held.span() == nest.spans()[taken] and held.start == at and at < held.end <= goal
+      spec before = draft
+      spec tags = held_tags
       held_tags.grow_to(draft.count, none)
       held_tags.push(held.tag)
       draft.push(code_of(held.tag), at, proof_only(held.end))
+      proof adds_held_token(@declared, source, before, draft, tags, held_tags, spans, held.span())
+      prove nest.spans()[taken..] == [held.span()] + nest.spans()[taken + 1..]
+      spec spans = spans + [held.span()]
       (at, taken) = (held.end, taken + 1)
     }
 
     spec unchecked = draft
     @short_keywords.check_names(edit draft, source, @keywords, proof_only(@declared.keywords))
-    spec spans = spans_in(@declared, source, draft, at)
-    proof checked_draft_is_right(@declared, source, unchecked, draft, at)
+    proof checked_draft_is_right(@declared, source, unchecked, draft, held_tags, spans, at)
     pages.push(draft.pack(at, proof_only(spans), (index, start) => {
       if held_tags.get(index) is some(some(tag)) { tag } else { @token_at(source, start).0 }
     }))
   }
 
+  prove taken == nest.held.size
+  prove found == spans_of(pages)
   Stretch(first, at, pages)
-}
-
-spec fn spans_in(declared: Language, source: [u8], draft: Draft, end: Int) -> [Span] {
-  range_list(0, draft.count).map(i => Span {
-    kind: kind_at(declared, source, draft.start_of(i)),
-    start: draft.start_of(i),
-    end: draft.end_of(i, end),
-  })
-}
-
-proof fn checked_draft_is_right(
-  declared: Language,
-  source: [u8],
-  before: Draft,
-  after: Draft,
-  end: Int,
-) {
-  spec spans = spans_in(declared, source, after, end)
-
-  require before.follows_rules(declared, source, end),
-    before.code_at(before.count - 1) != unchecked_name
-  require after.base == before.base, after.count == before.count, after.starts == before.starts
-  require every i in 0..after.count {
-    is_checked(before, i, after.code_at(i), source, declared.keywords)
-  }
-
-  claim after.lists(spans, end) and are_tokens(declared, source, spans)
-  claim every span in spans { 0 <= span.start < source.size }
 }
 
 // Returns the style of the string that begins at `start`, if that has holes or literals.
 internal inline fn Tokenizer.template_at(self, source: [u8], start: Size) -> DeclarationIndex? {
   require start < source.size
+  claim never panics
+  claim result == template_at(@declared, source, start)
 
   if @templates.is_empty { return none }
   :opener(enclosed) = (try @symbol_from(source, start)).meaning else return none
@@ -272,16 +303,83 @@ internal inline fn Tokenizer.template_at(self, source: [u8], start: Size) -> Dec
   if @templates.by_style[style] is none { none } else { style }
 }
 
+internal inline fn Tokenizer.template(self, style: DeclarationIndex) -> read Template {
+  proved require style < @declared.strings.size and @declared.strings[style].mark_count() > 0
+  claim never panics
+  claim identical(result.style, @declared.strings[style])
+
+  @templates.by_style[style] else panic("the style has no holes or literals")
+}
+
+// Returns the tag and the end of the token at `start`, unless it goes past `limit`.
+internal inline fn Tokenizer.token_within(
+  self,
+  source: [u8],
+  start: Size,
+  limit: Size,
+) -> (Tag, Size)? {
+  spec code = read_code(@declared, source, start)
+
+  proved require start < limit <= source.size and template_at(@declared, source, start) is none
+  claim never panics
+  claim match result {
+    some((tag, end)) => start < end <= limit
+      and end == end_at(@declared, source, start)
+      and kind_of(tag) == kind_at(@declared, source, start)
+      and code == string_rules.one_token(kind_of(tag), start, end)
+    none => code.end > limit
+  }
+
+  text = @enough_of(source, limit)
+  (tag, end) = @token_at(text, start)
+  proof string_rules.token_is_inside(@declared, source, start)
+  proof if text.size < source.size and min(end, end_at(@declared, source, start)) <= limit {
+    lookahead.token_stays(@declared, @lookahead, source, text.size, start)
+  }
+
+  proof unfold read_code(@declared, source, start)
+  if end > limit { none } else { (tag, end) }
+}
+
+// Returns where a template's text stops, unless that's past `limit`.
+internal inline fn Tokenizer.stop_within(
+  self,
+  style: DeclarationIndex,
+  source: [u8],
+  from: Size,
+  limit: Size,
+) -> Stop? {
+  spec declared = @declared.strings[style]
+
+  proved require style < @declared.strings.size and declared.mark_count() > 0
+  proved require from <= limit <= source.size
+  claim never panics
+  claim terminates
+  claim match result {
+    some(stop) => stop.end <= limit and stop.is_same(text_end(declared, source, from), declared)
+    none => text_end(declared, source, from).end > limit
+  }
+
+  text = @enough_of(source, limit)
+  proof if text.size < source.size
+      and min(text_end(declared, source, from).end, text_end(declared, text, from).end) <= limit {
+    lookahead.text_end_stays(declared, @lookahead, source, text.size, from)
+  }
+
+  stop = try @template(style).find_stop(text, from)
+  if stop.end > limit { none } else { stop }
+}
+
 // Returns enough of the source to find any token that ends by `limit`, and a row more so that
 // vectors can reach that far. With all of it, a comment that's left open in a hole on every line
 // would be read to the source's end each time.
-internal inline fn Tokenizer.enough_of(self, source: [u8], limit: Size) -> [u8] {
+inline fn Tokenizer.enough_of(self, source: [u8], limit: Size) -> [u8] {
   source.first_items(limit + @lookahead + row_size)
 }
 
 // Returns the tag and the end of the token that begins at `start`, as if no style had holes or
 // literals.
-internal inline fn Tokenizer.token_at(self, source: [u8], start: Size) -> (Tag, Size) {
+inline fn Tokenizer.token_at(self, source: [u8], start: Size) -> (Tag, Size) {
   require start < source.size
   claim never panics
   claim start < result.1 <= source.size

@@ -5,8 +5,8 @@ import parallel
 import ./class { ClassTable }
 import ./lookahead
 import ./page { Page }
-import ./rules { are_tokens }
 import ./scanner as scanning { Tokenizer }
+import ./string_rules { are_tokens }
 import ./token_list { pages_cover, spans_of }
 
 // The tokens from `start` up to `end`, if a token does begin at `start`.
@@ -69,6 +69,12 @@ pub fn Plan.cut_all(self, source: [u8], scanner: Tokenizer) -> List<Page> {
 
     stretch = ready else scanner.cut(source, at, bounds[k + 1])
     proof pages_join(pages, stretch.pages, at, stretch.end)
+    proof string_rules.tokens_join(
+      scanner.declared,
+      source,
+      spans_of(pages),
+      spans_of(stretch.pages),
+    )
     at = stretch.end
     pages.append(take stretch.pages)
   }

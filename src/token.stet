@@ -46,6 +46,22 @@ pub spec fn end_of_first(spans: [Span], count: Int, start: Int) -> Int {
   if 0 < count <= spans.size { spans[count - 1].end } else { start }
 }
 
+// Each head has one later tail of its style, with its middles between them, and no two strings
+// overlap. `open` has the styles of the strings that the spans begin inside, with the innermost
+// last.
+pub spec fn strings_nest(spans: [Span], open: [Int]) -> Bool {
+  decreases spans.size
+
+  first = spans.first() else return open.size == 0
+  match first.kind {
+    :string_head(style) => strings_nest(spans[1..], open + [Int(style)])
+    :string_middle(style) => open.last() == Int(style) and strings_nest(spans[1..], open)
+    :string_tail(style) =>
+      open.last() == Int(style) and strings_nest(spans[1..], open[..open.size - 1])
+    else => strings_nest(spans[1..], open)
+  }
+}
+
 // Says whether a parser would pass over the token.
 pub fn Token.is_trivia(self) -> Bool { @kind is :space | :comment(_) }
 

@@ -193,12 +193,12 @@ pub simd fn Windows.cut_until_doubt(
 ) -> Size {
   require draft.base <= from < stop <= source.size, stop <= draft.reach(), not draft.is_full()
   proved require draft.covers(from) and @is_for(language)
-  proved require draft.follows_rules(language, source, from)
   claim never panics
   claim terminates
   claim draft.base == old draft.base and draft.count < max_tokens
   claim from <= result < stop and draft.covers(result)
-  claim draft.follows_rules(language, source, result)
+  claim draft.extends(old draft) and draft.end_of(old draft.count - 1, result) == from
+  claim draft.follows_rules(language, source, old draft.count, result)
 
   if not @is_usable { return from }
 
