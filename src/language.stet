@@ -163,7 +163,12 @@ pub spec fn Language.is_valid(self) -> Bool {
     and (every style in @strings { style.close.size > 0 and not style.never_closes() })
     and (every style in @comments { style is not :block(_, "") })
     and (every operator in @operators { not @ends_like_name(operator.bytes) })
-    and every style in @strings { style.has_valid_marks() and @allows_holes(style.holes) }
+    and @has_valid_holes_and_literals()
+}
+
+spec fn Language.has_valid_holes_and_literals(self) -> Bool {
+  opaque
+  every style in @strings { style.has_valid_marks() and @allows_holes(style.holes) }
 }
 
 pub spec fn StringStyle.has_valid_marks(self) -> Bool {
@@ -312,13 +317,24 @@ pub fn check(language: Language) fails LanguageError {
   }
 
   check_holes_and_literals(language)
+
+  // An importer's proof doesn't find its way without these steps, so they mustn't be pruned.
+  proof {
+    prove every byte: u8 { not language.is_ambiguous_start(byte) }
+    prove every number in 0..language.symbol_count() {
+      language.allows_symbol(language.symbol(number))
+    }
+
+    prove every number in 0..language.symbol_count() {
+      every earlier in 0..number { language.symbol(earlier) != language.symbol(number) }
+    }
+
+    unfold language.is_valid()
+  }
 }
 
 fn check_holes_and_literals(language: Language) fails LanguageError {
-  claim succeeds == every style in language.strings {
-    style.has_valid_marks() and language.allows_holes(style.holes)
-  }
-
+  claim succeeds == language.has_valid_holes_and_literals()
   claim if fails refusal { language.has_fault(refusal) }
 
   operators = Set.of(language.operators)
