@@ -156,14 +156,18 @@ pub spec fn Language.is_valid(self) -> Bool {
     and @fits()
     and are_distinct(@keywords)
     and (every keyword in @keywords { is_spelled_by(keyword.bytes, @name_start, @name_rest) })
-    and (every number in 0..@symbol_count() {
-      @allows_symbol(@symbol(number))
-        and every earlier in 0..number { @symbol(earlier) != @symbol(number) }
-    })
+    and @has_valid_symbols()
     and (every style in @strings { style.close.size > 0 and not style.never_closes() })
     and (every style in @comments { style is not :block(_, "") })
     and (every operator in @operators { not @ends_like_name(operator.bytes) })
     and @has_valid_holes_and_literals()
+}
+
+spec fn Language.has_valid_symbols(self) -> Bool {
+  every number in 0..@symbol_count() {
+    @allows_symbol(@symbol(number))
+      and every earlier in 0..number { @symbol(earlier) != @symbol(number) }
+  }
 }
 
 spec fn Language.has_valid_holes_and_literals(self) -> Bool {
@@ -303,33 +307,34 @@ pub fn check(language: Language) fails LanguageError {
     }
   }
 
-  symbols = language.symbols()
-  check_unique(symbols)
-  for symbol in symbols { check_symbol(language, symbol) }
+  check_symbols(language)
   for style in language.strings { check_closer(style) }
   if language.comments.any(style => style is :block(_, "")) { fail :empty_symbol }
 
-  // This comes after check_symbol, which has its own refusal for a whole name or number.
+  // This comes after check_symbols, which has its own refusal for a whole name or number.
+  check_operator_endings(language)
+  check_holes_and_literals(language)
+}
+
+fn check_symbols(language: Language) fails LanguageError {
+  claim succeeds == language.has_valid_symbols()
+  claim if fails refusal { language.has_fault(refusal) }
+
+  symbols = language.symbols()
+  check_unique(symbols)
+  for symbol in symbols { check_symbol(language, symbol) }
+}
+
+fn check_operator_endings(language: Language) fails LanguageError {
+  proved require language.has_valid_symbols()
+  claim succeeds
+    == every operator in language.operators { not language.ends_like_name(operator.bytes) }
+  claim if fails refusal { language.has_fault(refusal) }
+
   for operator in language.operators {
     if ends_in_run(operator, language.name_start, language.name_rest) {
       fail :operator_ends_like_name(operator)
     }
-  }
-
-  check_holes_and_literals(language)
-
-  // An importer's proof doesn't find its way without these steps, so they mustn't be pruned.
-  proof {
-    prove every byte: u8 { not language.is_ambiguous_start(byte) }
-    prove every number in 0..language.symbol_count() {
-      language.allows_symbol(language.symbol(number))
-    }
-
-    prove every number in 0..language.symbol_count() {
-      every earlier in 0..number { language.symbol(earlier) != language.symbol(number) }
-    }
-
-    unfold language.is_valid()
   }
 }
 
