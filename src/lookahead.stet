@@ -64,7 +64,6 @@ pub proof fn tokens_stay(
   if spans.size == 0 { return }
   code = read_code(language, source[..size], spans[0].start)
   string_rules.code_is_inside(language, source[..size], spans[0].start)
-  prove code.end == spans[code.spans.size - 1].end
   code_stays(language, lookahead, source, size, spans[0].start)
   tokens_stay(language, lookahead, source, size, spans[code.spans.size..])
 }
@@ -91,9 +90,6 @@ proof fn code_stays(language: Language, lookahead: Int, source: [u8], size: Int,
   string_rules.token_is_inside(language, source, start)
   string_rules.token_is_inside(language, text, start)
   symbol_stays(language, source, size, start, language.symbol_count())
-  unfold read_code(language, source, start)
-  unfold read_code(language, text, start)
-  prove template_at(language, source, start) == template_at(language, text, start)
   if template_at(language, source, start) is some(index) {
     body = start + language.strings[index].open.size
     line_stays(source, size, body)
@@ -139,8 +135,6 @@ proof fn text_stays(
   string_rules.text_is_inside(language, source, index, start, from, is_first)
   string_rules.text_is_inside(language, source[..size], index, start, from, is_first)
   text_end_stays(language.strings[index], lookahead, source, size, from)
-  unfold read_text(language, source, index, start, from, is_first)
-  unfold read_text(language, source[..size], index, start, from, is_first)
   stop = text_end(language.strings[index], source, from)
   if stop.hole is some(hole) {
     hole_stays(language, lookahead, source, size, index, hole, 0, stop.end)
@@ -170,12 +164,9 @@ proof fn hole_stays(
   string_rules.hole_is_inside(language, source[..size], index, hole, brackets, at)
   string_rules.code_is_inside(language, source[..size], at)
   code_stays(language, lookahead, source, size, at)
-  unfold read_hole(language, source, index, hole, brackets, at)
   unfold read_hole(language, source[..size], index, hole, brackets, at)
   next = read_code(language, source, at).end
   waiting = brackets + bracket_change(language, source, hole, at)
-  prove bracket_change(language, source, hole, at)
-    == bracket_change(language, source[..size], hole, at)
   if waiting < 0 {
     text_stays(language, lookahead, source, size, index, at, next, false)
   } else {

@@ -74,6 +74,7 @@ pub simd fn Nest.cut(
   @held.clear()
   var at = @open_string(scanner, source, start, style, source.size)
   while not @open.is_empty() {
+    // The stack is in order, and finishing it by the rules would give the right tokens.
     invariant @is_in_holes(language, source, at)
     invariant outcome(language, source, @open, @reading(at)) == read_code(language, source, start)
     decreases (source.size - at, @open.size)

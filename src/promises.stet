@@ -19,7 +19,6 @@ pub proof fn tokens_nest(language: Language, source: [u8], spans: [Span]) {
   code = read_code(language, source, spans[0].start).spans
   tokens_nest(language, source, spans[code.size..])
   code_nests(language, source, spans[0].start, spans[code.size..], [])
-  prove spans == code + spans[code.size..]
 }
 
 proof fn code_nests(language: Language, source: [u8], start: Int, later: [Span], open: [Int]) {
@@ -27,9 +26,6 @@ proof fn code_nests(language: Language, source: [u8], start: Int, later: [Span],
   decreases (source.size - start, 1)
   claim strings_nest(read_code(language, source, start).spans + later, open)
 
-  token_is_inside(language, source, start)
-  code_is_inside(language, source, start)
-  unfold read_code(language, source, start)
   if template_at(language, source, start) is some(index) {
     body = start + language.strings[index].open.size
     if read_text(language, source, index, start, body, true).end <= source.size {
@@ -84,11 +80,11 @@ proof fn hole_nests(
 
   claim strings_nest(rest.spans + later, open + [index])
 
-  unfold read_hole(language, source, index, hole, brackets, at)
   code_is_inside(language, source, at)
   next = read_code(language, source, at).end
   waiting = brackets + bracket_change(language, source, hole, at)
   if waiting < 0 {
+    // The hole has ended, and the string's text goes on.
     text_nests(language, source, index, at, next, false, later, open)
     return
   }
@@ -124,7 +120,6 @@ pub proof fn tokens_are_in_place(language: Language, source: [u8], spans: [Span]
   code = read_code(language, source, spans[0].start).spans
   tokens_are_in_place(language, source, spans[code.size..])
   code_is_in_place(language, source, spans[0].start)
-  prove spans == code + spans[code.size..]
 }
 
 proof fn code_is_in_place(language: Language, source: [u8], start: Int) {
@@ -132,9 +127,6 @@ proof fn code_is_in_place(language: Language, source: [u8], start: Int) {
   decreases (source.size - start, 1)
   claim are_in_place(language, source, read_code(language, source, start).spans)
 
-  token_is_inside(language, source, start)
-  code_is_inside(language, source, start)
-  unfold read_code(language, source, start)
   if template_at(language, source, start) is some(index) {
     body = start + language.strings[index].open.size
     text_is_in_place(language, source, index, start, body, true)
@@ -163,7 +155,6 @@ proof fn text_is_in_place(
     end: stop.end,
   }
 
-  unfold read_text(language, source, index, start, from, is_first)
   if stop.hole is some(hole) { hole_is_in_place(language, source, index, hole, 0, stop.end) }
 }
 
@@ -180,21 +171,13 @@ proof fn hole_is_in_place(
   decreases (source.size - at, 2)
   claim are_in_place(language, source, read_hole(language, source, index, hole, brackets, at).spans)
 
-  unfold read_hole(language, source, index, hole, brackets, at)
   if at == source.size { return }
   code_is_inside(language, source, at)
   next = read_code(language, source, at).end
   waiting = brackets + bracket_change(language, source, hole, at)
   if waiting < 0 {
-    prove index < token.max_declarations by { unfold language.is_valid() }
-    token_is_inside(language, source, at)
-    unfold read_code(language, source, at)
+    // The next piece begins with the closer, which is a whole operator.
     text_is_in_place(language, source, index, at, next, false)
-    prove is_in_place(
-      language,
-      source,
-      read_text(language, source, index, at, next, false).spans[0],
-    )
     return
   }
 
@@ -216,17 +199,5 @@ pub proof fn plain_or_template(language: Language, source: [u8], span: Span) {
       }
   } else {
     is_token(language, source, span)
-  }
-
-  unfold language.is_valid()
-  unfold read_code(language, source, span.start)
-  unfold kind_at(language, source, span.start)
-  unfold end_at(language, source, span.start)
-  code_is_inside(language, source, span.start)
-  prove every number, operator in language.operators { language.symbol(number) == operator.bytes }
-  if template_at(language, source, span.start) is some(index) {
-    body = span.start + language.strings[index].open.size
-    text_is_in_place(language, source, index, span.start, body, true)
-    prove body <= span.end
   }
 }

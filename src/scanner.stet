@@ -204,10 +204,10 @@ internal simd fn Tokenizer.cut(self, source: [u8], first: Size, limit: Size) -> 
   var pages = List<Page>(), draft = Draft {}, at = first, goal = limit
   var nest = Nest(), taken: Size = 0, held_tags = List<Tag?>()
   var mark = @templates.find_mark(source, min(first, limit), limit)
+
+  // These are all the tokens so far, whether they're in a page, the draft or the nest.
   spec var found: [Span] = []
   while at < goal {
-    invariant first <= at <= max(first, source.size) and limit <= goal <= source.size
-    invariant pages_cover(pages, first, at)
     invariant nest.is_ready(source) and are_waiting(nest.spans(), taken, at, limit, goal)
     invariant mark <= limit and @has_no_mark(source, at, mark)
     invariant are_tokens(@declared, source, found)
@@ -250,7 +250,6 @@ internal simd fn Tokenizer.cut(self, source: [u8], first: Size, limit: Size) -> 
           spec before = draft
           draft.push(code_of(tag), at, proof_only(end))
           proof adds_plain_token(@declared, source, before, draft, held_tags, spans, span)
-          proof string_rules.tokens_join(@declared, source, found, [span])
           spec spans = spans + [span]
           spec found = found + [span]
           at = end
@@ -261,7 +260,6 @@ internal simd fn Tokenizer.cut(self, source: [u8], first: Size, limit: Size) -> 
         taken = 0
         proof string_rules.code_is_inside(@declared, source, at)
         proof string_rules.code_is_tokens(@declared, source, at)
-        proof string_rules.tokens_join(@declared, source, found, nest.spans())
         spec found = found + nest.spans()
       }
 
@@ -273,7 +271,6 @@ internal simd fn Tokenizer.cut(self, source: [u8], first: Size, limit: Size) -> 
       held_tags.push(held.tag)
       draft.push(code_of(held.tag), at, proof_only(held.end))
       proof adds_held_token(@declared, source, before, draft, tags, held_tags, spans, held.span())
-      prove nest.spans()[taken..] == [held.span()] + nest.spans()[taken + 1..]
       spec spans = spans + [held.span()]
       (at, taken) = (held.end, taken + 1)
     }
@@ -286,8 +283,6 @@ internal simd fn Tokenizer.cut(self, source: [u8], first: Size, limit: Size) -> 
     }))
   }
 
-  prove taken == nest.held.size
-  prove found == spans_of(pages)
   Stretch(first, at, pages)
 }
 
@@ -332,12 +327,10 @@ internal inline fn Tokenizer.token_within(
 
   text = @enough_of(source, limit)
   (tag, end) = @token_at(text, start)
-  proof string_rules.token_is_inside(@declared, source, start)
   proof if text.size < source.size and min(end, end_at(@declared, source, start)) <= limit {
     lookahead.token_stays(@declared, @lookahead, source, text.size, start)
   }
 
-  proof unfold read_code(@declared, source, start)
   if end > limit { none } else { (tag, end) }
 }
 

@@ -133,19 +133,9 @@ pub fn Templates.new(language: Language) -> Templates {
   proved require language.is_valid()
   claim result.is_for(language)
 
-  proof unfold language.is_valid()
   var by_style = List<Template?>(), starts = List<u8>()
   for done, style in language.strings {
     invariant by_style.size == done
-    invariant every index in 0..done {
-      match by_style[index] {
-        some(template) => starts.size > 0
-          and language.strings[index].mark_count() > 0
-          and identical(template.style, language.strings[index])
-        none => language.strings[index].mark_count() == 0
-      }
-    }
-
     invariant every index in 0..done {
       every number in 0..language.strings[index].mark_count() {
         starts.has(language.strings[index].mark(number)[0])

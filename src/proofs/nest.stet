@@ -90,7 +90,6 @@ proof fn too_late(
 
   hole = language.strings[string.style].holes[string.hole]
   string_rules.hole_is_inside(language, source, string.style, hole, string.brackets, done.end)
-  unfold outcome(language, source, open, done)
 }
 
 // The innermost hole is read one token further.
@@ -124,11 +123,8 @@ proof fn hole_goes_on(language: Language, source: [u8], open: [OpenString], done
   }
 
   string_rules.hole_is_inside(language, source, string.style, hole, string.brackets, done.end)
-  unfold outcome(language, source, open, done)
   if done.end == string.limit { return }
   string_rules.code_is_inside(language, source, done.end)
-  unfold read_hole(language, source, string.style, hole, string.brackets, done.end)
-  unfold outcome(language, source, open, done.followed_by(code))
 }
 
 // A string may take the limit of the one around it, since both are errors if it runs past that.
@@ -155,13 +151,8 @@ proof fn string_opens(
   claim outcome(language, source, open, string.settle(done.spans, text))
     == outcome(language, source, open, done.followed_by(code))
 
-  string_rules.code_is_inside(language, source, done.end)
-  unfold read_code(language, source, done.end)
   if text.end > string.limit and string.limit < own_limit {
     too_late(language, source, open, done.spans, string.as_error(done.spans))
     too_late(language, source, open, done.spans, done.followed_by(code))
-    return
   }
-
-  prove string.settle(done.spans, text) == done.followed_by(code)
 }

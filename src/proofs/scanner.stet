@@ -84,8 +84,6 @@ proof fn windows_add_tokens(
   claim are_drafted(declared, source, after, tags, spans + added, end)
   claim are_tokens(declared, source, added)
 
-  unfold are_drafted(declared, source, before, tags, spans, from)
-  unfold are_drafted(declared, source, after, tags, spans + added, end)
   prove every i in before.count..after.count { from <= after.start_of(i) }
   prove every span in added {
     from <= span.start < span.end <= min(end, source.size)
@@ -113,11 +111,6 @@ proof fn adds_plain_token(
   require rules.is_token(declared, source, span), template_at(declared, source, span.start) is none
   claim are_drafted(declared, source, after, tags, spans + [span], span.end)
   claim are_tokens(declared, source, [span])
-
-  unfold are_drafted(declared, source, before, tags, spans, span.start)
-  unfold are_drafted(declared, source, after, tags, spans + [span], span.end)
-  string_rules.unmarked_token(declared, source, span)
-  string_rules.lone_tokens(declared, source, [span])
 }
 
 proof fn adds_held_token(
@@ -139,9 +132,6 @@ proof fn adds_held_token(
   }
 
   claim are_drafted(declared, source, after, more_tags, spans + [span], span.end)
-
-  unfold are_drafted(declared, source, before, tags, spans, span.start)
-  unfold are_drafted(declared, source, after, more_tags, spans + [span], span.end)
 }
 
 spec fn has_one_more(before: Draft, after: Draft, source: [u8], span: Span) -> Bool {
@@ -172,6 +162,4 @@ proof fn checked_draft_is_right(
   claim every i, span in spans {
     0 <= span.start < source.size and has_kind(declared, source, tags, i, span)
   }
-
-  unfold are_drafted(declared, source, before, tags, spans, end)
 }

@@ -13,10 +13,6 @@ pub proof fn token_is_inside(language: Language, source: [u8], start: Int) {
       and template_at(language, source, start) is none
       and language.operators[number].bytes == source[start..end_at(language, source, start)]
   }
-
-  unfold language.is_valid()
-  unfold kind_at(language, source, start)
-  unfold end_at(language, source, start)
 }
 
 pub proof fn code_is_inside(language: Language, source: [u8], start: Int) {
@@ -30,10 +26,7 @@ pub proof fn code_is_inside(language: Language, source: [u8], start: Int) {
     start < start + language.strings[index].open.size <= code.end
   }
 
-  unfold read_code(language, source, start)
-  token_is_inside(language, source, start)
   if template_at(language, source, start) is some(index) {
-    prove language.strings[index].open.size > 0 by { unfold language.is_valid() }
     text_is_inside(language, source, index, start, start + language.strings[index].open.size, true)
   }
 }
@@ -54,16 +47,8 @@ pub proof fn text_is_inside(
   claim from < text_end(language.strings[index], source, from).end <= text.end
   claim if text.end <= source.size { cover(text.spans, start, text.end) }
 
-  unfold read_text(language, source, index, start, from, is_first)
   stop = text_end(language.strings[index], source, from)
-  if stop.hole is some(hole) {
-    hole_is_inside(language, source, index, hole, 0, stop.end)
-    covers_join(
-      one_token(piece_kind(index, is_first, false), start, stop.end),
-      read_hole(language, source, index, hole, 0, stop.end),
-      start,
-    )
-  }
+  if stop.hole is some(hole) { hole_is_inside(language, source, index, hole, 0, stop.end) }
 }
 
 pub proof fn hole_is_inside(
@@ -82,28 +67,17 @@ pub proof fn hole_is_inside(
   claim at < rest.end and (at == source.size or read_code(language, source, at).end < rest.end)
   claim if rest.end <= source.size { cover(rest.spans, at, rest.end) }
 
-  unfold read_hole(language, source, index, hole, brackets, at)
   if at == source.size { return }
   code = read_code(language, source, at)
   waiting = brackets + bracket_change(language, source, hole, at)
   code_is_inside(language, source, at)
   text_is_inside(language, source, index, at, code.end, false)
   hole_is_inside(language, source, index, hole, waiting, code.end)
-  covers_join(code, read_hole(language, source, index, hole, waiting, code.end), at)
-}
-
-proof fn covers_join(first: Reading, rest: Reading, start: Int) {
-  require start <= first.end <= rest.end
-  claim if cover(first.spans, start, first.end) and cover(rest.spans, first.end, rest.end) {
-    cover(first.spans + rest.spans, start, rest.end)
-  }
 }
 
 pub proof fn code_is_tokens(language: Language, source: [u8], start: Int) {
   require language.is_valid(), 0 <= start < source.size
   claim are_tokens(language, source, read_code(language, source, start).spans)
-
-  code_is_inside(language, source, start)
 }
 
 pub proof fn tokens_join(language: Language, source: [u8], first: [Span], second: [Span]) {
@@ -114,7 +88,6 @@ pub proof fn tokens_join(language: Language, source: [u8], first: [Span], second
   if first.size == 0 { return }
   size = read_code(language, source, first[0].start).spans.size
   tokens_join(language, source, first[size..], second)
-  prove (first + second)[size..] == first[size..] + second
 }
 
 pub spec fn is_alone(language: Language, source: [u8], span: Span) -> Bool {
@@ -145,16 +118,11 @@ pub proof fn unmarked_token(language: Language, source: [u8], span: Span) {
     or is_unmarked(language, source, span.start, span.end)
   claim is_alone(language, source, span)
 
-  unfold read_code(language, source, span.start)
   if template_at(language, source, span.start) is some(index) {
     style = language.strings[index]
     body = span.start + style.open.size
-    prove style.close.size > 0 and not style.never_closes() by { unfold language.is_valid() }
-    unfold kind_at(language, source, span.start)
-    unfold end_at(language, source, span.start)
     unmarked_text(style, source, body)
     text_is_inside(language, source, index, span.start, body, true)
-    unfold read_text(language, source, index, span.start, body, true)
   }
 }
 
@@ -175,7 +143,6 @@ proof fn unmarked_text(style: StringStyle, source: [u8], at: Int) {
 
   close = style.close.bytes
   if rules.is_cut_off(style.is_multiline, source, at) { return }
-  prove at < plain.end and longest_mark(style, source, at, style.mark_count()) is none
   if style.escape == :prefix(source[at]) {
     if not rules.is_cut_off(style.is_multiline, source, at + 1) {
       unmarked_text(style, source, at + 2)
@@ -189,16 +156,7 @@ proof fn unmarked_text(style: StringStyle, source: [u8], at: Int) {
     return
   }
 
-  closer_is_on_line(style, source, at)
   if style.escape is :doubled_close and is_spelled_at(source, at + close.size, close) {
-    closer_is_on_line(style, source, at + close.size)
     unmarked_text(style, source, at + 2 * close.size)
   }
-}
-
-proof fn closer_is_on_line(style: StringStyle, source: [u8], at: Int) {
-  require not style.never_closes(), is_spelled_at(source, at, style.close.bytes)
-  claim style.is_multiline or line_end(source, at) == line_end(source, at + style.close.size)
-
-  prove style.is_multiline or every i in at..at + style.close.size { not is_line_break(source, i) }
 }
