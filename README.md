@@ -43,7 +43,7 @@ demo/main.stet is a longer example. Build it with `stet build demo/main.stet -o 
 | `exponent_marks` | `e`, `E` | After one, a number goes on over `+` or `-` if a digit follows. |
 | `keywords` | None | Names that get a kind of their own. |
 | `operators` | None | Any other fixed spellings. The longest wins. None may end like a name. |
-| `strings` | None | `StringStyle { open, close, escape, is_multiline }`. The escape is `:prefix('\\')` unless you choose another byte, `:doubled_close` or `:nothing`. |
+| `strings` | None | `StringStyle { open, close, escape, is_multiline, holes, literals }`. The escape is `:prefix('\\')` unless you choose another byte, `:doubled_close` or `:nothing`. |
 | `comments` | None | `:line(open)`, or `:block(open, close)`, which doesn't nest. |
 
 The fields above `keywords` are each a `Class`, which is a set of bytes. Make one with `Class.of("_-")`, `range('a', 'f')`, `matching(test)`, `letters()`, `digits()`, `non_ascii()` or `empty()`, and join two with `a.plus(b)`. Each of the four lists can have 8,192 entries.
@@ -52,6 +52,42 @@ The fields above `keywords` are each a `Class`, which is a set of bytes. Make on
 
 The openers and closers of strings and comments may end like a name, as `=begin` and `=end` do. They match even where a word goes on, so `=endif` closes that comment and leaves `if`.
 
+## Code inside strings
+A string style may list holes, and literals that stay text. A hole's closer has to be one of your operators, and so do the brackets that it also closes.
+
+```stet
+import you/tokenizer { Hole, Language, StringStyle, Tokenizer }
+
+fn main() {
+  scanner = Tokenizer(Language {
+    operators: [`{`, `}`, "(", ")"],
+    strings: [StringStyle {
+      open: `"`,
+      close: `"`,
+      holes: [Hole { open: `${`, close: `}`, brackets: [`{`] }],
+      literals: [`$${`],
+    }],
+  })
+
+  for token in scanner.tokenize(`"web-${f("a")}.${zone}-$${x}"`).iter() {
+    Console.print("{token.kind} {token.text.utf8_lossy()}")
+  }
+}
+```
+```text
+string_head(0) "web-${
+name f
+operator(2) (
+string(0) "a"
+operator(3) )
+string_middle(0) }.${
+name zone
+string_tail(0) }-$${x}"
+```
+- In a string's text, the longest hole opener or literal is tried before the escape and the closer. So `\(` can open a hole, and `\${` stays text.
+- A hole is cut as any code is, with spaces, comments, errors and further strings, to any depth. It ends at the first closer that no bracket in that hole is waiting for. The longest operator still wins, so if you declare `}}`, it isn't two closers.
+- A one-line string must close on its own line, holes and all, and any string before the source ends. One that doesn't is a single `unclosed_string`, with nothing reported inside it, so every head has its tail.
+
 ## Reading the tokens
 `tokenize(source)` takes text or any bytes, and can't fail. Its result borrows the source, keeps most tokens in a little over 2 bytes, and has `count()`, `get(index)` and `iter()`. To read tokens in order, use `iter()`, which takes about 1.5 ns for each where `get` takes 6. A `Token` has a `kind`, its `text` as bytes, and the byte offsets `start` and `end`. `Lines` turns an offset into a line and a column, which count from 1. Columns count bytes.
 
@@ -59,6 +95,7 @@ The openers and closers of strings and comments may end like a name, as `=begin`
 |-|-|
 | `:space`, `:name`, `:number` | |
 | `:keyword(i)`, `:operator(i)`, `:string(i)`, `:comment(i)` | `i` is the declaration's place in its list. A string's text still has its quotes and escapes. |
+| `:string_head(i)`, `:string_middle(i)`, `:string_tail(i)` | The text of a string that has holes in it, with the holes' openers and closers. A string with none is one `:string(i)`. |
 | `:error(:unexpected_bytes)` | Bytes that begin no token, up to one that may. |
 | `:error(:unclosed_string)` | The rest of the line, or of the source if the string is multiline. |
 | `:error(:unclosed_comment)` | The rest of the source. |
@@ -68,21 +105,29 @@ Shuffles look up the classes of 64 bytes of source at a time. Arithmetic on the 
 
 bench/checker.stet is a checker's pass over 209 MB of JSON, settings and scripts, in 30,000 small files and five large ones. On a 2 GHz Xeon with four cores and AVX-512, it takes about 0.35 s, and three quarters of that is its own loop over the tokens. One core cuts 1.5 to 3 GB a second, or 0.6 to 0.9 with only AVX2. A call costs about 0.15 µs more, and building the tables takes about 50 µs. To time yours, run `stet build bench/checker.stet -o tmp/checker && tmp/checker`.
 
+It also cuts 40 MB of settings in which one string in five has a hole. That takes about 90 ms in small files on one core (0.45 GB a second), and 32 ms as one file on four (1.2 GB a second). Without holes, it's 35 and 13 ms. A language that declares no holes or literals pays nothing for them.
+
+Time grows in step with the source, whether its strings close or not. A million nested strings take 0.2 s and 100 MB. One core cuts each outermost string, and until that ends it keeps 16 bytes for each token in it, and 48 for each string that's open (src/nest.stet). A head, a middle or a tail takes 18 bytes in the result.
+
 These tokens are looked at one by one, at 50 to 100 ns each:
 - errors
 - strings, unless they're on one line, in one of the first two styles that open and close with the same single byte and don't double it
+- all that's in a string with holes, and any token with a byte that begins one of the hole openers or literals, as `$` does
 - comments, except for the first style of line comment that opens with one byte
 - operators of over three bytes, or with a byte that could begin a space, a name, a number or a string
 - operators that run into each other, as in `====`, or that differ only in their third byte, as `>>=` and `>>>` do
 - operators after the first 88 that you declare, and keywords after the first 128
 
-Such a token is compared with every operator and opener that begins with the same byte, so with 8,192 of those it takes up to 18 µs. A very long operator or closer costs its length each time it nearly matches.
+Such a token is compared with every operator and opener that begins with the same byte, so with 8,192 of those it takes up to 18 µs. A very long operator or closer costs its length each time it nearly matches. In the same way, a style's hole openers and literals are tried in turn, and so are a hole's brackets.
 
 ## What's proved
 For every language and every source:
 - Joining the tokens gives the source back exactly, and no token is empty. `get` and `iter()` give the same tokens, and `iter()` gives each once, in order.
-- Each token that `tokenize` returns has the kind and the end that src/rules.stet gives it, whether it came from the windows, the short keywords or another core. Those rules read only your declaration. By them the longest operator or opener wins where a token begins, a keyword is never just the beginning of a name, and each index is the declared one.
-- No operator takes the first letters of a name: a name that could begin at any byte of an operator also ends within it. That isn't so of a closer such as `=end`, or of a number.
+- Each token that `tokenize` returns has the kind and the end that src/rules.stet and src/string_rules.stet give it, whether it came from the windows, the short keywords, a hole or another core. Those rules read only your declaration. By them the longest operator or opener wins where a token begins, a keyword is never just the beginning of a name, and each index is the declared one.
+- Every head has exactly one later tail of its style, middles come only between them, and strings nest properly.
+- Code in a hole is cut just as it is outside a string. Any token but a middle or a tail depends only on where it begins, and not on the strings around it.
+- A language without holes or literals is cut by src/rules.stet alone, which knows nothing of them.
+- No operator takes the first letters of a name: a name that could begin at any byte of an operator also ends within it. That isn't so of a closer such as `=end`, a hole's opener or a number.
 - The vector tables agree with the declared classes on all 256 byte values, in every lane, and each is built from the right class.
 - `Tokenizer(language)`, `tokenize`, `get` and the iterator's `next` always end, and never panic.
 - A declaration is refused exactly when it has one of the faults that NOTES.md lists, or a list that's too long. The error names a fault that it really has.
@@ -91,8 +136,9 @@ For every language and every source:
 To rely on these in your own program, put a claim such as `claim never panics` on your function that calls the package, as slow/importer.sh does. A file's `must not panic` line is refused, at guards in the package that only its claims rule out.
 
 Where the proofs stop:
-- That src/rules.stet says what this page does is for a reader to judge. Tests compare the tokenizer with a separate plain one, on made-up languages and sources (tests/).
+- That those two files of rules say what this page does is for a reader to judge. Tests compare the tokenizer with a separate plain one, on made-up languages and sources (tests/).
 - The table that steps through quotes and comments (`run_machine`) is only tested. Its answer is also checked in every window, and a token that it got wrong would be looked at by itself.
 - The refusals' messages, `is_trivia`, `Class.matching`, the ready-made classes and the defaults are only tested.
 - Nothing is proved about time or memory. A test sees that ordinary text stays in the windows. Others count the bytes that are cut, to see that a large source is shared out in stretches and that none of that work is thrown away (src/stretches.tests). Tests run a parallel loop in order, so only the benchmark shows that the stretches are cut at the same time.
+- That time grows in step with the source is only tested. test/holes.sh times a million nested strings, and a million lines that each leave something open in a hole.
 - The vector instructions and the threads are taken to do what Stet says. test/vectors.sh tries every pair of bytes, made-up languages and sources of 8 MB on the real ones.
