@@ -1,7 +1,8 @@
 # Notes
 
-## Open question
-- Does "a large source with holes is still cut on all cores" reach inside a single huge string? I took it not to. The cores share out a source between its strings, and one core cuts each outermost string with all its holes, as one core finds the end of a huge string without any.
+## Open questions
+- Should a byte order mark later in a file be passed over too? The ticket only speaks of one that begins a file. By rules 6 and 10 a token is read the same wherever it lies, so I pass over a mark wherever a token begins. That also suits files that were joined, and one that was given two marks.
+- Should an operator that begins with a byte order mark be refused? Rule 2 says that it wins, and rule 13 that the mark is passed over. Rule 2 is older, so I kept it, just where such an operator is spelled.
 
 ## Rules that must always hold
 1. Joining all the tokens gives my source back, byte for byte, whatever is in it. No token is empty.
@@ -16,6 +17,8 @@
 10. Code in a hole is cut just as it is outside a string.
 11. Nesting has no limit, and time grows in step with the source, whether its strings close or not.
 12. A language without holes or literals pays nothing for them.
+13. My parser sees the same tokens in a file, whether or not its editor put a byte order mark in front. With the mark, each is just three bytes later. The one exception is an operator that I declared with the mark in front, which wins by rule 2.
+14. A source with no byte order mark in it pays nothing for rule 13.
 
 ## Other rules
 - Where a token begins, a matching operator or opener comes before a name or a number, so `r"` can open a string and `->` can stand beside `-1`.
@@ -41,4 +44,7 @@
 - A number's form isn't checked, so `1.2.3` and `1abc` are numbers, and `0xe+1` is one number unless `exponent_marks` is empty. The digit after a joiner or a sign is an ASCII digit, whatever the classes are.
 - A number may take a word's first letters. If `number_rest` has `e` and not `l`, `1else` is `1e` and `lse`.
 - A line ends at LF or CR LF, and not at a CR alone. A line comment or an unclosed string stops before that break, even after an escape.
-- The source needn't be UTF-8, and a byte order mark gets no special treatment.
+- The source needn't be UTF-8.
+- Where a token begins, a byte order mark (EF BB BF) is a `:space` of just those three bytes, whatever the classes are. Only an operator comes before it, so an opener that begins with the mark never matches. Offsets and columns count its bytes.
+- A byte order mark ends a run of unexpected bytes. None is looked for inside a name, a number, a run of spaces, a string's text or a comment. So if names may have bytes over 127, a mark in the middle of one is part of it.
+- One core may cut a single huge string with all its holes. Rule 8 is about sharing out a source between its strings.
