@@ -18,7 +18,7 @@
 11. Nesting has no limit, and time grows in step with the source, whether its strings close or not.
 12. A language without holes or literals pays nothing for them.
 13. My parser sees the same tokens in a file, whether or not its editor put a byte order mark in front. With the mark, each is just three bytes later. The one exception is an operator that I declared with the mark in front, which wins by rule 2.
-14. A source with no byte order mark in it pays nothing for rule 13.
+14. Ordinary text with no byte order mark is cut as fast as if none were looked for, even if its names begin with the byte EF.
 
 ## Other rules
 - Where a token begins, a matching operator or opener comes before a name or a number, so `r"` can open a string and `->` can stand beside `-1`.

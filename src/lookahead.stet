@@ -11,11 +11,12 @@ import ./string_rules {
 }
 import ./token { Span }
 
-// Returns how many bytes after a token may be read to find its end. For a number that's two.
+// Returns how many bytes after a token may be read to find its end. For a number that's two, and
+// unexpected bytes may end at the three of a byte order mark.
 pub fn needed_by(language: Language) -> Size {
   claim is_enough(language, result)
 
-  var most: Size = 2
+  var most: Size = 3
   for symbol in language.symbols() { most = max(most, symbol.size) }
   for style in language.strings { most = max(most, needed_in(style)) }
   for style in language.comments {
@@ -34,7 +35,7 @@ fn needed_in(style: StringStyle) -> Size {
 }
 
 pub spec fn is_enough(language: Language, lookahead: Int) -> Bool {
-  lookahead >= 2
+  lookahead >= 3
     and (every number in 0..language.symbol_count() { language.symbol(number).size <= lookahead })
     and (every style in language.strings { is_enough_for(style, lookahead) })
     and every style in language.comments {

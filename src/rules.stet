@@ -27,7 +27,7 @@ pub spec fn kind_at(language: Language, source: [u8], start: Int) -> Kind {
   }
 
   first = byte_at(source, start)
-  if language.spaces.has(first) { return :space }
+  if is_bom_at(source, start) or language.spaces.has(first) { return :space }
   if language.name_start.has(first) and 0 <= start < source.size {
     return word_kind(
       language.keywords,
@@ -44,6 +44,8 @@ pub spec fn end_at(language: Language, source: [u8], start: Int) -> Int {
     return symbol_end(language, source, start, symbol).end
   }
 
+  if is_bom_at(source, start) { return start + 3 }
+
   first = byte_at(source, start)
   if language.spaces.has(first) { return run_end(language.spaces, source, start + 1) }
   if language.name_start.has(first) { return run_end(language.name_rest, source, start + 1) }
@@ -59,9 +61,18 @@ pub spec fn is_spelled_at(source: [u8], at: Int, spelling: [u8]) -> Bool {
   0 <= at and at + spelling.size <= source.size and source[at..at + spelling.size] == spelling
 }
 
-// The number of the longest symbol that's spelled at `start`.
+// Says whether a whole byte order mark begins at `at`.
+pub spec fn is_bom_at(source: [u8], at: Int) -> Bool {
+  byte_at(source, at) == 0xef
+    and byte_at(source, at + 1) == 0xbb
+    and byte_at(source, at + 2) == 0xbf
+}
+
+// The number of the longest symbol that's spelled at `start`. At a byte order mark only the
+// operators count, and they're numbered first.
 pub spec fn symbol_at(language: Language, source: [u8], start: Int) -> Int? {
-  longest_among(language, source, start, language.symbol_count())
+  count = if is_bom_at(source, start) { language.operators.size } else { language.symbol_count() }
+  longest_among(language, source, start, count)
 }
 
 pub spec fn longest_among(language: Language, source: [u8], start: Int, count: Int) -> Int? {
@@ -137,11 +148,14 @@ pub spec fn joins_number(language: Language, source: [u8], at: Int) -> Bool {
 pub spec fn unexpected_end(language: Language, source: [u8], at: Int) -> Int {
   decreases max(source.size - at, 0)
   claim at <= result <= max(at, source.size)
-  claim every i in at..result { not may_begin_token(language, byte_at(source, i)) }
-  claim result >= source.size or may_begin_token(language, byte_at(source, result))
+  claim every i in at..result { not ends_unexpected(language, source, i) }
+  claim ends_unexpected(language, source, result)
 
-  if at >= source.size or may_begin_token(language, byte_at(source, at)) { return at }
-  unexpected_end(language, source, at + 1)
+  if ends_unexpected(language, source, at) { at } else { unexpected_end(language, source, at + 1) }
+}
+
+pub spec fn ends_unexpected(language: Language, source: [u8], at: Int) -> Bool {
+  at >= source.size or may_begin_token(language, byte_at(source, at)) or is_bom_at(source, at)
 }
 
 pub spec fn may_begin_token(language: Language, byte: u8) -> Bool {

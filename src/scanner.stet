@@ -3,6 +3,8 @@
 
 part proofs/scanner
 
+import masks
+import ./bom
 import ./class { Class, ClassTable }
 import ./enclosure { Enclosure }
 import ./keywords { Keywords }
@@ -43,6 +45,8 @@ pub type Tokenizer {
   keywords: Keywords,
   short_keywords: ShortKeywords,
   symbols: Symbols<Meaning>,
+  // These are the only symbols that come before a byte order mark.
+  operators: Symbols<Meaning>,
   templates: Templates,
   lookahead: Size,
   pub readonly declared: ProofOnly<Language>,
@@ -59,6 +63,7 @@ pub type Tokenizer {
   claim every byte: u8 { @token_starts.has(byte) == may_begin_token(@declared, byte) }
   claim @keywords.is_for(@declared.keywords) and @short_keywords.is_for(@declared.keywords)
   claim are_first_symbols(@symbols, @declared, @declared.symbol_count())
+  claim are_first_symbols(@operators, @declared, @declared.operators.size)
   claim @templates.is_for(@declared)
 
 // The table has the first `count` symbols that were declared, and none that wasn't.
@@ -107,7 +112,8 @@ pub fn Tokenizer.new(declared: Language) -> Tokenizer fails LanguageError {
     token_starts: ClassTable(token_starts_of(declared)),
     keywords: Keywords(declared.keywords),
     short_keywords: ShortKeywords(declared.keywords),
-    symbols: symbols_of(declared),
+    symbols: table_of(declared.symbols(), declared),
+    operators: table_of(declared.operators, declared),
     templates: Templates(declared),
     lookahead: lookahead.needed_by(declared),
     declared: proof_only(declared),
@@ -122,12 +128,14 @@ fn token_starts_of(declared: Language) -> Class {
   declared.spaces.plus(declared.name_start).plus(declared.number_start).plus(Class.of(firsts))
 }
 
-fn symbols_of(declared: Language) -> Symbols<Meaning> {
-  proved require declared.is_valid()
-  claim are_first_symbols(result, declared, declared.symbol_count())
+// `spellings` are the language's first symbols, or all of them.
+fn table_of(spellings: [Text], declared: Language) -> Symbols<Meaning> {
+  proved require declared.is_valid() and spellings.size <= declared.symbol_count()
+  proved require every number, spelling in spellings { spelling.bytes == declared.symbol(number) }
+  claim are_first_symbols(result, declared, spellings.size)
 
   var symbols = Symbols<Meaning>.new()
-  for number, spelling in declared.symbols() {
+  for number, spelling in spellings {
     symbols.add(copy spelling.bytes, meaning_of(declared, number))
   }
 
@@ -388,6 +396,8 @@ inline fn Tokenizer.token_at(self, source: [u8], start: Size) -> (Tag, Size) {
     }
   }
 
+  if bom.is_at(source, start) { return (tag_of(:space), start + bom.size) }
+
   match @runs[source[start]] {
     :space => (tag_of(:space), @spaces.skip(source, start + 1))
     :name => {
@@ -395,7 +405,7 @@ inline fn Tokenizer.token_at(self, source: [u8], start: Size) -> (Tag, Size) {
       (@keywords.tag_for(source[start..end]), end)
     }
     :number => (tag_of(:number), @number_end(source, start))
-    :unexpected => (tag_of(:error(:unexpected_bytes)), @token_starts.find(source, start + 1))
+    :unexpected => (tag_of(:error(:unexpected_bytes)), @unexpected_end(source, start))
   }
 }
 
@@ -413,7 +423,8 @@ inline fn Tokenizer.symbol_from(self, source: [u8], start: Size) -> read Symbol<
       and is_spelled_at(source, start, spelling) == source[start..].starts_with(spelling)
   }
 
-  @symbols.longest(source[start..])
+  candidates = if bom.is_at(source, start) { @operators } else { @symbols }
+  candidates.longest(source[start..])
 }
 
 inline fn Tokenizer.number_end(self, source: [u8], start: Size) -> Size {
@@ -437,4 +448,24 @@ inline fn Tokenizer.number_end(self, source: [u8], start: Size) -> Size {
 
     end += 1  // This is the digit, which the next pass steps over.
   }
+}
+
+// Returns where the next token may begin, which may be at a byte order mark.
+inline fn Tokenizer.unexpected_end(self, source: [u8], start: Size) -> Size {
+  require start < source.size
+  claim start < result <= source.size
+  claim result == rules.unexpected_end(@declared, source, start + 1)
+
+  var at = start + 1
+  while at + row_size + 2 <= source.size {
+    found = @token_starts.mask(source, at) | bom.mask(source, at)
+    if found != 0 { return at + masks.first_set_bit(found) }
+    at += row_size
+  }
+
+  while at < source.size and not (@token_starts.has(source[at]) or bom.is_at(source, at)) {
+    at += 1
+  }
+
+  at
 }

@@ -6,6 +6,7 @@ part proofs/windows
 import lanes
 import masks
 import cpu/simd512
+import ./bom
 import ./byte_table { ByteTable, Role, has_role }
 import ./language { Language }
 import ./page { Draft, max_tokens, tokens_per_page }
@@ -20,7 +21,7 @@ import ./scan { Place, Scan }
 import ./token { Code, Kind, code_of, kind_by_code, no_code, tag_of, unchecked_name }
 import ./words { WordCarry, is_in_name, is_in_number }
 
-// An operator that begins in a row's last lane may need two more bytes.
+// An operator or a byte order mark that begins in a row's last lane may need two more bytes.
 const window_size = row_size + 2
 
 pub type Windows {
@@ -360,7 +361,8 @@ spec fn Windows.is_tangled(self, scan: Scan, at: Int) -> Bool {
 spec fn Windows.is_sure(self, scan: Scan, at: Int) -> Bool {
   not (@quoting.is_broken(scan, at)
     or @is_tangled(scan, at)
-    or (@is_start(scan, at) and @code_at(scan, at) == no_code))
+    or (@is_start(scan, at)
+      and (@code_at(scan, at) == no_code or rules.is_bom_at(scan.source, at))))
 }
 
 spec fn Windows.is_carry(self, carry: Carry, scan: Scan, at: Int) -> Bool {
@@ -411,9 +413,11 @@ inline fn Windows.cut(self, window: [u8], edit carry: Carry, place: ProofOnly<Pl
     every k in 0..row_size + 1 { not @is_tail(place.scan, place.at + k) }
   }
 
-  uncoded = cuts.starts & lanes_equal(cuts.codes, no_code)
+  // A byte order mark's first byte may have a name's code, since other characters begin with it
+  // too.
+  unknown = cuts.starts & (lanes_equal(cuts.codes, no_code) | bom.mask(window, 0))
 
-  cuts.doubtful = either_doubt(cuts.doubtful, uncoded)
+  cuts.doubtful = either_doubt(cuts.doubtful, unknown)
   cuts
 }
 

@@ -1,4 +1,5 @@
 import ../bench/repository { Format }
+import ./class { Class }
 
 // Windows that always gave up would still give the right tokens, but slowly.
 test "the windows have no doubts about ordinary text" {
@@ -13,4 +14,12 @@ test "the windows have no doubts about ordinary text" {
   language = format.language()
   expect Windows(language).cut_until_doubt(edit draft, source, 0, source.size, proof_only(language))
     == source.size - "last".size
+}
+
+test "the windows have no doubts about names that only begin as a byte order mark does" {
+  language = Language { name_start: Class.non_ascii(), name_rest: Class.non_ascii() }
+  source = "\u{ff41}\u{ff3f} \u{fefc}\n".repeat(64) + "é"
+  var draft = Draft {}
+  expect Windows(language).cut_until_doubt(edit draft, source, 0, source.size, proof_only(language))
+    == source.size - "é".size
 }

@@ -2,6 +2,8 @@
 
 import tokenizer { Class, CommentStyle, DeclarationIndex, Hole, Kind, Language, StringStyle }
 
+const byte_order_mark: [u8; 3] = [0xef, 0xbb, 0xbf]
+
 pub data Piece { kind: Kind, start: Int, end: Int }
 
 // A string whose head has been cut. `pieces` is how many tokens came before it, and `room` is where
@@ -74,7 +76,12 @@ fn add_token(
 
 // For a string, the size is only that of its opener.
 fn first_token(language: Language, text: [u8]) -> (Kind, Int) {
-  found = symbols(language).filter(((symbol, _)) => text.starts_with(symbol))
+  var found = symbols(language).filter(((symbol, _)) => text.starts_with(symbol))
+  if text.starts_with(byte_order_mark) {
+    found.retain(((_, kind)) => kind is :operator(_))
+    if found.is_empty() { return (:space, byte_order_mark.size) }
+  }
+
   if found.max_by(((symbol, _)) => symbol.size) is some((symbol, kind)) {
     return match kind {
       :comment(index) => comment_token(language.comments[index], kind, text)
@@ -92,7 +99,7 @@ fn first_token(language: Language, text: [u8]) -> (Kind, Int) {
   }
 
   var size = 1
-  while size < text.size and not can_begin_token(language, text[size]) { size += 1 }
+  while size < text.size and not can_begin_token(language, text[size..]) { size += 1 }
   (:error(:unexpected_bytes), size)
 }
 
@@ -177,8 +184,10 @@ fn number_size(language: Language, text: [u8]) -> Int {
   size
 }
 
-fn can_begin_token(language: Language, byte: u8) -> Bool {
-  language.spaces.has(byte)
+fn can_begin_token(language: Language, text: [u8]) -> Bool {
+  byte = text[0]
+  text.starts_with(byte_order_mark)
+    or language.spaces.has(byte)
     or language.name_start.has(byte)
     or language.number_start.has(byte)
     or symbols(language).any(((symbol, _)) => symbol[0] == byte)
