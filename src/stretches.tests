@@ -39,6 +39,11 @@ test "no stretch of a realistic file of a megabyte is cut a second time" {
   expect cut_once(Tokenizer(format.language()), author.file(format, 1 << 20)) > 0
 }
 
+test "no stretch is cut a second time though the source begins with a byte order mark" {
+  source = "\u{feff}" + "[1.5, true],\n".repeat(100_000)
+  expect cut_once(Tokenizer(Format.json.language()), source) == 1 + 8 * 100_000
+}
+
 test "stretches that begin inside comments are mended on all cores" {
   comment = "/*{"\n * a".repeat(each(100, 20_000))} */\n"
   count = 2_000_000 / comment.size

@@ -4,7 +4,8 @@ import random
 import tokenizer { Class, Hole, Language, StringStyle, Tokenizer, Tokens }
 import ../bench/repository { Author, Format }
 import ./made_up {
-  any_byte, any_classes, any_language, any_nested_source, any_source, sparse_classes, with_holes,
+  any_byte, any_classes, any_language, any_nested_source, any_source, bom, sparse_classes,
+  with_bom_bytes, with_boms, with_holes,
 }
 import ./model { Piece }
 
@@ -69,6 +70,36 @@ test "a made-up language with holes is cut as the model cuts it" (seed: u32, is_
     expect_model_agrees(language, any_source(edit rng, language))
     expect_model_agrees(language, any_nested_source(edit rng, language))
   }
+}
+
+test "a made-up source with byte order marks is cut as the model cuts it" (seed: u32) {
+  var rng = random.new(seed)
+  language = any_language_with_bom_bytes(edit rng)
+  expect_model_agrees(language, with_boms(edit rng, any_source(edit rng, language)))
+  expect_model_agrees(language, with_boms(edit rng, any_nested_source(edit rng, language)))
+}
+
+test "a byte order mark in front only moves the tokens three bytes on" (seed: u32) {
+  var rng = random.new(seed)
+  language = any_language_with_bom_bytes(edit rng)
+  source = with_boms(edit rng, any_nested_source(edit rng, language))
+  marked = concat([bom, source])
+  scanner = Tokenizer(language)
+  found = pieces_of(scanner.tokenize(marked))
+  if language.operators.any(operator => marked.starts_with(operator)) {
+    expect found[0].kind is :operator(_)
+    return
+  }
+
+  moved = pieces_of(scanner.tokenize(source))
+    .map(piece => Piece { ..piece, start: piece.start + 3, end: piece.end + 3 })
+  expect found == [Piece { kind: :space, start: 0, end: 3 }] + moved
+}
+
+fn any_language_with_bom_bytes(edit rng: random.Rng) -> Language {
+  classes = if rng.below(4) == 0 { any_classes(edit rng) } else { sparse_classes(edit rng) }
+  language = with_bom_bytes(edit rng, any_language(edit rng, classes))
+  if rng.below(2) == 0 { language } else { with_holes(edit rng, language) }
 }
 
 test "every short source with holes is cut as the model cuts it" {

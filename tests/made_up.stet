@@ -208,3 +208,48 @@ pub fn any_large_source(edit rng: Rng, language: Language, size: Size) -> List<u
 
   source
 }
+
+pub const bom = "\u{feff}"
+
+// Puts the byte order mark's bytes in some classes, and may declare symbols that begin as it does.
+pub fn with_bom_bytes(edit rng: Rng, take plain: Language) -> Language {
+  var language = plain
+  for _ in 0..rng.below(8) {
+    var extended = copy language
+    bytes = Class.of(bom.bytes[rng.below(2)..2 + rng.below(2)])
+    symbol = [bom, "\u{fefe}"][rng.below(2)] + ["", "=", "\""][rng.below(3)]
+    match rng.below(9) {
+      0 => extended.spaces = language.spaces.plus(bytes)
+      1 | 2 => extended.name_start = language.name_start.plus(bytes)
+      3 => extended.name_rest = language.name_rest.plus(bytes)
+      4 => extended.number_start = language.number_start.plus(bytes)
+      5 => extended.number_rest = language.number_rest.plus(bytes)
+      6 => extended.operators.push(symbol)
+      7 => extended.comments.push(:line(symbol))
+      else => extended.strings.push(StringStyle { open: symbol, close: `"`, literals: [bom] })
+    }
+
+    if is_accepted(extended) { language = extended }
+  }
+
+  language
+}
+
+// Scatters byte order marks through a source, with parts of one and characters that are nearly one.
+pub fn with_boms(edit rng: Rng, source: [u8]) -> List<u8> {
+  spacing = 2 + rng.below(60)
+  var marked = List<u8>()
+  for byte in source {
+    while rng.below(spacing) == 0 {
+      marked.extend(match rng.below(6) {
+        0 => bom.bytes[..1 + rng.below(2)]
+        1 => ["\u{fefe}", "\u{ff3f}"][rng.below(2)].bytes
+        else => bom.bytes
+      })
+    }
+
+    marked.push(byte)
+  }
+
+  marked
+}

@@ -1,0 +1,44 @@
+// Checks byte order marks in an optimized build: large sources, and made-up languages on the real
+// vector instructions.
+
+import random
+import tokenizer { Class, Language, Lines, Position, Token, Tokenizer }
+import ../tests/made_up {
+  any_language, any_large_source, any_source, bom, sparse_classes, with_bom_bytes, with_boms,
+}
+import ./check { WrongTokens, check_by_model }
+
+const million = 1_000_000
+
+fn check_million_lines() {
+  source = bom + "a = 1\n".repeat(million)
+  tokens = Tokenizer(Language { operators: ["="] }).tokenize(source)
+  seen = tokens.iter().filter(token => not token.is_trivia())
+  is_right = seen.size == 3 * million
+    and not seen.any(token => token.kind is :error(_))
+    and seen.last() == Token { kind: :number, start: 6_000_001, end: 6_000_002, text: "1" }
+    and Lines(source).position(6_000_001) == Position { line: million, column: 5 }
+  if not is_right { fail WrongTokens { source: "a mark and a million lines" } }
+}
+
+fn main() {
+  check_million_lines()
+
+  // A search that went past each mark would read these to their end a million times.
+  wide = Language { name_start: Class.non_ascii(), name_rest: Class.non_ascii() }
+  check_by_model("only marks", wide, bom.repeat(million))
+  check_by_model("errors between marks", Language {}, "?{bom}".repeat(million))
+
+  for seed in 0..1000 {
+    var rng = random.new(seed)
+    language = with_bom_bytes(edit rng, any_language(edit rng, sparse_classes(edit rng)))
+    for _ in 0..4 {
+      check_by_model("seed {seed}", language, with_boms(edit rng, any_source(edit rng, language)))
+    }
+
+    if seed < 8 {
+      source = with_boms(edit rng, any_large_source(edit rng, language, 1 << 20))
+      check_by_model("large seed {seed}", language, source)
+    }
+  }
+}
