@@ -254,7 +254,7 @@ pub proof fn run_is_no_symbol(language: Language, source: [u8], start: Int) {
 
 pub proof fn only_symbol_of_size(language: Language, source: [u8], start: Int, number: Int) {
   require language.is_valid(), 0 <= number < language.symbol_count()
-  require is_spelled_at(source, start, language.symbol(number))
+  require is_spelled_at(source, start, language.symbol(number)), not is_bom_at(source, start)
   require if symbol_at(language, source, start) is some(best) {
     language.symbol(best).size <= language.symbol(number).size
   }

@@ -423,8 +423,12 @@ inline fn Tokenizer.symbol_from(self, source: [u8], start: Size) -> read Symbol<
       and is_spelled_at(source, start, spelling) == source[start..].starts_with(spelling)
   }
 
-  candidates = if bom.is_at(source, start) { @operators } else { @symbols }
-  candidates.longest(source[start..])
+  if bom.is_at(source, start) {
+    prove every number in 0..@declared.operators.size { @operators.has(@declared.symbol(number)) }
+    return @operators.longest(source[start..])
+  }
+
+  @symbols.longest(source[start..])
 }
 
 inline fn Tokenizer.number_end(self, source: [u8], start: Size) -> Size {

@@ -26,7 +26,7 @@ pub proof fn body_ends_token(quoting: Quoting, scan: Scan, kind: Kind, start: In
   require language.is_valid(),
     quoting.is_for(language),
     0 <= scan.from <= start < end < scan.source.size
-  require quoting.opens(language, scan.byte(start), kind)
+  require quoting.opens(language, scan.byte(start), kind), not rules.is_bom_at(scan.source, start)
   require if symbol_at(language, scan.source, start) is some(number) {
     language.symbol(number).size < 2
   }
