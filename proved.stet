@@ -1,9 +1,10 @@
 // This file is only here for its claims, which are each about several calls together.
 
+import ./src/moves { moved }
 import ./src/promises
-import ./src/rules { is_spelled_at, is_token, run_end }
+import ./src/rules { is_spelled_at, is_token, kind_at, run_end }
 import ./src/string_rules { read_code }
-import ./tokenizer { Kind, Language, Span, Tokenizer }
+import ./tokenizer { Kind, Language, Span, Tokenizer, Tokens }
 
 // Joining all the tokens gives the source back, for any language and any bytes.
 pub fn cut_and_join(tokenizer: Tokenizer, source: [u8]) -> List<u8> {
@@ -36,6 +37,33 @@ pub fn iterate_and_join(tokenizer: Tokenizer, source: [u8]) -> List<u8> {
   joined
 }
 
+// A byte order mark in front of a file is one space, and the file's own tokens follow it, each just
+// three bytes later.
+pub fn cut_with_and_without_bom(tokenizer: Tokenizer, marked: [u8]) -> (Tokens, Tokens) {
+  spec declared = tokenizer.declared
+
+  proved require is_lone_bom(declared, marked, 0)
+  claim never panics
+  claim result.0.spans == [Span { kind: :space, start: 0, end: 3 }] + moved(result.1.spans, 3)
+
+  (whole, part) = (tokenizer.tokenize(marked), tokenizer.tokenize(marked[3..]))
+  proof bom_is_space(declared, marked, 0)
+  proof moves.tokens_move(declared, marked, 3, 0, whole.spans[1..], part.spans)
+  (whole, part)
+}
+
+// A byte order mark is at `start`, and no declared operator is spelled there.
+spec fn is_lone_bom(declared: Language, source: [u8], start: Int) -> Bool {
+  is_spelled_at(source, start, [0xef, 0xbb, 0xbf])
+    and every operator in declared.operators { not is_spelled_at(source, start, operator.bytes) }
+}
+
+proof fn bom_is_space(declared: Language, source: [u8], start: Int) {
+  require is_lone_bom(declared, source, start)
+  claim kind_at(declared, source, start) == :space
+  claim read_code(declared, source, start).spans == [Span { kind: :space, start, end: start + 3 }]
+}
+
 // SPEC.md's promises about operators and keywords, for any token that a caller can get.
 pub fn token_of(tokenizer: Tokenizer, source: [u8], index: Int) -> (Kind, Size, Size)? {
   spec declared = tokenizer.declared
@@ -49,6 +77,11 @@ pub fn token_of(tokenizer: Tokenizer, source: [u8], index: Int) -> (Kind, Size, 
   }
 
   claim if result is some((:operator(_), start, end)) { cuts_no_name(declared, source, start, end) }
+
+  // A parser sees no token that begins with a byte order mark, wherever that lies.
+  claim if result is some((kind, start, end)) and is_lone_bom(declared, source, start) {
+    kind is :space and end == start + 3
+  }
 
   // Code in a hole is cut just as it is outside a string, since only its start says what a token
   // is.
@@ -68,6 +101,7 @@ pub fn token_of(tokenizer: Tokenizer, source: [u8], index: Int) -> (Kind, Size, 
   proof promises.tokens_are_in_place(declared, source, tokens.spans)
   proof promises.plain_or_template(declared, source, span)
   proof if is_token(declared, source, span) { rules_keep_promises(declared, source, span) }
+  proof if is_lone_bom(declared, source, span.start) { bom_is_space(declared, source, span.start) }
   (token.kind, token.start, token.end)
 }
 
