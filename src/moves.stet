@@ -58,9 +58,6 @@ proof fn code_moves(language: Language, source: [u8], front: Int, start: Int) {
     front,
   )
 
-  unfold read_code(language, source, front + start)
-  unfold read_code(language, source[front..], start)
-  string_rules.code_is_inside(language, source[front..], start)
   token_moves(language, source, front, start)
   if template_at(language, source[front..], start) is some(index) {
     body = start + language.strings[index].open.size
@@ -95,8 +92,6 @@ proof fn text_moves(
     front,
   )
 
-  unfold read_text(language, source, index, front + start, front + from, is_first)
-  unfold read_text(language, source[front..], index, start, from, is_first)
   text_end_moves(language.strings[index], source, front, from)
   stop = text_end(language.strings[index], source[front..], from)
   if stop.hole is some(hole) {
@@ -122,8 +117,6 @@ proof fn hole_moves(
     front,
   )
 
-  unfold read_hole(language, source, index, hole, brackets, front + at)
-  unfold read_hole(language, source[front..], index, hole, brackets, at)
   if front + at == source.size { return }
   string_rules.code_is_inside(language, source[front..], at)
   code_moves(language, source, front, at)
@@ -148,8 +141,6 @@ proof fn text_end_moves(style: StringStyle, source: [u8], front: Int, at: Int) {
 
   if front + at >= source.size { return }
   mark_moves(style, source, front, at, style.mark_count())
-  spellings_move(source, front, at, style.close.bytes)
-  spellings_move(source, front, at + style.close.size, style.close.bytes)
   if longest_mark(style, source[front..], at, style.mark_count()) is some(number) {
     text_end_moves(style, source, front, at + style.mark(number).size)
     return
@@ -160,11 +151,6 @@ proof fn text_end_moves(style: StringStyle, source: [u8], front: Int, at: Int) {
   if style.close.size > 0 {
     text_end_moves(style, source, front, at + 2 * style.close.size)
   }
-}
-
-proof fn spellings_move(source: [u8], front: Int, at: Int, spelling: [u8]) {
-  require 0 <= front <= source.size, 0 <= at
-  claim is_spelled_at(source, front + at, spelling) == is_spelled_at(source[front..], at, spelling)
 }
 
 proof fn mark_moves(style: StringStyle, source: [u8], front: Int, at: Int, count: Int) {
@@ -181,10 +167,6 @@ proof fn token_moves(language: Language, source: [u8], front: Int, start: Int) {
   claim kind_at(language, source, front + start) == kind_at(language, source[front..], start)
   claim end_at(language, source, front + start) == front + end_at(language, source[front..], start)
 
-  unfold kind_at(language, source, front + start)
-  unfold kind_at(language, source[front..], start)
-  unfold end_at(language, source, front + start)
-  unfold end_at(language, source[front..], start)
   symbol_moves(language, source, front, start, language.symbol_count())
   symbol_moves(language, source, front, start, language.operators.size)
   if symbol_at(language, source[front..], start) is some(symbol) {
@@ -192,7 +174,6 @@ proof fn token_moves(language: Language, source: [u8], front: Int, start: Int) {
     return
   }
 
-  run_moves(language.spaces, source, front, start + 1)
   run_moves(language.name_rest, source, front, start + 1)
   number_moves(language, source, front, start + 1)
   unexpected_moves(language, source, front, start + 1)
@@ -244,8 +225,6 @@ proof fn enclosed_moves(
   claim whole.is_closed == part.is_closed and whole.end == front + part.end
 
   if front + at >= source.size { return }
-  spellings_move(source, front, at, close)
-  spellings_move(source, front, at + close.size, close)
   enclosed_moves(close, escape, is_multiline, source, front, at + 1)
   enclosed_moves(close, escape, is_multiline, source, front, at + 2)
   if close.size > 0 {
