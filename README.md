@@ -93,12 +93,15 @@ string_tail(0) }-$${x}"
 
 | Kind | What it covers |
 |-|-|
-| `:space`, `:name`, `:number` | |
+| `:space` | A run of spaces, or a byte order mark. |
+| `:name`, `:number` | |
 | `:keyword(i)`, `:operator(i)`, `:string(i)`, `:comment(i)` | `i` is the declaration's place in its list. A string's text still has its quotes and escapes. |
 | `:string_head(i)`, `:string_middle(i)`, `:string_tail(i)` | The text of a string that has holes in it, with the holes' openers and closers. A string with none is one `:string(i)`. |
 | `:error(:unexpected_bytes)` | Bytes that begin no token, up to one that may. |
 | `:error(:unclosed_string)` | The rest of the line, or of the source if the string is multiline. |
 | `:error(:unclosed_comment)` | The rest of the source. |
+
+A UTF-8 byte order mark (EF BB BF) is passed over in every language, with nothing to declare. It's a `:space` of three bytes, so it's trivia, and a word just after one that begins a file is at offset 3, and at 1:4. That's so wherever a token begins, as in files that were joined, unless you declared an operator that's spelled there. In a string's text or a comment, those bytes are text.
 
 ## Speed
 Shuffles look up the classes of 64 bytes of source at a time. Arithmetic on the resulting masks finds all the tokens in that window, with no branch for each (src/windows.stet). A source of a megabyte or more is divided at line breaks and cut on all cores (src/stretches.stet), which adds about 1 MB of runtime to a program.
@@ -110,7 +113,7 @@ It also cuts 40 MB of settings in which one string in five has a hole. That take
 Time grows in step with the source, whether its strings close or not. A million nested strings take 0.2 s and 100 MB. One core cuts each outermost string, and until that ends it keeps 16 bytes for each token in it, and 48 for each string that's open (src/nest.stet). A head, a middle or a tail takes 18 bytes in the result.
 
 These tokens are looked at one by one, at 50 to 100 ns each:
-- errors
+- errors and byte order marks
 - strings, unless they're on one line, in one of the first two styles that open and close with the same single byte and don't double it
 - all that's in a string with holes, and any token with a byte that begins one of the hole openers or literals, as `$` does
 - comments, except for the first style of line comment that opens with one byte
@@ -123,7 +126,8 @@ Such a token is compared with every operator and opener that begins with the sam
 ## What's proved
 For every language and every source:
 - Joining the tokens gives the source back exactly, and no token is empty. `get` and `iter()` give the same tokens, and `iter()` gives each once, in order.
-- Each token that `tokenize` returns has the kind and the end that src/rules.stet and src/string_rules.stet give it, whether it came from the windows, the short keywords, a hole or another core. Those rules read only your declaration. By them the longest operator or opener wins where a token begins, a keyword is never just the beginning of a name, and each index is the declared one.
+- Each token that `tokenize` returns has the kind and the end that src/rules.stet and src/string_rules.stet give it, whether it came from the windows, the short keywords, a hole or another core. Those rules read only your declaration. By them the longest operator or opener wins where a token begins (at a byte order mark, only an operator), a keyword is never just the beginning of a name, and each index is the declared one.
+- A byte order mark in front of a file is one `:space`, and after it come just the tokens that the file has without it, each three bytes later. Any other token that begins with a mark is such a space too. Neither is so where a declared operator is spelled at the mark.
 - Every head has exactly one later tail of its style, middles come only between them, and strings nest properly.
 - Code in a hole is cut just as it is outside a string. Any token but a middle or a tail depends only on where it begins, and not on the strings around it.
 - A language without holes or literals is cut by src/rules.stet alone, which knows nothing of them.
@@ -139,6 +143,6 @@ Where the proofs stop:
 - That those two files of rules say what this page does is for a reader to judge. Tests compare the tokenizer with a separate plain one, on made-up languages and sources (tests/).
 - The table that steps through quotes and comments (`run_machine`) is only tested. Its answer is also checked in every window, and a token that it got wrong would be looked at by itself.
 - The refusals' messages, `is_trivia`, `Class.matching`, the ready-made classes and the defaults are only tested.
-- Nothing is proved about time or memory. A test sees that ordinary text stays in the windows. Others count the bytes that are cut, to see that a large source is shared out in stretches and that none of that work is thrown away (src/stretches.tests). Tests run a parallel loop in order, so only the benchmark shows that the stretches are cut at the same time.
+- Nothing is proved about time or memory. Tests see that ordinary text stays in the windows, even with names that begin as a byte order mark does. Others count the bytes that are cut, to see that a large source is shared out in stretches and that none of that work is thrown away (src/stretches.tests). Tests run a parallel loop in order, so only the benchmark shows that the stretches are cut at the same time.
 - That time grows in step with the source is only tested. test/holes.sh times a million nested strings, and a million lines that each leave something open in a hole.
-- The vector instructions and the threads are taken to do what Stet says. test/vectors.sh tries every pair of bytes, made-up languages and sources of 8 MB on the real ones.
+- The vector instructions and the threads are taken to do what Stet says. test/vectors.sh tries every pair of bytes, made-up languages and sources of 8 MB on the real ones, and test/boms.sh tries byte order marks.
