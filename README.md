@@ -126,23 +126,26 @@ Such a token is compared with every operator and opener that begins with the sam
 ## What's proved
 For every language and every source:
 - Joining the tokens gives the source back exactly, and no token is empty. `get` and `iter()` give the same tokens, and `iter()` gives each once, in order.
-- Each token that `tokenize` returns has the kind and the end that src/rules.stet and src/string_rules.stet give it, whether it came from the windows, the short keywords, a hole or another core. Those rules read only your declaration. By them the longest operator or opener wins where a token begins (at a byte order mark, only an operator), a keyword is never just the beginning of a name, and each index is the declared one.
-- A byte order mark in front of a file is one `:space`, and after it come just the tokens that the file has without it, each three bytes later. Any other token that begins with a mark is such a space too. Neither is so where a declared operator is spelled at the mark.
+- Each token has the kind, the index and the end that your declaration gives it, however large the source is. The rules for that are written out in src/rules.stet, and for holes and literals in src/string_rules.stet. A language with neither is cut by the first file alone.
+- Where a token begins, the longest operator or opener wins. None is looked for inside a name or a number.
+- A name goes on as far as it can, and is a keyword exactly when all of it is one.
+- No operator takes the first letters of a name. But a number may, and so may the opener or closer of a string or a comment, such as `=end`, or a hole's opener. The rest of that word can then be a keyword.
+- A byte order mark in front of a file is one `:space`. After it come just the tokens that the file has without it, each three bytes later. A later mark is such a space too if a token begins there, but not if it's inside one, such as a name that may have bytes over 127. The one exception is an operator that you declared with the mark in front, which wins.
 - Every head has exactly one later tail of its style, middles come only between them, and strings nest properly.
 - Code in a hole is cut just as it is outside a string. Any token but a middle or a tail depends only on where it begins, and not on the strings around it.
-- A language without holes or literals is cut by src/rules.stet alone, which knows nothing of them.
-- No operator takes the first letters of a name: a name that could begin at any byte of an operator also ends within it. That isn't so of a closer such as `=end`, a hole's opener or a number.
-- The vector tables agree with the declared classes on all 256 byte values, in every lane, and each is built from the right class.
+- The vector tables classify all 256 byte values just as your classes do.
 - `Tokenizer(language)`, `tokenize`, `get` and the iterator's `next` always end, and never panic.
 - A declaration is refused exactly when it has one of the faults that NOTES.md lists, or a list that's too long. The error names a fault that it really has.
 - `Lines` gives the line and the column that counting LFs gives, and never panics.
 
-To rely on these in your own program, put a claim such as `claim never panics` on your function that calls the package, as slow/importer.sh does. A file's `must not panic` line is refused, at guards in the package that only its claims rule out.
+To rely on these in your own program, put a claim such as `claim never panics` on your function that calls the package, as slow/importer.sh does. A file's `must not panic` line is refused, because some of the package's run-time checks are only ruled out by its claims.
 
 Where the proofs stop:
-- That those two files of rules say what this page does is for a reader to judge. Tests compare the tokenizer with a separate plain one, on made-up languages and sources (tests/).
-- The table that steps through quotes and comments (`run_machine`) is only tested. Its answer is also checked in every window, and a token that it got wrong would be looked at by itself.
-- The refusals' messages, `is_trivia`, `Class.matching`, the ready-made classes and the defaults are only tested.
-- Nothing is proved about time or memory. Tests see that ordinary text stays in the windows, even with names that begin as a byte order mark does. Others count the bytes that are cut, to see that a large source is shared out in stretches and that none of that work is thrown away (src/stretches.tests). Tests run a parallel loop in order, so only the benchmark shows that the stretches are cut at the same time.
-- That time grows in step with the source is only tested. test/holes.sh times a million nested strings, and a million lines that each leave something open in a hole.
+- The proofs use the two files of rules, and the list of faults in src/language.stet. That those say what this page and NOTES.md do is for a reader to judge. Tests compare the tokenizer with a separate plain one, on made-up languages and sources (tests/).
+- The table that steps through quotes and comments (`run_machine`) is only tested. But its answer is checked on every use, and a token that it got wrong would be cut the slow way, so the tokens don't depend on it.
+- The refusals' messages, `is_trivia`, `Class.matching`, the ready-made classes and the defaults are only tested. `Class.range` panics if its ends are the wrong way round.
+- Nothing is proved about time or memory:
+  - Tests see that ordinary text is cut by the vector code, even with names that begin as a byte order mark does.
+  - Tests see that some large sources are shared out among the cores, and that this work is used (src/stretches.tests). That isn't so of every source: one with no line breaks, or made mostly of multiline strings that open and close alike, is cut mostly on one core (REVIEWS.md). Only the benchmark shows that the cores work at the same time.
+  - test/holes.sh sees that time grows in step with the source, on a million nested strings, and a million lines that each leave something open in a hole.
 - The vector instructions and the threads are taken to do what Stet says. test/vectors.sh tries every pair of bytes, made-up languages and sources of 8 MB on the real ones, and test/boms.sh tries byte order marks.
