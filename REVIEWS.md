@@ -32,3 +32,31 @@ Each of these follows the written rules, or is only about speed, but could hurt 
 8. Once `}}` is an operator, `"${{a}}"` is an unclosed string. So is `f"{x:#x}"` where `#` begins a comment.
 9. A source with no line breaks is cut on one core, though rule 8 makes no exception for it. 38 MB of JSON on one line takes 21 ms on one core or four, where 55 MB of the same data, indented, takes 7.
 10. `iter()` is far slower over heads and tails than the 1.5 ns a token that README.md gives. Two million lines of `k = "a${b}c"` take 126 ms to cut and 516 ms to read, which is 32 ns a token. Without the holes it's 2 ns.
+
+## 2027-01-07, at 44ee146
+I found no new bug. The code hasn't changed since the review above, so its bug is still open.
+
+What I tried, which that review didn't:
+- Real files, against their languages' own tokenizers: 7,708 of Go's (90 MB) and 1,786 of Python's (32 MB), with f-strings declared as holes. Each difference that I saw follows the written rules. Those that could hurt are 8 above, which spoils a line in six of Python's files, and 12, 13 and 15 below.
+- The JavaScript, Wasm and `--min` builds, each against tests/model.stet on 2,400 random sources and four of 1.5 MB. All agreed. JavaScript cuts under 10 MB a second, and Wasm about 200. I couldn't try ARM, macOS or Windows, whose runtimes aren't installed here.
+- An importer's tests and release, a `Tokenizer` as a constant, and a parser that stores and copies the iterator.
+- Sixteen tasks that share a tokenizer on large sources, calls after one that a CPU or memory limit stopped, and calls from Python's threads and after a fork.
+- Memory on sources of 100 MB. It doesn't grow over 30 calls. One multiline string's hole that's left open at the top takes it from 0.35 to 1.3 GB, as README.md warns.
+- The time for each of Go's operators, and for the same operators in another order.
+
+### For the owner to decide
+The numbers go on from the list above. The first is only about speed, and the others follow the written rules. Of those, only the last gives an error token.
+
+11. Declaring one operator can make another 16 times slower, and their order decides which. README.md's list of the tokens that are looked at one by one has none of the cases below, and src/language.stet says that the order only decides each operator's number. These are for 900 KB of one repeated line, on one core:
+
+    | Declaration | Line | MB a second | With this instead | MB a second |
+    |-|-|-|-|-|
+    | The operators `}}`, `=`, `==`, `{`, `}` | `a = 1` | 92 | `}}` last, which slows `}` instead | 1,549 |
+    | The operators `<`, `<<`, `\|`, `\|\|` | `a \|\| b` | 112 | No `<<` | 1,615 |
+    | `'` is a quote, and is in `name_rest` | `a 'b' c` | 119 | It isn't in `name_rest` | 1,337 |
+    | `number_start` and `number_rest` are `0` and `1` | `10 11 0` | 54 | The defaults | 2,097 |
+
+12. With the default classes, `0x7E+1` is one number, though `0x7F+1` is three tokens. Go's own regexp/exec_test.go has that very text. The way out, an empty `exponent_marks`, cuts `1e-9` in three.
+13. A joiner needs a digit after it, and can't begin a number. So `1.` and `.5` are each a number and an operator, while `t.0.1` ends in the number `0.1`. Those real files have 780 numbers like the first two.
+14. With `Class.non_ascii()` in names, every character outside ASCII is a letter. `import`, a no-break space and `os` are one name, and so are `“hello”` and `x≤y`. Such a language can't declare the operator `≤` or the opener `«`, since both are refused as names.
+15. Nothing lets a one-line string go on after a backslash and a line break, as C's and Python's do. The next line is then read inside out. After `a = "b\`, the line `c" d = "e"` gives the name `c`, the string `" d = "`, the name `e` and an unclosed string.
