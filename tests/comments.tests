@@ -1,0 +1,69 @@
+// Block comments whose openers begin alike.
+
+import tokenizer { CommentStyle, Language, StringStyle }
+import ./documented as declared { cut, documented }
+
+fn with_comments(comments: [CommentStyle]) -> Language { Language { ..documented, comments } }
+
+test "an empty comment hides no code, though a longer opener matches" {
+  expect cut(documented, "a /**/ b = 1; /* c */ d") == [
+    (:name, "a"),
+    (:comment(0), "/**/"),
+    (:name, "b"),
+    (:operator(0), "="),
+    (:number, "1"),
+    (:operator(1), ";"),
+    (:comment(0), "/* c */"),
+    (:name, "d"),
+  ]
+}
+
+expect cut(documented, "/**/") == [(:comment(0), "/**/")]
+expect cut(with_comments(documented.comments.reversed()), "/**/") == [(:comment(1), "/**/")]
+
+test "an empty comment closes in a hole too" {
+  expect cut(documented, `"${a/**/}"`)
+    == [(:string_head(0), `"${`), (:name, "a"), (:comment(0), "/**/"), (:string_tail(0), `}"`)]
+}
+
+test "of the shorter comments that close across the opener's end, the longest opener is taken" {
+  three: List<CommentStyle> = [:block("/*", "*/"), :block("/**", "*/"), :block("/***", "*/")]
+  comments = if each(true, false) { three } else { three.reversed() }
+  expect cut(with_comments(comments), "/***/a") == [(:comment(1), "/***/"), (:name, "a")]
+}
+
+test "the shorter comment ends at its own closer, and needn't be empty" {
+  language = with_comments([:block("(*", "*)))"), :block("(*!*", "!"), :block("(*!", "?")])
+  expect cut(language, "(*!*)))a") == [(:comment(0), "(*!*)))"), (:name, "a")]
+}
+
+test "the longer opener wins unless the shorter comment closes across its end" {
+  closed = each("/***/", "/** a */")
+  expect cut(documented, closed) == [(:comment(1), closed)]
+
+  unclosed = each("/*/", "/**")
+  expect cut(documented, unclosed) == [(:error(:unclosed_comment), unclosed)]
+  expect cut(with_comments([:block("/**", "*/")]), "/**/") == [(:error(:unclosed_comment), "/**/")]
+  expect cut(with_comments([:block("%", "%"), :block("%%", "%%")]), "%%a%%")
+    == [(:comment(1), "%%a%%")]
+}
+
+test "only the shorter comment's first closer counts" {
+  expect cut(with_comments([:block("(", "**"), :block("(**", ")")]), "(***)")
+    == [(:comment(1), "(***)")]
+}
+
+test "an operator, a string or a line comment never gives way to a shorter comment" {
+  plain = with_comments([:block("/*", "*/")])
+  expect cut(Language { ..plain, operators: plain.operators + ["/**"] }, "/**/")
+    == [(:operator(6), "/**"), (:error(:unexpected_bytes), "/")]
+  expect cut(Language { ..plain, strings: [StringStyle { open: "/**", close: "!" }] }, "/**/!")
+    == [(:string(0), "/**/!")]
+  expect cut(with_comments([:block("/*", "*/"), :line("/**")]), "/**/a") == [(:comment(1), "/**/a")]
+}
+
+test "a block comment never gives way to a shorter string" {
+  style = StringStyle { open: "/*", close: "*/", escape: :nothing, is_multiline: true }
+  expect cut(Language { strings: [style], comments: [:block("/**", "*/")] }, "/**/ */")
+    == [(:comment(0), "/**/ */")]
+}
