@@ -2,9 +2,11 @@
 
 import ./src/moves { moved }
 import ./src/promises
-import ./src/rules { is_spelled_at, is_token, kind_at, run_end }
+import ./src/rules {
+  enclosed_end, is_spelled_at, is_token, kind_at, run_end, symbol_at, symbol_kind,
+}
 import ./src/string_rules { read_code }
-import ./tokenizer { Kind, Language, Span, Tokenizer, Tokens }
+import ./tokenizer { CommentStyle, Kind, Language, Span, Tokenizer, Tokens }
 
 // Joining all the tokens gives the source back, for any language and any bytes.
 pub fn cut_and_join(tokenizer: Tokenizer, source: [u8]) -> List<u8> {
@@ -64,7 +66,8 @@ proof fn bom_is_space(declared: Language, source: [u8], start: Int) {
   claim read_code(declared, source, start).spans == [Span { kind: :space, start, end: start + 3 }]
 }
 
-// SPEC.md's promises about operators and keywords, for any token that a caller can get.
+// SPEC.md's promises about operators and keywords, and NOTES.md's about comments, for any token
+// that a caller can get.
 pub fn token_of(tokenizer: Tokenizer, source: [u8], index: Int) -> (Kind, Size, Size)? {
   spec declared = tokenizer.declared
   claim never panics
@@ -74,6 +77,10 @@ pub fn token_of(tokenizer: Tokenizer, source: [u8], index: Int) -> (Kind, Size, 
 
   claim if result is some((kind, start, end)) {
     keeps_names_whole(declared, source, Span { kind, start, end })
+  }
+
+  claim if result is some((kind, start, end)) {
+    hides_no_code(declared, source, Span { kind, start, end })
   }
 
   claim if result is some((:operator(_), start, end)) { cuts_no_name(declared, source, start, end) }
@@ -132,6 +139,32 @@ spec fn keeps_names_whole(declared: Language, source: [u8], span: Span) -> Bool 
     :name => is_whole and every keyword in declared.keywords { keyword.bytes != text }
     else => true
   }
+}
+
+// A longer opener never takes the first part of a whole comment's closer, which would hide the code
+// after it. The token is that comment, or another such with a longer opener.
+spec fn hides_no_code(declared: Language, source: [u8], span: Span) -> Bool {
+  longest = symbol_at(declared, source, span.start) else return true
+  :comment(long) = symbol_kind(declared, longest) else return true
+  some(:block(open, _)) = declared.comments.get(long) else return true
+  edge = span.start + open.size
+  every style in declared.comments {
+    if end_across(style, source, span.start, edge) is not none {
+      span.kind is :comment(index)
+        and declared.comments.get(index) is some(taken)
+        and end_across(taken, source, span.start, edge) == span.end
+        and taken.open().size >= style.open().size
+    }
+  }
+}
+
+// Where a block comment ends if it's read by itself from `start`, and its closer lies across
+// `edge`.
+spec fn end_across(style: CommentStyle, source: [u8], start: Int, edge: Int) -> Int? {
+  :block(open, close) = style else return none
+  ending = enclosed_end(close.bytes, :nothing, true, source, start + open.size)
+  is_whole = is_spelled_at(source, start, open.bytes) and ending.is_closed
+  if is_whole and ending.end - close.size < edge < ending.end { ending.end } else { none }
 }
 
 // Wherever a reader could see a name begin between `start` and `end`, all of it lies between them.

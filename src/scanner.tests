@@ -3,7 +3,7 @@ import ../bench/repository { Author, Format }
 import ./language { StringStyle }
 import ../tests/made_up {
   any_classes, any_language, any_large_source, any_nested_source, any_source, sparse_classes,
-  with_bom_bytes, with_boms, with_holes,
+  with_bom_bytes, with_boms, with_holes, with_rival_comments,
 }
 
 fn expect_stretches_agree(declared: Language, source: [u8]) {
@@ -34,6 +34,12 @@ test "cutting a made-up source with byte order marks in stretches changes no tok
   var rng = random.new(seed)
   declared = with_bom_bytes(edit rng, any_language(edit rng, sparse_classes(edit rng)))
   expect_stretches_agree(declared, with_boms(edit rng, any_source(edit rng, declared)))
+}
+
+test "cutting comments whose openers begin alike in stretches changes no token" (seed: u32) {
+  var rng = random.new(seed)
+  declared = with_rival_comments(edit rng, sparse_classes(edit rng))
+  expect_stretches_agree(declared, any_source(edit rng, declared))
 }
 
 test "a byte order mark ends unexpected bytes, however little of it a stretch sees" {

@@ -5,7 +5,7 @@ import tokenizer { Class, Hole, Language, StringStyle, Tokenizer, Tokens }
 import ../bench/repository { Author, Format }
 import ./made_up {
   any_byte, any_classes, any_language, any_nested_source, any_source, bom, sparse_classes,
-  with_bom_bytes, with_boms, with_holes,
+  with_bom_bytes, with_boms, with_holes, with_rival_comments,
 }
 import ./model { Piece }
 
@@ -66,6 +66,15 @@ test "a made-up language with holes is cut as the model cuts it" (seed: u32, is_
   var rng = random.new(seed)
   classes = if is_sparse { sparse_classes(edit rng) } else { any_classes(edit rng) }
   language = with_holes(edit rng, any_language(edit rng, classes))
+  for _ in 0..2 {
+    expect_model_agrees(language, any_source(edit rng, language))
+    expect_model_agrees(language, any_nested_source(edit rng, language))
+  }
+}
+
+test "made-up comments whose openers begin alike are cut as the model cuts them" (seed: u32) {
+  var rng = random.new(seed)
+  language = with_holes(edit rng, with_rival_comments(edit rng, sparse_classes(edit rng)))
   for _ in 0..2 {
     expect_model_agrees(language, any_source(edit rng, language))
     expect_model_agrees(language, any_nested_source(edit rng, language))

@@ -209,6 +209,27 @@ pub fn any_large_source(edit rng: Rng, language: Language, size: Size) -> List<u
   source
 }
 
+// Adds block comments whose openers begin alike, and share their few bytes with the closers.
+pub fn with_rival_comments(edit rng: Rng, take plain: Language) -> Language {
+  var language = plain, openers = List<Text>()
+  choices = "/*".char_list()
+  for _ in 0..2 + rng.below(10) {
+    var extended = copy language
+    (open, close) = (any_spelling(edit rng, openers, choices), any_spelling(edit rng, [], choices))
+    openers.push(open)
+    match rng.below(10) {
+      0 => extended.operators.push(open)
+      1 => extended.comments.push(:line(open))
+      2 => extended.strings.push(StringStyle { open, close })
+      else => extended.comments.push(:block(open, close))
+    }
+
+    if is_accepted(extended) { language = extended }
+  }
+
+  language
+}
+
 pub const bom = "\u{feff}"
 
 // Puts the byte order mark's bytes in some classes, and may declare symbols that begin as it does.

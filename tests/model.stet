@@ -84,7 +84,10 @@ fn first_token(language: Language, text: [u8]) -> (Kind, Int) {
 
   if found.max_by(((symbol, _)) => symbol.size) is some((symbol, kind)) {
     return match kind {
-      :comment(index) => comment_token(language.comments[index], kind, text)
+      :comment(index) => {
+        taken = shorter_comment(language.comments, index, text) else index
+        comment_token(language.comments[taken], :comment(taken), text)
+      }
       else => (kind, symbol.size)
     }
   }
@@ -114,6 +117,22 @@ fn symbols(language: Language) -> List<(Text, Kind)> {
   }
 
   listed
+}
+
+// Returns the block comment that's taken in place of the one with the longest opener, if any is.
+fn shorter_comment(styles: [CommentStyle], longest: Int, text: [u8]) -> DeclarationIndex? {
+  :block(long, _) = styles[longest] else return none
+  for size in reverse 1..long.size {
+    for index, style in styles {
+      :block(open, close) = style else continue
+      if open.bytes != text[..size] { continue }
+
+      closer = size + (text[size..].find_bytes(close) else continue)
+      if closer < long.size and closer + close.size > long.size { return index }
+    }
+  }
+
+  none
 }
 
 fn comment_token(style: CommentStyle, kind: Kind, text: [u8]) -> (Kind, Int) {
