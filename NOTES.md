@@ -24,6 +24,7 @@
 - Where a token begins, a matching operator or opener comes before a name or a number, so `r"` can open a string and `->` can stand beside `-1`.
 - No operator or opener is looked for inside a name, a number or a run of spaces. So if `-` is in `name_rest`, `a-=1` is `a-`, `=` and `1`, though `-=` is declared.
 - The openers of strings and comments compete with operators for the longest match. So `//` opens a comment though `/` is an operator, and an operator `//=` beats that comment.
+- Where the longest match opens a block comment, a shorter block comment is taken instead if its first closer begins inside that opener and ends after it. Of several, it's the one with the longest opener. So with `/*` and `/**`, `/**/` is a whole comment of the first style.
 - An operator that is spelled as a name, as `in` is, is refused, since it would cut `index` in two. The author declares a keyword.
 - A declaration is refused if:
   - a byte is in two of `spaces`, `name_start` and `number_start`

@@ -52,6 +52,8 @@ The fields above `keywords` are each a `Class`, which is a set of bytes. Make on
 
 The openers and closers of strings and comments may end like a name, as `=begin` and `=end` do. They match even where a word goes on, so `=endif` closes that comment and leaves `if`.
 
+With the block comments `/*` and `/**`, the empty comment `/**/` is a whole one of the first style. The longer opener gives way like that only if the shorter comment's first closer begins inside it and ends after it.
+
 ## Code inside strings
 A string style may list holes, and literals that stay text. A hole's closer has to be one of your operators, and so do the brackets that it also closes.
 
@@ -128,6 +130,7 @@ For every language and every source:
 - Joining the tokens gives the source back exactly, and no token is empty. `get` and `iter()` give the same tokens, and `iter()` gives each once, in order.
 - Each token has the kind, the index and the end that your declaration gives it, however large the source is. The rules for that are written out in src/rules.stet, and for holes and literals in src/string_rules.stet. A language with neither is cut by the first file alone.
 - Where a token begins, the longest operator or opener wins. None is looked for inside a name or a number.
+- The one exception is a block comment's opener that would take the first part of a shorter block comment's closer, as `/**` would in `/**/`. The token is then that shorter comment, and ends at that closer. Of several, it's the one with the longest opener.
 - A name goes on as far as it can, and is a keyword exactly when all of it is one.
 - No operator takes the first letters of a name. But a number may, and so may the opener or closer of a string or a comment, such as `=end`, or a hole's opener. The rest of that word can then be a keyword.
 - A byte order mark in front of a file is one `:space`. After it come just the tokens that the file has without it, each three bytes later. A later mark is such a space too if a token begins there, but not if it's inside one, such as a name that may have bytes over 127. The one exception is an operator that you declared with the mark in front, which wins.

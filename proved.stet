@@ -108,6 +108,7 @@ pub fn token_of(tokenizer: Tokenizer, source: [u8], index: Int) -> (Kind, Size, 
   proof promises.tokens_are_in_place(declared, source, tokens.spans)
   proof promises.plain_or_template(declared, source, span)
   proof if is_token(declared, source, span) { rules_keep_promises(declared, source, span) }
+  proof if is_token(declared, source, span) { rules_hide_no_code(declared, source, span) }
   proof if is_lone_bom(declared, source, span.start) { bom_is_space(declared, source, span.start) }
   (token.kind, token.start, token.end)
 }
@@ -183,4 +184,29 @@ proof fn rules_keep_promises(declared: Language, source: [u8], span: Span) {
     is_token(declared, source, span)
   claim keeps_operators_whole(declared, source, span) and keeps_names_whole(declared, source, span)
   claim if span.kind is :operator(_) { cuts_no_name(declared, source, span.start, span.end) }
+
+  if symbol_at(declared, source, span.start) is some(longest) {
+    rules.covers_longest(declared, source, span.start, longest)
+  }
+}
+
+proof fn rules_hide_no_code(declared: Language, source: [u8], span: Span) {
+  require declared.is_valid(), 0 <= span.start < source.size, is_token(declared, source, span)
+  claim hides_no_code(declared, source, span)
+
+  longest = symbol_at(declared, source, span.start) else return
+  edge = span.start + declared.symbol(longest).size
+  first = declared.operators.size + declared.strings.size
+  prove every index, style in declared.comments {
+    (end_across(style, source, span.start, edge) is not none)
+      == rules.opens_across(declared, source, span.start, edge, first + index)
+  } by {
+    if style is :block(open, close) {
+      rules.ends_across(close.bytes, source, span.start + open.size, edge)
+    }
+  }
+
+  unfold declared.is_valid()
+  unfold kind_at(declared, source, span.start)
+  unfold rules.end_at(declared, source, span.start)
 }

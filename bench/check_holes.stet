@@ -63,6 +63,9 @@ fn main() {
     check_quickly(`"""${` + "{line}\n".repeat(million) + `}"""`, in_hole, wordy)
   }
 
+  rivals = Language { comments: [:block("(*", "]"), :block("(**", ")")] }
+  check_quickly("(**)".repeat(million), repeated(million, [(:comment(1), 4)]), rivals)
+
   for seed in 0..1000 {
     var rng = random.new(seed)
     language = with_holes(edit rng, any_language(edit rng, sparse_classes(edit rng)))

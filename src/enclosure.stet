@@ -2,7 +2,7 @@
 
 import ./class { Class, ClassTable }
 import ./language { CommentStyle, Escape, StringStyle }
-import ./rules { Ending, byte_at, enclosed_end, is_line_break, is_spelled_at }
+import ./rules { Ending, byte_at, closes_across, enclosed_end, is_line_break, is_spelled_at }
 import ./token { DeclarationIndex, Kind, Tag, kind_of, tag_of }
 
 pub type Enclosure {
@@ -47,6 +47,10 @@ pub spec fn Enclosure.is_for_comment(self, style: CommentStyle, kind: Kind) -> B
 
 spec fn Enclosure.ending(self, source: [u8], at: Int) -> Ending {
   enclosed_end(@close, @escape, @is_multiline, source, at)
+}
+
+pub spec fn Enclosure.is_across(self, source: [u8], at: Int, edge: Int) -> Bool {
+  closes_across(@close, source, at, edge)
 }
 
 pub fn of_string(style: StringStyle, index: DeclarationIndex) -> Enclosure {
@@ -127,6 +131,25 @@ pub inline fn Enclosure.finish(self, source: [u8], body: Size) -> (Tag, Size) {
       at += 1
     }
   }
+}
+
+pub inline fn Enclosure.is_block_comment(self) -> Bool {
+  @is_multiline and kind_of(@closed_tag) is :comment(_)
+}
+
+// Says whether the first closer from `body` on begins before `edge`, and ends after it. It looks no
+// further, since a closer that's never there would be sought to the source's end each time.
+pub fn Enclosure.closes_across(self, source: [u8], body: Size, edge: Size) -> Bool {
+  require edge <= source.size
+  claim result == @is_across(source, body, edge)
+
+  for at in body..edge {
+    invariant @is_across(source, at, edge) == @is_across(source, body, edge)
+
+    if source[at..].starts_with(@close) { return at + @close.size > edge }
+  }
+
+  false
 }
 
 inline fn Enclosure.ends_line(self, byte: u8) -> Bool { byte == '\n' and not @is_multiline }

@@ -2,8 +2,9 @@
 
 import ./language { Escape, Hole, Language, StringStyle }
 import ./rules {
-  byte_at, enclosed_end, end_at, is_spelled_at, kind_at, longest_among, number_end, run_end,
-  symbol_at, symbol_end, unexpected_end,
+  block_closer, byte_at, closes_across, enclosed_end, end_at, is_spelled_at, kind_at,
+  longest_across, longest_among, number_end, run_end, symbol_at, symbol_end, taken_symbol,
+  unexpected_end,
 }
 import ./string_rules {
   are_tokens, bracket_change, line_end, longest_mark, read_code, read_hole, read_text, template_at,
@@ -229,7 +230,12 @@ pub proof fn token_stays(language: Language, lookahead: Int, source: [u8], size:
   unfold end_at(language, source, start)
   unfold end_at(language, text, start)
   symbol_stays(language, source, size, start, language.symbol_count())
-  if symbol_at(language, text, start) is some(symbol) {
+  if symbol_at(language, text, start) is some(longest) {
+    rules.covers_longest(language, source, start, longest)
+    rules.covers_longest(language, text, start, longest)
+    edge = start + language.symbol(longest).size
+    across_stays(language, lookahead, source, size, start, edge, language.symbol_count())
+    symbol = taken_symbol(language, source, start, longest)
     symbol_end_stays(language, lookahead, source, size, start, symbol)
     return
   }
@@ -245,6 +251,35 @@ proof fn symbol_stays(language: Language, source: [u8], size: Int, start: Int, c
     == longest_among(language, source[..size], start, count)
 
   if count > 0 { symbol_stays(language, source, size, start, count - 1) }
+}
+
+proof fn across_stays(
+  language: Language,
+  lookahead: Int,
+  source: [u8],
+  size: Int,
+  start: Int,
+  edge: Int,
+  count: Int,
+) {
+  require is_enough(language, lookahead), 0 <= count <= language.symbol_count()
+  require 0 <= start <= edge, edge + lookahead <= size <= source.size
+  claim longest_across(language, source, start, edge, count)
+    == longest_across(language, source[..size], start, edge, count)
+
+  if count == 0 { return }
+  across_stays(language, lookahead, source, size, start, edge, count - 1)
+  if block_closer(language, count - 1) is some(close) {
+    closer_stays(close, source, size, start + language.symbol(count - 1).size, edge)
+  }
+}
+
+proof fn closer_stays(close: [u8], source: [u8], size: Int, at: Int, edge: Int) {
+  require 0 <= at, 0 <= size <= source.size, edge + close.size <= size
+  decreases max(edge - at, 0)
+  claim closes_across(close, source, at, edge) == closes_across(close, source[..size], at, edge)
+
+  if at < edge { closer_stays(close, source, size, at + 1, edge) }
 }
 
 proof fn symbol_end_stays(

@@ -4,8 +4,9 @@
 import ./class { Class }
 import ./language { Escape, Hole, Language, StringStyle }
 import ./rules {
-  byte_at, enclosed_end, end_at, is_spelled_at, kind_at, longest_among, number_end, run_end,
-  symbol_at, symbol_end, unexpected_end,
+  block_closer, byte_at, closes_across, enclosed_end, end_at, is_spelled_at, kind_at,
+  longest_across, longest_among, number_end, run_end, symbol_at, symbol_end, taken_symbol,
+  unexpected_end,
 }
 import ./string_rules {
   Reading, are_tokens, bracket_change, line_end, longest_mark, read_code, read_hole, read_text,
@@ -169,7 +170,10 @@ proof fn token_moves(language: Language, source: [u8], front: Int, start: Int) {
 
   symbol_moves(language, source, front, start, language.symbol_count())
   symbol_moves(language, source, front, start, language.operators.size)
-  if symbol_at(language, source[front..], start) is some(symbol) {
+  if symbol_at(language, source[front..], start) is some(longest) {
+    edge = start + language.symbol(longest).size
+    across_moves(language, source, front, start, edge, language.symbol_count())
+    symbol = taken_symbol(language, source[front..], start, longest)
     symbol_end_moves(language, source, front, start, symbol)
     return
   }
@@ -185,6 +189,34 @@ proof fn symbol_moves(language: Language, source: [u8], front: Int, start: Int, 
     == longest_among(language, source[front..], start, count)
 
   if count > 0 { symbol_moves(language, source, front, start, count - 1) }
+}
+
+proof fn across_moves(
+  language: Language,
+  source: [u8],
+  front: Int,
+  start: Int,
+  edge: Int,
+  count: Int,
+) {
+  require 0 <= front <= source.size, 0 <= start, 0 <= count
+  claim longest_across(language, source, front + start, front + edge, count)
+    == longest_across(language, source[front..], start, edge, count)
+
+  if count == 0 { return }
+  across_moves(language, source, front, start, edge, count - 1)
+  if block_closer(language, count - 1) is some(close) {
+    closer_moves(close, source, front, start + language.symbol(count - 1).size, edge)
+  }
+}
+
+proof fn closer_moves(close: [u8], source: [u8], front: Int, at: Int, edge: Int) {
+  require 0 <= front <= source.size, 0 <= at
+  decreases max(edge - at, 0)
+  claim closes_across(close, source, front + at, front + edge)
+    == closes_across(close, source[front..], at, edge)
+
+  if at < edge { closer_moves(close, source, front, at + 1, edge) }
 }
 
 proof fn symbol_end_moves(language: Language, source: [u8], front: Int, start: Int, symbol: Int) {

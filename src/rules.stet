@@ -14,7 +14,8 @@ pub spec fn is_token(language: Language, source: [u8], span: Span) -> Bool {
 
 pub spec fn kind_at(language: Language, source: [u8], start: Int) -> Kind {
   opaque
-  if symbol_at(language, source, start) is some(symbol) {
+  if symbol_at(language, source, start) is some(longest) {
+    symbol = taken_symbol(language, source, start, longest)
     kind = symbol_kind(language, symbol)
     is_closed = symbol_end(language, source, start, symbol).is_closed
     return if is_closed {
@@ -40,8 +41,8 @@ pub spec fn kind_at(language: Language, source: [u8], start: Int) -> Kind {
 
 pub spec fn end_at(language: Language, source: [u8], start: Int) -> Int {
   opaque
-  if symbol_at(language, source, start) is some(symbol) {
-    return symbol_end(language, source, start, symbol).end
+  if symbol_at(language, source, start) is some(longest) {
+    return symbol_end(language, source, start, taken_symbol(language, source, start, longest)).end
   }
 
   if is_bom_at(source, start) { return start + 3 }
@@ -96,6 +97,70 @@ pub spec fn longest_among(language: Language, source: [u8], start: Int, count: I
   } else {
     count - 1
   }
+}
+
+// The symbol that the token begins with. That's the longest, unless it opens a block comment and a
+// shorter one closes across its end, as `/*` does across `/**` in `/**/`.
+pub spec fn taken_symbol(language: Language, source: [u8], start: Int, longest: Int) -> Int {
+  if block_closer(language, longest) is none { return longest }
+  edge = start + language.symbol(longest).size
+  longest_across(language, source, start, edge, language.symbol_count()) else longest
+}
+
+pub spec fn block_closer(language: Language, symbol: Int) -> [u8]? {
+  comment = language.comments.get(symbol - language.operators.size - language.strings.size)
+  if comment is some(:block(_, close)) { close.bytes } else { none }
+}
+
+// The longest of the first `count` symbols that opens a comment which closes across `edge`.
+pub spec fn longest_across(
+  language: Language,
+  source: [u8],
+  start: Int,
+  edge: Int,
+  count: Int,
+) -> Int? {
+  decreases max(count, 0)
+  claim if result is some(best) {
+    0 <= best < count and opens_across(language, source, start, edge, best)
+  }
+
+  claim every other in 0..count {
+    if opens_across(language, source, start, edge, other) {
+      result is some(best) and language.symbol(other).size <= language.symbol(best).size
+    }
+  }
+
+  if count <= 0 { return none }
+  earlier = longest_across(language, source, start, edge, count - 1)
+  if not opens_across(language, source, start, edge, count - 1) { return earlier }
+  if earlier is some(best) and language.symbol(best).size >= language.symbol(count - 1).size {
+    earlier
+  } else {
+    count - 1
+  }
+}
+
+pub spec fn opens_across(
+  language: Language,
+  source: [u8],
+  start: Int,
+  edge: Int,
+  symbol: Int,
+) -> Bool {
+  open = language.symbol(symbol)
+  block_closer(language, symbol) is some(close)
+    and is_spelled_at(source, start, open)
+    and closes_across(close, source, start + open.size, edge)
+}
+
+// Says whether the first closer from `at` on begins before `edge`, and ends after it.
+pub spec fn closes_across(close: [u8], source: [u8], at: Int, edge: Int) -> Bool {
+  decreases max(edge - at, 0)
+
+  if at >= edge { return false }
+  if is_spelled_at(source, at, close) { return at + close.size > edge }
+  closes_across(close, source, at + 1, edge)
 }
 
 pub spec fn symbol_kind(language: Language, symbol: Int) -> Kind {
@@ -216,6 +281,34 @@ pub spec fn is_cut_off(is_multiline: Bool, source: [u8], at: Int) -> Bool {
 
 pub spec fn is_line_break(source: [u8], at: Int) -> Bool {
   byte_at(source, at) == '\n' or (byte_at(source, at) == '\r' and byte_at(source, at + 1) == '\n')
+}
+
+// A comment closes across a place just when the closer that ends it lies across that place.
+pub proof fn ends_across(close: [u8], source: [u8], at: Int, edge: Int) {
+  spec ending = enclosed_end(close, :nothing, true, source, at)
+
+  require 0 <= at
+  decreases max(source.size - at, 0)
+
+  claim if ending.is_closed { at + close.size <= ending.end and close.size > 0 }
+  claim closes_across(close, source, at, edge)
+    == (ending.is_closed and ending.end - close.size < edge < ending.end)
+
+  if at < source.size { ends_across(close, source, at + 1, edge) }
+}
+
+// No token is shorter than the longest symbol that's spelled at its start.
+pub proof fn covers_longest(language: Language, source: [u8], start: Int, longest: Int) {
+  spec symbol = taken_symbol(language, source, start, longest)
+  spec edge = start + language.symbol(longest).size
+
+  require 0 <= start
+
+  claim edge <= symbol_end(language, source, start, symbol).end
+
+  if block_closer(language, symbol) is some(close) {
+    ends_across(close, source, start + language.symbol(symbol).size, edge)
+  }
 }
 
 pub proof fn number_goes_on(language: Language, source: [u8], from: Int, to: Int) {

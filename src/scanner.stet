@@ -388,7 +388,8 @@ inline fn Tokenizer.token_at(self, source: [u8], start: Size) -> (Tag, Size) {
   claim result.1 == end_at(@declared, source, start)
 
   proof unfold kind_at(@declared, source, start)
-  if @symbol_from(source, start) is some(symbol) {
+  if @symbol_from(source, start) is some(longest) {
+    symbol = @taken_symbol(source, start, longest)
     symbol_end = start + symbol.spelling.size
     return match symbol.meaning {
       :operator(tag) => (tag, symbol_end)
@@ -429,6 +430,52 @@ inline fn Tokenizer.symbol_from(self, source: [u8], start: Size) -> read Symbol<
   }
 
   @symbols.longest(source[start..])
+}
+
+// A block comment's opener gives way to a shorter one whose comment closes across its end.
+inline fn Tokenizer.taken_symbol(
+  self,
+  source: [u8],
+  start: Size,
+  longest: Symbol<Meaning>,
+) -> read Symbol<Meaning> {
+  spec number = symbol_at(@declared, source, start) else 0
+
+  proved require start < source.size and symbol_at(@declared, source, start) is not none
+  proved require is_symbol(longest.spelling, longest.meaning, @declared, number)
+  claim is_symbol(
+    result.spelling,
+    result.meaning,
+    @declared,
+    rules.taken_symbol(@declared, source, start, number),
+  )
+
+  if not (longest.meaning is :opener(long) and long.is_block_comment()) { return longest }
+
+  edge = start + longest.spelling.size
+  candidates = @symbols.beginning_with(source[start])
+  var best = 0, best_size = 0
+  for index, symbol in candidates {
+    invariant best_size == 0
+      or (0 <= best < index
+        and candidates[best].spelling.size == best_size
+        and is_across(candidates[best], source, start, edge))
+    invariant every earlier in candidates[..index] {
+      if is_across(earlier, source, start, edge) { earlier.spelling.size <= best_size }
+    }
+
+    size = symbol.spelling.size
+    if best_size < size < longest.spelling.size
+        and symbol.meaning is :opener(short)
+        and short.is_block_comment()
+        and source[start..].starts_with(symbol.spelling)
+        and short.closes_across(source, start + size, edge) {
+      (best, best_size) = (index, size)
+    }
+  }
+
+  proof finds_longest_across(self, source, start, edge, best, best_size)
+  if best_size == 0 { longest } else { candidates[best] }
 }
 
 inline fn Tokenizer.number_end(self, source: [u8], start: Size) -> Size {

@@ -12,7 +12,7 @@ pub spec fn Symbols.has(self, spelling: [u8]) -> Bool {
   spelling.size > 0 and any symbol in @by_first_byte[spelling[0]] { symbol.spelling == spelling }
 }
 
-pub spec fn Symbols.beginning_with(self, first: u8) -> [Symbol<Meaning>] { @by_first_byte[first] }
+pub inline fn Symbols.beginning_with(self, first: u8) -> [Symbol<Meaning>] { @by_first_byte[first] }
 
 pub fn Symbols.new() -> Symbols<Meaning> {
   claim every first: u8 { result.beginning_with(first).size == 0 }
