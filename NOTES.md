@@ -1,9 +1,5 @@
 # Notes
 
-## Open questions
-- Should a byte order mark later in a file be passed over too? The ticket only speaks of one that begins a file. By rules 6 and 10 a token is read the same wherever it lies, so I pass over a mark wherever a token begins. That also suits files that were joined, and one that was given two marks.
-- Should an operator that begins with a byte order mark be refused? Rule 2 says that it wins, and rule 13 that the mark is passed over. Rule 2 is older, so I kept it, just where such an operator is spelled.
-
 ## Rules that must always hold
 1. Joining all the tokens gives my source back, byte for byte, whatever is in it. No token is empty.
 2. Where a token begins, the longest operator that I declared always wins, in a hole too. So a declared `}}` isn't two closers.
@@ -46,6 +42,6 @@
 - A number may take a word's first letters. If `number_rest` has `e` and not `l`, `1else` is `1e` and `lse`.
 - A line ends at LF or CR LF, and not at a CR alone. A line comment or an unclosed string stops before that break, even after an escape.
 - The source needn't be UTF-8.
-- Where a token begins, a byte order mark (EF BB BF) is a `:space` of just those three bytes, whatever the classes are. Only an operator comes before it, so an opener that begins with the mark never matches. Offsets and columns count its bytes.
+- Where a token begins, a byte order mark (EF BB BF) is a `:space` of just those three bytes, whatever the classes are. That's so anywhere in a file, and not just at its start. A declared operator that begins with the mark wins where it's spelled, but an opener that does never matches. Offsets and columns count its bytes.
 - A byte order mark ends a run of unexpected bytes. None is looked for inside a name, a number, a run of spaces, a string's text or a comment. So if names may have bytes over 127, a mark in the middle of one is part of it.
 - One core may cut a single huge string with all its holes. Rule 8 is about sharing out a source between its strings.
