@@ -66,8 +66,8 @@ proof fn bom_is_space(declared: Language, source: [u8], start: Int) {
   claim read_code(declared, source, start).spans == [Span { kind: :space, start, end: start + 3 }]
 }
 
-// SPEC.md's promises about operators and keywords, and NOTES.md's about comments, for any token
-// that a caller can get.
+// SPEC.md's promises about operators and keywords, and NOTES.md's about comments and numbers, for
+// any token that a caller can get.
 pub fn token_of(tokenizer: Tokenizer, source: [u8], index: Int) -> (Kind, Size, Size)? {
   spec declared = tokenizer.declared
   claim never panics
@@ -84,6 +84,8 @@ pub fn token_of(tokenizer: Tokenizer, source: [u8], index: Int) -> (Kind, Size, 
   }
 
   claim if result is some((:operator(_), start, end)) { cuts_no_name(declared, source, start, end) }
+
+  claim if result is some((:number, start, end)) { swallows_no_sum(declared, source, start, end) }
 
   // A parser sees no token that begins with a byte order mark, wherever that lies.
   claim if result is some((kind, start, end)) and is_lone_bom(declared, source, start) {
@@ -166,6 +168,17 @@ spec fn end_across(style: CommentStyle, source: [u8], start: Int, edge: Int) -> 
   ending = enclosed_end(close.bytes, :nothing, true, source, start + open.size)
   is_whole = is_spelled_at(source, start, open.bytes) and ending.is_closed
   if is_whole and ending.end - close.size < edge < ending.end { ending.end } else { none }
+}
+
+// After an x, a number only has a sign just after an e if the classes let it have one anywhere.
+spec fn swallows_no_sum(declared: Language, source: [u8], start: Int, end: Int) -> Bool {
+  0 <= start < end <= source.size and every at in start + 1..end {
+    if source[at] is '+' | '-'
+        and source[at - 1] is 'e' | 'E'
+        and any earlier in start..at { source[earlier] is 'x' | 'X' } {
+      declared.number_rest.has(source[at]) or declared.number_joiners.has(source[at])
+    }
+  }
 }
 
 // Wherever a reader could see a name begin between `start` and `end`, all of it lies between them.

@@ -2,7 +2,10 @@
 
 import random
 import tokenizer { Class, Kind, Language, Tokenizer }
-import ../tests/made_up { any_classes, any_language, any_large_source, any_source, sparse_classes }
+import ../tests/made_up {
+  any_classes, any_language, any_large_source, any_numbers, any_source, number_classes,
+  sparse_classes,
+}
 import ../tests/model
 import ./repository { Author, Format }
 import ./samples { Sample, Style }
@@ -76,6 +79,8 @@ fn main() {
     if seed < 24 {
       check_by_model("large seed {seed}", language, any_large_source(edit rng, language, 5 << 18))
     }
+
+    check_by_model("numbers of seed {seed}", number_classes(edit rng), any_numbers(edit rng))
   }
 
   for member in 0..256 { check_class_of(u8(member)) }

@@ -4,8 +4,8 @@ import random
 import tokenizer { Class, Hole, Language, StringStyle, Tokenizer, Tokens }
 import ../bench/repository { Author, Format }
 import ./made_up {
-  any_byte, any_classes, any_language, any_nested_source, any_source, bom, sparse_classes,
-  with_bom_bytes, with_boms, with_holes, with_rival_comments,
+  any_byte, any_classes, any_language, any_nested_source, any_numbers, any_source, bom,
+  number_classes, sparse_classes, with_bom_bytes, with_boms, with_holes, with_rival_comments,
 }
 import ./model { Piece }
 
@@ -79,6 +79,12 @@ test "made-up comments whose openers begin alike are cut as the model cuts them"
     expect_model_agrees(language, any_source(edit rng, language))
     expect_model_agrees(language, any_nested_source(edit rng, language))
   }
+}
+
+test "made-up numbers are cut as the model cuts them" (seed: u32) {
+  var rng = random.new(seed)
+  language = number_classes(edit rng)
+  for _ in 0..4 { expect_model_agrees(language, any_numbers(edit rng)) }
 }
 
 test "a made-up source with byte order marks is cut as the model cuts it" (seed: u32) {

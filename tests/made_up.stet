@@ -230,6 +230,45 @@ pub fn with_rival_comments(edit rng: Rng, take plain: Language) -> Language {
   language
 }
 
+const number_bytes = "01xXeEp+-. "
+
+// Each class is the default, or has some of the bytes that matter to a number.
+pub fn number_classes(edit rng: Rng) -> Language {
+  var language = Language { operators: ["+"] }
+  for _ in 0..rng.below(8) {
+    var changed = copy language
+    bytes = Class.of(List.filled_by(rng.below(4), _ => number_bytes[rng.below(number_bytes.size)]))
+    match rng.below(8) {
+      0 => changed.name_start = bytes
+      1 => changed.name_rest = language.name_rest.plus(bytes)
+      2 => changed.number_start = Class.of("0").plus(bytes)
+      3 => changed.number_start = Class.digits().plus(bytes)
+      4 => changed.number_rest = Class.digits().plus(bytes)
+      5 => changed.number_rest = language.number_rest.plus(bytes)
+      6 => changed.number_joiners = bytes
+      else => changed.exponent_marks = language.exponent_marks.plus(bytes)
+    }
+
+    if is_accepted(changed) { language = changed }
+  }
+
+  language
+}
+
+// Some of its numbers are longer than a window.
+pub fn any_numbers(edit rng: Rng) -> List<u8> {
+  var source = List<u8>()
+  for _ in 0..rng.below(150) {
+    match rng.below(20) {
+      0 => source.grow_by(rng.below(140), '0')
+      1..=10 => source.extend(["0x", "e+1", "E-0", "p-1", " 1"][rng.below(5)])
+      else => source.push(number_bytes[rng.below(number_bytes.size)])
+    }
+  }
+
+  source
+}
+
 pub const bom = "\u{feff}"
 
 // Puts the byte order mark's bytes in some classes, and may declare symbols that begin as it does.

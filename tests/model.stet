@@ -190,7 +190,7 @@ fn number_size(language: Language, text: [u8]) -> Int {
   var size = 1
   while text.get(size) is some(byte) {
     is_before_digit = text.get(size + 1) is some('0'..='9')
-    is_sign = (byte == '+' or byte == '-') and language.exponent_marks.has(text[size - 1])
+    is_sign = (byte == '+' or byte == '-') and ends_in_exponent_mark(language, text[..size])
     if language.number_rest.has(byte) {
       size += 1
     } else if is_before_digit and (is_sign or language.number_joiners.has(byte)) {
@@ -201,6 +201,12 @@ fn number_size(language: Language, text: [u8]) -> Int {
   }
 
   size
+}
+
+fn ends_in_exponent_mark(language: Language, number: [u8]) -> Bool {
+  last = number[number.size - 1]
+  if "eE".has(last) and (number.has('x') or number.has('X')) { return false }
+  language.exponent_marks.has(last)
 }
 
 fn can_begin_token(language: Language, text: [u8]) -> Bool {
