@@ -38,7 +38,8 @@
 - A one-line string must close on its own line, holes and all, and any string must close before the source ends. One that doesn't is a single `unclosed_string`, and nothing inside it is reported. If several are open there, the outermost one that can't go on is the error. So an unclosed one-line string in a hole of a multiline string spoils only the rest of its line, and that hole goes on.
 - A literal, a hole's opener or an operator that runs over a line break still matches in a one-line string, which is then unclosed at that break.
 - Keywords are case-sensitive.
-- A number's form isn't checked, so `1.2.3` and `1abc` are numbers, and `0xe+1` is one number unless `exponent_marks` is empty. The digit after a joiner or a sign is an ASCII digit, whatever the classes are.
+- A number's form isn't checked, so `1.2.3` and `1abc` are numbers. The digit after a joiner or a sign is an ASCII digit, whatever the classes are.
+- After an `x` or an `X` in the same number, `e` and `E` aren't exponent marks, whatever the classes are. So `0x7E+1` is a sum, unless `+` is a joiner or in `number_rest`. Other marks still work there, as `p` may in `0x1.8p-2`.
 - A number may take a word's first letters. If `number_rest` has `e` and not `l`, `1else` is `1e` and `lse`.
 - A line ends at LF or CR LF, and not at a CR alone. A line comment or an unclosed string stops before that break, even after an escape.
 - The source needn't be UTF-8.

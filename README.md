@@ -40,7 +40,7 @@ demo/main.stet is a longer example. Build it with `stet build demo/main.stet -o 
 | `name_start`, `name_rest` | Letters and `_`, then digits too | A name is one byte of the first, and a run of the second. |
 | `number_start`, `number_rest` | Digits, then letters and `_` too | The same for a number, so `0xff` and `10ms` are one token each. |
 | `number_joiners` | `.` | A number goes on over one if a digit follows: `1.5`, but not `1..5`. |
-| `exponent_marks` | `e`, `E` | After one, a number goes on over `+` or `-` if a digit follows. |
+| `exponent_marks` | `e`, `E` | After one, a number goes on over `+` or `-` if a digit follows. `e` and `E` don't count after an `x` or an `X` in the same number, so `0x7E+1` is a sum. |
 | `keywords` | None | Names that get a kind of their own. |
 | `operators` | None | Any other fixed spellings. The longest wins. None may end like a name. |
 | `strings` | None | `StringStyle { open, close, escape, is_multiline, holes, literals }`. The escape is `:prefix('\\')` unless you choose another byte, `:doubled_close` or `:nothing`. |
@@ -133,6 +133,7 @@ For every language and every source:
 - The one exception is a block comment's opener that would take the first part of a shorter block comment's closer, as `/**` would in `/**/`. The token is then that shorter comment, and ends at that closer. Of several, it's the one with the longest opener.
 - A name goes on as far as it can, and is a keyword exactly when all of it is one.
 - No operator takes the first letters of a name. But a number may, and so may the opener or closer of a string or a comment, such as `=end`, or a hole's opener. The rest of that word can then be a keyword.
+- Once a number has had an `x` or an `X`, it never goes on over a `+` or a `-` just after an `e` or an `E`, unless that sign is a joiner or in `number_rest`.
 - A byte order mark in front of a file is one `:space`. After it come just the tokens that the file has without it, each three bytes later. A later mark is such a space too if a token begins there, but not if it's inside one, such as a name that may have bytes over 127. The one exception is an operator that you declared with the mark in front, which wins.
 - Every head has exactly one later tail of its style, middles come only between them, and strings nest properly.
 - Code in a hole is cut just as it is outside a string. Any token but a middle or a tail depends only on where it begins, and not on the strings around it.

@@ -111,6 +111,7 @@ pub fn token_of(tokenizer: Tokenizer, source: [u8], index: Int) -> (Kind, Size, 
   proof promises.plain_or_template(declared, source, span)
   proof if is_token(declared, source, span) { rules_keep_promises(declared, source, span) }
   proof if is_token(declared, source, span) { rules_hide_no_code(declared, source, span) }
+  proof if span.kind is :number { rules_swallow_no_sum(declared, source, span) }
   proof if is_lone_bom(declared, source, span.start) { bom_is_space(declared, source, span.start) }
   (token.kind, token.start, token.end)
 }
@@ -222,4 +223,25 @@ proof fn rules_hide_no_code(declared: Language, source: [u8], span: Span) {
   unfold declared.is_valid()
   unfold kind_at(declared, source, span.start)
   unfold rules.end_at(declared, source, span.start)
+}
+
+proof fn rules_swallow_no_sum(declared: Language, source: [u8], span: Span) {
+  require 0 <= span.start < source.size, span.kind is :number, is_token(declared, source, span)
+  claim swallows_no_sum(declared, source, span.start, span.end)
+
+  rest_has_no_sum(declared, source, span.start, span.start + 1)
+}
+
+proof fn rest_has_no_sum(declared: Language, source: [u8], start: Int, from: Int) {
+  require 0 <= start < from
+  decreases max(source.size - from, 0)
+  claim every at in from..rules.number_end(declared, source, start, from) {
+    declared.number_rest.has(source[at])
+      or '0' <= source[at] <= '9'
+      or rules.joins_number(declared, source, at, rules.has_x(source, start, at))
+  }
+
+  if from >= source.size { return }
+  rest_has_no_sum(declared, source, start, from + 1)
+  rest_has_no_sum(declared, source, start, from + 2)
 }

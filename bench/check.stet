@@ -93,6 +93,12 @@ fn main() {
   check_one_token("", " ", "", :space)
   check_one_token("true", "e", "", :name)
   check_one_token("1", ".1e-1", "", :number)
+  long_hex = "0x{"0".repeat(size)}e"
+  check("0x0…e+1", "{long_hex}+1", [
+    (:number, size + 3),
+    (:operator(10), size + 4),
+    (:number, size + 5),
+  ])
   check_one_token(`"`, `\"`, `"`, :string(0))
   check_one_token("/*", "*", "/", :comment(2))
   check_one_token("/*", "/* ", "", :error(:unclosed_comment))

@@ -15,7 +15,8 @@ pub data Language {
   // A number goes on over one of these if a digit follows, so 1.5 is one token and 1..5 isn't.
   number_joiners: Class = Class.of("."),
 
-  // After one of these, a number goes on over a + or a - if a digit follows, as in 1e-9.
+  // After one of these, a number goes on over a + or a - if a digit follows, as in 1e-9. An e
+  // or an E doesn't count after an x or an X in the same number, so 0x7E+1 is a sum.
   exponent_marks: Class = Class.of("eE"),
 
   // Each has to be spelled as a name. Case matters.

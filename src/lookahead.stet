@@ -240,7 +240,7 @@ pub proof fn token_stays(language: Language, lookahead: Int, source: [u8], size:
     return
   }
 
-  number_stays(language, source, size, start + 1)
+  number_stays(language, source, size, start, start + 1)
 }
 
 proof fn symbol_stays(language: Language, source: [u8], size: Int, start: Int, count: Int) {
@@ -345,16 +345,18 @@ proof fn enclosed_stays(
   }
 }
 
-proof fn number_stays(language: Language, source: [u8], size: Int, at: Int) {
+proof fn number_stays(language: Language, source: [u8], size: Int, start: Int, at: Int) {
   require 0 <= at <= size <= source.size
   decreases size - at
-  claim if min(number_end(language, source, at), number_end(language, source[..size], at)) + 2
-      <= size {
-    number_end(language, source, at) == number_end(language, source[..size], at)
+  claim if min(
+    number_end(language, source, start, at),
+    number_end(language, source[..size], start, at),
+  ) + 2 <= size {
+    number_end(language, source, start, at) == number_end(language, source[..size], start, at)
   }
 
   if at + 2 <= size {
-    number_stays(language, source, size, at + 1)
-    number_stays(language, source, size, at + 2)
+    number_stays(language, source, size, start, at + 1)
+    number_stays(language, source, size, start, at + 2)
   }
 }

@@ -179,7 +179,7 @@ proof fn token_moves(language: Language, source: [u8], front: Int, start: Int) {
   }
 
   run_moves(language.name_rest, source, front, start + 1)
-  number_moves(language, source, front, start + 1)
+  number_moves(language, source, front, start, start + 1)
   unexpected_moves(language, source, front, start + 1)
 }
 
@@ -272,16 +272,16 @@ proof fn run_moves(class: Class, source: [u8], front: Int, at: Int) {
   if front + at < source.size { run_moves(class, source, front, at + 1) }
 }
 
-// A number looks one byte back for an exponent's mark, but never before its own first byte.
-proof fn number_moves(language: Language, source: [u8], front: Int, at: Int) {
-  require 0 <= front <= source.size, 0 < at
+// A number looks back for an exponent's mark or an x, but never before its own first byte.
+proof fn number_moves(language: Language, source: [u8], front: Int, start: Int, at: Int) {
+  require 0 <= front <= source.size, 0 <= start < at
   decreases max(source.size - at, 0)
-  claim number_end(language, source, front + at)
-    == front + number_end(language, source[front..], at)
+  claim number_end(language, source, front + start, front + at)
+    == front + number_end(language, source[front..], start, at)
 
   if front + at < source.size {
-    number_moves(language, source, front, at + 1)
-    number_moves(language, source, front, at + 2)
+    number_moves(language, source, front, start, at + 1)
+    number_moves(language, source, front, start, at + 2)
   }
 }
 

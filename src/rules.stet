@@ -50,7 +50,7 @@ pub spec fn end_at(language: Language, source: [u8], start: Int) -> Int {
   first = byte_at(source, start)
   if language.spaces.has(first) { return run_end(language.spaces, source, start + 1) }
   if language.name_start.has(first) { return run_end(language.name_rest, source, start + 1) }
-  if language.number_start.has(first) { return number_end(language, source, start + 1) }
+  if language.number_start.has(first) { return number_end(language, source, start, start + 1) }
   unexpected_end(language, source, start + 1)
 }
 
@@ -194,20 +194,31 @@ pub spec fn run_end(class: Class, source: [u8], at: Int) -> Int {
   }
 }
 
-pub spec fn number_end(language: Language, source: [u8], at: Int) -> Int {
+// Reads the number that begins at `start` on from `at`.
+pub spec fn number_end(language: Language, source: [u8], start: Int, at: Int) -> Int {
   decreases max(source.size - at, 0)
   claim at <= result <= max(at, source.size)
 
   if at >= source.size { return at }
-  if language.number_rest.has(byte_at(source, at)) { return number_end(language, source, at + 1) }
-  if joins_number(language, source, at) { number_end(language, source, at + 2) } else { at }
+  if language.number_rest.has(byte_at(source, at)) {
+    return number_end(language, source, start, at + 1)
+  }
+
+  if not joins_number(language, source, at, has_x(source, start, at)) { return at }
+  number_end(language, source, start, at + 2)
 }
 
-// Says whether a joiner or an exponent's sign is at `at`, with a digit after it.
-pub spec fn joins_number(language: Language, source: [u8], at: Int) -> Bool {
-  byte = byte_at(source, at)
-  is_sign = byte is '+' | '-' and language.exponent_marks.has(byte_at(source, at - 1))
+// Says whether a joiner or an exponent's sign is at `at`, with a digit after it. Once a number has
+// had an x, an e is a hexadecimal digit, and no exponent's mark.
+pub spec fn joins_number(language: Language, source: [u8], at: Int, is_hex: Bool) -> Bool {
+  (byte, last) = (byte_at(source, at), byte_at(source, at - 1))
+  is_sign =
+    byte is '+' | '-' and language.exponent_marks.has(last) and not (is_hex and last is 'e' | 'E')
   (is_sign or language.number_joiners.has(byte)) and '0' <= byte_at(source, at + 1) <= '9'
+}
+
+pub spec fn has_x(source: [u8], from: Int, to: Int) -> Bool {
+  any at in from..to { byte_at(source, at) is 'x' | 'X' }
 }
 
 pub spec fn unexpected_end(language: Language, source: [u8], at: Int) -> Int {
@@ -311,12 +322,12 @@ pub proof fn covers_longest(language: Language, source: [u8], start: Int, longes
   }
 }
 
-pub proof fn number_goes_on(language: Language, source: [u8], from: Int, to: Int) {
+pub proof fn number_goes_on(language: Language, source: [u8], start: Int, from: Int, to: Int) {
   require 0 <= from <= to <= source.size,
     every at in from..to { language.number_rest.has(source[at]) }
-  claim number_end(language, source, from) == number_end(language, source, to)
+  claim number_end(language, source, start, from) == number_end(language, source, start, to)
 
-  if from < to { number_goes_on(language, source, from, to - 1) }
+  if from < to { number_goes_on(language, source, start, from, to - 1) }
 }
 
 // Says whether a draft has the right token, though it may not yet know a name from a keyword.

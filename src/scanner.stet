@@ -478,24 +478,32 @@ inline fn Tokenizer.taken_symbol(
   if best_size == 0 { longest } else { candidates[best] }
 }
 
+const hex_marks = ascii_set("xX")
+
 inline fn Tokenizer.number_end(self, source: [u8], start: Size) -> Size {
   require start < source.size
   claim start < result <= source.size
-  claim result == rules.number_end(@declared, source, start + 1)
+  claim result == rules.number_end(@declared, source, start, start + 1)
 
-  var end = start
+  // There's no x before `searched`, so no byte is searched twice.
+  var end = start, searched = start
   loop {
-    invariant start <= end < source.size
-    invariant rules.number_end(@declared, source, end + 1)
-      == rules.number_end(@declared, source, start + 1)
+    invariant start <= searched <= end < source.size and not rules.has_x(source, start, searched)
+    invariant rules.number_end(@declared, source, start, end + 1)
+      == rules.number_end(@declared, source, start, start + 1)
 
     spec from = end + 1
     end = @number_rest.skip(source, end + 1)
-    proof rules.number_goes_on(@declared, source, from, end)
+    proof rules.number_goes_on(@declared, source, start, from, end)
     if end + 1 >= source.size or not source[end + 1].is_digit() { return end }
 
-    is_exponent_sign = source[end] is '+' | '-' and @exponent_marks.has(source[end - 1])
-    if not (is_exponent_sign or @number_joiners.has(source[end])) { return end }
+    if not @number_joiners.has(source[end]) {
+      if not (source[end] is '+' | '-' and @exponent_marks.has(source[end - 1])) { return end }
+      if source[end - 1] is 'e' | 'E' {
+        if source[searched..end].find_in(hex_marks) is not none { return end }
+        searched = end
+      }
+    }
 
     end += 1  // This is the digit, which the next pass steps over.
   }

@@ -459,7 +459,7 @@ inline fn Windows.cut_runs(
 
   classified = @byte_table.classify(bytes)
   enclosed = @quoting.find(bytes, seconds, edit carry.quoting, place)
-  found = words.find(classified, seconds, edit carry.words, place)
+  found = words.find(classified, bytes, seconds, edit carry.words, place)
 
   taken = enclosed.bodies | found.tails
   spaces = classified.lanes(:space) & ~taken

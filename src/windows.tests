@@ -23,3 +23,11 @@ test "the windows have no doubts about names that only begin as a byte order mar
   expect Windows(language).cut_until_doubt(edit draft, source, 0, source.size, proof_only(language))
     == source.size - "é".size
 }
+
+test "the windows have no doubts about exponents, hexadecimal numbers or sums of them" {
+  language = Language { exponent_marks: Class.of("eEp"), operators: ["+", "-", "."] }
+  source = "{each("1e-9", "0x7E7E", "0x1.8p-2", "0xE+1e+5-0xe-100", "x.1e-9")} ".repeat(64) + "last"
+  var draft = Draft {}
+  expect Windows(language).cut_until_doubt(edit draft, source, 0, source.size, proof_only(language))
+    == source.size - "last".size
+}

@@ -1,10 +1,12 @@
 // Finds the names and numbers in 64 bytes at once. A word is either of those.
 
+part proofs/words
+
 import masks
 import ./byte_table { Classified, Role, has_role }
 import ./rows { Row, lanes_after, row_size, runs_after }
 import ./rules { joins_number }
-import ./scan { Place, Scan }
+import ./scan { Place, Scan, follows }
 
 // Says whether the byte is in a name, and isn't its first. Here a name may begin anywhere.
 pub spec fn is_in_name(scan: Scan, at: Int) -> Bool {
@@ -17,19 +19,32 @@ pub spec fn is_in_name(scan: Scan, at: Int) -> Bool {
 
 // The same for a number, which may begin anywhere but in a name.
 pub spec fn is_in_number(scan: Scan, at: Int) -> Bool {
-  decreases max(at - scan.from, 0)
+  decreases (max(at - scan.from, 0), 0)
 
   at > scan.from
-    and continues_number(scan, at)
+    and continues_number(scan, at, is_hex(scan, at - 1))
     and (begins_number(scan, at - 1) or is_in_number(scan, at - 1))
+}
+
+// Says whether the byte is an x in a number, or comes after one in the same number.
+pub spec fn is_hex(scan: Scan, at: Int) -> Bool {
+  decreases (max(at - scan.from, 0), 1)
+
+  is_x = scan.byte(at) is 'x' | 'X'
+  if is_in_number(scan, at) {
+    at > scan.from and (is_x or is_hex(scan, at - 1))
+  } else {
+    at >= scan.from and is_x and begins_number(scan, at)
+  }
 }
 
 pub spec fn begins_number(scan: Scan, at: Int) -> Bool {
   scan.language.number_start.has(scan.byte(at)) and not is_in_name(scan, at)
 }
 
-pub spec fn continues_number(scan: Scan, at: Int) -> Bool {
-  scan.language.number_rest.has(scan.byte(at)) or joins_number(scan.language, scan.source, at)
+pub spec fn continues_number(scan: Scan, at: Int, is_after_x: Bool) -> Bool {
+  scan.language.number_rest.has(scan.byte(at))
+    or joins_number(scan.language, scan.source, at, is_after_x)
 }
 
 // A number has ended, though a name that began at one of its letters would go on.
@@ -37,14 +52,25 @@ pub spec fn is_tangled(scan: Scan, at: Int) -> Bool {
   is_in_name(scan, at) and not is_in_number(scan, at) and is_in_number(scan, at - 1)
 }
 
-// Each field is 1 if the last window's last byte was of that sort.
-pub data WordCarry { name: u64 = 0, number: u64 = 0, exponent_mark: u64 = 0 }
+// Each flag is 1 if the last window's last byte was of that sort.
+pub data WordCarry { name: u64 = 0, number: NumberCarry = NumberCarry {}, exponent_mark: u64 = 0 }
+
+pub data NumberCarry { is_in: u64 = 0, is_hex: u64 = 0 }
 
 pub spec fn WordCarry.is_at(self, scan: Scan, at: Int) -> Bool {
   (has_last, last) = (at > scan.from, scan.byte(at - 1))
   @name == Int(has_last and (scan.language.name_start.has(last) or is_in_name(scan, at - 1)))
-    and @number == Int(has_last and (begins_number(scan, at - 1) or is_in_number(scan, at - 1)))
-    and @exponent_mark == Int(has_last and scan.language.exponent_marks.has(last))
+    and @number.is_at(scan, at)
+    and @exponent_mark == Int(
+      has_last
+        and scan.language.exponent_marks.has(last)
+        and not (is_hex(scan, at - 1) and last is 'e' | 'E')
+    )
+}
+
+spec fn NumberCarry.is_at(self, scan: Scan, at: Int) -> Bool {
+  @is_in == Int(at > scan.from and (begins_number(scan, at - 1) or is_in_number(scan, at - 1)))
+    and @is_hex == Int(is_hex(scan, at - 1))
 }
 
 // `tails` has each byte of a word but its first.
@@ -52,12 +78,14 @@ pub data Words { tails: u64, tangled: u64 }
 
 pub inline fn find(
   classified: Classified,
+  bytes: Row,
   seconds: Row,
   edit carry: WordCarry,
   place: ProofOnly<Place>,
 ) -> Words {
   spec scan = place.scan
-  proved require scan.from <= place.at and place.has_row(1, seconds) and carry.is_at(scan, place.at)
+  proved require scan.from <= place.at and place.has_row(0, bytes) and place.has_row(1, seconds)
+  proved require carry.is_at(scan, place.at)
   proved require has_roles(classified, place)
   claim every k in 0..row_size {
     has_bit(result.tails, k) == (is_in_name(scan, place.at + k) or is_in_number(scan, place.at + k))
@@ -75,24 +103,110 @@ pub inline fn find(
     edit carry.name,
   )
   prove every k in 0..row_size { has_bit(names, k) == is_in_name(scan, place.at + k) }
+  prove carry.name == Int(
+    scan.language.name_start.has(scan.byte(place.at + 63)) or is_in_name(scan, place.at + 63)
+  )
 
   before_digit = masks.bitmask_x64(k => seconds[k] -% '0' < 10)
   after_mark = lanes_after(lanes(classified, :exponent_mark, place), edit carry.exponent_mark)
-  joiners =
-    lanes(classified, :number_joiner, place) | (lanes(classified, :sign, place) & after_mark)
-  members = lanes(classified, :number_rest, place) | (joiners & before_digit)
-  prove every k in 0..row_size {
-    place.at + k == scan.from or has_bit(members, k) == continues_number(scan, place.at + k)
+  prove carry.exponent_mark == Int(scan.language.exponent_marks.has(scan.byte(place.at + 63)))
+  plain = lanes(classified, :number_rest, place)
+    | (lanes(classified, :number_joiner, place) & before_digit)
+  parts = NumberParts {
+    firsts: lanes(classified, :number_start, place) & ~names,
+    members: plain | (lanes(classified, :sign, place) & after_mark & before_digit),
+    xs: letter_lanes(bytes, 'x'),
   }
 
-  var was_in_number = carry.number
-  firsts = lanes(classified, :number_start, place) & ~names
-  numbers = runs_after(firsts, members, edit carry.number)
+  prove every k in 0..row_size {
+    place.at + k == scan.from
+      or has_bit(parts.members, k)
+        == continues_number(scan, place.at + k, k == 0 and is_hex(scan, place.at - 1))
+  }
+
+  prove parts.are_for(place)
+  earlier = carry.number
+  var numbers = runs_after(parts.firsts, parts.members, edit carry.number.is_in)
+
+  // Most windows have no number with an x, and few of the rest have a sum.
+  if (parts.xs_in(numbers) | earlier.is_hex) != 0 {
+    es = letter_lanes(bytes, 'e')
+    e_signs = (es <<% 1) & ~plain
+    prove parts.has_e_signs(e_signs, place)
+    hex = runs_after(parts.xs_in(numbers), numbers, edit carry.number.is_hex)
+    if (hex & e_signs) != 0 {
+      (numbers, carry.number) = parts.end_before_sums(e_signs, earlier, place)
+    } else {
+      proof numbers_are_right(parts, earlier, numbers, hex, place, row_size)
+    }
+
+    prove carry.number.is_at(scan, place.at + row_size)
+    prove has_bit(es, 63) == (scan.byte(place.at + 63) is 'e' | 'E')
+
+    // The sign of a sum may be the next window's first byte.
+    ends_in_hex_e = carry.number.is_hex & (es >> 63)
+    prove ends_in_hex_e == Int(carry.number.is_hex == 1 and has_bit(es, 63))
+    carry.exponent_mark &= ~ends_in_hex_e
+    prove carry.is_at(scan, place.at + row_size)
+  } else {
+    proof numbers_are_right(parts, earlier, numbers, 0, place, row_size)
+    prove not has_bit(parts.xs_in(numbers), 63) and not is_hex(scan, place.at + 63)
+    prove carry.is_at(scan, place.at + row_size)
+  }
+
   prove every k in 0..row_size { has_bit(numbers, k) == is_in_number(scan, place.at + k) }
+  var was_in_number = earlier.is_in
   Words {
     tails: names | numbers,
     tangled: lanes_after(numbers, edit was_in_number) & names & ~numbers,
   }
+}
+
+// The lanes that may begin a number, those that may go on with one, and those with an x or an X.
+data NumberParts { firsts: u64, members: u64, xs: u64 }
+
+inline fn NumberParts.xs_in(self, numbers: u64) -> u64 { @xs & (@firsts | numbers) }
+
+// Finds the numbers again, and ends each at the first of `e_signs` that follows its x. That's done
+// one sign at a time, since the number after it has no x yet, as in `0xE+1e+5`.
+inline fn NumberParts.end_before_sums(
+  self,
+  e_signs: u64,
+  earlier: NumberCarry,
+  place: ProofOnly<Place>,
+) -> (u64, NumberCarry) {
+  proved require @are_for(place) and @has_e_signs(e_signs, place)
+  proved require earlier.is_at(place.scan, place.at)
+  claim every k in 0..row_size {
+    has_bit(result.0, k) == is_in_number(place.scan, place.at + k)
+  }
+
+  claim result.1.is_at(place.scan, place.at + row_size)
+
+  var parts = self
+  loop {
+    invariant parts.are_for(place) and parts.has_e_signs(e_signs, place)
+    decreases parts.members
+
+    var carry = earlier
+    numbers = runs_after(parts.firsts, parts.members, edit carry.is_in)
+    hex = runs_after(parts.xs_in(numbers), numbers, edit carry.is_hex)
+    sums = hex & e_signs
+    proof numbers_are_right(parts, earlier, numbers, hex, place, masks.first_set_bit(sums))
+    if sums == 0 { return (numbers, carry) }
+
+    parts.members = without_first(parts.members, sums)
+  }
+}
+
+inline fn without_first(mask: u64, others: u64) -> u64 {
+  claim every k in 0..row_size {
+    has_bit(result, k) == (has_bit(mask, k) and k != masks.first_set_bit(others))
+  }
+
+  claim if others != 0 and has_bit(mask, masks.first_set_bit(others)) { result < mask }
+
+  mask & ~(others ^ masks.clear_first_set_bit(others))
 }
 
 pub spec fn has_roles(classified: Classified, place: Place) -> Bool {
@@ -111,4 +225,11 @@ inline fn lanes(classified: Classified, role: Role, place: ProofOnly<Place>) -> 
   }
 
   classified.lanes(role)
+}
+
+// Finds a small letter and its capital.
+inline fn letter_lanes(bytes: Row, letter: u8) -> u64 {
+  claim every k in 0..row_size { has_bit(result, k) == ((bytes[k] | 0x20) == letter) }
+
+  masks.bitmask_x64(k => (bytes[k] | 0x20) == letter)
 }

@@ -211,8 +211,9 @@ proof fn number_is_right(windows: Windows, scan: Scan, start: Int, end: Int) {
 
   stays_in_number(windows, scan, start, end - 1)
   plain_byte(windows, scan, start)
-  prove windows.may_start(scan, end) and not words.continues_number(scan, end)
-  prove number_end(scan.language, scan.source, start + 1) == end
+  prove windows.may_start(scan, end)
+    and not words.continues_number(scan, end, words.is_hex(scan, end - 1))
+  prove number_end(scan.language, scan.source, start, start + 1) == end
 }
 
 proof fn stays_in_number(windows: Windows, scan: Scan, start: Int, at: Int) {
@@ -226,7 +227,9 @@ proof fn stays_in_number(windows: Windows, scan: Scan, start: Int, at: Int) {
   }
 
   claim (at == start or is_in_number(scan, at)) and not windows.quoting.is_body(scan, at)
-  claim number_end(language, scan.source, at + 1) == number_end(language, scan.source, start + 1)
+  claim words.is_hex(scan, at) == rules.has_x(scan.source, start, at + 1)
+  claim number_end(language, scan.source, start, at + 1)
+    == number_end(language, scan.source, start, start + 1)
 
   if at > start {
     stays_in_number(windows, scan, start, at - 1)
