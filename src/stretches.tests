@@ -1,13 +1,15 @@
 // A stretch that's thrown away is cut again, so the tokens are still right and only time is lost.
 // These tests count the work instead. A `tested claim` sees each call that `tokenize` really makes.
 
-import ./language { Language, StringStyle }
+import ./language { Hole, Language, StringStyle }
+import ./token_list { Tokens }
 import ../bench/repository { Author, Format }
 import ../bench/samples
+import ../tests/documented as sums { documented }
 import ../tests/templates as declared { templates }
 
 // Every byte is cut just once, in the stretches that are handed to the cores.
-fn cut_once(tokenizer: Tokenizer, source: [u8]) -> Size {
+fn cut_once(tokenizer: Tokenizer, source: [u8]) -> Tokens {
   tested claim Tokenizer.cut.calls.sum(call => bytes_in(call.result)) == source.size
 
   cut_on_all_cores(tokenizer, source)
@@ -15,12 +17,12 @@ fn cut_once(tokenizer: Tokenizer, source: [u8]) -> Size {
 
 // The work is shared out in stretches, and none is left to the one core that joins them. A stretch
 // may need a second attempt, if the first began inside a token.
-fn cut_on_all_cores(tokenizer: Tokenizer, source: [u8]) -> Size {
+fn cut_on_all_cores(tokenizer: Tokenizer, source: [u8]) -> Tokens {
   tested claim Tokenizer.cut.calls.size == Plan.attempt.calls.size
   tested claim every Tokenizer.cut returned stretch { bytes_in(stretch) < 512 << 10 }
   tested claim before Tokenizer.cut(_, _, _, limit) { Tokenizer.cut(limit: limit).calls.size < 2 }
 
-  tokenizer.tokenize(source).count()
+  tokenizer.tokenize(source)
 }
 
 fn bytes_in(stretch: Stretch?) -> Int {
@@ -30,29 +32,29 @@ fn bytes_in(stretch: Stretch?) -> Int {
 test "no stretch of 4 MB of indented JSON is cut a second time" {
   line = `    "name": [1.5, true],` + each("\n", "\r\n")
   lines = 4_000_000.ceil_div(line.size)
-  expect cut_once(Tokenizer(Format.json.language()), line.repeat(lines)) == 11 * lines + 1
+  expect cut_once(Tokenizer(Format.json.language()), line.repeat(lines)).count() == 11 * lines + 1
 }
 
 test "no stretch of a realistic file of a megabyte is cut a second time" {
   var author = Author(1)
   format = each(Format.all)
-  expect cut_once(Tokenizer(format.language()), author.file(format, 1 << 20)) > 0
+  expect cut_once(Tokenizer(format.language()), author.file(format, 1 << 20)).count() > 0
 }
 
 test "no stretch is cut a second time though the source begins with a byte order mark" {
   source = "\u{feff}" + "[1.5, true],\n".repeat(100_000)
-  expect cut_once(Tokenizer(Format.json.language()), source) == 1 + 8 * 100_000
+  expect cut_once(Tokenizer(Format.json.language()), source).count() == 1 + 8 * 100_000
 }
 
 test "stretches that begin inside comments are mended on all cores" {
   comment = "/*{"\n * a".repeat(each(100, 20_000))} */\n"
   count = 2_000_000 / comment.size
-  expect cut_on_all_cores(Tokenizer(samples.language()), comment.repeat(count)) == 2 * count
+  expect cut_on_all_cores(Tokenizer(samples.language()), comment.repeat(count)).count() == 2 * count
 }
 
 test "no stretch is cut a second time though every string has holes" {
   line = `k = "a${f("${b}")}c%{{}}"` + each("\n", "\"$\{\n")
-  expect cut_once(Tokenizer(templates), line.repeat(1_200_000 / line.size)) > 0
+  expect cut_once(Tokenizer(templates), line.repeat(1_200_000 / line.size)).count() > 0
 }
 
 test "stretches that begin inside holes are mended on all cores" {
@@ -60,5 +62,36 @@ test "stretches that begin inside holes are mended on all cores" {
   scanner = Tokenizer(Language { operators: [`{`, `}`], strings: [style] })
   string = "<$\{{"\n  a_long_name".repeat(20)}}>\n"
   count = 1_200_000 / string.size
-  expect cut_on_all_cores(scanner, string.repeat(count)) == 43 * count
+  expect cut_on_all_cores(scanner, string.repeat(count)).count() == 43 * count
+}
+
+fn with_quote(quote: Str, holes: [Hole] = []) -> Language {
+  style = StringStyle { open: quote, close: quote, is_multiline: true, holes }
+  Language { ..documented, strings: documented.strings + [style] }
+}
+
+// How many tokens there are besides spaces, and how many of them are errors.
+fn tally(tokens: Tokens) -> (Int, Int) {
+  var seen = 0, errors = 0
+  for token in tokens.iter() {
+    seen += Int(token.kind != :space)
+    errors += Int(token.kind is :error(_))
+  }
+
+  (seen, errors)
+}
+
+const prose = "the quick brown fox jumps over a lazy dog\n"
+
+test "no stretch of many multiline strings is cut a second time" {
+  scanner = Tokenizer(with_quote(`"""`))
+  source = "body = \"\"\"\n{prose.repeat(20)}\"\"\"\n".repeat(5000)
+  expect tally(cut_once(scanner, source)) == (15_000, 0)
+}
+
+test "no stretch of many multiline strings with holes is cut a second time" {
+  set_time_limit(120s)
+  scanner = Tokenizer(with_quote("`", documented.strings[0].holes))
+  source = "page = `\n{"  <li>$\{name}</li>\n".repeat(10)}`\n".repeat(20_000)
+  expect tally(cut_once(scanner, source)) == (460_000, 0)
 }
