@@ -184,7 +184,7 @@ pub fn Tokenizer.tokenize(self, source: [u8]) -> Tokens {
 // A stretch takes about 100 µs, which is well above the cost of handing it to another core.
 const stretch_size = 256 << 10
 
-fn Tokenizer.tokenize_in_stretches(self, source: [u8], size: Size) -> Tokens {
+internal fn Tokenizer.tokenize_in_stretches(self, source: [u8], size: Size) -> Tokens {
   require 0 < size <= stretch_size
   claim result.source == source and are_tokens(@declared, source, result.spans)
 

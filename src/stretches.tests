@@ -1,6 +1,7 @@
 // A stretch that's thrown away is cut again, so the tokens are still right and only time is lost.
 // These tests count the work instead. A `tested claim` sees each call that `tokenize` really makes.
 
+import random { Rng }
 import ./language { Hole, Language, StringStyle }
 import ./token_list { Tokens }
 import ../bench/repository { Author, Format }
@@ -94,4 +95,47 @@ test "no stretch of many multiline strings with holes is cut a second time" {
   scanner = Tokenizer(with_quote("`", documented.strings[0].holes))
   source = "page = `\n{"  <li>$\{name}</li>\n".repeat(10)}`\n".repeat(20_000)
   expect tally(cut_once(scanner, source)) == (460_000, 0)
+}
+
+const small_stretch = 4096
+
+// As `cut_once`, but in stretches that are small enough for many sources to be drawn.
+fn cut_small_once(tokenizer: Tokenizer, source: [u8]) -> Tokens {
+  tested claim Tokenizer.cut.calls.sum(call => bytes_in(call.result)) == source.size
+  tested claim Tokenizer.cut.calls.size == Plan.attempt.calls.size
+  tested claim every Tokenizer.cut returned stretch { bytes_in(stretch) < 3 * small_stretch }
+
+  tokenizer.tokenize_in_stretches(source, small_stretch)
+}
+
+fn any_of(edit rng: Rng, choices: [Text]) -> Text { choices[rng.below(choices.size)] }
+
+test "no stretch of made-up settings with multiline strings is cut a second time" (seed: u32) {
+  var rng = random.new(seed), source = ""
+  quotes: List<Text> = [any_of(edit rng, [`"""`, "`"]), "'''"]
+  holes = documented.strings[0].holes.first_items(rng.below(2))
+  styles = quotes.map(quote => StringStyle { open: quote, close: quote, is_multiline: true, holes })
+  line_break = any_of(edit rng, ["\n", "\r\n"])
+  while source.size < 6 * small_stretch {
+    quote = any_of(edit rng, quotes)
+    source.add("body = {quote}")
+    for _ in 0..rng.below(30) {
+      source.add(line_break)
+      source.add(any_of(edit rng, [
+        prose.trim(),
+        "a = 1;",
+        `it's "so".`,
+        `<b>${c}</b>`,
+        "\\{quote}",
+      ]))
+    }
+
+    source.add("{line_break}{quote}{any_of(edit rng, ["", ";"])}{line_break}")
+    for _ in 0..rng.below(8) {
+      source.add(any_of(edit rng, ["a = b + 1;", `c = "d"`, "/* {quote}e{quote} */"]) + line_break)
+    }
+  }
+
+  scanner = Tokenizer(Language { ..documented, strings: documented.strings + styles })
+  expect tally(cut_small_once(scanner, source)).1 == 0
 }
