@@ -7,6 +7,7 @@ import masks
 import ./bom
 import ./class { Class, ClassTable }
 import ./enclosure { Enclosure }
+import ./guesses { Guesser }
 import ./keywords { Keywords }
 import ./language { Language, LanguageError }
 import ./lookahead
@@ -49,6 +50,7 @@ pub type Tokenizer {
   operators: Symbols<Meaning>,
   templates: Templates,
   lookahead: Size,
+  guesser: Guesser,
   pub readonly declared: ProofOnly<Language>,
 }
   // Each table is built from the right part of the declaration.
@@ -116,6 +118,7 @@ pub fn Tokenizer.new(declared: Language) -> Tokenizer fails LanguageError {
     operators: table_of(declared.operators, declared),
     templates: Templates(declared),
     lookahead: lookahead.needed_by(declared),
+    guesser: Guesser(declared),
     declared: proof_only(declared),
   }
 }
@@ -188,7 +191,7 @@ internal fn Tokenizer.tokenize_in_stretches(self, source: [u8], size: Size) -> T
   require 0 < size <= stretch_size
   claim result.source == source and are_tokens(@declared, source, result.spans)
 
-  plan = Plan { size, spaces: @spaces, lookahead: @lookahead }
+  plan = Plan { size, spaces: @spaces, guesser: @guesser, lookahead: @lookahead }
   token_list.of_pages(source, plan.cut_all(source, self))
 }
 

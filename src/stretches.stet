@@ -3,6 +3,7 @@
 
 import parallel
 import ./class { ClassTable }
+import ./guesses { Guesser }
 import ./lookahead
 import ./page { Page }
 import ./scanner as scanning { Tokenizer }
@@ -25,7 +26,12 @@ pub inline fn Stretch.new(start: Size, end: Size, take pages: List<Page>) -> Str
 
 // `size` is roughly how long a stretch is. Where a token ends never depends on a byte that's more
 // than `lookahead` after it.
-pub data Plan { size: Size where it > 0, spaces: ClassTable, lookahead: Size }
+pub data Plan {
+  size: Size where it > 0,
+  spaces: ClassTable,
+  guesser: read Guesser,
+  lookahead: Size,
+}
 
 pub fn Plan.cut_all(self, source: [u8], scanner: Tokenizer) -> List<Page> {
   proved require lookahead.is_enough(scanner.declared, @lookahead)
@@ -101,16 +107,25 @@ fn Plan.guess_bounds(self, source: [u8]) -> List<Size> {
   claim result.size >= 2 and result[0] == 0 and result[result.size - 1] == source.size
   claim every bound in result { bound <= source.size }
 
+  guesses = parallel.filled_by(max(source.size / @size - 1, 0), k => @guess(source, k + 1))
   var bounds: List<Size> = [0]
-  for number in 1..source.size / @size {
-    piece = source.chunk(number, @size)
-    line_break = piece.find('\n') else continue
-    indent_end = @spaces.skip(piece, line_break + 1)
-    if indent_end < piece.size { bounds.push(number * @size + indent_end) }
+  for guess in guesses {
+    if guess is some(bound) { bounds.push(bound) }
   }
 
   bounds.push(source.size)
   bounds
+}
+
+// Returns a place in the numbered piece of the source where a token probably begins.
+fn Plan.guess(self, source: [u8], number: Size) -> Size? {
+  require number < source.size / @size
+  claim if result is some(bound) { bound <= source.size }
+
+  piece = source.chunk(number, @size)
+  indent_end = @spaces.skip(piece, (try piece.find('\n')) + 1)
+  if indent_end == piece.size { return none }
+  number * @size + indent_end + (@guesser.string_end(piece[indent_end..]) else 0)
 }
 
 // Gives up on a token that goes far past the limit. Otherwise every guess inside one huge comment
