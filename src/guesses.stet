@@ -63,6 +63,23 @@ pub fn Guesser.string_end(self, text: [u8]) -> Size? {
   best
 }
 
+// Returns where the first string would end, if `text` were known to begin inside one.
+pub fn Guesser.first_quote_end(self, text: [u8]) -> Size? {
+  claim never panics
+  claim terminates
+  claim if result is some(end) { end <= text.size }
+
+  var first: Size? = none
+  for quote in @multiline {
+    invariant if first is some(end) { end <= text.size }
+
+    starts = without_pairs(quote.starts_in(text[..first else text.size]), text)
+    if starts.first() is some(start) { first = start + quote.spelling.size }
+  }
+
+  first
+}
+
 // This is positive if the first of the quotes seems to be a closer, which has code after it and not
 // before. Closers and openers take turns, so the later ones have a say too.
 fn Guesser.closer_score(self, quote: Quote, starts: [Size], text: [u8]) -> Int {

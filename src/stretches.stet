@@ -51,7 +51,7 @@ pub fn Plan.cut_all(self, source: [u8], scanner: Tokenizer) -> List<Page> {
     if start == bounds[k] { none } else { @attempt(source, start, bounds[k + 1], scanner) }
   })
 
-  var pages = List<Page>(), at: Size = 0
+  var pages = List<Page>(), at: Size = 0, turned: Size = 0
   for k in 0..guessed.size {
     invariant guessed.size == bounds.size - 1 and corrected.size == guessed.size
     invariant bounds[k] <= at <= source.size and pages_cover(pages, 0, at)
@@ -63,6 +63,26 @@ pub fn Plan.cut_all(self, source: [u8], scanner: Tokenizer) -> List<Page> {
     invariant every n in k..guessed.size {
       ends_between(guessed[n], bounds[n + 1], source.size)
         and ends_between(corrected[n], bounds[n + 1], source.size)
+    }
+
+    // If this guess was read inside out, then most likely so were those that agree with it.
+    is_missed = guessed[k]?.start != at and corrected[k]?.start != at
+    if is_missed and k >= turned and @other_start(source, bounds[k], bounds[k + 1]) == at {
+      turned = end_of_agreement(guessed, bounds, k)
+      again = parallel.filled_by(turned - k, n => {
+        limit = bounds[k + n + 1]
+        @attempt(source, try @other_start(source, bounds[k + n], limit), limit, scanner)
+      })
+
+      for n, stretch in take again {
+        invariant corrected.size == guessed.size
+        invariant every m in k..guessed.size {
+          is_right(corrected[m], scanner, source)
+            and ends_between(corrected[m], bounds[m + 1], source.size)
+        }
+
+        corrected[k + n] = stretch
+      }
     }
 
     ready = if guessed[k]?.start == at {
@@ -86,6 +106,24 @@ pub fn Plan.cut_all(self, source: [u8], scanner: Tokenizer) -> List<Page> {
   }
 
   pages
+}
+
+// Returns the number of the first stretch after `first` that isn't guessed to begin where the one
+// before it ends.
+fn end_of_agreement(guessed: [Stretch?], bounds: [Size], first: Size) -> Size {
+  require first < guessed.size < bounds.size
+  claim first < result <= guessed.size
+
+  var next = first + 1
+  while next < guessed.size and guessed[next - 1]?.end == bounds[next] { next += 1 }
+  next
+}
+
+// Where a stretch would begin, if the guess `start` were between quotes.
+fn Plan.other_start(self, source: [u8], start: Size, limit: Size) -> Size? {
+  claim if result is some(other) { other <= source.size }
+
+  start + (try @guesser.first_quote_end(try source.slice(start, limit)))
 }
 
 spec fn ends_between(stretch: Stretch?, low: Int, high: Int) -> Bool {

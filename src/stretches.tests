@@ -139,3 +139,24 @@ test "no stretch of made-up settings with multiline strings is cut a second time
   scanner = Tokenizer(Language { ..documented, strings: documented.strings + styles })
   expect tally(cut_small_once(scanner, source)).1 == 0
 }
+
+// A stretch may need a third attempt, but the cores are only handed work a few times in all.
+fn cut_in_few_rounds(tokenizer: Tokenizer, source: [u8]) -> Tokens {
+  tested claim Tokenizer.cut.calls.size == Plan.attempt.calls.size
+  tested claim every Tokenizer.cut returned stretch { bytes_in(stretch) < 3 * small_stretch }
+  tested claim end_of_agreement.calls.size <= 3
+
+  tokenizer.tokenize_in_stretches(source, small_stretch)
+}
+
+test "strings whose quotes mislead every guess, or tell it nothing, are mended on all cores" {
+  (language, entry) = each(
+    (with_quote("`"), "{"a = b;\n".repeat(9)}`\nc = `\n"),
+    (with_quote("`"), "`\n{prose.repeat(50)}`\n"),
+    (Language { comments: [:block("###", "###")] }, "###\n{prose.repeat(50)}###\n"),
+  )
+
+  scanner = Tokenizer(language)
+  source = entry.repeat(30 * small_stretch / entry.size)
+  expect cut_in_few_rounds(scanner, source).iter().list() == scanner.tokenize(source).iter().list()
+}
