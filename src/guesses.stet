@@ -83,13 +83,16 @@ pub fn Guesser.first_quote_end(self, text: [u8]) -> Size? {
 // This is positive if the first of the quotes seems to be a closer, which has code after it and not
 // before. Closers and openers take turns, so the later ones have a say too.
 fn Guesser.closer_score(self, quote: Quote, starts: [Size], text: [u8]) -> Int {
-  claim result.abs() <= 4 * starts.size
+  claim result.abs() <= 5 * starts.size
 
   var score = 0
   for turn, start in starts {
-    invariant -4 * turn <= score <= 4 * turn
+    invariant -5 * turn <= score <= 5 * turn
 
-    own = @code_score(text, start + quote.spelling.size, 1) - @code_score(text, start - 1, -1)
+    // An opener may be alone on its line too, as a docstring's is.
+    is_led_in = text.first_items(start).trim_end().last() is some('=' | ':' | '(')
+    before = @code_score(text, start - 1, -1) + Int(is_led_in)
+    own = @code_score(text, start + quote.spelling.size, 1) - before
     score += if turn % 2 == 0 { own } else { -own }
   }
 

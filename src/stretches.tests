@@ -160,3 +160,9 @@ test "strings whose quotes mislead every guess, or tell it nothing, are mended o
   source = entry.repeat(30 * small_stretch / entry.size)
   expect cut_in_few_rounds(scanner, source).iter().list() == scanner.tokenize(source).iter().list()
 }
+
+test "no stretch of a script with many docstrings is cut a second time" {
+  docstring = each("\n{prose.repeat(9)}  ", "Text.\n{prose.repeat(9)}  ", "\n{prose.repeat(9)}end.")
+  source = "def f(a):\n  \"\"\"{docstring}\"\"\"\n  return a\n".repeat(200)
+  expect tally(cut_small_once(Tokenizer(Format.script.language()), source)) == (9 * 200, 0)
+}
