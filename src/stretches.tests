@@ -166,3 +166,14 @@ test "no stretch of a script with many docstrings is cut a second time" {
   source = "def f(a):\n  \"\"\"{docstring}\"\"\"\n  return a\n".repeat(200)
   expect tally(cut_small_once(Tokenizer(Format.script.language()), source)) == (9 * 200, 0)
 }
+
+const minified = Language {
+  operators: [`{`, `}`, "[", "]", ":", ","],
+  strings: [StringStyle { open: `"`, close: `"` }],
+}
+
+test "a source with no line break is shared out, and no stretch of it is cut a second time" {
+  set_time_limit(120s)
+  source = `{"name":"web server","port":8080,"tags":["a","b"],"on":true},`.repeat(100_000)
+  expect tally(cut_once(Tokenizer(minified), source)) == (2_200_000, 0)
+}
