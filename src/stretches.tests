@@ -177,3 +177,27 @@ test "a source with no line break is shared out, and no stretch of it is cut a s
   source = `{"name":"web server","port":8080,"tags":["a","b"],"on":true},`.repeat(100_000)
   expect tally(cut_once(Tokenizer(minified), source)) == (2_200_000, 0)
 }
+
+test "no stretch of a made-up source with no line break is cut a second time" (seed: u32) {
+  var rng = random.new(seed), source = ""
+  values: List<Text> = [
+    "-12.5e-3",
+    "true",
+    "[]",
+    `{"a":1}`,
+    `"web server"`,
+    `"it's"`,
+    `""`,
+    `"é, {b}: \\"`,
+    `"a \"b\",\"c\""`,
+    "\"{"text, ".repeat(50)}end\"",
+  ]
+
+  // Some of the sources have no strings.
+  chosen = List.filled_by(1 + rng.below(5), _ => any_of(edit rng, values))
+  separator = any_of(edit rng, [",", ", "])
+  key = if chosen.any(value => value.has('"')) { `"key":` } else { "" }
+  while source.size < 6 * small_stretch { source.add(key + any_of(edit rng, chosen) + separator) }
+
+  expect tally(cut_small_once(Tokenizer(Format.json.language()), source)).1 == 0
+}
