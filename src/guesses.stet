@@ -15,18 +15,21 @@ const max_styles = 4
 const max_quotes = 32
 const reach = 16 << 10
 
-pub type Guesser { multiline: List<Quote>, is_punctuation: [Bool; 256] }
+pub type Guesser { quotes: List<Quote>, multiline: List<Quote>, is_punctuation: [Bool; 256] }
 
 pub fn Guesser.new(language: Language) -> Guesser {
-  var guesser = Guesser { multiline: [], is_punctuation: [false; 256] }
+  var guesser = Guesser { quotes: [], multiline: [], is_punctuation: [false; 256] }
   for style in language.strings {
+    add_quote(edit guesser.quotes, style.open, style.close, style.escape)
     if style.is_multiline {
       add_quote(edit guesser.multiline, style.open, style.close, style.escape)
     }
   }
 
   for style in language.comments {
-    if style is :block(open, close) { add_quote(edit guesser.multiline, open, close, :nothing) }
+    :block(open, close) = style else continue
+    add_quote(edit guesser.quotes, open, close, :nothing)
+    add_quote(edit guesser.multiline, open, close, :nothing)
   }
 
   // A point beside a quote is more likely to end a sentence than to be an operator.
@@ -63,17 +66,43 @@ pub fn Guesser.string_end(self, text: [u8]) -> Size? {
   best
 }
 
+// `text` has no line break. This takes the style that leaves the least doubt, and returns where its
+// first quote ends if that's a closer, or begins if it's an opener.
+pub fn Guesser.first_edge(self, text: [u8]) -> Size? {
+  claim never panics
+  claim terminates
+  claim if result is some(edge) { edge <= text.size }
+
+  var best: Size? = none, best_score = 0
+  for quote in @quotes {
+    invariant if best is some(edge) { edge <= text.size }
+
+    // The text may begin in the middle of an escape.
+    var starts = quote.starts_in(text)
+    starts.retain(start => text[..start].any(byte => quote.escape != :prefix(byte)))
+    score = @closer_score(quote, starts, text)
+    if score.abs() > best_score {
+      best = if score > 0 { starts[0] + quote.spelling.size } else { starts[0] }
+      best_score = score.abs()
+    }
+  }
+
+  best
+}
+
 // Returns where the first string would end, if `text` were known to begin inside one.
 pub fn Guesser.first_quote_end(self, text: [u8]) -> Size? {
   claim never panics
   claim terminates
   claim if result is some(end) { end <= text.size }
 
+  has_lines = text.has('\n')
   var first: Size? = none
-  for quote in @multiline {
+  for quote in if has_lines { @multiline } else { @quotes } {
     invariant if first is some(end) { end <= text.size }
 
-    starts = without_pairs(quote.starts_in(text[..first else text.size]), text)
+    var starts = quote.starts_in(text[..first else text.size])
+    if has_lines { starts = without_pairs(starts, text) }
     if starts.first() is some(start) { first = start + quote.spelling.size }
   }
 

@@ -383,7 +383,7 @@ inline fn Tokenizer.enough_of(self, source: [u8], limit: Size) -> [u8] {
 
 // Returns the tag and the end of the token that begins at `start`, as if no style had holes or
 // literals.
-inline fn Tokenizer.token_at(self, source: [u8], start: Size) -> (Tag, Size) {
+internal inline fn Tokenizer.token_at(self, source: [u8], start: Size) -> (Tag, Size) {
   require start < source.size
   claim never panics
   claim start < result.1 <= source.size

@@ -40,9 +40,8 @@ pub fn Plan.cut_all(self, source: [u8], scanner: Tokenizer) -> List<Page> {
   claim pages_cover(result, 0, source.size)
   claim are_tokens(scanner.declared, source, spans_of(result))
 
-  bounds = @guess_bounds(source)
-  var guessed =
-    parallel.filled_by(bounds.size - 1, k => @attempt(source, bounds[k], bounds[k + 1], scanner))
+  (bounds, leaders) = @guess_bounds(source, scanner)
+  var guessed = @attempt_guesses(source, bounds, leaders, scanner)
 
   // If a guess fell inside a token, such as a multiline string, the stretch before it has most
   // likely found that token's end.
@@ -66,7 +65,7 @@ pub fn Plan.cut_all(self, source: [u8], scanner: Tokenizer) -> List<Page> {
     }
 
     // If this guess was read inside out, then most likely so were those that agree with it.
-    is_missed = guessed[k]?.start != at and corrected[k]?.start != at
+    is_missed = at < bounds[k + 1] and guessed[k]?.start != at and corrected[k]?.start != at
     if is_missed and k >= turned and @other_start(source, bounds[k], bounds[k + 1]) == at {
       turned = end_of_agreement(guessed, bounds, k)
       again = parallel.filled_by(turned - k, n => {
@@ -108,6 +107,44 @@ pub fn Plan.cut_all(self, source: [u8], scanner: Tokenizer) -> List<Page> {
   pages
 }
 
+// A guess with no clue may be deep in one huge token, so it waits to see where its leader ends.
+fn Plan.attempt_guesses(
+  self,
+  source: [u8],
+  bounds: [Size],
+  leaders: [Size],
+  scanner: Tokenizer,
+) -> List<Stretch?> {
+  proved require leaders.size < bounds.size and every k, leader in leaders { leader <= k }
+  proved require every bound in bounds { bound <= source.size }
+  proved require lookahead.is_enough(scanner.declared, @lookahead)
+  claim result.size == leaders.size
+  claim every k, stretch in result {
+    is_right(stretch, scanner, source) and ends_between(stretch, bounds[k + 1], source.size)
+  }
+
+  var stretches = parallel.filled_by(leaders.size, k => {
+    if leaders[k] == k { @attempt(source, bounds[k], bounds[k + 1], scanner) } else { none }
+  })
+
+  if (every k, leader in leaders { leader == k }) { return stretches }
+
+  followers = parallel.filled_by(leaders.size, k => {
+    is_clear = stretches[leaders[k]] is some(leader) and leader.end <= bounds[k]
+    if leaders[k] < k and is_clear {
+      @attempt(source, bounds[k], bounds[k + 1], scanner)
+    } else {
+      none
+    }
+  })
+
+  for k, follower in take followers {
+    if leaders[k] < k { stretches[k] = follower }
+  }
+
+  stretches
+}
+
 // Returns the number of the first stretch after `first` that isn't guessed to begin where the one
 // before it ends.
 fn end_of_agreement(guessed: [Stretch?], bounds: [Size], first: Size) -> Size {
@@ -140,30 +177,51 @@ proof fn pages_join(first: [Page], second: [Page], middle: Int, end: Int) {
   claim spans_of(first + second) == spans_of(first) + spans_of(second)
 }
 
-// Returns 0, some places where a token probably begins, and the source's size.
-fn Plan.guess_bounds(self, source: [u8]) -> List<Size> {
-  claim result.size >= 2 and result[0] == 0 and result[result.size - 1] == source.size
-  claim every bound in result { bound <= source.size }
+// A place where a token probably begins. A clue is a line break or a quote.
+data Guess { start: Size, has_clue: Bool = true }
 
-  guesses = parallel.filled_by(max(source.size / @size - 1, 0), k => @guess(source, k + 1))
-  var bounds: List<Size> = [0]
-  for guess in guesses {
-    if guess is some(bound) { bounds.push(bound) }
+// Returns 0, some places where a token probably begins, and the source's size. With them comes each
+// stretch's leader, which is the last stretch up to it whose guess had a clue.
+fn Plan.guess_bounds(self, source: [u8], scanner: Tokenizer) -> (List<Size>, List<Size>) {
+  claim result.0.size >= 2 and result.0[0] == 0 and result.0[result.0.size - 1] == source.size
+  claim every bound in result.0 { bound <= source.size }
+  claim result.1.size == result.0.size - 1 and every k, leader in result.1 { leader <= k }
+
+  guesses = parallel.filled_by(max(source.size / @size - 1, 0), k => {
+    @guess(source.chunk(k + 1, @size), scanner)
+  })
+
+  var bounds: List<Size> = [0], leaders: List<Size> = [0]
+  for k, found in guesses {
+    guess = found else continue
+    leaders.push(if guess.has_clue { bounds.size } else { leaders[leaders.size - 1] })
+    bounds.push((k + 1) * @size + guess.start)
   }
 
   bounds.push(source.size)
-  bounds
+  (bounds, leaders)
 }
 
-// Returns a place in the numbered piece of the source where a token probably begins.
-fn Plan.guess(self, source: [u8], number: Size) -> Size? {
-  require number < source.size / @size
-  claim if result is some(bound) { bound <= source.size }
+// Tokens that are read from the middle of one fall into step within this many, or seldom do.
+const settling_tokens = 8
 
-  piece = source.chunk(number, @size)
-  indent_end = @spaces.skip(piece, (try piece.find('\n')) + 1)
-  if indent_end == piece.size { return none }
-  number * @size + indent_end + (@guesser.string_end(piece[indent_end..]) else 0)
+fn Plan.guess(self, piece: [u8], scanner: Tokenizer) -> Guess? {
+  claim if result is some(guess) { guess.start <= piece.size }
+
+  if piece.find('\n') is some(line_break) {
+    start = @spaces.skip(piece, line_break + 1)
+    if start == piece.size { return none }
+    return Guess { start: start + (@guesser.string_end(piece[start..]) else 0) }
+  }
+
+  if @guesser.first_edge(piece) is some(start) { return Guess { start } }
+
+  var start: Size = 0
+  for _ in 0..settling_tokens {
+    if start < piece.size { start = scanner.token_at(piece, start).1 }
+  }
+
+  if start == piece.size { none } else { Guess { start, has_clue: false } }
 }
 
 // Gives up on a token that goes far past the limit. Otherwise every guess inside one huge comment

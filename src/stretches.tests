@@ -201,3 +201,17 @@ test "no stretch of a made-up source with no line break is cut a second time" (s
 
   expect tally(cut_small_once(Tokenizer(Format.json.language()), source)).1 == 0
 }
+
+// The first attempt gives up on a huge token, which the core that joins the stretches then cuts.
+fn cut_without_waste(tokenizer: Tokenizer, source: [u8]) -> Tokens {
+  tested claim Tokenizer.cut.calls.sum(call => bytes_in(call.result))
+    < source.size + 3 * small_stretch
+
+  tokenizer.tokenize_in_stretches(source, small_stretch)
+}
+
+test "the words in a huge token with no line break aren't cut as code" {
+  (open, close) = each((`"`, `"`), ("/*", "*/"), ("#", ""))
+  source = "({open}{"a few words ".repeat(5000)}{close}"
+  expect cut_without_waste(Tokenizer(samples.language()), source).count() == 2
+}
