@@ -37,7 +37,7 @@ pub type Page {
   pub readonly count: Size,
   // These are padded with zeros up to the last mark.
   pub readonly entries: List<Entry>,
-  outliers: List<Outlier>,
+  pub readonly outliers: List<Outlier>,
   // The offset in the page of every eighth token, and then of the page's end.
   marks: List<u16>,
   // The tokens that the fields above stand for.
@@ -56,7 +56,7 @@ pub spec fn is_entry_for(entry: Entry, span: Span) -> Bool {
     and if size <= max_entry_size { size_in(entry) == size } else { code_in(entry) == no_code }
 }
 
-// They're in order, and each of the first `count` entries that has no code has one.
+// They're in order, and are for just those of the first `count` entries that have no code.
 spec fn are_outliers_for(outliers: [Outlier], entries: [Entry], spans: [Span], count: Int) -> Bool {
   opaque
   count <= entries.size
@@ -66,6 +66,7 @@ spec fn are_outliers_for(outliers: [Outlier], entries: [Entry], spans: [Span], c
     })
     and (every outlier in outliers {
       outlier.index < count
+        and code_in(entries[outlier.index]) == no_code
         and kind_of(outlier.tag) == spans[outlier.index].kind
         and outlier.end == spans[outlier.index].end
     })
@@ -122,7 +123,7 @@ fn Page.walk_to(self, index: Size) -> (Kind, Int, Int) {
   (kind, start, end)
 }
 
-pub fn Page.kind_and_end(self, index: Size, start: Size) -> (Kind, Size) {
+fn Page.kind_and_end(self, index: Size, start: Size) -> (Kind, Size) {
   proved require index < @count and start == @spans[index].start
   claim never panics
   claim result.0 == @spans[index].kind and result.1 == @spans[index].end
@@ -134,6 +135,29 @@ pub fn Page.kind_and_end(self, index: Size, start: Size) -> (Kind, Size) {
 
   outlier = @outliers[@outliers.partition_point(other => other.index < index)]
   (kind_of(outlier.tag), outlier.end)
+}
+
+// Says whether `rest` has just the outliers from token `index` on.
+pub spec fn Page.has_outliers_from(self, index: Int, rest: [Outlier]) -> Bool {
+  passed = @outliers.size - rest.size
+  passed >= 0
+    and rest == @outliers[passed..]
+    and every j, outlier in @outliers { (j >= passed) == (outlier.index >= index) }
+}
+
+// A reader that keeps the rest of a page's outliers never has to search them.
+pub proof fn next_outlier(current: Page, index: Int, rest: [Outlier]) {
+  require 0 <= index <= current.count, current.has_outliers_from(index, rest)
+  claim if index == current.count {
+    rest.size == 0
+  } else if code_in(current.entries[index]) != no_code {
+    current.has_outliers_from(index + 1, rest)
+  } else {
+    rest.size > 0
+      and kind_of(rest[0].tag) == current.spans[index].kind
+      and rest[0].end == current.spans[index].end
+      and current.has_outliers_from(index + 1, rest[1..])
+  }
 }
 
 pub const tokens_per_page = 2048
@@ -349,7 +373,7 @@ proof fn one_more_outlier(
 ) {
   require 0 <= count <= next.index, next.index < spans.size, next.index < entries.size
   require are_outliers_for(outliers, entries, spans, count), next.end == spans[next.index].end
-  require kind_of(next.tag) == spans[next.index].kind
+  require kind_of(next.tag) == spans[next.index].kind, code_in(entries[next.index]) == no_code
   require every i in count..Int(next.index) { code_in(entries[i]) != no_code }
   claim are_outliers_for(outliers + [next], entries, spans, next.index + 1)
 }

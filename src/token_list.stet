@@ -1,8 +1,8 @@
 // The list of a source's tokens, which is kept in pages.
 
 import cost
-import ./page { Entry, Page, code_in, size_in }
-import ./token { Span, Token, cover, end_of_first, kind_by_code, no_code }
+import ./page { Entry, Outlier, Page, code_in, size_in }
+import ./token { Span, Token, cover, end_of_first, kind_by_code, kind_of, no_code }
 
 const tokens_per_shortcut = 1024
 
@@ -116,27 +116,30 @@ pub inline fn Tokens.get(self, index: Int) -> Token? {
   Token { kind, start, end, text }
 }
 
-// `entries` are the current page's, and `index` is the next token's place among them. There are few
-// fields, so that they all stay in registers in a caller's loop.
+// `entries` are the current page's, `index` is the next token's place among them, and `outliers`
+// are those that the page has left. Most tokens need few of the fields, so that those stay in
+// registers in a caller's loop.
 pub type TokenIterator {
   pub readonly tokens: read Tokens,
   source: [u8],
   entries: [Entry],
   index: Size,
   start: Size,
+  outliers: [Outlier],
   // How many pages it has begun, and how many tokens it has given.
-  begun: ProofOnly<Int>,
+  begun: Size,
   pub readonly given: ProofOnly<Int>,
 }
   claim @source == @tokens.source
   claim 0 <= @given <= @tokens.total and @start == @tokens.size_of_first(@given)
-  claim 0 <= @begun <= @tokens.pages.size
+  claim @begun <= @tokens.pages.size
   claim if @begun == 0 {
-    @entries.size == 0 and @given == 0
+    @entries.size == 0 and @outliers.size == 0 and @given == 0
   } else {
     current = @tokens.pages[@begun - 1]
     @entries == current.entries
       and 0 < @index <= current.count
+      and current.has_outliers_from(@index, @outliers)
       and @given == current.tokens_before + @index
   }
 
@@ -149,7 +152,8 @@ pub inline fn Tokens.iter(self) -> TokenIterator {
     entries: [],
     index: 0,
     start: 0,
-    begun: proof_only(0),
+    outliers: [],
+    begun: 0,
     given: proof_only(0),
   }
 }
@@ -169,6 +173,10 @@ pub TokenIterator is Iterator {
     }
 
     start = @start
+    proof if @begun > 0 {
+      page.next_outlier(@tokens.pages[@begun - 1], @index, @outliers)
+    }
+
     if @index < @entries.size {
       entry = @entries[@index]
       if code_in(entry) != no_code {
@@ -180,36 +188,24 @@ pub TokenIterator is Iterator {
       }
     }
 
-    // The token is an outlier, or the first of its page.
-    spec number = if @given == tokens_in(@tokens.pages, @begun) { @begun } else { @begun - 1 }
-    prove if number < @tokens.pages.size {
-      @tokens.pages[number].start <= start < @tokens.pages[number].end
-    } else {
-      start == @source.size
+    // The token is an outlier, or else the first of its page.
+    if @outliers.is_empty() {
+      current = try @tokens.pages.get(@begun)
+      proof page.next_outlier(current, 0, current.outliers)
+      @entries = current.entries
+      @outliers = current.outliers
+      (@index, @begun) = (0, @begun + 1)
     }
 
-    current = try @tokens.page_at(start)
-    prove number < @tokens.pages.size and identical(current, @tokens.pages[number])
-    index = if start == current.start { 0 } else { @index }
-    (kind, end) = current.kind_and_end(index, start)
-    @entries = current.entries
-    (@index, @start) = (index + 1, end)
-    (@begun, @given) = (proof_only(number + 1), proof_only(@given + 1))
+    entry = @entries[@index]
+    var kind = kind_by_code[code_in(entry)], end = start + size_in(entry)
+    if code_in(entry) == no_code {
+      (kind, end) = (kind_of(@outliers[0].tag), @outliers[0].end)
+      @outliers = @outliers[1..]
+    }
+
+    (@index, @start) = (@index + 1, end)
+    @given = proof_only(@given + 1)
     Token { kind, start, end, text: @source[start..end] }
   }
-}
-
-fn Tokens.page_at(self, offset: Size) -> read Page? {
-  claim if offset >= @source.size { result is none }
-  claim every n in 0..@pages.size {
-    if @pages[n].start <= offset < @pages[n].end {
-      result is some(found) and identical(found, @pages[n])
-    }
-  }
-
-  prove every n in 0..@pages.size {
-    every earlier in 0..n { @pages[earlier].end <= @pages[n].start }
-  }
-
-  @pages.get(@pages.partition_point(earlier => earlier.end <= offset))
 }
