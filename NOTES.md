@@ -8,13 +8,14 @@
 5. A mistake in the source gives an error token, and the tokens go on after it. No source makes the tokenizer fail or panic, and a program that imports the package can prove that its calls never panic.
 6. Where a token lies in the file, and how long it is, never changes how it's read.
 7. A declaration is refused exactly when it has one of the faults below, or a list that's too long, and the refusal names a fault that it has.
-8. A large source of ordinary text, with holes or without, is cut on all cores, and their work is used.
+8. A large source of ordinary text is cut on all cores, and their work is used, even if it has holes, many multiline strings or no line break. Where to divide it is a guess, which may be wrong but never changes its tokens.
 9. Every head has exactly one later tail of its style, middles come only between them, and strings nest properly, whatever the source. My parser never meets half a string.
 10. Code in a hole is cut just as it is outside a string.
 11. Nesting has no limit, and time grows in step with the source, whether its strings close or not.
 12. A language without holes or literals pays nothing for them.
 13. My parser sees the same tokens in a file, whether or not its editor put a byte order mark in front. With the mark, each is just three bytes later. The one exception is an operator that I declared with the mark in front, which wins by rule 2.
 14. Ordinary text with no byte order mark is cut as fast as if none were looked for, even if its names begin with the byte EF.
+15. Reading the tokens in order takes a few nanoseconds for each, in strings with holes too.
 
 ## Other rules
 - Where a token begins, a matching operator or opener comes before a name or a number, so `r"` can open a string and `->` can stand beside `-1`.
@@ -45,4 +46,4 @@
 - The source needn't be UTF-8.
 - Where a token begins, a byte order mark (EF BB BF) is a `:space` of just those three bytes, whatever the classes are. That's so anywhere in a file, and not just at its start. A declared operator that begins with the mark wins where it's spelled, but an opener that does never matches. Offsets and columns count its bytes.
 - A byte order mark ends a run of unexpected bytes. None is looked for inside a name, a number, a run of spaces, a string's text or a comment. So if names may have bytes over 127, a mark in the middle of one is part of it.
-- One core may cut a single huge string with all its holes. Rule 8 is about sharing out a source between its strings.
+- One core may cut a single huge string with all its holes. Rule 8 is about sharing out a source between its strings, and README.md lists the other kinds that are left to one core.

@@ -91,7 +91,7 @@ string_tail(0) }-$${x}"
 - A one-line string must close on its own line, holes and all, and any string before the source ends. One that doesn't is a single `unclosed_string`, with nothing reported inside it, so every head has its tail.
 
 ## Reading the tokens
-`tokenize(source)` takes text or any bytes, and can't fail. Its result borrows the source, keeps most tokens in a little over 2 bytes, and has `count()`, `get(index)` and `iter()`. To read tokens in order, use `iter()`, which takes about 1.5 ns for each where `get` takes 6. A `Token` has a `kind`, its `text` as bytes, and the byte offsets `start` and `end`. `Lines` turns an offset into a line and a column, which count from 1. Columns count bytes.
+`tokenize(source)` takes text or any bytes, and can't fail. Its result borrows the source, keeps most tokens in a little over 2 bytes, and has `count()`, `get(index)` and `iter()`. To read tokens in order, use `iter()`. In a simple loop that takes about 3 ns for each, or 4 where every line has a string with a hole. `get` takes about 12 and 25. A `Token` has a `kind`, its `text` as bytes, and the byte offsets `start` and `end`. `Lines` turns an offset into a line and a column, which count from 1. Columns count bytes.
 
 | Kind | What it covers |
 |-|-|
@@ -106,11 +106,28 @@ string_tail(0) }-$${x}"
 A UTF-8 byte order mark (EF BB BF) is passed over in every language, with nothing to declare. It's a `:space` of three bytes, so it's trivia, and a word just after one that begins a file is at offset 3, and at 1:4. That's so wherever a token begins, as in files that were joined, unless you declared an operator that's spelled there. In a string's text or a comment, those bytes are text.
 
 ## Speed
-Shuffles look up the classes of 64 bytes of source at a time. Arithmetic on the resulting masks finds all the tokens in that window, with no branch for each (src/windows.stet). A source of a megabyte or more is divided at line breaks and cut on all cores (src/stretches.stet), which adds about 1 MB of runtime to a program.
+Shuffles look up the classes of 64 bytes of source at a time. Arithmetic on the resulting masks finds all the tokens in that window, with no branch for each (src/windows.stet). A source of a megabyte or more is divided into stretches and cut on all cores (src/stretches.stet), which adds about 1 MB of runtime to a program.
 
 bench/checker.stet is a checker's pass over 209 MB of JSON, settings and scripts, in 30,000 small files and five large ones. On a 2 GHz Xeon with four cores and AVX-512, it takes about 0.35 s, and three quarters of that is its own loop over the tokens. One core cuts 1.5 to 3 GB a second, or 0.6 to 0.9 with only AVX2. A call costs about 0.15 µs more, and building the tables takes about 50 µs. To time yours, run `stet build bench/checker.stet -o tmp/checker && tmp/checker`.
 
 It also cuts 40 MB of settings in which one string in five has a hole. That takes about 90 ms in small files on one core (0.45 GB a second), and 32 ms as one file on four (1.2 GB a second). Without holes, it's 35 and 13 ms. A language that declares no holes or literals pays nothing for them.
+
+Where a stretch begins is a guess, which goes by line breaks and by what stands beside the next few quotes (src/guesses.stet). A wrong guess only costs time. bench/strings.stet times the reading of tokens, and these sources of 40 MB:
+
+| Source | Four cores | One core |
+|-|-|-|
+| Multiline strings of 20 lines, in `"""` | 4 ms | 14 ms |
+| Multiline strings in backticks, with a hole on each line | 70 ms | 230 ms |
+| JSON with no line break | 10 ms | 35 ms |
+| The same JSON, with a record on each line | 9 ms | 29 ms |
+
+These are still left to one core, wholly or in large part:
+- a source of under a megabyte
+- a token of more than about 256 KB, or a string of that size with all its holes
+- what follows such a token on the same line, up to the next quote
+- strings that open and close alike, if they're in a fifth such style, or in holes of their own style that go over several lines
+
+Other sources use all cores, but may be cut twice. That's so if strings that open and close alike are over 16 KB each, or if nothing tells their openers from their closers, as when each quote is alone on its line with no `=`, `:` or `(` before it. Where such guesses are right about as often as wrong, part of the second cut falls to one core.
 
 Time grows in step with the source, whether its strings close or not. A million nested strings take 0.2 s and 100 MB. One core cuts each outermost string, and until that ends it keeps 16 bytes for each token in it, and 48 for each string that's open (src/nest.stet). A head, a middle or a tail takes 18 bytes in the result.
 
@@ -124,6 +141,8 @@ These tokens are looked at one by one, at 50 to 100 ns each:
 - operators after the first 88 that you declare, and keywords after the first 128
 
 Such a token is compared with every operator and opener that begins with the same byte, so with 8,192 of those it takes up to 18 µs. A very long operator or closer costs its length each time it nearly matches. In the same way, a style's hole openers and literals are tried in turn, and so are a hole's brackets.
+
+Numbers like `1e-9` and `0x7E` stay in the vector code. So does a sum like `0x7E+1`, which takes about 7 ns more than `0x7F+1`.
 
 ## What's proved
 For every language and every source:
@@ -139,6 +158,7 @@ For every language and every source:
 - Code in a hole is cut just as it is outside a string. Any token but a middle or a tail depends only on where it begins, and not on the strings around it.
 - The vector tables classify all 256 byte values just as your classes do.
 - `Tokenizer(language)`, `tokenize`, `get` and the iterator's `next` always end, and never panic.
+- The iterator's `next` takes a few steps at most, as Stet counts them, whatever the token is and however many there are.
 - A declaration is refused exactly when it has one of the faults that NOTES.md lists, or a list that's too long. The error names a fault that it really has.
 - `Lines` gives the line and the column that counting LFs gives, and never panics.
 
@@ -148,8 +168,9 @@ Where the proofs stop:
 - The proofs use the two files of rules, and the list of faults in src/language.stet. That those say what this page and NOTES.md do is for a reader to judge. Tests compare the tokenizer with a separate plain one, on made-up languages and sources (tests/).
 - The table that steps through quotes and comments (`run_machine`) is only tested. But its answer is checked on every use, and a token that it got wrong would be cut the slow way, so the tokens don't depend on it.
 - The refusals' messages, `is_trivia`, `Class.matching`, the ready-made classes and the defaults are only tested. `Class.range` panics if its ends are the wrong way round.
-- Nothing is proved about time or memory:
-  - Tests see that ordinary text is cut by the vector code, even with names that begin as a byte order mark does.
-  - Tests see that some large sources are shared out among the cores, and that this work is used (src/stretches.tests). That isn't so of every source: one with no line breaks, or made mostly of multiline strings that open and close alike, is cut mostly on one core (REVIEWS.md). Only the benchmark shows that the cores work at the same time.
+- Nothing else is proved about time or memory:
+  - Tests see that ordinary text is cut by the vector code, even with exponents, hexadecimal numbers, or names that begin as a byte order mark does.
+  - Tests see that some large sources are shared out among the cores, and that this work is used (src/stretches.tests). They include made-up ones with many multiline strings, and with no line break. That isn't so of every source (see Speed), but the tokens are proved right however it's shared. Only the benchmarks show that the cores work at the same time.
   - test/holes.sh sees that time grows in step with the source, on a million nested strings, and a million lines that each leave something open in a hole.
+  - test/reading.sh sees that strings with holes take less than five times as long to read as other tokens.
 - The vector instructions and the threads are taken to do what Stet says. test/vectors.sh tries every pair of bytes, made-up languages and sources of 8 MB on the real ones, and test/boms.sh tries byte order marks.

@@ -10,11 +10,13 @@ import ./symbols { Spelling }
 // A closer that's also how its opener ends, as with `"""` or `r"`.
 data Quote { spelling: Spelling, escape: Escape }
 
-// These keep a guess far quicker than cutting the stretch that it's for.
+// These keep a guess far quicker than cutting the stretch that it's for. `reach` is how far a quote
+// is sought after a line break.
 const max_styles = 4
 const max_quotes = 32
 const reach = 16 << 10
 
+// `multiline` has those of the quotes that a line may begin between.
 pub type Guesser { quotes: List<Quote>, multiline: List<Quote>, is_punctuation: [Bool; 256] }
 
 pub fn Guesser.new(language: Language) -> Guesser {
@@ -135,11 +137,7 @@ fn Guesser.code_score(self, text: [u8], at: Int, step: Int) -> Int {
 
   match text.get(at) {
     none | some('\r' | '\n') => 0
-    some(' ' | '\t') => if text.get(at + step) is some(next) and @is_punctuation[next] {
-      2
-    } else {
-      0
-    }
+    some(' ' | '\t') => 2 * Int(text.get(at + step) is some(next) and @is_punctuation[next])
     some(byte) => if @is_punctuation[byte] { 1 } else { -2 }
   }
 }
