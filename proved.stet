@@ -219,10 +219,6 @@ proof fn rules_hide_no_code(declared: Language, source: [u8], span: Span) {
       rules.ends_across(close.bytes, source, span.start + open.size, edge)
     }
   }
-
-  unfold declared.is_valid()
-  unfold kind_at(declared, source, span.start)
-  unfold rules.end_at(declared, source, span.start)
 }
 
 proof fn rules_swallow_no_sum(declared: Language, source: [u8], span: Span) {

@@ -144,8 +144,6 @@ pub fn Enclosure.closes_across(self, source: [u8], body: Size, edge: Size) -> Bo
   claim result == @is_across(source, body, edge)
 
   for at in body..edge {
-    invariant @is_across(source, at, edge) == @is_across(source, body, edge)
-
     if source[at..].starts_with(@close) { return at + @close.size > edge }
   }
 

@@ -56,8 +56,6 @@ pub fn Guesser.string_end(self, text: [u8]) -> Size? {
 
   var best: Size? = none, best_score = 0
   for quote in @multiline {
-    invariant if best is some(end) { end <= text.size }
-
     starts = without_pairs(quote.starts_in(text.first_items(reach)), text)
     score = @closer_score(quote, starts, text)
     if score > best_score {
@@ -101,8 +99,6 @@ pub fn Guesser.first_quote_end(self, text: [u8]) -> Size? {
   has_lines = text.has('\n')
   var first: Size? = none
   for quote in if has_lines { @multiline } else { @quotes } {
-    invariant if first is some(end) { end <= text.size }
-
     var starts = quote.starts_in(text[..first else text.size])
     if has_lines { starts = without_pairs(starts, text) }
     if starts.first() is some(start) { first = start + quote.spelling.size }

@@ -2,9 +2,8 @@
 
 import ./language { Escape, Hole, Language, StringStyle }
 import ./rules {
-  block_closer, byte_at, closes_across, enclosed_end, end_at, is_spelled_at, kind_at,
-  longest_across, longest_among, number_end, run_end, symbol_at, symbol_end, taken_symbol,
-  unexpected_end,
+  byte_at, enclosed_end, end_at, is_spelled_at, kind_at, longest_across, longest_among, number_end,
+  run_end, symbol_at, symbol_end, taken_symbol, unexpected_end,
 }
 import ./string_rules {
   are_tokens, bracket_change, line_end, longest_mark, read_code, read_hole, read_text, template_at,
@@ -232,7 +231,6 @@ pub proof fn token_stays(language: Language, lookahead: Int, source: [u8], size:
   symbol_stays(language, source, size, start, language.symbol_count())
   if symbol_at(language, text, start) is some(longest) {
     rules.covers_longest(language, source, start, longest)
-    rules.covers_longest(language, text, start, longest)
     edge = start + language.symbol(longest).size
     across_stays(language, lookahead, source, size, start, edge, language.symbol_count())
     symbol = taken_symbol(language, source, start, longest)
@@ -267,19 +265,9 @@ proof fn across_stays(
   claim longest_across(language, source, start, edge, count)
     == longest_across(language, source[..size], start, edge, count)
 
-  if count == 0 { return }
-  across_stays(language, lookahead, source, size, start, edge, count - 1)
-  if block_closer(language, count - 1) is some(close) {
-    closer_stays(close, source, size, start + language.symbol(count - 1).size, edge)
+  if count > 0 {
+    across_stays(language, lookahead, source, size, start, edge, count - 1)
   }
-}
-
-proof fn closer_stays(close: [u8], source: [u8], size: Int, at: Int, edge: Int) {
-  require 0 <= at, 0 <= size <= source.size, edge + close.size <= size
-  decreases max(edge - at, 0)
-  claim closes_across(close, source, at, edge) == closes_across(close, source[..size], at, edge)
-
-  if at < edge { closer_stays(close, source, size, at + 1, edge) }
 }
 
 proof fn symbol_end_stays(

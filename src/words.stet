@@ -146,8 +146,7 @@ pub inline fn find(
     // The sign of a sum may be the next window's first byte.
     ends_in_hex_e = carry.number.is_hex & (es >> 63)
     prove ends_in_hex_e == Int(carry.number.is_hex == 1 and has_bit(es, 63))
-    carry.exponent_mark &= ~ends_in_hex_e
-    prove carry.is_at(scan, place.at + row_size)
+    carry.exponent_mark = unless(carry.exponent_mark, ends_in_hex_e)
   } else {
     proof numbers_are_right(parts, earlier, numbers, 0, place, row_size)
     prove not has_bit(parts.xs_in(numbers), 63) and not is_hex(scan, place.at + 63)
@@ -197,6 +196,12 @@ inline fn NumberParts.end_before_sums(
 
     parts.members = without_first(parts.members, sums)
   }
+}
+
+inline fn unless(flag: u64, other: u64) -> u64 {
+  claim if flag <= 1 and other <= 1 { result == Int(flag == 1 and other == 0) }
+
+  flag & ~other
 }
 
 inline fn without_first(mask: u64, others: u64) -> u64 {
