@@ -158,7 +158,6 @@ For every language and every source:
 - Code in a hole is cut just as it is outside a string. Any token but a middle or a tail depends only on where it begins, and not on the strings around it.
 - The vector tables classify all 256 byte values just as your classes do.
 - `Tokenizer(language)`, `tokenize`, `get` and the iterator's `next` always end, and never panic.
-- The iterator's `next` takes a few steps at most, as Stet counts them, whatever the token is and however many there are.
 - A declaration is refused exactly when it has one of the faults that NOTES.md lists, or a list that's too long. The error names a fault that it really has.
 - `Lines` gives the line and the column that counting LFs gives, and never panics.
 
@@ -168,9 +167,9 @@ Where the proofs stop:
 - The proofs use the two files of rules, and the list of faults in src/language.stet. That those say what this page and NOTES.md do is for a reader to judge. Tests compare the tokenizer with a separate plain one, on made-up languages and sources (tests/).
 - The table that steps through quotes and comments (`run_machine`) is only tested. But its answer is checked on every use, and a token that it got wrong would be cut the slow way, so the tokens don't depend on it.
 - The refusals' messages, `is_trivia`, `Class.matching`, the ready-made classes and the defaults are only tested. `Class.range` panics if its ends are the wrong way round.
-- Nothing else is proved about time or memory:
+- Nothing is proved about time or memory:
   - Tests see that ordinary text is cut by the vector code, even with exponents, hexadecimal numbers, or names that begin as a byte order mark does.
   - Tests see that some large sources are shared out among the cores, and that this work is used (src/stretches.tests). They include made-up ones with many multiline strings, and with no line break. That isn't so of every source (see Speed), but the tokens are proved right however it's shared. Only the benchmarks show that the cores work at the same time.
   - test/holes.sh sees that time grows in step with the source, on a million nested strings, and a million lines that each leave something open in a hole.
-  - test/reading.sh sees that strings with holes take less than five times as long to read as other tokens.
+  - test/reading.sh sees that lines with holes, long tokens or kinds from far down a list take less than five times as long to read, for each token, as plain ones.
 - The vector instructions and the threads are taken to do what Stet says. test/vectors.sh tries every pair of bytes, made-up languages and sources of 8 MB on the real ones, and test/boms.sh tries byte order marks.

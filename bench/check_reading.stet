@@ -1,17 +1,17 @@
-// Checks in an optimized build that strings with holes are read about as fast as other tokens.
+// Checks in an optimized build that every sort of token is read about as fast as the plain ones.
 
-import tokenizer { Tokenizer, Tokens }
+import tokenizer { Language, Tokenizer, Tokens }
 import ../tests/documented as declared { documented }
 import ./check { WrongTokens }
 
 const lines = 2_000_000
 
-data TooSlow { picoseconds: Int, plain_picoseconds: Int }
+data TooSlow { line: Text, picoseconds: Int, plain_picoseconds: Int }
 
-// The time for each token in the best of several passes, so that a busy machine doesn't matter.
+// The time for each token in the best of many short passes, so that a busy machine doesn't matter.
 fn picoseconds(tokens: Tokens) -> Int {
   var best = Int.max_value()
-  for pass in 0..9 {
+  for pass in 0..100 {
     start = Clock.monotonic()
     var size = pass
     for token in tokens.iter() {
@@ -37,7 +37,24 @@ fn main() {
 
   if index != 8 * lines or tokens.count() != index { fail WrongTokens { source: "the count" } }
 
-  time = picoseconds(tokens)
-  plain = picoseconds(scanner.tokenize("k = \"abc\"\n".repeat(lines)))
-  if time > 5 * plain { fail TooSlow { picoseconds: time, plain_picoseconds: plain } }
+  // Each of these has tokens that don't fit in a page's entry.
+  crowded = Tokenizer(Language {
+    ..documented,
+    keywords: List.filled_by(300, i => "k{i}"),
+    operators: documented.operators + List.filled_by(300, i => "%{i}"),
+  })
+
+  plain = picoseconds(crowded.tokenize("k = \"abc\"\n".repeat(100_000)))
+  for line in [
+    "k = \"a$\{b}c\"",
+    "k = \"$\{a}b$\{c}\"",
+    "k299 = k298",
+    "a %299 b",
+    "k = a + {"b".repeat(300)}",
+  ] {
+    time = picoseconds(crowded.tokenize("{line}\n".repeat(1_000_000 / line.size)))
+    if time > 5 * plain {
+      fail TooSlow { line, picoseconds: time, plain_picoseconds: plain }
+    }
+  }
 }

@@ -1,6 +1,5 @@
 // The list of a source's tokens, which is kept in pages.
 
-import cost
 import ./page { Entry, Outlier, Page, code_in, size_in }
 import ./token { Span, Token, cover, end_of_first, kind_by_code, kind_of, no_code }
 
@@ -160,9 +159,6 @@ pub inline fn Tokens.iter(self) -> TokenIterator {
 
 pub TokenIterator is Iterator {
   inline fn next(edit self) -> Token? {
-    // It takes no longer for any token, however many others there are.
-    claim cost.steps() <= 4
-
     // It gives each token once, in order, and then only none.
     claim never panics
     claim terminates
