@@ -91,7 +91,7 @@ string_tail(0) }-$${x}"
 - A one-line string must close on its own line, holes and all, and any string before the source ends. One that doesn't is a single `unclosed_string`, with nothing reported inside it, so every head has its tail.
 
 ## Reading the tokens
-`tokenize(source)` takes text or any bytes, and can't fail. Its result borrows the source, keeps most tokens in a little over 2 bytes, and has `count()`, `get(index)` and `iter()`. To read tokens in order, use `iter()`. In a simple loop that takes about 3 ns for each, or 4 where every line has a string with a hole. `get` takes about 12 and 25. A `Token` has a `kind`, its `text` as bytes, and the byte offsets `start` and `end`. `Lines` turns an offset into a line and a column, which count from 1. Columns count bytes.
+`tokenize(source)` takes text or any bytes, and can't fail. Its result borrows the source, keeps most tokens in a little over 2 bytes, and has `count()`, `get(index)` and `iter()`. To read tokens in order, use `iter()`. In a simple loop that takes 1.5 to 3 ns for each, or 2 to 4 where every line has a string with a hole. `get` takes about 12 ns, or 25 on such lines. A `Token` has a `kind`, its `text` as bytes, and the byte offsets `start` and `end`. `Lines` turns an offset into a line and a column, which count from 1. Columns count bytes.
 
 | Kind | What it covers |
 |-|-|
@@ -142,7 +142,7 @@ These tokens are looked at one by one, at 50 to 100 ns each:
 
 Such a token is compared with every operator and opener that begins with the same byte, so with 8,192 of those it takes up to 18 µs. A very long operator or closer costs its length each time it nearly matches. In the same way, a style's hole openers and literals are tried in turn, and so are a hole's brackets.
 
-Numbers like `1e-9` and `0x7E` stay in the vector code. So does a sum like `0x7E+1`, which takes about 7 ns more than `0x7F+1`.
+Numbers like `1e-9` and `0x7E` stay in the vector code. So does a sum like `0x7E+1`, which takes about 6 ns more than `0x7F+1`.
 
 ## What's proved
 For every language and every source:

@@ -57,7 +57,10 @@ pub fn Guesser.string_end(self, text: [u8]) -> Size? {
   var best: Size? = none, best_score = 0
   for quote in @multiline {
     starts = without_pairs(quote.starts_in(text.first_items(reach)), text)
-    score = @closer_score(quote, starts, text)
+
+    // A quote that begins a line and has no other in sight most likely closes a string.
+    is_lone = starts is [only] and (only == 0 or text[only - 1] == '\n')
+    score = @closer_score(quote, starts, text) + Int(is_lone)
     if score > best_score {
       (best, best_score) = (starts[0] + quote.spelling.size, score)
     }

@@ -140,6 +140,11 @@ test "no stretch of made-up settings with multiline strings is cut a second time
   expect tally(cut_small_once(scanner, source)).1 == 0
 }
 
+test "no stretch is cut a second time though it begins in the only multiline string" {
+  source = "body = `\n{prose.repeat(120)}`\n{"a = 1\n".repeat(2000)}"
+  expect tally(cut_small_once(Tokenizer(with_quote("`")), source)) == (3 + 3 * 2000, 0)
+}
+
 // A stretch may need a third attempt, but the cores are only handed work a few times in all.
 fn cut_in_few_rounds(tokenizer: Tokenizer, source: [u8]) -> Tokens {
   tested claim Tokenizer.cut.calls.size == Plan.attempt.calls.size
