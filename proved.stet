@@ -41,16 +41,16 @@ pub fn iterate_and_join(tokenizer: Tokenizer, source: [u8]) -> List<u8> {
 
 // A byte order mark in front of a file is one space, and the file's own tokens follow it, each just
 // three bytes later.
-pub fn cut_with_and_without_bom(tokenizer: Tokenizer, marked: [u8]) -> (Tokens, Tokens) {
+pub fn cut_with_and_without_bom(tokenizer: Tokenizer, with_bom: [u8]) -> (Tokens, Tokens) {
   spec declared = tokenizer.declared
 
-  proved require is_lone_bom(declared, marked, 0)
+  proved require is_lone_bom(declared, with_bom, 0)
   claim never panics
   claim result.0.spans == [Span { kind: :space, start: 0, end: 3 }] + moved(result.1.spans, 3)
 
-  (whole, part) = (tokenizer.tokenize(marked), tokenizer.tokenize(marked[3..]))
-  proof bom_is_space(declared, marked, 0)
-  proof moves.tokens_move(declared, marked, 3, 0, whole.spans[1..], part.spans)
+  (whole, part) = (tokenizer.tokenize(with_bom), tokenizer.tokenize(with_bom[3..]))
+  proof bom_is_space(declared, with_bom, 0)
+  proof moves.tokens_move(declared, with_bom, 3, 0, whole.spans[1..], part.spans)
   (whole, part)
 }
 
@@ -100,7 +100,7 @@ pub fn token_of(tokenizer: Tokenizer, source: [u8], index: Int) -> (Kind, Size, 
 
   // A language without holes or literals is cut by src/rules.stet alone.
   claim if result is some((kind, start, end))
-      and every style in declared.strings { style.mark_count() == 0 } {
+      and every style in declared.strings { style.sigil_count() == 0 } {
     is_token(declared, source, Span { kind, start, end })
   }
 

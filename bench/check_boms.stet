@@ -18,16 +18,16 @@ fn check_million_lines() {
     and not seen.any(token => token.kind is :error(_))
     and seen.last() == Token { kind: :number, start: 6_000_001, end: 6_000_002, text: "1" }
     and Lines(source).position(6_000_001) == Position { line: million, column: 5 }
-  if not is_right { fail WrongTokens { source: "a mark and a million lines" } }
+  if not is_right { fail WrongTokens { source: "a BOM and a million lines" } }
 }
 
 fn main() {
   check_million_lines()
 
-  // A search that went past each mark would read these to their end a million times.
+  // A search that went past each BOM would read these to their end a million times.
   wide = Language { name_start: Class.non_ascii(), name_rest: Class.non_ascii() }
-  check_by_model("only marks", wide, bom.repeat(million))
-  check_by_model("errors between marks", Language {}, "?{bom}".repeat(million))
+  check_by_model("only BOMs", wide, bom.repeat(million))
+  check_by_model("errors between BOMs", Language {}, "?{bom}".repeat(million))
 
   for seed in 0..1000 {
     var rng = random.new(seed)

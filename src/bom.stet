@@ -12,7 +12,7 @@ pub inline fn is_at(source: [u8], at: Size) -> Bool {
   source[at..] is [0xef, 0xbb, 0xbf, ..]
 }
 
-// Bit k is set if a mark begins at `at + k`.
+// Bit k is set if a byte order mark begins at `at + k`.
 pub inline fn mask(source: [u8], at: Size) -> u64 {
   require at + row_size + 2 <= source.size
   claim every k in 0..row_size { has_bit(result, k) == is_bom_at(source, at + k) }

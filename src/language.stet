@@ -50,23 +50,23 @@ pub data Hole {
   brackets: List<Text> = [],
 }
 
-// A style's marks are its holes' openers, and then its literals.
-pub fn StringStyle.marks(self) -> List<Text> {
-  claim result.size == @mark_count()
-  claim every number in 0..result.size { result[number].bytes == @mark(number) }
+// A sigil is a hole's opener or a literal. A style's are numbered with the openers first.
+pub fn StringStyle.sigils(self) -> List<Text> {
+  claim result.size == @sigil_count()
+  claim every number in 0..result.size { result[number].bytes == @sigil(number) }
 
   @holes.map(hole => hole.open) + @literals
 }
 
-pub spec fn StringStyle.mark_count(self) -> Int { @holes.size + @literals.size }
+pub spec fn StringStyle.sigil_count(self) -> Int { @holes.size + @literals.size }
 
-pub spec fn StringStyle.mark(self, number: Int) -> [u8] {
+pub spec fn StringStyle.sigil(self, number: Int) -> [u8] {
   if @holes.get(number) is some(hole) { return hole.open.bytes }
   if @literals.get(number - @holes.size) is some(literal) { literal.bytes } else { [] }
 }
 
-pub spec fn StringStyle.begins_mark(self, byte: u8) -> Bool {
-  any number in 0..@mark_count() { @mark(number).first() == byte }
+pub spec fn StringStyle.begins_sigil(self, byte: u8) -> Bool {
+  any number in 0..@sigil_count() { @sigil(number).first() == byte }
 }
 
 // How a string holds its own closer.
@@ -173,14 +173,14 @@ spec fn Language.has_valid_symbols(self) -> Bool {
 
 spec fn Language.has_valid_holes_and_literals(self) -> Bool {
   opaque
-  every style in @strings { style.has_valid_marks() and @allows_holes(style.holes) }
+  every style in @strings { style.has_valid_sigils() and @allows_holes(style.holes) }
 }
 
-pub spec fn StringStyle.has_valid_marks(self) -> Bool {
-  every number in 0..@mark_count() {
-    @mark(number).size > 0
-      and not @close.bytes.starts_with(@mark(number))
-      and every earlier in 0..number { @mark(earlier) != @mark(number) }
+pub spec fn StringStyle.has_valid_sigils(self) -> Bool {
+  every number in 0..@sigil_count() {
+    @sigil(number).size > 0
+      and not @close.bytes.starts_with(@sigil(number))
+      and every earlier in 0..number { @sigil(earlier) != @sigil(number) }
   }
 }
 
@@ -237,7 +237,7 @@ pub spec fn Language.has_fault(self, refusal: LanguageError) -> Bool {
       or (any style in @strings { style.close.size == 0 })
       or any style in @comments { style is :block(_, "") }
     :declared_twice(text) => is_repeated(@keywords, text)
-      or (any style in @strings { style.has_mark_twice(text.bytes) })
+      or (any style in @strings { style.has_sigil_twice(text.bytes) })
       or any j in 0..@symbol_count() {
         any i in 0..j { @symbol(i) == text.bytes and @symbol(j) == text.bytes }
       }
@@ -248,10 +248,10 @@ pub spec fn Language.has_fault(self, refusal: LanguageError) -> Bool {
     :operator_ends_like_name(text) =>
       @operators.has(text) and @ends_like_name(text.bytes) and not @is_name_or_number(text.bytes)
     :empty_hole_opener_or_literal(open) => any style in @strings {
-      style.open == open and style.has_mark([])
+      style.open == open and style.has_sigil([])
     }
     :hides_closer(text) => any style in @strings {
-      style.has_mark(text.bytes) and style.close.bytes.starts_with(text.bytes)
+      style.has_sigil(text.bytes) and style.close.bytes.starts_with(text.bytes)
     }
     :not_an_operator(text) => not @operators.has(text) and any style in @strings {
       any hole in style.holes { hole.close == text or hole.brackets.has(text) }
@@ -262,13 +262,13 @@ pub spec fn Language.has_fault(self, refusal: LanguageError) -> Bool {
   }
 }
 
-spec fn StringStyle.has_mark(self, text: [u8]) -> Bool {
-  any number in 0..@mark_count() { @mark(number) == text }
+spec fn StringStyle.has_sigil(self, text: [u8]) -> Bool {
+  any number in 0..@sigil_count() { @sigil(number) == text }
 }
 
-spec fn StringStyle.has_mark_twice(self, text: [u8]) -> Bool {
-  any j in 0..@mark_count() {
-    any i in 0..j { @mark(i) == text and @mark(j) == text }
+spec fn StringStyle.has_sigil_twice(self, text: [u8]) -> Bool {
+  any j in 0..@sigil_count() {
+    any i in 0..j { @sigil(i) == text and @sigil(j) == text }
   }
 }
 
@@ -345,7 +345,7 @@ fn check_holes_and_literals(language: Language) fails LanguageError {
 
   operators = Set.of(language.operators)
   for style in language.strings {
-    check_marks(style)
+    check_sigils(style)
     for hole in style.holes {
       if not operators.has(hole.close) { fail :not_an_operator(hole.close) }
       for bracket in hole.brackets {
@@ -356,25 +356,25 @@ fn check_holes_and_literals(language: Language) fails LanguageError {
   }
 }
 
-fn check_marks(style: StringStyle) fails LanguageError {
-  claim succeeds == style.has_valid_marks()
+fn check_sigils(style: StringStyle) fails LanguageError {
+  claim succeeds == style.has_valid_sigils()
   claim if fails refusal {
     match refusal {
-      :empty_hole_opener_or_literal(open) => open == style.open and style.has_mark([])
+      :empty_hole_opener_or_literal(open) => open == style.open and style.has_sigil([])
       :hides_closer(text) =>
-        style.has_mark(text.bytes) and style.close.bytes.starts_with(text.bytes)
-      :declared_twice(text) => style.has_mark_twice(text.bytes)
+        style.has_sigil(text.bytes) and style.close.bytes.starts_with(text.bytes)
+      :declared_twice(text) => style.has_sigil_twice(text.bytes)
       else => false
     }
   }
 
-  marks = style.marks()
-  for mark in marks {
-    if mark.is_empty() { fail :empty_hole_opener_or_literal(style.open) }
-    if style.close.bytes.starts_with(mark.bytes) { fail :hides_closer(mark) }
+  sigils = style.sigils()
+  for sigil in sigils {
+    if sigil.is_empty() { fail :empty_hole_opener_or_literal(style.open) }
+    if style.close.bytes.starts_with(sigil.bytes) { fail :hides_closer(sigil) }
   }
 
-  check_unique(marks)
+  check_unique(sigils)
 }
 
 fn check_closer(style: StringStyle) fails LanguageError {

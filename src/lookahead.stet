@@ -6,7 +6,7 @@ import ./rules {
   run_end, symbol_at, symbol_end, taken_symbol, unexpected_end,
 }
 import ./string_rules {
-  are_tokens, bracket_change, line_end, longest_mark, read_code, read_hole, read_text, template_at,
+  are_tokens, bracket_change, line_end, longest_sigil, read_code, read_hole, read_text, template_at,
   text_end,
 }
 import ./token { Span }
@@ -30,7 +30,7 @@ fn needed_in(style: StringStyle) -> Size {
   claim is_enough_for(style, result)
 
   var most = style.close.size
-  for mark in style.marks() { most = max(most, mark.size) }
+  for sigil in style.sigils() { most = max(most, sigil.size) }
   most
 }
 
@@ -45,7 +45,7 @@ pub spec fn is_enough(language: Language, lookahead: Int) -> Bool {
 
 spec fn is_enough_for(style: StringStyle, lookahead: Int) -> Bool {
   style.close.size <= lookahead
-    and every number in 0..style.mark_count() { style.mark(number).size <= lookahead }
+    and every number in 0..style.sigil_count() { style.sigil(number).size <= lookahead }
 }
 
 // Tokens of a source's first bytes are tokens of all of it, if they end far enough from the cut.
@@ -183,10 +183,10 @@ pub proof fn text_end_stays(style: StringStyle, lookahead: Int, source: [u8], si
   claim identical(text_end(style, source, at), text_end(style, source[..size], at))
 
   close = style.close.bytes
-  mark_stays(style, source, size, at, style.mark_count())
-  if longest_mark(style, source, at, style.mark_count()) is some(number) {
+  sigil_stays(style, source, size, at, style.sigil_count())
+  if longest_sigil(style, source, at, style.sigil_count()) is some(number) {
     if number >= style.holes.size {
-      text_end_stays(style, lookahead, source, size, at + style.mark(number).size)
+      text_end_stays(style, lookahead, source, size, at + style.sigil(number).size)
     }
 
     return
@@ -207,12 +207,12 @@ pub proof fn text_end_stays(style: StringStyle, lookahead: Int, source: [u8], si
   }
 }
 
-proof fn mark_stays(style: StringStyle, source: [u8], size: Int, at: Int, count: Int) {
+proof fn sigil_stays(style: StringStyle, source: [u8], size: Int, at: Int, count: Int) {
   require 0 <= size <= source.size, 0 <= count
-  require every number in 0..count { at + style.mark(number).size <= size }
-  claim longest_mark(style, source, at, count) == longest_mark(style, source[..size], at, count)
+  require every number in 0..count { at + style.sigil(number).size <= size }
+  claim longest_sigil(style, source, at, count) == longest_sigil(style, source[..size], at, count)
 
-  if count > 0 { mark_stays(style, source, size, at, count - 1) }
+  if count > 0 { sigil_stays(style, source, size, at, count - 1) }
 }
 
 pub proof fn token_stays(language: Language, lookahead: Int, source: [u8], size: Int, start: Int) {

@@ -9,7 +9,7 @@ import ./rules {
   unexpected_end,
 }
 import ./string_rules {
-  Reading, are_tokens, bracket_change, line_end, longest_mark, read_code, read_hole, read_text,
+  Reading, are_tokens, bracket_change, line_end, longest_sigil, read_code, read_hole, read_text,
   template_at, text_end,
 }
 import ./token { Span, cover }
@@ -141,9 +141,9 @@ proof fn text_end_moves(style: StringStyle, source: [u8], front: Int, at: Int) {
   claim identical(whole.hole, part.hole) and whole.end == front + part.end
 
   if front + at >= source.size { return }
-  mark_moves(style, source, front, at, style.mark_count())
-  if longest_mark(style, source[front..], at, style.mark_count()) is some(number) {
-    text_end_moves(style, source, front, at + style.mark(number).size)
+  sigil_moves(style, source, front, at, style.sigil_count())
+  if longest_sigil(style, source[front..], at, style.sigil_count()) is some(number) {
+    text_end_moves(style, source, front, at + style.sigil(number).size)
     return
   }
 
@@ -154,12 +154,12 @@ proof fn text_end_moves(style: StringStyle, source: [u8], front: Int, at: Int) {
   }
 }
 
-proof fn mark_moves(style: StringStyle, source: [u8], front: Int, at: Int, count: Int) {
+proof fn sigil_moves(style: StringStyle, source: [u8], front: Int, at: Int, count: Int) {
   require 0 <= front <= source.size, 0 <= at, 0 <= count
-  claim longest_mark(style, source, front + at, count)
-    == longest_mark(style, source[front..], at, count)
+  claim longest_sigil(style, source, front + at, count)
+    == longest_sigil(style, source[front..], at, count)
 
-  if count > 0 { mark_moves(style, source, front, at, count - 1) }
+  if count > 0 { sigil_moves(style, source, front, at, count - 1) }
 }
 
 proof fn token_moves(language: Language, source: [u8], front: Int, start: Int) {

@@ -18,13 +18,13 @@ pub inline fn code_in(entry: Entry) -> Code { u8.wrap(entry) }
 // `no_code`.
 pub data Outlier { index: u16, tag: Tag, end: Size }
 
-const tokens_per_mark = 8
+const tokens_per_checkpoint = 8
 
 // Row n keeps the first n lanes.
 const lanes_before = lane_masks()
 
-fn lane_masks() -> [[u16; tokens_per_mark]; tokens_per_mark] {
-  var rows = [[u16(0); tokens_per_mark]; tokens_per_mark]
+fn lane_masks() -> [[u16; tokens_per_checkpoint]; tokens_per_checkpoint] {
+  var rows = [[u16(0); tokens_per_checkpoint]; tokens_per_checkpoint]
   for count, edit row in rows { row[..count].fill(u16.max_value()) }
   rows
 }
@@ -35,20 +35,21 @@ pub type Page {
   // How many tokens the earlier pages have.
   pub tokens_before: Size = 0,
   pub readonly count: Size,
-  // These are padded with zeros up to the last mark.
+  // These are padded with zeros up to the last checkpoint.
   pub readonly entries: List<Entry>,
   pub readonly outliers: List<Outlier>,
   // The offset in the page of every eighth token, and then of the page's end.
-  marks: List<u16>,
+  checkpoints: List<u16>,
   // The tokens that the fields above stand for.
   pub readonly spans: ProofOnly<List<Span>>,
 }
   claim @spans.size == @count and 0 < @count <= @end - @start and cover(@spans, @start, @end)
-  claim @entries.size % tokens_per_mark == 0 and @count <= @entries.size < @count + tokens_per_mark
+  claim @entries.size % tokens_per_checkpoint == 0
+    and @count <= @entries.size < @count + tokens_per_checkpoint
   claim every i in 0..@count { is_entry_for(@entries[i], @spans[i]) }
   claim every i in @count..@entries.size { @entries[i] == 0 }
   claim are_outliers_for(@outliers, @entries, @spans, @count)
-  claim are_marks_for(@marks, @spans, @start)
+  claim are_checkpoints_for(@checkpoints, @spans, @start)
 
 pub spec fn is_entry_for(entry: Entry, span: Span) -> Bool {
   size = span.end - span.start
@@ -75,14 +76,14 @@ spec fn are_outliers_for(outliers: [Outlier], entries: [Entry], spans: [Span], c
     }
 }
 
-spec fn are_marks_for(marks: [u16], spans: [Span], start: Int) -> Bool {
+spec fn are_checkpoints_for(checkpoints: [u16], spans: [Span], start: Int) -> Bool {
   opaque
-  marks.size == (spans.size + tokens_per_mark - 1) / tokens_per_mark + 1
+  checkpoints.size == (spans.size + tokens_per_checkpoint - 1) / tokens_per_checkpoint + 1
     and every i in 0..spans.size {
       offset = spans[i].start - start
-      mark = i / tokens_per_mark
-      marks[mark] <= offset <= marks[mark + 1]
-        and (i % tokens_per_mark > 0 or marks[mark] == offset)
+      checkpoint = i / tokens_per_checkpoint
+      checkpoints[checkpoint] <= offset <= checkpoints[checkpoint + 1]
+        and (i % tokens_per_checkpoint > 0 or checkpoints[checkpoint] == offset)
     }
 }
 
@@ -92,18 +93,19 @@ pub inline fn Page.get(self, index: Size) -> (Kind, Int, Int) {
   claim never panics
   claim Span { kind: result.0, start: result.1, end: result.2 } == @spans[index]
 
-  mark = index / tokens_per_mark
-  group = @entries.chunk(mark, tokens_per_mark)
-  place = u16(index % tokens_per_mark)
+  checkpoint = index / tokens_per_checkpoint
+  group = @entries.chunk(checkpoint, tokens_per_checkpoint)
+  place = u16(index % tokens_per_checkpoint)
   entry = group[place]
-  if Int(@marks[mark + 1]) - @marks[mark] > max_entry_size or code_in(entry) == no_code {
+  if Int(@checkpoints[checkpoint + 1]) - @checkpoints[checkpoint] > max_entry_size
+      or code_in(entry) == no_code {
     return @walk_to(index)
   }
 
   var offset: u16 = 0
-  for k in 0..tokens_per_mark { offset += (group[k] >> 8) & lanes_before[place][k] }
+  for k in 0..tokens_per_checkpoint { offset += (group[k] >> 8) & lanes_before[place][k] }
 
-  start = @start + @marks[mark] + offset
+  start = @start + @checkpoints[checkpoint] + offset
   (kind_by_code[code_in(entry)], start, start + size_in(entry))
 }
 
@@ -112,8 +114,8 @@ fn Page.walk_to(self, index: Size) -> (Kind, Int, Int) {
   claim never panics
   claim Span { kind: result.0, start: result.1, end: result.2 } == @spans[index]
 
-  var start = @start + @marks[index / tokens_per_mark]
-  for earlier in index.round_down(tokens_per_mark)..index {
+  var start = @start + @checkpoints[index / tokens_per_checkpoint]
+  for earlier in index.round_down(tokens_per_checkpoint)..index {
     invariant start == @spans[earlier].start
 
     start = @kind_and_end(earlier, start).1
@@ -265,12 +267,14 @@ pub inline fn Draft.pack(
   // If the last token ends out of reach, it still looks too long for an entry.
   @starts[@count] = u16.of(end - @base) else u16.max_value()
 
-  for k in 0..tokens_per_mark { @starts[@count + k] = @starts[@count] }
+  for k in 0..tokens_per_checkpoint { @starts[@count + k] = @starts[@count] }
   spec starts = @starts
   prove are_starts_of(starts, spans, @base)
 
-  var marks = List.filled(@count.ceil_div(tokens_per_mark) + 1, u16(0))
-  for number, edit mark in marks { mark = @starts[number * tokens_per_mark] }
+  var checkpoints = List.filled(@count.ceil_div(tokens_per_checkpoint) + 1, u16(0))
+  for number, edit checkpoint in checkpoints {
+    checkpoint = @starts[number * tokens_per_checkpoint]
+  }
 
   var outliers = List<Outlier>()
   for first in 0..@count by 32 {
@@ -329,11 +333,11 @@ pub inline fn Draft.pack(
   }
 
   spec unpadded = @starts
-  for k in 0..tokens_per_mark { @starts[@count + k] = 0 }
-  entries = copy @starts[..@count.round_up(tokens_per_mark)]
+  for k in 0..tokens_per_checkpoint { @starts[@count + k] = 0 }
+  entries = copy @starts[..@count.round_up(tokens_per_checkpoint)]
   proof no_more_outliers(outliers, unpadded, spans, @count, entries, @count)
-  proof marks_are_right(marks, starts, spans, @base)
-  Page { start: @base, end, count: @count, entries, outliers, marks, spans }
+  proof checkpoints_are_right(checkpoints, starts, spans, @base)
+  Page { start: @base, end, count: @count, entries, outliers, checkpoints, spans }
 }
 
 // Returns the entries of 32 tokens.
@@ -393,21 +397,26 @@ proof fn no_more_outliers(
   claim are_outliers_for(outliers, more, spans, total)
 }
 
-// `starts` has each span's offset from `base`, and then a mark's worth of the last one's end.
+// `starts` has each span's offset from `base`, and then a checkpoint's worth of the last one's end.
 spec fn are_starts_of(starts: [u16], spans: [Span], base: Int) -> Bool {
-  spans.size + tokens_per_mark <= starts.size
+  spans.size + tokens_per_checkpoint <= starts.size
     and (every i in 0..spans.size {
       starts[i] == spans[i].start - base
         and starts[i] < max_span
         and starts[i] < starts[i + 1]
         and starts[i + 1] == min(spans[i].end - base, 65_535)
     })
-    and every i in spans.size..spans.size + tokens_per_mark { starts[i] == starts[spans.size] }
+    and every i in spans.size..spans.size + tokens_per_checkpoint {
+      starts[i] == starts[spans.size]
+    }
 }
 
-proof fn marks_are_right(marks: [u16], starts: [u16], spans: [Span], base: Int) {
+proof fn checkpoints_are_right(checkpoints: [u16], starts: [u16], spans: [Span], base: Int) {
   require are_starts_of(starts, spans, base)
-  require marks.size == (spans.size + tokens_per_mark - 1) / tokens_per_mark + 1
-  require every number in 0..marks.size { marks[number] == starts[number * tokens_per_mark] }
-  claim are_marks_for(marks, spans, base)
+  require checkpoints.size == (spans.size + tokens_per_checkpoint - 1) / tokens_per_checkpoint + 1
+  require every number in 0..checkpoints.size {
+    checkpoints[number] == starts[number * tokens_per_checkpoint]
+  }
+
+  claim are_checkpoints_for(checkpoints, spans, base)
 }

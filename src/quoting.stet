@@ -14,29 +14,30 @@ import ./token { Kind }
 
 type AllOrNone = u64 where it == 0 or it == u64.max_value()
 
-// `lanes` has every bit if the language has such a byte, and otherwise none.
-data Marker { byte: u8 = 0, lanes: AllOrNone = 0 }
+// A byte that the masks look for: a quote, the escape or a comment's opener. `lanes` has every bit
+// if the language has such a byte, and otherwise none.
+data Trigger { byte: u8 = 0, lanes: AllOrNone = 0 }
 
-fn Marker.of(byte: u8) -> Marker { Marker { byte, lanes: u64.max_value() } }
-fn Marker.matches(self, byte: u8) -> Bool { @is_used() and @byte == byte }
-inline fn Marker.is_used(self) -> Bool { @lanes != 0 }
+fn Trigger.of(byte: u8) -> Trigger { Trigger { byte, lanes: u64.max_value() } }
+fn Trigger.matches(self, byte: u8) -> Bool { @is_used() and @byte == byte }
+inline fn Trigger.is_used(self) -> Bool { @lanes != 0 }
 
-inline fn Marker.find(self, bytes: Row) -> u64 {
+inline fn Trigger.find(self, bytes: Row) -> u64 {
   claim every k in 0..row_size { has_bit(result, k) == @matches(bytes[k]) }
 
   lanes_equal(bytes, @byte) & @lanes
 }
 
 pub type Quoting {
-  quotes: [Marker; 2] = [Marker {}; 2],
+  quotes: [Trigger; 2] = [Trigger {}; 2],
   // For each quote, this has every bit if the escape hides it.
   escapable: [AllOrNone; 2] = [0; 2],
-  escape: Marker = Marker {},
-  comment: Marker = Marker {},
+  escape: Trigger = Trigger {},
+  comment: Trigger = Trigger {},
   pub readonly openers: List<(u8, Kind)> = [],
 }
 
-// The markers are all different, none has another use, and each opens what it's listed as opening.
+// The triggers are all different, none has another use, and each opens what it's listed as opening.
 pub spec fn Quoting.is_for(self, language: Language) -> Bool {
   (every byte: u8 {
     if @uses_byte(byte) { @uses_of(byte) == 1 and has_no_role(language, byte) }
@@ -112,12 +113,12 @@ pub fn Quoting.new(language: Language) -> Quoting {
       :prefix(byte) => {
         is_first = not quoting.escape.is_used() and quoting.is_free(language, byte)
         if not (is_first or quoting.escape.matches(byte)) { continue }
-        quoting.escape = Marker.of(byte)
+        quoting.escape = Trigger.of(byte)
         quoting.escapable[place] = u64.max_value()
       }
     }
 
-    quoting.quotes[place] = Marker.of(style.open[0])
+    quoting.quotes[place] = Trigger.of(style.open[0])
     quoting.openers.push((style.open[0], :string(index)))
   }
 
@@ -129,7 +130,7 @@ pub fn Quoting.new(language: Language) -> Quoting {
 
   for index, style in language.comments {
     if style is :line(open) and open.size == 1 and quoting.is_free(language, open[0]) {
-      quoting.comment = Marker.of(open[0])
+      quoting.comment = Trigger.of(open[0])
       quoting.openers.push((open[0], :comment(index)))
       break
     }
@@ -138,7 +139,7 @@ pub fn Quoting.new(language: Language) -> Quoting {
   quoting
 }
 
-// A marker has to mean the same wherever it is, so it can't be part of a name, for example.
+// A trigger has to mean the same wherever it is, so it can't be part of a name, for example.
 fn Quoting.is_free(self, language: Language, byte: u8) -> Bool {
   claim if result { has_no_role(language, byte) and not @uses_byte(byte) }
 
@@ -150,7 +151,7 @@ fn Quoting.is_free(self, language: Language, byte: u8) -> Bool {
 pub fn Quoting.uses_byte(self, byte: u8) -> Bool {
   claim result == (@uses_of(byte) > 0)
 
-  [@quotes[0], @quotes[1], @escape, @comment].any(marker => marker.matches(byte))
+  [@quotes[0], @quotes[1], @escape, @comment].any(trigger => trigger.matches(byte))
 }
 
 // The bytes that matter are events, which drive a machine with four states.

@@ -2,7 +2,7 @@ import random
 
 // A wrong answer from the machine only sends tokens to be looked at one by one, so no test of the
 // tokens would notice it.
-test "the machine marks just the events that change the state, however many a window has" (
+test "the machine finds just the events that change the state, however many a window has" (
   seed: u32,
 ) {
   var rng = random.new(seed), carry = QuotingCarry {}, state = State.outside

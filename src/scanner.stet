@@ -18,7 +18,7 @@ import ./rules {
   end_at, is_drafted, is_spelled_at, kind_at, may_begin_token, run_end, symbol_at, symbol_kind,
 }
 import ./short_keywords { ShortKeywords, is_checked }
-import ./string_rules { are_tokens, is_alone, is_unmarked, read_code, template_at, text_end }
+import ./string_rules { are_tokens, is_alone, read_code, template_at, text_end }
 import ./stretches { Plan, Stretch }
 import ./symbols { Symbol, Symbols }
 import ./page { Draft, Page }
@@ -214,13 +214,13 @@ internal simd fn Tokenizer.cut(self, source: [u8], first: Size, limit: Size) -> 
   // their starts alone, so `held_tags` has their tags, at their places in the draft.
   var pages = List<Page>(), draft = Draft {}, at = first, goal = limit
   var nest = Nest(), taken: Size = 0, held_tags = List<Tag?>()
-  var mark = @templates.find_mark(source, min(first, limit), limit)
+  var sigil = @templates.find_sigil(source, min(first, limit), limit)
 
   // These are all the tokens so far, whether they're in a page, the draft or the nest.
   spec var found: [Span] = []
   while at < goal {
     invariant nest.is_ready(source) and are_waiting(nest.spans(), taken, at, limit, goal)
-    invariant mark <= limit and @has_no_mark(source, at, mark)
+    invariant sigil <= limit and @has_no_sigil(source, at, sigil)
     invariant are_tokens(@declared, source, found)
     invariant found == spans_of(pages) + nest.spans()[taken..]
     decreases source.size - at
@@ -234,7 +234,7 @@ internal simd fn Tokenizer.cut(self, source: [u8], first: Size, limit: Size) -> 
       invariant draft.code_at(draft.count - 1) != unchecked_name
       invariant limit <= goal <= source.size and base < goal
       invariant nest.is_ready(source) and are_waiting(nest.spans(), taken, at, limit, goal)
-      invariant mark <= limit and @has_no_mark(source, at, mark)
+      invariant sigil <= limit and @has_no_sigil(source, at, sigil)
       invariant are_drafted(@declared, source, draft, held_tags, spans, at)
       invariant are_tokens(@declared, source, found)
       invariant found == spans_of(pages) + spans + nest.spans()[taken..]
@@ -242,8 +242,8 @@ internal simd fn Tokenizer.cut(self, source: [u8], first: Size, limit: Size) -> 
 
       if taken == nest.held.size {
         // The windows know nothing of holes and literals, so they stop where one may begin.
-        if mark < at { mark = @templates.find_mark(source, at, limit) }
-        stop = min(min(limit, draft.reach()), mark + 1)
+        if sigil < at { sigil = @templates.find_sigil(source, at, limit) }
+        stop = min(min(limit, draft.reach()), sigil + 1)
         if stop - at >= few_bytes {
           spec before = draft
           spec from = at
@@ -310,7 +310,7 @@ internal inline fn Tokenizer.template_at(self, source: [u8], start: Size) -> Dec
 }
 
 internal inline fn Tokenizer.template(self, style: DeclarationIndex) -> read Template {
-  proved require style < @declared.strings.size and @declared.strings[style].mark_count() > 0
+  proved require style < @declared.strings.size and @declared.strings[style].sigil_count() > 0
   claim never panics
   claim identical(result.style, @declared.strings[style])
 
@@ -355,7 +355,7 @@ internal inline fn Tokenizer.stop_within(
 ) -> Stop? {
   spec declared = @declared.strings[style]
 
-  proved require style < @declared.strings.size and declared.mark_count() > 0
+  proved require style < @declared.strings.size and declared.sigil_count() > 0
   proved require from <= limit <= source.size
   claim never panics
   claim terminates
@@ -481,7 +481,7 @@ inline fn Tokenizer.taken_symbol(
   if best_size == 0 { longest } else { candidates[best] }
 }
 
-const hex_marks = ascii_set("xX")
+const x_letters = ascii_set("xX")
 
 inline fn Tokenizer.number_end(self, source: [u8], start: Size) -> Size {
   require start < source.size
@@ -503,7 +503,7 @@ inline fn Tokenizer.number_end(self, source: [u8], start: Size) -> Size {
     if not @number_joiners.has(source[end]) {
       if not (source[end] is '+' | '-' and @exponent_marks.has(source[end - 1])) { return end }
       if source[end - 1] is 'e' | 'E' {
-        if source[searched..end].find_in(hex_marks) is not none { return end }
+        if source[searched..end].find_in(x_letters) is not none { return end }
         searched = end
       }
     }

@@ -27,7 +27,8 @@ pub spec fn ShortKeywords.is_for(self, words: [Text]) -> Bool {
     and are_slots_for(@slots, @multiplier, words, words.size)
 }
 
-// Each of the first `count` words has its slot or has marked it, and no slot has another word.
+// The slot of each of the first `count` words holds it or leaves it unchecked, and no slot holds
+// another word.
 spec fn are_slots_for(slots: [Slot; 256], multiplier: u64, words: [Text], count: Int) -> Bool {
   require 0 <= count <= words.size, count <= max_declarations
 

@@ -111,7 +111,7 @@ pub spec fn bracket_change(language: Language, source: [u8], hole: Hole, at: Int
 // The style of the string that begins at `start`, if that has holes or literals.
 pub spec fn template_at(language: Language, source: [u8], start: Int) -> Int? {
   index = (try symbol_at(language, source, start)) - language.operators.size
-  if language.strings.get(index) is some(style) and style.mark_count() > 0 { index } else { none }
+  if language.strings.get(index) is some(style) and style.sigil_count() > 0 { index } else { none }
 }
 
 pub spec fn line_end(source: [u8], at: Int) -> Int {
@@ -136,8 +136,8 @@ pub spec fn text_end(style: StringStyle, source: [u8], at: Int) -> TextEnd {
 
   close = style.close.bytes
   var next = at + 1
-  if longest_mark(style, source, at, style.mark_count()) is some(number) {
-    next = at + style.mark(number).size
+  if longest_sigil(style, source, at, style.sigil_count()) is some(number) {
+    next = at + style.sigil(number).size
     if style.holes.get(number) is some(hole) { return TextEnd { hole, end: next } }
   } else if style.escape == :prefix(byte_at(source, at)) {
     next = at + 2
@@ -150,16 +150,18 @@ pub spec fn text_end(style: StringStyle, source: [u8], at: Int) -> TextEnd {
   text_end(style, source, next)
 }
 
-// The number of the longest of the style's first `count` marks that's spelled at `at`.
-pub spec fn longest_mark(style: StringStyle, source: [u8], at: Int, count: Int) -> Int? {
+// The number of the longest of the style's first `count` sigils that's spelled at `at`.
+pub spec fn longest_sigil(style: StringStyle, source: [u8], at: Int, count: Int) -> Int? {
   decreases max(count, 0)
   claim if result is some(best) {
-    0 <= best < count and style.mark(best).size > 0 and is_spelled_at(source, at, style.mark(best))
+    0 <= best < count
+      and style.sigil(best).size > 0
+      and is_spelled_at(source, at, style.sigil(best))
   }
 
   if count <= 0 { return none }
-  earlier = longest_mark(style, source, at, count - 1)
-  earlier_size = if earlier is some(best) { style.mark(best).size } else { 0 }
-  last = style.mark(count - 1)
+  earlier = longest_sigil(style, source, at, count - 1)
+  earlier_size = if earlier is some(best) { style.sigil(best).size } else { 0 }
+  last = style.sigil(count - 1)
   if last.size > earlier_size and is_spelled_at(source, at, last) { count - 1 } else { earlier }
 }

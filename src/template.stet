@@ -1,30 +1,31 @@
 // A template is a style of string that has holes or literals. This finds where its text stops.
+// A sigil is a hole's opener or a literal.
 
 import ./class { Class, ClassTable }
 import ./language { Language, StringStyle }
 import ./rules { is_spelled_at }
-import ./string_rules { TextEnd, begins_mark, longest_mark, text_end }
+import ./string_rules { TextEnd, begins_sigil, longest_sigil, text_end }
 
 pub type Template {
   pub readonly style: StringStyle,
-  marks: List<Text>,
-  // The bytes that may begin a mark, an escape or the closer. Vectors pass over all the others.
+  sigils: List<Text>,
+  // The bytes that may begin a sigil, an escape or the closer. Vectors pass over all the others.
   stops: ClassTable,
 }
-  claim @style.close.size > 0 and @marks.size == @style.mark_count()
-  claim every number, mark in @marks { mark.size > 0 and mark.bytes == @style.mark(number) }
-  claim every mark in @marks { @stops.has(mark[0]) }
+  claim @style.close.size > 0 and @sigils.size == @style.sigil_count()
+  claim every number, sigil in @sigils { sigil.size > 0 and sigil.bytes == @style.sigil(number) }
+  claim every sigil in @sigils { @stops.has(sigil[0]) }
   claim @stops.has(@style.close[0]) and if @style.escape is :prefix(byte) { @stops.has(byte) }
 
 fn Template.new(style: StringStyle) -> Template {
-  proved require style.close.size > 0 and style.has_valid_marks()
+  proved require style.close.size > 0 and style.has_valid_sigils()
   claim identical(result.style, style)
 
-  marks = style.marks()
-  var stops = marks.map(mark => mark[0])
+  sigils = style.sigils()
+  var stops = sigils.map(sigil => sigil[0])
   stops.push(style.close[0])
   if style.escape is :prefix(byte) { stops.push(byte) }
-  Template { style, marks, stops: ClassTable(Class.of(stops)) }
+  Template { style, sigils, stops: ClassTable(Class.of(stops)) }
 }
 
 // A piece of text ends with the opener of this hole, or if there's none, with the string's closer.
@@ -61,8 +62,8 @@ pub inline fn Template.find_stop(self, source: [u8], from: Size) -> Stop? {
     proof passes_over_others(self, source, before, at)
     if at == source.size { return none }
 
-    if @mark_at(source, at) is some(number) {
-      at += @marks[number].size
+    if @sigil_at(source, at) is some(number) {
+      at += @sigils[number].size
       if number < @style.holes.size { return Stop { hole: number, end: at } }
     } else if @style.escape == :prefix(source[at]) {
       if at + 1 == source.size { return none }
@@ -86,18 +87,18 @@ proof fn passes_over_others(template: Template, source: [u8], from: Int, to: Int
   if from < to { passes_over_others(template, source, from, to - 1) }
 }
 
-// Returns the number of the longest mark that's spelled at `at`.
-inline fn Template.mark_at(self, source: [u8], at: Size) -> Size? {
+// Returns the number of the longest sigil that's spelled at `at`.
+inline fn Template.sigil_at(self, source: [u8], at: Size) -> Size? {
   require at < source.size
-  claim result == longest_mark(@style, source, at, @style.mark_count())
+  claim result == longest_sigil(@style, source, at, @style.sigil_count())
 
   var best: Size? = none, best_size = 0
-  for number, mark in @marks {
-    invariant best == longest_mark(@style, source, at, number)
-    invariant best_size == if best is some(found) { @style.mark(found).size } else { 0 }
+  for number, sigil in @sigils {
+    invariant best == longest_sigil(@style, source, at, number)
+    invariant best_size == if best is some(found) { @style.sigil(found).size } else { 0 }
 
-    if mark.size > best_size and mark[0] == source[at] and source[at..].starts_with(mark.bytes) {
-      (best, best_size) = (number, mark.size)
+    if sigil.size > best_size and sigil[0] == source[at] and source[at..].starts_with(sigil.bytes) {
+      (best, best_size) = (number, sigil.size)
     }
   }
 
@@ -108,7 +109,7 @@ inline fn Template.mark_at(self, source: [u8], at: Size) -> Size? {
 pub type Templates {
   pub readonly by_style: List<Template?>,
   pub readonly is_empty: Bool,
-  mark_starts: ClassTable,
+  sigil_starts: ClassTable,
 }
 
 pub spec fn Templates.is_for(self, language: Language) -> Bool {
@@ -116,17 +117,17 @@ pub spec fn Templates.is_for(self, language: Language) -> Bool {
     and (every index, style in language.strings {
       match @by_style[index] {
         some(template) =>
-          not @is_empty and style.mark_count() > 0 and identical(template.style, style)
-        none => style.mark_count() == 0
+          not @is_empty and style.sigil_count() > 0 and identical(template.style, style)
+        none => style.sigil_count() == 0
       }
     })
     and every byte: u8 {
-      if begins_mark(language, byte) { @may_begin_mark(byte) }
+      if begins_sigil(language, byte) { @may_begin_sigil(byte) }
     }
 }
 
-pub spec fn Templates.may_begin_mark(self, byte: u8) -> Bool {
-  not @is_empty and @mark_starts.has(byte)
+pub spec fn Templates.may_begin_sigil(self, byte: u8) -> Bool {
+  not @is_empty and @sigil_starts.has(byte)
 }
 
 pub fn Templates.new(language: Language) -> Templates {
@@ -137,23 +138,23 @@ pub fn Templates.new(language: Language) -> Templates {
   for done, style in language.strings {
     invariant by_style.size == done
     invariant every index in 0..done {
-      every number in 0..language.strings[index].mark_count() {
-        starts.has(language.strings[index].mark(number)[0])
+      every number in 0..language.strings[index].sigil_count() {
+        starts.has(language.strings[index].sigil(number)[0])
       }
     }
 
-    marks = style.marks()
-    by_style.push(if marks.is_empty() { none } else { Template(style) })
-    starts.append(marks.map(mark => mark[0]))
+    sigils = style.sigils()
+    by_style.push(if sigils.is_empty() { none } else { Template(style) })
+    starts.append(sigils.map(sigil => sigil[0]))
   }
 
-  Templates { by_style, is_empty: starts.is_empty(), mark_starts: ClassTable(Class.of(starts)) }
+  Templates { by_style, is_empty: starts.is_empty(), sigil_starts: ClassTable(Class.of(starts)) }
 }
 
-// Returns the first place from `from` up to `limit` where a mark may begin, or else `limit`.
-pub inline fn Templates.find_mark(self, source: [u8], from: Size, limit: Size) -> Size {
+// Returns the first place from `from` up to `limit` where a sigil may begin, or else `limit`.
+pub inline fn Templates.find_sigil(self, source: [u8], from: Size, limit: Size) -> Size {
   require from <= limit <= source.size
-  claim from <= result <= limit and every at in from..result { not @may_begin_mark(source[at]) }
+  claim from <= result <= limit and every at in from..result { not @may_begin_sigil(source[at]) }
 
-  if @is_empty { limit } else { @mark_starts.find(source[..limit], from) }
+  if @is_empty { limit } else { @sigil_starts.find(source[..limit], from) }
 }

@@ -113,7 +113,7 @@ pub type Code = u8
 // This stands for any kind that has no code, as when its declaration is too far down its list.
 pub const no_code: Code = 0
 
-// This is a second code for a name, which marks one that begins as some keyword does.
+// This is a second code for a name, for one that begins as some keyword does.
 pub const unchecked_name: Code = 3
 
 // The codes of a tag's case go from its entry here up to the next entry. Heads, middles and

@@ -108,13 +108,14 @@ pub inline fn find(
   )
 
   before_digit = masks.bitmask_x64(k => seconds[k] -% '0' < 10)
-  after_mark = lanes_after(lanes(classified, :exponent_mark, place), edit carry.exponent_mark)
+  after_exponent_mark =
+    lanes_after(lanes(classified, :exponent_mark, place), edit carry.exponent_mark)
   prove carry.exponent_mark == Int(scan.language.exponent_marks.has(scan.byte(place.at + 63)))
   plain = lanes(classified, :number_rest, place)
     | (lanes(classified, :number_joiner, place) & before_digit)
   parts = NumberParts {
     firsts: lanes(classified, :number_start, place) & ~names,
-    members: plain | (lanes(classified, :sign, place) & after_mark & before_digit),
+    members: plain | (lanes(classified, :sign, place) & after_exponent_mark & before_digit),
     xs: letter_lanes(bytes, 'x'),
   }
 

@@ -98,10 +98,10 @@ test "a byte order mark in front only moves the tokens three bytes on" (seed: u3
   var rng = random.new(seed)
   language = any_language_with_bom_bytes(edit rng)
   source = with_boms(edit rng, any_nested_source(edit rng, language))
-  marked = concat([bom, source])
+  with_bom = concat([bom, source])
   scanner = Tokenizer(language)
-  found = pieces_of(scanner.tokenize(marked))
-  if language.operators.any(operator => marked.starts_with(operator)) {
+  found = pieces_of(scanner.tokenize(with_bom))
+  if language.operators.any(operator => with_bom.starts_with(operator)) {
     expect found[0].kind is :operator(_)
     return
   }

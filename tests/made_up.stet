@@ -53,7 +53,7 @@ fn any_string(edit rng: Rng, language: Language) -> StringStyle {
 
 fn spellings(language: Language) -> List<Text> {
   var listed = language.keywords + language.operators
-  for style in language.strings { listed.append([style.open, style.close] + style.marks()) }
+  for style in language.strings { listed.append([style.open, style.close] + style.sigils()) }
   for style in language.comments {
     listed.push(style.open())
     if style is :block(_, close) { listed.push(close) }
@@ -96,12 +96,12 @@ pub fn with_holes(edit rng: Rng, take plain: Language) -> Language {
       extended.strings.push(any_string(edit rng, language))
     } else {
       edit style = extended.strings[rng.below(language.strings.size)]
-      mark = any_spelling(edit rng, style.marks() + [style.close], characters.char_list())
+      sigil = any_spelling(edit rng, style.sigils() + [style.close], characters.char_list())
       if rng.below(4) == 0 {
-        style.literals.push(mark)
+        style.literals.push(sigil)
       } else {
         brackets = List.filled_by(rng.below(3), _ => any_operator(edit rng, language))
-        style.holes.push(Hole { open: mark, close: any_operator(edit rng, language), brackets })
+        style.holes.push(Hole { open: sigil, close: any_operator(edit rng, language), brackets })
       }
     }
 
@@ -298,18 +298,18 @@ pub fn with_bom_bytes(edit rng: Rng, take plain: Language) -> Language {
 // Scatters byte order marks through a source, with parts of one and characters that are nearly one.
 pub fn with_boms(edit rng: Rng, source: [u8]) -> List<u8> {
   spacing = 2 + rng.below(60)
-  var marked = List<u8>()
+  var scattered = List<u8>()
   for byte in source {
     while rng.below(spacing) == 0 {
-      marked.extend(match rng.below(6) {
+      scattered.extend(match rng.below(6) {
         0 => bom.bytes[..1 + rng.below(2)]
         1 => ["\u{fefe}", "\u{ff3f}"][rng.below(2)].bytes
         else => bom.bytes
       })
     }
 
-    marked.push(byte)
+    scattered.push(byte)
   }
 
-  marked
+  scattered
 }

@@ -27,7 +27,7 @@ spec fn Nest.is_sound(self, language: Language, source: [u8], at: Int) -> Bool {
 }
 
 spec fn is_template(language: Language, style: Int) -> Bool {
-  0 <= style < language.strings.size and language.strings[style].mark_count() > 0
+  0 <= style < language.strings.size and language.strings[style].sigil_count() > 0
 }
 
 spec fn have_holes(language: Language, open: [OpenString]) -> Bool {

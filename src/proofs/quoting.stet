@@ -2,14 +2,14 @@
 
 part of quoting
 
-pub proof fn only_markers_open(quoting: Quoting, scan: Scan, at: Int) {
+pub proof fn only_triggers_open(quoting: Quoting, scan: Scan, at: Int) {
   require scan.from <= at
   claim quoting.is_body(scan, at)
     or quoting.uses_byte(scan.byte(at))
     or not quoting.is_body(scan, at + 1)
 }
 
-pub proof fn only_markers_and_breaks_close(quoting: Quoting, scan: Scan, at: Int) {
+pub proof fn only_triggers_and_breaks_close(quoting: Quoting, scan: Scan, at: Int) {
   require quoting.is_for(scan.language), scan.from <= at
   claim if quoting.is_body(scan, at) and not quoting.is_body(scan, at + 1) {
     has_no_role(scan.language, scan.byte(at)) or ends_words(scan.language, scan.byte(at + 1))

@@ -3,8 +3,8 @@
 
 part of scanner
 
-spec fn Tokenizer.has_no_mark(self, source: [u8], from: Int, to: Int) -> Bool {
-  every at in from..to { not @templates.may_begin_mark(rules.byte_at(source, at)) }
+spec fn Tokenizer.has_no_sigil(self, source: [u8], from: Int, to: Int) -> Bool {
+  every at in from..to { not @templates.may_begin_sigil(rules.byte_at(source, at)) }
 }
 
 // The nest's tokens after the first `taken` follow on from `at`. Only they take `goal` past
@@ -79,7 +79,7 @@ proof fn windows_add_tokens(
   require are_drafted(declared, source, before, tags, spans, from), after.extends(before)
   require after.end_of(before.count - 1, end) == from, after.covers(end)
   require after.follows_rules(declared, source, before.count, end)
-  require scanner.has_no_mark(source, from, end)
+  require scanner.has_no_sigil(source, from, end)
 
   claim are_drafted(declared, source, after, tags, spans + added, end)
   claim are_tokens(declared, source, added)
@@ -91,7 +91,7 @@ proof fn windows_add_tokens(
   }
 
   prove every span in added { is_alone(declared, source, span) } by {
-    string_rules.unmarked_token(declared, source, span)
+    string_rules.token_without_sigil(declared, source, span)
   }
 
   string_rules.lone_tokens(declared, source, added)

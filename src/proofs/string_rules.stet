@@ -103,36 +103,36 @@ pub proof fn lone_tokens(language: Language, source: [u8], spans: [Span]) {
 }
 
 // No hole opener or literal of any style begins with a byte from `start` up to `end`.
-pub spec fn is_unmarked(language: Language, source: [u8], start: Int, end: Int) -> Bool {
-  every at in start..end { not begins_mark(language, byte_at(source, at)) }
+pub spec fn has_no_sigil(language: Language, source: [u8], start: Int, end: Int) -> Bool {
+  every at in start..end { not begins_sigil(language, byte_at(source, at)) }
 }
 
-pub spec fn begins_mark(language: Language, byte: u8) -> Bool {
-  any style in language.strings { style.begins_mark(byte) }
+pub spec fn begins_sigil(language: Language, byte: u8) -> Bool {
+  any style in language.strings { style.begins_sigil(byte) }
 }
 
-// A token with no mark in it is read as if there were no holes or literals.
-pub proof fn unmarked_token(language: Language, source: [u8], span: Span) {
+// A token with no sigil in it is read as if there were no holes or literals.
+pub proof fn token_without_sigil(language: Language, source: [u8], span: Span) {
   require language.is_valid(), 0 <= span.start < source.size, is_token(language, source, span)
   require template_at(language, source, span.start) is none
-    or is_unmarked(language, source, span.start, span.end)
+    or has_no_sigil(language, source, span.start, span.end)
   claim is_alone(language, source, span)
 
   if template_at(language, source, span.start) is some(index) {
     style = language.strings[index]
     body = span.start + style.open.size
-    unmarked_text(style, source, body)
+    text_without_sigil(style, source, body)
     text_is_inside(language, source, index, span.start, body, true)
   }
 }
 
-proof fn unmarked_text(style: StringStyle, source: [u8], at: Int) {
+proof fn text_without_sigil(style: StringStyle, source: [u8], at: Int) {
   spec plain = enclosed_end(style.close.bytes, style.escape, style.is_multiline, source, at)
   spec limit = if style.is_multiline { source.size } else { line_end(source, at) }
   spec stop = text_end(style, source, at)
 
   require 0 <= at <= source.size, style.close.size > 0, not style.never_closes()
-  require every i in at..plain.end { not style.begins_mark(byte_at(source, i)) }
+  require every i in at..plain.end { not style.begins_sigil(byte_at(source, i)) }
   decreases source.size - at
 
   claim if plain.is_closed {
@@ -145,18 +145,18 @@ proof fn unmarked_text(style: StringStyle, source: [u8], at: Int) {
   if rules.is_cut_off(style.is_multiline, source, at) { return }
   if style.escape == :prefix(source[at]) {
     if not rules.is_cut_off(style.is_multiline, source, at + 1) {
-      unmarked_text(style, source, at + 2)
+      text_without_sigil(style, source, at + 2)
     }
 
     return
   }
 
   if not is_spelled_at(source, at, close) {
-    unmarked_text(style, source, at + 1)
+    text_without_sigil(style, source, at + 1)
     return
   }
 
   if style.escape is :doubled_close and is_spelled_at(source, at + close.size, close) {
-    unmarked_text(style, source, at + 2 * close.size)
+    text_without_sigil(style, source, at + 2 * close.size)
   }
 }

@@ -142,7 +142,7 @@ spec fn has_no_long_symbol(scan: Scan, start: Int) -> Bool {
   }
 }
 
-// A byte that's no marker leaves the next one outside all strings and comments.
+// A byte that's no trigger leaves the next one outside all strings and comments.
 proof fn plain_byte(windows: Windows, scan: Scan, at: Int) {
   require windows.quoting.is_for(scan.language), scan.language.is_valid(), scan.from <= at
   claim not scan.language.is_ambiguous_start(scan.byte(at))
