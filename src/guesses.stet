@@ -48,13 +48,14 @@ fn add_quote(edit quotes: List<Quote>, open: [u8], close: [u8], escape: Escape) 
   }
 }
 
-// `text` begins a line. If that seems to be inside a string, this returns where the string ends.
-pub fn Guesser.string_end(self, text: [u8]) -> Size? {
+// The guess for a `text` that begins a line. It's 0, unless that line seems to be inside a string,
+// and then it's where the string ends.
+pub fn Guesser.start_after_line_break(self, text: [u8]) -> Size {
   claim never panics
   claim terminates
-  claim if result is some(end) { end <= text.size }
+  claim result <= text.size
 
-  var best: Size? = none, best_score = 0
+  var best: Size = 0, best_score = 0
   for quote in @multiline {
     starts = without_pairs(quote.starts_in(text.first_items(reach)), text)
 
@@ -69,9 +70,9 @@ pub fn Guesser.string_end(self, text: [u8]) -> Size? {
   best
 }
 
-// `text` has no line break. This takes the style that leaves the least doubt, and returns where its
-// first quote ends if that's a closer, or begins if it's an opener.
-pub fn Guesser.first_edge(self, text: [u8]) -> Size? {
+// The guess for a `text` that has no line break, if its quotes give a clue. It takes the style that
+// leaves the least doubt, and is where its first quote ends if that's a closer, or begins if not.
+pub fn Guesser.start_without_line_break(self, text: [u8]) -> Size? {
   claim never panics
   claim terminates
   claim if result is some(edge) { edge <= text.size }
@@ -93,8 +94,9 @@ pub fn Guesser.first_edge(self, text: [u8]) -> Size? {
   best
 }
 
-// Returns where the first string would end, if `text` were known to begin inside one.
-pub fn Guesser.first_quote_end(self, text: [u8]) -> Size? {
+// The second guess, for a `text` that has turned out to begin inside a string. Its first quote must
+// be a closer, so nothing is scored.
+pub fn Guesser.start_if_inside_string(self, text: [u8]) -> Size? {
   claim never panics
   claim terminates
   claim if result is some(end) { end <= text.size }

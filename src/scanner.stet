@@ -37,7 +37,7 @@ type Meaning = operator(Tag) | opener(Enclosure)
 pub type Tokenizer {
   windows: Windows,
   runs: [Run; 256],
-  spaces: ClassTable,
+  internal readonly spaces: ClassTable,
   name_rest: ClassTable,
   number_rest: ClassTable,
   number_joiners: ClassTable,
@@ -49,8 +49,9 @@ pub type Tokenizer {
   // These are the only symbols that come before a byte order mark.
   operators: Symbols<Meaning>,
   templates: Templates,
-  lookahead: Size,
-  guesser: Guesser,
+  // Where a token ends never depends on a byte that's more than this far after it.
+  internal readonly lookahead: Size,
+  internal readonly guesser: Guesser,
   pub readonly declared: ProofOnly<Language>,
 }
   // Each table is built from the right part of the declaration.
@@ -191,8 +192,7 @@ internal fn Tokenizer.tokenize_in_stretches(self, source: [u8], size: Size) -> T
   require 0 < size <= stretch_size
   claim result.source == source and are_tokens(@declared, source, result.spans)
 
-  plan = Plan { size, spaces: @spaces, guesser: @guesser, lookahead: @lookahead }
-  token_list.of_pages(source, plan.cut_all(source, self))
+  token_list.of_pages(source, Plan { scanner: self, source, size }.cut_all())
 }
 
 // Starting the windows doesn't pay for less than this.

@@ -1,9 +1,18 @@
-// Cuts a large source on several cores. Each core guesses where a token begins and cuts a stretch
-// from there. A stretch is only used if the tokens before it turn out to end at that very place.
+// Cuts a large source on several cores. It's divided into shares, each of which begins at a guess
+// of where a token does. An attempt cuts a stretch of tokens from some start to its share's limit,
+// and is only used if the tokens before it turn out to end at that very start.
+//
+// Attempts are made in rounds, each on all cores. The rounds differ only in where they start:
+// 1. At each guess that had a clue, which is a line break or a quote.
+// 2. At each other guess, unless round 1 found it to be deep in one huge token.
+// 3. Where the share before ended, if the guess fell inside a token.
+//
+// Then one core joins the stretches in order, and itself cuts any share that no attempt fits. But
+// joining may show that a guess was between quotes, so that it and the guesses that agree with it
+// were read inside out. Joining then waits while those shares get one more round:
+// 4. At the end of the string that the guess was in.
 
 import parallel
-import ./class { ClassTable }
-import ./guesses { Guesser }
 import ./lookahead
 import ./page { Page }
 import ./scanner as scanning { Tokenizer }
@@ -24,222 +33,243 @@ pub inline fn Stretch.new(start: Size, end: Size, take pages: List<Page>) -> Str
   Stretch { start, end, pages }
 }
 
-// `size` is roughly how long a stretch is. Where a token ends never depends on a byte that's more
-// than `lookahead` after it.
-pub data Plan {
-  size: Size where it > 0,
-  spaces: ClassTable,
-  guesser: read Guesser,
-  lookahead: Size,
+// A share has the tokens that begin from about `guess` up to `limit`.
+data Share {
+  guess: Size,
+  limit: Size,
+  // If the guess had no clue, this is the number of the last share whose guess had one.
+  leader: Size? = none,
+  attempts: List<Stretch> = [],
 }
 
-pub fn Plan.cut_all(self, source: [u8], scanner: Tokenizer) -> List<Page> {
-  proved require lookahead.is_enough(scanner.declared, @lookahead)
+fn Share.attempt_from(self, start: Size) -> Size? {
+  claim if result is some(number) { number < @attempts.size and @attempts[number].start == start }
+
+  @attempts.find_where(attempt => attempt.start == start)
+}
+
+// Where the share ends if its guess is right. Returns none if no attempt has found that.
+fn Share.guessed_end(self) -> Size? { @attempts[try @attempt_from(@guess)].end }
+
+// `size` is roughly how long a share is.
+pub data Plan { scanner: read Tokenizer, source: [u8], size: Size where it > 0 }
+
+pub fn Plan.cut_all(self) -> List<Page> {
   claim never panics
   claim terminates
-  claim pages_cover(result, 0, source.size)
-  claim are_tokens(scanner.declared, source, spans_of(result))
+  claim pages_cover(result, 0, @source.size)
+  claim are_tokens(@scanner.declared, @source, spans_of(result))
 
-  (bounds, leaders) = @guess_bounds(source, scanner)
-  var guessed = @attempt_guesses(source, bounds, leaders, scanner)
+  var shares = @divide()
+  @run_round(edit shares, guess_with_clue)
+  if shares.any(share => share.leader is not none) { @run_round(edit shares, guess_past_leader) }
+  @run_round(edit shares, end_of_previous)
 
-  // If a guess fell inside a token, such as a multiline string, the stretch before it has most
-  // likely found that token's end.
-  var corrected = parallel.filled_by(guessed.size, k => {
-    start = (try (try guessed.get(k - 1))).end
-    if start == bounds[k] { none } else { @attempt(source, start, bounds[k + 1], scanner) }
-  })
+  // The shares before `next` are joined, and none before `turned` may get another round.
+  var joined = Stretch(0, 0, []), next: Size = 0, turned: Size = 0
+  loop {
+    invariant next <= turned <= shares.size and @are_ready(shares, next, joined)
+    decreases shares.size - turned
 
-  var pages = List<Page>(), at: Size = 0, turned: Size = 0
-  for k in 0..guessed.size {
-    invariant guessed.size == bounds.size - 1 and corrected.size == guessed.size
-    invariant bounds[k] <= at <= source.size and pages_cover(pages, 0, at)
-    invariant are_tokens(scanner.declared, source, spans_of(pages))
-    invariant every n in k..guessed.size {
-      is_right(guessed[n], scanner, source) and is_right(corrected[n], scanner, source)
-    }
+    next = @join_until_inside_out(edit joined, edit shares, next, turned)
+    if next == shares.size { return take joined.pages }
 
-    invariant every n in k..guessed.size {
-      ends_between(guessed[n], bounds[n + 1], source.size)
-        and ends_between(corrected[n], bounds[n + 1], source.size)
-    }
-
-    // If this guess was read inside out, then most likely so were those that agree with it.
-    is_missed = at < bounds[k + 1] and guessed[k]?.start != at and corrected[k]?.start != at
-    if is_missed and k >= turned and @other_start(source, bounds[k], bounds[k + 1]) == at {
-      turned = end_of_agreement(guessed, bounds, k)
-      again = parallel.filled_by(turned - k, n => {
-        limit = bounds[k + n + 1]
-        @attempt(source, try @other_start(source, bounds[k + n], limit), limit, scanner)
-      })
-
-      for n, stretch in take again {
-        invariant corrected.size == guessed.size
-        invariant every m in k..guessed.size {
-          is_right(corrected[m], scanner, source)
-            and ends_between(corrected[m], bounds[m + 1], source.size)
-        }
-
-        corrected[k + n] = stretch
-      }
-    }
-
-    ready = if guessed[k]?.start == at {
-      guessed[k].take()
-    } else if corrected[k]?.start == at {
-      corrected[k].take()
-    } else {
-      none
-    }
-
-    stretch = ready else scanner.cut(source, at, bounds[k + 1])
-    proof pages_join(pages, stretch.pages, at, stretch.end)
-    proof string_rules.tokens_join(
-      scanner.declared,
-      source,
-      spans_of(pages),
-      spans_of(stretch.pages),
-    )
-    at = stretch.end
-    pages.append(take stretch.pages)
+    turned = end_of_agreement(shares, next)
+    @run_round(edit shares[next..turned], (run, k) => @start_if_inside_out(run[k]))
   }
+}
 
-  pages
+// Attempts each share that `start_for` gives a start for, on all cores.
+fn Plan.run_round(self, edit shares: [Share], start_for: pure fn([Share], Size) -> Size?) {
+  proved require every share in shares { @is_sound(share) }
+  claim every k, share in shares { @is_sound(share) and share.limit == (old shares)[k].limit }
+
+  found = parallel.filled_by(shares.size, k => @attempt(try start_for(shares, k), shares[k].limit))
+  for k, attempt in take found {
+    if take attempt is some(stretch) { shares[k].attempts.push(stretch) }
+  }
+}
+
+fn guess_with_clue(shares: [Share], k: Size) -> Size? {
+  if shares[k].leader is none { shares[k].guess } else { none }
 }
 
 // A guess with no clue may be deep in one huge token, so it waits to see where its leader ends.
-fn Plan.attempt_guesses(
-  self,
-  source: [u8],
-  bounds: [Size],
-  leaders: [Size],
-  scanner: Tokenizer,
-) -> List<Stretch?> {
-  proved require leaders.size < bounds.size and every k, leader in leaders { leader <= k }
-  proved require every bound in bounds { bound <= source.size }
-  proved require lookahead.is_enough(scanner.declared, @lookahead)
-  claim result.size == leaders.size
-  claim every k, stretch in result {
-    is_right(stretch, scanner, source) and ends_between(stretch, bounds[k + 1], source.size)
-  }
-
-  var stretches = parallel.filled_by(leaders.size, k => {
-    if leaders[k] == k { @attempt(source, bounds[k], bounds[k + 1], scanner) } else { none }
-  })
-
-  if (every k, leader in leaders { leader == k }) { return stretches }
-
-  followers = parallel.filled_by(leaders.size, k => {
-    is_clear = stretches[leaders[k]] is some(leader) and leader.end <= bounds[k]
-    if leaders[k] < k and is_clear {
-      @attempt(source, bounds[k], bounds[k + 1], scanner)
-    } else {
-      none
-    }
-  })
-
-  for k, follower in take followers {
-    if leaders[k] < k { stretches[k] = follower }
-  }
-
-  stretches
+fn guess_past_leader(shares: [Share], k: Size) -> Size? {
+  leader = try shares.get(try shares[k].leader)
+  if (try leader.guessed_end()) <= shares[k].guess { shares[k].guess } else { none }
 }
 
-// Returns the number of the first stretch after `first` that isn't guessed to begin where the one
+// If a guess fell inside a token, such as a multiline string, the share before it has most likely
+// found that token's end.
+fn end_of_previous(shares: [Share], k: Size) -> Size? {
+  end = try (try shares.get(k - 1)).guessed_end()
+  if end == shares[k].guess { none } else { end }
+}
+
+fn Plan.start_if_inside_out(self, share: Share) -> Size? {
+  text = try @source.slice(share.guess, share.limit)
+  share.guess + (try @scanner.guesser.start_if_inside_string(text))
+}
+
+// Gives up on a token that goes far past the limit. Otherwise every guess inside one huge comment
+// could read on to its end, which would take quadratic time.
+fn Plan.attempt(self, start: Size, limit: Size) -> Stretch? {
+  require limit <= @source.size
+  claim never panics
+  claim terminates
+  claim if result is some(stretch) { @is_right(stretch, limit) }
+
+  text = @source.first_items(limit + @size + @scanner.lookahead)
+  stretch = @scanner.cut(text, start, limit)
+  if stretch.end > limit + @size { return none }
+
+  proof if text.size < @source.size {
+    spans = spans_of(stretch.pages)
+    spans_lie_within(stretch.pages, start, stretch.end)
+    lookahead.tokens_stay(@scanner.declared, @scanner.lookahead, @source, text.size, spans)
+  }
+
+  stretch
+}
+
+// Joins the shares from `first` on, and returns the number of the first that it leaves out. That
+// one was read inside out, and isn't before `turned`.
+fn Plan.join_until_inside_out(
+  self,
+  edit joined: Stretch,
+  edit shares: [Share],
+  first: Size,
+  turned: Size,
+) -> Size {
+  proved require first <= turned <= shares.size and @are_ready(shares, first, joined)
+  claim turned <= result <= shares.size and @are_ready(shares, result, joined)
+
+  for k in first..shares.size {
+    invariant @are_ready(shares, k, joined)
+
+    (at, limit) = (joined.end, shares[k].limit)
+    if shares[k].attempt_from(at) is some(number) {
+      @append(edit joined, shares[k].attempts.swap_remove(number))
+    } else if k >= turned and at < limit and @start_if_inside_out(shares[k]) == at {
+      return k
+    } else {
+      @append(edit joined, @scanner.cut(@source, at, limit))
+    }
+  }
+
+  shares.size
+}
+
+fn Plan.append(self, edit joined: Stretch, take next: Stretch) {
+  proved require joined.start == 0 and joined.end == next.start
+  proved require @has_tokens(joined) and @has_tokens(next)
+  claim joined.start == 0 and joined.end == old next.end and @has_tokens(joined)
+
+  proof pages_join(joined.pages, next.pages, next.start, next.end)
+  proof string_rules.tokens_join(
+    @scanner.declared,
+    @source,
+    spans_of(joined.pages),
+    spans_of(next.pages),
+  )
+  joined.end = next.end
+  joined.pages.append(take next.pages)
+}
+
+// Returns the number of the first share after `first` that isn't guessed to begin where the one
 // before it ends.
-fn end_of_agreement(guessed: [Stretch?], bounds: [Size], first: Size) -> Size {
-  require first < guessed.size < bounds.size
-  claim first < result <= guessed.size
+fn end_of_agreement(shares: [Share], first: Size) -> Size {
+  require first < shares.size
+  claim first < result <= shares.size
 
   var next = first + 1
-  while next < guessed.size and guessed[next - 1]?.end == bounds[next] { next += 1 }
+  while next < shares.size and shares[next - 1].guessed_end() == shares[next].guess { next += 1 }
   next
 }
 
-// Where a stretch would begin, if the guess `start` were between quotes.
-fn Plan.other_start(self, source: [u8], start: Size, limit: Size) -> Size? {
-  claim if result is some(other) { other <= source.size }
+// The first share begins at 0, and each other one in its own `size` bytes of the source.
+fn Plan.divide(self) -> List<Share> {
+  claim result.size > 0 and result[result.size - 1].limit == @source.size
+  claim every share in result { share.limit <= @source.size and share.attempts.size == 0 }
 
-  start + (try @guesser.first_quote_end(try source.slice(start, limit)))
+  guesses = parallel.filled_by(max(@source.size / @size - 1, 0), k => {
+    @guess(@source.chunk(k + 1, @size))
+  })
+
+  var shares: List<Share> = [Share { guess: 0, limit: @source.size }], leader: Size = 0
+  for k, found in guesses {
+    guess = found else continue
+    start = (k + 1) * @size + guess.start
+    shares[shares.size - 1].limit = start
+    if guess.has_clue { leader = shares.size }
+    shares.push(Share {
+      guess: start,
+      limit: @source.size,
+      leader: if guess.has_clue { none } else { leader },
+    })
+  }
+
+  shares
 }
 
-spec fn ends_between(stretch: Stretch?, low: Int, high: Int) -> Bool {
-  if stretch is some(found) { low <= found.end <= high }
+// A place where a token probably begins.
+data Guess { start: Size, has_clue: Bool = true }
+
+// Tokens that are read from the middle of one fall into step within this many, or seldom do.
+const settling_tokens = 8
+
+fn Plan.guess(self, piece: [u8]) -> Guess? {
+  claim if result is some(guess) { guess.start <= piece.size }
+
+  if piece.find('\n') is some(line_break) {
+    start = @scanner.spaces.skip(piece, line_break + 1)
+    if start == piece.size { return none }
+    return Guess { start: start + @scanner.guesser.start_after_line_break(piece[start..]) }
+  }
+
+  if @scanner.guesser.start_without_line_break(piece) is some(start) { return Guess { start } }
+
+  var start: Size = 0
+  for _ in 0..settling_tokens {
+    if start < piece.size { start = @scanner.token_at(piece, start).1 }
+  }
+
+  if start == piece.size { none } else { Guess { start, has_clue: false } }
 }
 
-spec fn is_right(stretch: Stretch?, scanner: Tokenizer, source: [u8]) -> Bool {
-  if stretch is some(found) { are_tokens(scanner.declared, source, spans_of(found.pages)) }
+spec fn Plan.has_tokens(self, stretch: Stretch) -> Bool {
+  are_tokens(@scanner.declared, @source, spans_of(stretch.pages))
+}
+
+spec fn Plan.is_right(self, attempt: Stretch, limit: Int) -> Bool {
+  @has_tokens(attempt) and limit <= attempt.end <= max(attempt.start, @source.size)
+}
+
+spec fn Plan.is_sound(self, share: Share) -> Bool {
+  share.limit <= @source.size
+    and every attempt in share.attempts { @is_right(attempt, share.limit) }
+}
+
+// `joined` has the tokens of the shares before `next`, and the later ones reach the source's end.
+spec fn Plan.are_ready(self, shares: [Share], next: Int, joined: Stretch) -> Bool {
+  0 <= next <= shares.size
+    and shares.size > 0
+    and shares[shares.size - 1].limit == @source.size
+    and (every k in next..shares.size { @is_sound(shares[k]) })
+    and joined.start == 0
+    and joined.end <= @source.size
+    and (next == 0 or shares[next - 1].limit <= joined.end)
+    and @has_tokens(joined)
+}
+
+proof fn spans_lie_within(pages: [Page], start: Int, end: Int) {
+  require pages_cover(pages, start, end)
+  claim every span in spans_of(pages) { 0 <= span.start < span.end <= end }
 }
 
 proof fn pages_join(first: [Page], second: [Page], middle: Int, end: Int) {
   require middle <= end, pages_cover(first, 0, middle), pages_cover(second, middle, end)
   claim pages_cover(first + second, 0, end)
   claim spans_of(first + second) == spans_of(first) + spans_of(second)
-}
-
-// A place where a token probably begins. A clue is a line break or a quote.
-data Guess { start: Size, has_clue: Bool = true }
-
-// Returns 0, some places where a token probably begins, and the source's size. With them comes each
-// stretch's leader, which is the last stretch up to it whose guess had a clue.
-fn Plan.guess_bounds(self, source: [u8], scanner: Tokenizer) -> (List<Size>, List<Size>) {
-  claim result.0.size >= 2 and result.0[0] == 0 and result.0[result.0.size - 1] == source.size
-  claim every bound in result.0 { bound <= source.size }
-  claim result.1.size == result.0.size - 1 and every k, leader in result.1 { leader <= k }
-
-  guesses = parallel.filled_by(max(source.size / @size - 1, 0), k => {
-    @guess(source.chunk(k + 1, @size), scanner)
-  })
-
-  var bounds: List<Size> = [0], leaders: List<Size> = [0]
-  for k, found in guesses {
-    guess = found else continue
-    leaders.push(if guess.has_clue { bounds.size } else { leaders[leaders.size - 1] })
-    bounds.push((k + 1) * @size + guess.start)
-  }
-
-  bounds.push(source.size)
-  (bounds, leaders)
-}
-
-// Tokens that are read from the middle of one fall into step within this many, or seldom do.
-const settling_tokens = 8
-
-fn Plan.guess(self, piece: [u8], scanner: Tokenizer) -> Guess? {
-  claim if result is some(guess) { guess.start <= piece.size }
-
-  if piece.find('\n') is some(line_break) {
-    start = @spaces.skip(piece, line_break + 1)
-    if start == piece.size { return none }
-    return Guess { start: start + (@guesser.string_end(piece[start..]) else 0) }
-  }
-
-  if @guesser.first_edge(piece) is some(start) { return Guess { start } }
-
-  var start: Size = 0
-  for _ in 0..settling_tokens {
-    if start < piece.size { start = scanner.token_at(piece, start).1 }
-  }
-
-  if start == piece.size { none } else { Guess { start, has_clue: false } }
-}
-
-// Gives up on a token that goes far past the limit. Otherwise every guess inside one huge comment
-// could read on to its end, which would take quadratic time.
-fn Plan.attempt(self, source: [u8], start: Size, limit: Size, scanner: Tokenizer) -> Stretch? {
-  require limit <= source.size
-  proved require lookahead.is_enough(scanner.declared, @lookahead)
-  claim never panics
-  claim terminates
-  claim ends_between(result, limit, max(start, source.size)) and is_right(result, scanner, source)
-
-  text = source.first_items(limit + @size + @lookahead)
-  stretch = scanner.cut(text, start, limit)
-  if stretch.end > limit + @size { return none }
-
-  proof if text.size < source.size {
-    lookahead.tokens_stay(scanner.declared, @lookahead, source, text.size, spans_of(stretch.pages))
-  }
-
-  stretch
 }
