@@ -1,12 +1,4 @@
-// Each token's kind and text.
-fn cut(declared: Language, source: [u8]) -> List<(Kind, Text)> {
-  Tokenizer(declared).tokenize(source).iter().map(token => (token.kind, token.text.utf8_lossy()))
-}
-
-// The tokens' texts, with a | between them.
-fn pieces(declared: Language, source: [u8]) -> Text {
-  cut(declared, source).map(((_, text)) => text).join("|")
-}
+import ./tests/helpers { cut, cut_without_spaces, pieces, refusal_of }
 
 const plain = Language {}
 
@@ -82,12 +74,6 @@ test "an operator that's only begun falls back on a shorter one, or is an error"
 test "an operator may begin as a name or a number does" {
   language = Language { number_start: Class.digits().plus(Class.of("-")), operators: ["->"] }
   expect cut(language, "-1->") == [(:number, "-1"), (:operator(0), "->")]
-}
-
-// The message that a declaration is refused with.
-fn refusal_of(declared: Language) -> Text? {
-  _ = Tokenizer(declared) catch refusal { return "{refusal}" }
-  none
 }
 
 test "an operator that ends like a name is refused" {
@@ -186,7 +172,7 @@ test "a keyword that couldn't be found is refused" {
 
 test "a language has up to 8,192 keywords" {
   keywords = List.filled_by(8192, i => "k{i}")
-  found = cut(Language { keywords }, keywords.join(" ")).filter(((kind, _)) => kind != :space)
+  found = cut_without_spaces(Language { keywords }, keywords.join(" "))
   expect found == List.filled_by(8192, i => (Kind.keyword(i), keywords[i]))
   expect Tokenizer(Language { keywords: keywords + ["k"] }) fails :too_many_declarations
 }

@@ -6,7 +6,7 @@ import tokenizer { Class, Kind, Language, Tokenizer }
 import ../tests/made_up {
   any_language, any_large_source, any_nested_source, sparse_classes, with_holes,
 }
-import ../tests/templates as declared { templates }
+import ../tests/languages { templates }
 import ./check { WrongTokens, check_by_model }
 
 const million = 1_000_000

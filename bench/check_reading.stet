@@ -1,7 +1,7 @@
 // Checks in an optimized build that every sort of token is read about as fast as the plain ones.
 
 import tokenizer { Language, Tokenizer, Tokens }
-import ../tests/documented as declared { documented }
+import ../tests/languages { c_like }
 import ./check { WrongTokens }
 
 const lines = 2_000_000
@@ -26,7 +26,7 @@ fn picoseconds(tokens: Tokens) -> Int {
 }
 
 fn main() {
-  scanner = Tokenizer(documented)
+  scanner = Tokenizer(c_like)
   source = "k = \"a$\{b}c\"\n".repeat(lines)
   tokens = scanner.tokenize(source)
   var index = 0
@@ -39,9 +39,9 @@ fn main() {
 
   // Each of these has tokens that don't fit in a page's entry.
   crowded = Tokenizer(Language {
-    ..documented,
+    ..c_like,
     keywords: List.filled_by(300, i => "k{i}"),
-    operators: documented.operators + List.filled_by(300, i => "%{i}"),
+    operators: c_like.operators + List.filled_by(300, i => "%{i}"),
   })
 
   plain = picoseconds(crowded.tokenize("k = \"abc\"\n".repeat(100_000)))

@@ -1,7 +1,7 @@
 // Times the sources that are hard to share among the cores, and the reading of strings with holes.
 
 import tokenizer { Language, StringStyle, Tokenizer }
-import ../tests/documented as declared { documented }
+import ../tests/languages { c_like }
 import ./repository { Format }
 
 const passes = 20
@@ -27,7 +27,7 @@ fn time_cutting(title: Str, language: Language, entry: Str) {
 
 fn time_reading(title: Str, line: Str) {
   source = line.repeat(2_000_000)
-  tokens = Tokenizer(documented).tokenize(source)
+  tokens = Tokenizer(c_like).tokenize(source)
   in_order = median_micros(pass => {
     var sum = pass
     for token in tokens.iter() {
@@ -55,8 +55,8 @@ fn time_reading(title: Str, line: Str) {
 
 fn main() {
   triple = StringStyle { open: `"""`, close: `"""`, is_multiline: true }
-  backtick = StringStyle { ..documented.strings[0], open: "`", close: "`", is_multiline: true }
-  language = Language { ..documented, strings: documented.strings + [triple, backtick] }
+  backtick = StringStyle { ..c_like.strings[0], open: "`", close: "`", is_multiline: true }
+  language = Language { ..c_like, strings: c_like.strings + [triple, backtick] }
   prose = "the quick brown fox jumps over a lazy dog\n".repeat(20)
   time_cutting("multiline strings", language, "body = \"\"\"\n{prose}\"\"\"\n")
   time_cutting("the same with holes", language, "page = `\n{"  <li>$\{name}</li>\n".repeat(10)}`\n")

@@ -6,8 +6,7 @@ import ./language { Hole, Language, StringStyle }
 import ./token_list { Tokens }
 import ../bench/repository { Author, Format }
 import ../bench/samples
-import ../tests/documented as sums { documented }
-import ../tests/templates as declared { templates }
+import ../tests/languages { c_like, dollar, templates }
 
 // Every byte is cut just once, in the stretches that are handed to the cores.
 fn cut_once(tokenizer: Tokenizer, source: [u8]) -> Tokens {
@@ -59,7 +58,7 @@ test "no stretch is cut a second time though every string has holes" {
 }
 
 test "stretches that begin inside holes are mended on all cores" {
-  style = StringStyle { open: "<", close: ">", is_multiline: true, holes: [declared.dollar] }
+  style = StringStyle { open: "<", close: ">", is_multiline: true, holes: [dollar] }
   scanner = Tokenizer(Language { operators: [`{`, `}`], strings: [style] })
   string = "<$\{{"\n  a_long_name".repeat(20)}}>\n"
   count = 1_200_000 / string.size
@@ -68,7 +67,7 @@ test "stretches that begin inside holes are mended on all cores" {
 
 fn with_quote(quote: Str, holes: [Hole] = []) -> Language {
   style = StringStyle { open: quote, close: quote, is_multiline: true, holes }
-  Language { ..documented, strings: documented.strings + [style] }
+  Language { ..c_like, strings: c_like.strings + [style] }
 }
 
 // How many tokens there are besides spaces, and how many of them are errors.
@@ -92,7 +91,7 @@ test "no stretch of many multiline strings is cut a second time" {
 
 test "no stretch of many multiline strings with holes is cut a second time" {
   set_time_limit(120s)
-  scanner = Tokenizer(with_quote("`", documented.strings[0].holes))
+  scanner = Tokenizer(with_quote("`", c_like.strings[0].holes))
   source = "page = `\n{"  <li>$\{name}</li>\n".repeat(10)}`\n".repeat(20_000)
   expect tally(cut_once(scanner, source)) == (460_000, 0)
 }
@@ -113,7 +112,7 @@ fn any_of(edit rng: Rng, choices: [Text]) -> Text { choices[rng.below(choices.si
 test "no stretch of made-up settings with multiline strings is cut a second time" (seed: u32) {
   var rng = random.new(seed), source = ""
   quotes: List<Text> = [any_of(edit rng, [`"""`, "`"]), "'''"]
-  holes = documented.strings[0].holes.first_items(rng.below(2))
+  holes = c_like.strings[0].holes.first_items(rng.below(2))
   styles = quotes.map(quote => StringStyle { open: quote, close: quote, is_multiline: true, holes })
   line_break = any_of(edit rng, ["\n", "\r\n"])
   while source.size < 6 * small_stretch {
@@ -136,7 +135,7 @@ test "no stretch of made-up settings with multiline strings is cut a second time
     }
   }
 
-  scanner = Tokenizer(Language { ..documented, strings: documented.strings + styles })
+  scanner = Tokenizer(Language { ..c_like, strings: c_like.strings + styles })
   expect tally(cut_small_once(scanner, source)).1 == 0
 }
 

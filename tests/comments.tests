@@ -1,12 +1,13 @@
 // Block comments whose openers begin alike.
 
 import tokenizer { CommentStyle, Language, StringStyle }
-import ./documented as declared { cut, documented }
+import ./helpers { cut, cut_without_spaces }
+import ./languages { c_like }
 
-fn with_comments(comments: [CommentStyle]) -> Language { Language { ..documented, comments } }
+fn with_comments(comments: [CommentStyle]) -> Language { Language { ..c_like, comments } }
 
 test "an empty comment hides no code, though a longer opener matches" {
-  expect cut(documented, "a /**/ b = 1; /* c */ d") == [
+  expect cut_without_spaces(c_like, "a /**/ b = 1; /* c */ d") == [
     (:name, "a"),
     (:comment(0), "/**/"),
     (:name, "b"),
@@ -18,11 +19,11 @@ test "an empty comment hides no code, though a longer opener matches" {
   ]
 }
 
-expect cut(documented, "/**/") == [(:comment(0), "/**/")]
-expect cut(with_comments(documented.comments.reversed()), "/**/") == [(:comment(1), "/**/")]
+expect cut(c_like, "/**/") == [(:comment(0), "/**/")]
+expect cut(with_comments(c_like.comments.reversed()), "/**/") == [(:comment(1), "/**/")]
 
 test "an empty comment closes in a hole too" {
-  expect cut(documented, `"${a/**/}"`)
+  expect cut(c_like, `"${a/**/}"`)
     == [(:string_head(0), `"${`), (:name, "a"), (:comment(0), "/**/"), (:string_tail(0), `}"`)]
 }
 
@@ -39,10 +40,10 @@ test "the shorter comment ends at its own closer, and needn't be empty" {
 
 test "the longer opener wins unless the shorter comment closes across its end" {
   closed = each("/***/", "/** a */")
-  expect cut(documented, closed) == [(:comment(1), closed)]
+  expect cut(c_like, closed) == [(:comment(1), closed)]
 
   unclosed = each("/*/", "/**")
-  expect cut(documented, unclosed) == [(:error(:unclosed_comment), unclosed)]
+  expect cut(c_like, unclosed) == [(:error(:unclosed_comment), unclosed)]
   expect cut(with_comments([:block("/**", "*/")]), "/**/") == [(:error(:unclosed_comment), "/**/")]
   expect cut(with_comments([:block("%", "%"), :block("%%", "%%")]), "%%a%%")
     == [(:comment(1), "%%a%%")]

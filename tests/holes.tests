@@ -1,21 +1,16 @@
 // Strings with holes and literals.
 
-import tokenizer { Hole, Kind, Language, StringStyle, Tokenizer }
-import ./templates as declared { dollar, quoted, templates }
+import tokenizer { Hole, Language, StringStyle, Tokenizer }
+import ./helpers { labeled_pieces, refusal_of }
+import ./languages { dollar, quoted, templates }
 
 fn with_first_style(style: StringStyle) -> Language {
   Language { ..templates, strings: [style] + templates.strings[1..] }
 }
 
-// The message that the language is refused with, if this is its first style.
-fn refusal_of(style: StringStyle) -> Text? {
-  _ = Tokenizer(with_first_style(style)) catch refusal { return "{refusal}" }
-  none
-}
-
 test "two styles may have the same hole, and a literal may begin with the closer" {
-  expect refusal_of(quoted) is none
-  expect refusal_of(StringStyle { ..quoted, literals: [`""`] }) is none
+  expect refusal_of(with_first_style(quoted)) is none
+  expect refusal_of(with_first_style(StringStyle { ..quoted, literals: [`""`] })) is none
 }
 
 test "a hole opener or a literal can't be empty" {
@@ -24,7 +19,8 @@ test "a hole opener or a literal can't be empty" {
     StringStyle { ..quoted, holes: [Hole { ..dollar, open: "" }] },
   )
 
-  expect refusal_of(style) == "the string that opens with `\"` has an empty hole opener or literal"
+  expect refusal_of(with_first_style(style))
+    == "the string that opens with `\"` has an empty hole opener or literal"
 }
 
 test "a spelling can't be twice among a style's hole openers and literals" {
@@ -34,7 +30,7 @@ test "a spelling can't be twice among a style's hole openers and literals" {
     StringStyle { ..quoted, holes: [], literals: [`${`, "$$", `${`] },
   )
 
-  expect refusal_of(style) == "`$\{` is declared twice"
+  expect refusal_of(with_first_style(style)) == "`$\{` is declared twice"
 }
 
 test "a string's closer can't begin with a hole opener or a literal" {
@@ -44,7 +40,7 @@ test "a string's closer can't begin with a hole opener or a literal" {
     StringStyle { ..quoted, holes: [Hole { ..dollar, open: `"` }] },
   )
 
-  expect refusal_of(style)
+  expect refusal_of(with_first_style(style))
     == "the hole opener or literal `\"` begins its string's closer, so it would never close"
 }
 
@@ -59,32 +55,12 @@ test "a hole's closer and brackets have to be different operators" {
     (Hole { ..dollar, brackets: [`}`] }, "`}` is both a hole's closer and one of its brackets"),
   )
 
-  expect refusal_of(StringStyle { ..quoted, holes: [hole] }) == message
-}
-
-// Each token's kind and text, with a | between tokens.
-fn cut(language: Language, source: [u8]) -> Text {
-  tokens = Tokenizer(language).tokenize(source)
-  tokens.iter().map(token => "{label(token.kind)} {token.text.utf8_lossy()}").join("|")
-}
-
-fn label(kind: Kind) -> Text {
-  match kind {
-    :keyword(index) => "keyword{index}"
-    :operator(index) => "op{index}"
-    :string(index) => "string{index}"
-    :string_head(index) => "head{index}"
-    :string_middle(index) => "middle{index}"
-    :string_tail(index) => "tail{index}"
-    :comment(index) => "comment{index}"
-    :error(mistake) => copy mistake.name
-    :space | :name | :number => "{kind}"
-  }
+  expect refusal_of(with_first_style(StringStyle { ..quoted, holes: [hole] })) == message
 }
 
 // A source has ⏎ for LF.
 fn expect_cut(source: Str, expected: Str) {
-  expect cut(templates, source.replace("⏎", "\n")) == expected.replace("⏎", "\n")
+  expect labeled_pieces(templates, source.replace("⏎", "\n")) == expected.replace("⏎", "\n")
 }
 
 test "the code in a hole is cut between a head and a tail" {
@@ -116,12 +92,12 @@ test "hole openers and literals are tried before the escape" {
 
 test "a literal may begin with the closer" {
   language = with_first_style(StringStyle { ..quoted, holes: [], literals: [`""`] })
-  expect cut(language, `"a""b"`) == `string0 "a""b"`
+  expect labeled_pieces(language, `"a""b"`) == `string0 "a""b"`
 }
 
 test "the longest hole opener or literal wins" {
   language = with_first_style(StringStyle { ..quoted, literals: ["$", `${{`] })
-  expect cut(language, `"$${{$${a}"`) == `head0 "$${{$${|name a|tail0 }"`
+  expect labeled_pieces(language, `"$${{$${a}"`) == `head0 "$${{$${|name a|tail0 }"`
 }
 
 test "a one-line string that doesn't close on its line is one error" {
@@ -133,12 +109,13 @@ test "a one-line string that doesn't close on its line is one error" {
       + `|op1 }|unclosed_string "`,
   )
   expect_cut(`"${"""⏎a`, `unclosed_string "${"""|space ⏎|name a`)
-  expect cut(templates, `"${a` + "\r\nb") == `unclosed_string "${a` + "|space \r\n|name b"
+  expect labeled_pieces(templates, `"${a` + "\r\nb")
+    == `unclosed_string "${a` + "|space \r\n|name b"
 }
 
 test "a literal can't carry a one-line string over a line break" {
   language = with_first_style(StringStyle { ..quoted, literals: ["\\\n"] })
-  expect cut(language, "\"a\\\nb") == "unclosed_string \"a\\|space \n|name b"
+  expect labeled_pieces(language, "\"a\\\nb") == "unclosed_string \"a\\|space \n|name b"
 }
 
 test "the outermost string that can't go on is the error" {
@@ -152,7 +129,7 @@ test "the longest operator still wins in a hole" {
   expect_cut(`"${a}}"`, `head0 "${|name a|tail0 }}"`)
 
   doubled = Language { ..templates, operators: templates.operators + [`}}`] }
-  expect cut(doubled, `"${a}}"`) == `unclosed_string "${a}}"`
+  expect labeled_pieces(doubled, `"${a}}"`) == `unclosed_string "${a}}"`
 }
 
 test "no piece of a string is trivia" {

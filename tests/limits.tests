@@ -1,7 +1,7 @@
 // Answers that follow the rules, but may surprise the author of a language.
 
 import tokenizer { Class, Hole, Language, Lines, StringStyle, Tokenizer }
-import ./documented as declared { cut }
+import ./helpers { cut, cut_without_spaces }
 
 const script = Language {
   keywords: ["import"],
@@ -33,7 +33,7 @@ test "a joiner can't begin a number" {
 }
 
 test "a one-line string doesn't go on after a backslash and a line break" {
-  expect cut(script, `a = "b\` + "\n" + `c" = "e"`) == [
+  expect cut_without_spaces(script, `a = "b\` + "\n" + `c" = "e"`) == [
     (:name, "a"),
     (:operator(0), "="),
     (:error(:unclosed_string), `"b\`),

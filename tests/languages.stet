@@ -1,6 +1,13 @@
-// A language with three styles of string that have holes.
+// Languages that several files of tests and benchmarks use.
 
 import tokenizer { Hole, Language, StringStyle }
+
+// It has a little of most things: sums, a string with a hole, and comments that begin alike.
+pub const c_like = Language {
+  operators: ["=", ";", "+", "-", `{`, `}`],
+  strings: [StringStyle { open: `"`, close: `"`, holes: [Hole { open: `${`, close: `}` }] }],
+  comments: [:block("/*", "*/"), :block("/**", "*/")],
+}
 
 pub const dollar = Hole { open: `${`, close: `}`, brackets: [`{`] }
 
@@ -11,6 +18,7 @@ pub const quoted = StringStyle {
   literals: [`$${`],
 }
 
+// It has three styles of string, all with holes.
 pub const templates = Language {
   keywords: ["true"],
   operators: [`{`, `}`, "(", ")", ",", "="],
