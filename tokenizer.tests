@@ -1,3 +1,6 @@
+// Names, keywords, operators, plain strings and refusals. The other subjects each have a file in
+// tests/.
+
 import ./tests/helpers { cut, cut_without_spaces, pieces, refusal_of }
 
 const plain = Language {}
@@ -31,18 +34,6 @@ test "a name has the declared bytes" {
   }
 
   expect pieces(shell, "$max-size$b2 été") == "$max-size|$b|2| |été"
-}
-
-test "a number takes in a point or an exponent's sign only before a digit" {
-  expect pieces(plain, "1.5e-3 2E+10 0xff_ff 1.2.3 10ms")
-    == "1.5e-3| |2E+10| |0xff_ff| |1.2.3| |10ms"
-  expect pieces(plain, "1..5") == "1|..|5"
-  expect pieces(plain, "1.max") == "1|.|max"
-  expect pieces(plain, "1-2") == "1|-|2"
-  expect pieces(plain, "1e-x") == "1e|-|x"
-  expect pieces(plain, "1.") == "1|."
-  expect pieces(Language { number_joiners: Class.of("-:") }, "2027-01-06T07:30")
-    == "2027-01-06T07:30"
 }
 
 test "unexpected bytes are one error, and the tokens go on" {
@@ -221,23 +212,6 @@ test "a string that couldn't be opened or closed is refused" {
   expect Tokenizer(Language { strings: [style] }) fails :never_closes("<")
 }
 
-const commented = Language {
-  operators: ["/", "*", "//="],
-  strings: [StringStyle { open: `"`, close: `"` }],
-  comments: [:line("//"), :block("/*", "*/")],
-}
-
-test "a line comment stops before the line break" {
-  line_break = each("\n", "\r\n")
-  expect cut(commented, "// a\r\"b\\{line_break}//")
-    == [(:comment(0), "// a\r\"b\\"), (:space, line_break), (:comment(0), "//")]
-}
-
-test "an opener keeps its own CR" {
-  expect cut(Language { comments: [:line("#\r")] }, "#\r\n")
-    == [(:comment(0), "#\r"), (:space, "\n")]
-}
-
 test "a refusal names what to mend" {
   refusals: List<(LanguageError, Text)> = [
     (:ambiguous_start('_'), "byte 0x5f is in more than one of spaces, name_start and number_start"),
@@ -263,36 +237,17 @@ test "a refusal names what to mend" {
   for (refusal, message) in refusals { expect "{refusal}" == message }
 }
 
-test "a block comment ends at its first closer, or is an error" {
-  expect pieces(commented, "/**//* /*\n **/*/") == "/**/|/* /*\n **/|*|/"
-  expect cut(commented, "/*/\na") == [(:error(:unclosed_comment), "/*/\na")]
-}
-
-test "openers compete with operators, and mean nothing in a string" {
-  expect pieces(commented, `a/b//=c"//"//d`) == `a|/|b|//=|c|"//"|//d`
-}
-
-test "spaces and comments are trivia, and errors aren't" {
-  tokens = Tokenizer(commented).tokenize("a /**/ /*")
-  expect tokens.iter().map(token => token.is_trivia()) == [false, true, true, true, false]
+const everything = Language {
+  keywords: ["if", "k".repeat(63), "k".repeat(64)],
+  operators: ["=", "==", ";"],
+  strings: [StringStyle { open: `"`, close: `"` }],
+  comments: [:line("//"), :block("/*", "*/")],
 }
 
 test "a parser that passes over trivia misses nothing else" {
   tokens = Tokenizer(everything).tokenize(`if;a;1"b"?"c`)
   expect tokens.count() == 8
   expect not tokens.iter().any(token => token.is_trivia())
-}
-
-test "a comment that couldn't be opened or closed is refused" {
-  expect Tokenizer(Language { ..commented, operators: ["//"] }) fails :declared_twice("//")
-  expect Tokenizer(Language { comments: [:line("rem")] }) fails :symbol_is_name_or_number("rem")
-  expect Tokenizer(Language { comments: [:block("/*", "")] }) fails :empty_symbol
-}
-
-const everything = Language {
-  ..commented,
-  keywords: ["if", "k".repeat(63), "k".repeat(64)],
-  operators: ["=", "==", ";"],
 }
 
 test "a token is the same wherever it lies in a window" {

@@ -1,8 +1,45 @@
-// Block comments whose openers begin alike.
+// Line comments and block comments, and then block comments whose openers begin alike.
 
-import tokenizer { CommentStyle, Language, StringStyle }
-import ./helpers { cut, cut_without_spaces }
+import tokenizer { CommentStyle, Language, StringStyle, Tokenizer }
+import ./helpers { cut, cut_without_spaces, pieces }
 import ./languages { c_like }
+
+const commented = Language {
+  operators: ["/", "*", "//="],
+  strings: [StringStyle { open: `"`, close: `"` }],
+  comments: [:line("//"), :block("/*", "*/")],
+}
+
+test "a line comment stops before the line break" {
+  line_break = each("\n", "\r\n")
+  expect cut(commented, "// a\r\"b\\{line_break}//")
+    == [(:comment(0), "// a\r\"b\\"), (:space, line_break), (:comment(0), "//")]
+}
+
+test "an opener keeps its own CR" {
+  expect cut(Language { comments: [:line("#\r")] }, "#\r\n")
+    == [(:comment(0), "#\r"), (:space, "\n")]
+}
+
+test "a block comment ends at its first closer, or is an error" {
+  expect pieces(commented, "/**//* /*\n **/*/") == "/**/|/* /*\n **/|*|/"
+  expect cut(commented, "/*/\na") == [(:error(:unclosed_comment), "/*/\na")]
+}
+
+test "openers compete with operators, and mean nothing in a string" {
+  expect pieces(commented, `a/b//=c"//"//d`) == `a|/|b|//=|c|"//"|//d`
+}
+
+test "spaces and comments are trivia, and errors aren't" {
+  tokens = Tokenizer(commented).tokenize("a /**/ /*")
+  expect tokens.iter().map(token => token.is_trivia()) == [false, true, true, true, false]
+}
+
+test "a comment that couldn't be opened or closed is refused" {
+  expect Tokenizer(Language { ..commented, operators: ["//"] }) fails :declared_twice("//")
+  expect Tokenizer(Language { comments: [:line("rem")] }) fails :symbol_is_name_or_number("rem")
+  expect Tokenizer(Language { comments: [:block("/*", "")] }) fails :empty_symbol
+}
 
 fn with_comments(comments: [CommentStyle]) -> Language { Language { ..c_like, comments } }
 

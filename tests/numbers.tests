@@ -1,8 +1,22 @@
-// Exponents' signs, and sums that begin with a hexadecimal number.
+// Numbers: their joiners, their exponents, and sums that begin with a hexadecimal one.
 
 import tokenizer { Class, Language }
 import ./helpers { cut, cut_without_spaces, pieces }
 import ./languages { c_like }
+
+const plain = Language {}
+
+test "a number takes in a point or an exponent's sign only before a digit" {
+  expect pieces(plain, "1.5e-3 2E+10 0xff_ff 1.2.3 10ms")
+    == "1.5e-3| |2E+10| |0xff_ff| |1.2.3| |10ms"
+  expect pieces(plain, "1..5") == "1|..|5"
+  expect pieces(plain, "1.max") == "1|.|max"
+  expect pieces(plain, "1-2") == "1|-|2"
+  expect pieces(plain, "1e-x") == "1e|-|x"
+  expect pieces(plain, "1.") == "1|."
+  expect pieces(Language { number_joiners: Class.of("-:") }, "2027-01-06T07:30")
+    == "2027-01-06T07:30"
+}
 
 test "a hexadecimal number that ends in an e doesn't swallow a sum" {
   expect cut(c_like, "0x7E+1") == [(:number, "0x7E"), (:operator(2), "+"), (:number, "1")]
