@@ -1,12 +1,13 @@
 // A stretch that's thrown away is cut again, so the tokens are still right and only time is lost.
 // These tests count the work instead. A `tested claim` sees each call that `tokenize` really makes.
 
-import random { Rng }
+import random
 import ./language { Hole, Language, StringStyle }
 import ./token_list { Tokens }
 import ../bench/repository { Author, Format }
 import ../bench/samples
 import ../tests/languages { c_like, dollar, templates }
+import ../tests/made_up { any_of }
 
 // Every byte is cut just once, in the stretches that are handed to the cores.
 fn cut_once(tokenizer: Tokenizer, source: [u8]) -> Tokens {
@@ -106,8 +107,6 @@ fn cut_small_once(tokenizer: Tokenizer, source: [u8]) -> Tokens {
 
   tokenizer.tokenize_in_stretches(source, small_stretch)
 }
-
-fn any_of(edit rng: Rng, choices: [Text]) -> Text { choices[rng.below(choices.size)] }
 
 test "no stretch of made-up settings with multiline strings is cut a second time" (seed: u32) {
   var rng = random.new(seed), source = ""

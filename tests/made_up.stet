@@ -1,7 +1,8 @@
 // Makes up languages and sources.
 
 import random { Rng }
-import tokenizer { Class, Hole, Language, StringStyle, Tokenizer }
+import tokenizer { Class, Hole, Language, StringStyle }
+import ./helpers { refusal_of }
 
 // With so few bytes, classes overlap and tokens run into each other often.
 const characters = "abe01.-+ \n\r\"\\/*=\0é"
@@ -62,58 +63,55 @@ fn spellings(language: Language) -> List<Text> {
   listed
 }
 
-fn is_accepted(language: Language) -> Bool {
-  _ = Tokenizer(language) catch _ { return false }
-  true
-}
-
-pub fn any_language(edit rng: Rng, take classes: Language) -> Language {
-  var language = classes
-  for _ in 0..rng.below(30) {
-    var extended = copy language
-    match rng.below(15) {
-      0..=4 => extended.keywords.push(any_keyword(edit rng, language))
-      5 | 6 => extended.strings.push(any_string(edit rng, language))
-      7 => extended.comments.push(:line(any_symbol(edit rng, language)))
-      8 => extended.comments.push(:block(any_symbol(edit rng, language), any_closer(edit rng)))
-      else => extended.operators.push(any_symbol(edit rng, language))
-    }
-
-    if is_accepted(extended) { language = extended }
+// Tries `count` changes in turn, and keeps each one that leaves the language accepted.
+fn with_changes(take first: Language, count: Int, change: fn(edit Language)) -> Language {
+  var language = first
+  for _ in 0..count {
+    var changed = copy language
+    change(edit changed)
+    if refusal_of(changed) is none { language = changed }
   }
 
   language
+}
+
+pub fn any_language(edit rng: Rng, take classes: Language) -> Language {
+  with_changes(classes, rng.below(30), (edit language) => {
+    match rng.below(15) {
+      0..=4 => language.keywords.push(any_keyword(edit rng, language))
+      5 | 6 => language.strings.push(any_string(edit rng, language))
+      7 => language.comments.push(:line(any_symbol(edit rng, language)))
+      8 => language.comments.push(:block(any_symbol(edit rng, language), any_closer(edit rng)))
+      else => language.operators.push(any_symbol(edit rng, language))
+    }
+  })
 }
 
 // Gives some of the language's strings holes and literals.
 pub fn with_holes(edit rng: Rng, take plain: Language) -> Language {
-  var language = plain
-  for _ in 0..4 + rng.below(16) {
-    var extended = copy language
+  with_changes(plain, 4 + rng.below(16), (edit language) => {
     if language.operators.size < 2 {
-      extended.operators.push(any_symbol(edit rng, language))
+      language.operators.push(any_symbol(edit rng, language))
     } else if language.strings.is_empty() or rng.below(8) == 0 {
-      extended.strings.push(any_string(edit rng, language))
+      language.strings.push(any_string(edit rng, language))
     } else {
-      edit style = extended.strings[rng.below(language.strings.size)]
+      edit style = language.strings[rng.below(language.strings.size)]
       sigil = any_spelling(edit rng, style.sigils() + [style.close], characters.char_list())
       if rng.below(4) == 0 {
         style.literals.push(sigil)
       } else {
-        brackets = List.filled_by(rng.below(3), _ => any_operator(edit rng, language))
-        style.holes.push(Hole { open: sigil, close: any_operator(edit rng, language), brackets })
+        brackets = List.filled_by(rng.below(3), _ => any_of(edit rng, language.operators))
+        style.holes.push(Hole {
+          open: sigil,
+          close: any_of(edit rng, language.operators),
+          brackets,
+        })
       }
     }
-
-    if is_accepted(extended) { language = extended }
-  }
-
-  language
+  })
 }
 
-fn any_operator(edit rng: Rng, language: Language) -> Text {
-  language.operators[rng.below(language.operators.size)]
-}
+pub fn any_of(edit rng: Rng, choices: [Text]) -> Text { choices[rng.below(choices.size)] }
 
 pub fn any_classes(edit rng: Rng) -> Language {
   var spaces = List<u8>(), names = List<u8>(), numbers = List<u8>()
@@ -211,48 +209,37 @@ pub fn any_large_source(edit rng: Rng, language: Language, size: Size) -> List<u
 
 // Adds block comments whose openers begin alike, and share their few bytes with the closers.
 pub fn with_rival_comments(edit rng: Rng, take plain: Language) -> Language {
-  var language = plain, openers = List<Text>()
+  var openers = List<Text>()
   choices = "/*".char_list()
-  for _ in 0..2 + rng.below(10) {
-    var extended = copy language
+  with_changes(plain, 2 + rng.below(10), (edit language) => {
     (open, close) = (any_spelling(edit rng, openers, choices), any_spelling(edit rng, [], choices))
     openers.push(open)
     match rng.below(10) {
-      0 => extended.operators.push(open)
-      1 => extended.comments.push(:line(open))
-      2 => extended.strings.push(StringStyle { open, close })
-      else => extended.comments.push(:block(open, close))
+      0 => language.operators.push(open)
+      1 => language.comments.push(:line(open))
+      2 => language.strings.push(StringStyle { open, close })
+      else => language.comments.push(:block(open, close))
     }
-
-    if is_accepted(extended) { language = extended }
-  }
-
-  language
+  })
 }
 
 const number_bytes = "01xXeEp+-. "
 
 // Each class is the default, or has some of the bytes that matter to a number.
 pub fn number_classes(edit rng: Rng) -> Language {
-  var language = Language { operators: ["+"] }
-  for _ in 0..rng.below(8) {
-    var changed = copy language
+  with_changes(Language { operators: ["+"] }, rng.below(8), (edit language) => {
     bytes = Class.of(List.filled_by(rng.below(4), _ => number_bytes[rng.below(number_bytes.size)]))
     match rng.below(8) {
-      0 => changed.name_start = bytes
-      1 => changed.name_rest = language.name_rest.plus(bytes)
-      2 => changed.number_start = Class.of("0").plus(bytes)
-      3 => changed.number_start = Class.digits().plus(bytes)
-      4 => changed.number_rest = Class.digits().plus(bytes)
-      5 => changed.number_rest = language.number_rest.plus(bytes)
-      6 => changed.number_joiners = bytes
-      else => changed.exponent_marks = language.exponent_marks.plus(bytes)
+      0 => language.name_start = bytes
+      1 => language.name_rest = language.name_rest.plus(bytes)
+      2 => language.number_start = Class.of("0").plus(bytes)
+      3 => language.number_start = Class.digits().plus(bytes)
+      4 => language.number_rest = Class.digits().plus(bytes)
+      5 => language.number_rest = language.number_rest.plus(bytes)
+      6 => language.number_joiners = bytes
+      else => language.exponent_marks = language.exponent_marks.plus(bytes)
     }
-
-    if is_accepted(changed) { language = changed }
-  }
-
-  language
+  })
 }
 
 // Some of its numbers are longer than a window.
@@ -273,26 +260,20 @@ pub const bom = "\u{feff}"
 
 // Puts the byte order mark's bytes in some classes, and may declare symbols that begin as it does.
 pub fn with_bom_bytes(edit rng: Rng, take plain: Language) -> Language {
-  var language = plain
-  for _ in 0..rng.below(8) {
-    var extended = copy language
+  with_changes(plain, rng.below(8), (edit language) => {
     bytes = Class.of(bom.bytes[rng.below(2)..2 + rng.below(2)])
     symbol = [bom, "\u{fefe}"][rng.below(2)] + ["", "=", "\""][rng.below(3)]
     match rng.below(9) {
-      0 => extended.spaces = language.spaces.plus(bytes)
-      1 | 2 => extended.name_start = language.name_start.plus(bytes)
-      3 => extended.name_rest = language.name_rest.plus(bytes)
-      4 => extended.number_start = language.number_start.plus(bytes)
-      5 => extended.number_rest = language.number_rest.plus(bytes)
-      6 => extended.operators.push(symbol)
-      7 => extended.comments.push(:line(symbol))
-      else => extended.strings.push(StringStyle { open: symbol, close: `"`, literals: [bom] })
+      0 => language.spaces = language.spaces.plus(bytes)
+      1 | 2 => language.name_start = language.name_start.plus(bytes)
+      3 => language.name_rest = language.name_rest.plus(bytes)
+      4 => language.number_start = language.number_start.plus(bytes)
+      5 => language.number_rest = language.number_rest.plus(bytes)
+      6 => language.operators.push(symbol)
+      7 => language.comments.push(:line(symbol))
+      else => language.strings.push(StringStyle { open: symbol, close: `"`, literals: [bom] })
     }
-
-    if is_accepted(extended) { language = extended }
-  }
-
-  language
+  })
 }
 
 // Scatters byte order marks through a source, with parts of one and characters that are nearly one.
