@@ -164,7 +164,7 @@ For every language and every source:
 To rely on these in your own program, put a claim such as `claim never panics` on your function that calls the package, as slow/importer.sh does. A file's `must not panic` line is refused, because some of the package's run-time checks are only ruled out by its claims.
 
 Where the proofs stop:
-- The proofs use the two files of rules, and the list of faults in src/language.stet. That those say what this page and NOTES.md do is for a reader to judge. Tests compare the tokenizer with a separate plain one, on made-up languages and sources (tests/).
+- The proofs use the two files of rules, and the list of faults in src/language.stet. That those say what this page and NOTES.md do is for a reader to judge. Tests compare the tokenizer with a separate plain one, on made-up languages and sources (test/).
 - The table that steps through quotes and comments (`run_machine`) is only tested. But its answer is checked on every use, and a token that it got wrong would be cut the slow way, so the tokens don't depend on it.
 - The refusals' messages, `is_trivia`, `Class.matching`, the ready-made classes and the defaults are only tested. `Class.range` panics if its ends are the wrong way round.
 - Nothing is proved about time or memory:

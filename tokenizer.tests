@@ -1,7 +1,7 @@
 // Names, keywords, operators, plain strings and refusals. The other subjects each have a file in
-// tests/.
+// test/.
 
-import ./tests/helpers { cut, cut_without_spaces, pieces, refusal_of }
+import ./test/helpers { cut, cut_without_spaces, pieces, refusal_of }
 
 const plain = Language {}
 

@@ -2,13 +2,13 @@
 
 import random
 import tokenizer { Class, Kind, Language, Tokenizer }
-import ../tests/made_up {
+import ../test/made_up {
   any_classes, any_language, any_large_source, any_numbers, any_source, number_classes,
   sparse_classes,
 }
-import ../tests/model
-import ./repository { Author, Format }
-import ./samples { Sample, Style }
+import ../test/model
+import ../test/repository { Author, Format }
+import ../test/samples { Sample, Style }
 
 const size = 8 << 20
 

@@ -3,7 +3,7 @@
 
 import random
 import tokenizer { Class, Language, Lines, Position, Token, Tokenizer }
-import ../tests/made_up {
+import ../test/made_up {
   any_language, any_large_source, any_source, bom, sparse_classes, with_bom_bytes, with_boms,
 }
 import ./check { WrongTokens, check_by_model }

@@ -3,10 +3,10 @@
 
 import random
 import tokenizer { Class, Kind, Language, Tokenizer }
-import ../tests/made_up {
+import ../test/made_up {
   any_language, any_large_source, any_nested_source, sparse_classes, with_holes,
 }
-import ../tests/languages { templates }
+import ../test/languages { templates }
 import ./check { WrongTokens, check_by_model }
 
 const million = 1_000_000

@@ -1,7 +1,7 @@
 // Checks in an optimized build that every sort of token is read about as fast as the plain ones.
 
 import tokenizer { Language, Tokenizer, Tokens }
-import ../tests/languages { c_like }
+import ../test/languages { c_like }
 import ./check { WrongTokens }
 
 const lines = 2_000_000

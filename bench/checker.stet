@@ -3,7 +3,7 @@
 
 import random
 import tokenizer { Lines, Tokenizer }
-import ./repository { Author, Format }
+import ../test/repository { Author, Format }
 
 const passes = 20
 

@@ -2,7 +2,7 @@
 
 import tokenizer { Tokenizer }
 import extra/timing
-import ./samples { Sample, Style }
+import ../test/samples { Sample, Style }
 
 fn main() {
   scanner = Tokenizer(samples.language())

@@ -1,8 +1,8 @@
 // Times the sources that are hard to share among the cores, and the reading of strings with holes.
 
 import tokenizer { Language, StringStyle, Tokenizer }
-import ../tests/languages { c_like }
-import ./repository { Format }
+import ../test/languages { c_like }
+import ../test/repository { Format }
 
 const passes = 20
 

@@ -1,7 +1,7 @@
 import random
-import ../bench/repository { Author, Format }
+import ../test/repository { Author, Format }
 import ./language { StringStyle }
-import ../tests/made_up {
+import ../test/made_up {
   any_classes, any_language, any_large_source, any_nested_source, any_source, sparse_classes,
   with_bom_bytes, with_boms, with_holes, with_rival_comments,
 }

@@ -4,10 +4,10 @@
 import random
 import ./language { Hole, Language, StringStyle }
 import ./token_list { Tokens }
-import ../bench/repository { Author, Format }
-import ../bench/samples
-import ../tests/languages { c_like, dollar, templates }
-import ../tests/made_up { any_of }
+import ../test/repository { Author, Format }
+import ../test/samples
+import ../test/languages { c_like, dollar, templates }
+import ../test/made_up { any_of }
 
 // The work that a source may waste.
 type Waste =

@@ -1,4 +1,4 @@
-import ../bench/repository { Format }
+import ../test/repository { Format }
 import ./class { Class }
 
 // Windows that always gave up would still give the right tokens, but slowly.

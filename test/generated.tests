@@ -2,7 +2,7 @@
 
 import random
 import tokenizer { Class, Hole, Language, StringStyle, Tokenizer, Tokens }
-import ../bench/repository { Author, Format }
+import ./repository { Author, Format }
 import ./made_up {
   any_byte, any_classes, any_language, any_nested_source, any_numbers, any_source, bom,
   number_classes, sparse_classes, with_bom_bytes, with_boms, with_holes, with_rival_comments,
