@@ -1,5 +1,5 @@
 #!/bin/sh
 set -e
 
-stet build bench/check_boms.stet --quiet -o tmp/check-boms
+stet build test/optimized/boms.stet --quiet -o tmp/check-boms
 tmp/check-boms

@@ -1,5 +1,5 @@
 #!/bin/sh
 set -e
 
-stet build bench/check_holes.stet --quiet -o tmp/check-holes
+stet build test/optimized/holes.stet --quiet -o tmp/check-holes
 tmp/check-holes

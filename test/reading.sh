@@ -1,5 +1,5 @@
 #!/bin/sh
 set -e
 
-stet build bench/check_reading.stet --quiet -o tmp/check-reading
+stet build test/optimized/reading.stet --quiet -o tmp/check-reading
 tmp/check-reading

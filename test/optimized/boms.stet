@@ -1,14 +1,11 @@
-// Checks byte order marks in an optimized build: large sources, and made-up languages on the real
-// vector instructions.
+// Checks byte order marks (BOMs), in large sources and in made-up languages.
 
-import random
+import random { Rng }
 import tokenizer { Class, Language, Lines, Position, Token, Tokenizer }
-import ../test/made_up {
+import ../made_up {
   any_language, any_large_source, any_source, bom, sparse_classes, with_bom_bytes, with_boms,
 }
-import ./check { WrongTokens, check_by_model }
-
-const million = 1_000_000
+import ./checks { WrongTokens, check_by_model, check_seeds, million }
 
 fn check_million_lines() {
   source = bom + "a = 1\n".repeat(million)
@@ -21,6 +18,10 @@ fn check_million_lines() {
   if not is_right { fail WrongTokens { source: "a BOM and a million lines" } }
 }
 
+fn draw_language(edit rng: Rng, _seed: Int) -> Language {
+  with_bom_bytes(edit rng, any_language(edit rng, sparse_classes(edit rng)))
+}
+
 fn main() {
   check_million_lines()
 
@@ -29,16 +30,10 @@ fn main() {
   check_by_model("only BOMs", wide, bom.repeat(million))
   check_by_model("errors between BOMs", Language {}, "?{bom}".repeat(million))
 
-  for seed in 0..1000 {
-    var rng = random.new(seed)
-    language = with_bom_bytes(edit rng, any_language(edit rng, sparse_classes(edit rng)))
-    for _ in 0..4 {
-      check_by_model("seed {seed}", language, with_boms(edit rng, any_source(edit rng, language)))
-    }
-
-    if seed < 8 {
-      source = with_boms(edit rng, any_large_source(edit rng, language, 1 << 20))
-      check_by_model("large seed {seed}", language, source)
-    }
-  }
+  check_seeds(
+    draw_language,
+    (edit rng, language) => with_boms(edit rng, any_source(edit rng, language)),
+    large_seeds: 8,
+    (edit rng, language) => with_boms(edit rng, any_large_source(edit rng, language, 1 << 20)),
+  )
 }

@@ -1,8 +1,8 @@
-// Checks in an optimized build that every sort of token is read about as fast as the plain ones.
+// Checks that every sort of token is read about as fast as the plain ones.
 
 import tokenizer { Language, Tokenizer, Tokens }
-import ../test/languages { c_like }
-import ./check { WrongTokens }
+import ../languages { c_like }
+import ./checks { WrongTokens }
 
 const lines = 2_000_000
 

@@ -1,18 +1,16 @@
-// Checks what only an optimized build can: the real vector instructions, and large sources.
+// Checks the real vector instructions on every pair of bytes, made-up languages and large sources.
 
-import random
+import random { Rng }
 import tokenizer { Class, Kind, Language, Tokenizer }
-import ../test/made_up {
+import ../made_up {
   any_classes, any_language, any_large_source, any_numbers, any_source, number_classes,
   sparse_classes,
 }
-import ../test/model
-import ../test/repository { Author, Format }
-import ../test/samples { Sample, Style }
+import ../repository { Author, Format }
+import ../samples { Sample, Style }
+import ./checks { WrongTokens, check_by_model, check_seeds }
 
 const size = 8 << 20
-
-pub data WrongTokens { source: Text }
 
 fn check(name: Str, source: [u8], expected: [(Kind, Size)]) {
   tokens = Tokenizer(samples.language()).tokenize(source)
@@ -50,13 +48,15 @@ fn check_class_of(member: u8) {
   }
 }
 
-pub fn check_by_model(name: Str, language: Language, source: [u8]) {
-  tokens = Tokenizer(language).tokenize(source)
-  found = tokens.iter().map(token => (token.kind, token.end))
-  expected = model.cut(language, source).map(piece => (piece.kind, Size(piece.end)))
-  if found != expected { fail WrongTokens { source: name } }
-  for index, token in tokens.iter().list() {
-    if tokens.get(index) != token { fail WrongTokens { source: "{name}, by index" } }
+fn draw_language(edit rng: Rng, seed: Int) -> Language {
+  classes = if seed % 4 == 0 { any_classes(edit rng) } else { sparse_classes(edit rng) }
+  any_language(edit rng, classes)
+}
+
+fn check_numbers() {
+  var rng = random.new(1)
+  for round in 0..1000 {
+    check_by_model("numbers of round {round}", number_classes(edit rng), any_numbers(edit rng))
   }
 }
 
@@ -67,22 +67,11 @@ fn main() {
     check_by_model(format.name, format.language(), author.file(format, 2 << 20))
   }
 
-  for seed in 0..1000 {
-    var rng = random.new(seed)
-    classes = if seed % 4 == 0 { any_classes(edit rng) } else { sparse_classes(edit rng) }
-    language = any_language(edit rng, classes)
-    for _ in 0..4 {
-      check_by_model("seed {seed}", language, any_source(edit rng, language))
-    }
+  check_seeds(draw_language, any_source, large_seeds: 24, (edit rng, language) => {
+    any_large_source(edit rng, language, 5 << 18)
+  })
 
-    // These fill many pages, and are cut in stretches of the real size.
-    if seed < 24 {
-      check_by_model("large seed {seed}", language, any_large_source(edit rng, language, 5 << 18))
-    }
-
-    check_by_model("numbers of seed {seed}", number_classes(edit rng), any_numbers(edit rng))
-  }
-
+  check_numbers()
   for member in 0..256 { check_class_of(u8(member)) }
 
   for style in Style.all {
