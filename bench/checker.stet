@@ -4,8 +4,7 @@
 import random
 import tokenizer { Lines, Tokenizer }
 import ../test/repository { Author, Format }
-
-const passes = 20
+import ./timer
 
 data File { format: Format, source: List<u8> }
 
@@ -61,17 +60,15 @@ fn check(scanner: Tokenizer, source: [u8]) -> Int {
 }
 
 fn time(title: Str, files: [File], work: fn(File) -> Int) {
-  var sum = 0
-  times = List.filled_by(passes, _ => {
-    start = Clock.monotonic()
-    sum = 0
+  timing = timer.time(_ => {
+    var sum = 0
     for file in files { sum = sum +% work(file) }
-    (Clock.monotonic() - start).micros()
+    sum
   })
 
-  median = F64(times.sorted()[passes / 2]) / 1000.0
   megabytes = files.sum(file => file.source.size) / 1_000_000
-  Console.print("{title.pad_end(22)}{megabytes} MB in {median.to_fixed(1)} ms, giving {sum}")
+  ms = timing.median_ms.to_fixed(1)
+  Console.print("{title.pad_end(22)}{megabytes} MB in {ms} ms, giving {timing.checksum}")
 }
 
 fn main() {

@@ -1,4 +1,5 @@
-// Times the tokenizer on a megabyte of each style of source.
+// Times single calls: building the tables, and cutting a megabyte, which is the least that's shared
+// among the cores. The other benchmarks time neither, and only this one says how far times spread.
 
 import tokenizer { Tokenizer }
 import extra/timing

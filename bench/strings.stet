@@ -3,32 +3,20 @@
 import tokenizer { Language, StringStyle, Tokenizer }
 import ../test/languages { c_like }
 import ../test/repository { Format }
-
-const passes = 20
-
-// `work` is given the pass's number and its result is kept, so that no pass can be left out.
-fn median_micros(work: fn(Int) -> Int) -> (F64, Int) {
-  var sum = 0
-  times = List.filled_by(passes, pass => {
-    start = Clock.monotonic()
-    sum = sum +% work(pass)
-    (Clock.monotonic() - start).micros()
-  })
-
-  (F64(times.sorted()[passes / 2]), sum)
-}
+import ./timer
 
 fn time_cutting(title: Str, language: Language, entry: Str) {
   scanner = Tokenizer(language)
   source = entry.repeat(40_000_000 / entry.size)
-  (micros, sum) = median_micros(_ => scanner.tokenize(source).count())
-  Console.print("cut {title.pad_end(22)}40 MB in {(micros / 1000.0).to_fixed(1)} ms, giving {sum}")
+  timing = timer.time(_ => scanner.tokenize(source).count())
+  ms = timing.median_ms.to_fixed(1)
+  Console.print("cut {title.pad_end(22)}40 MB in {ms} ms, giving {timing.checksum}")
 }
 
 fn time_reading(title: Str, line: Str) {
   source = line.repeat(2_000_000)
   tokens = Tokenizer(c_like).tokenize(source)
-  in_order = median_micros(pass => {
+  in_order = timer.time(pass => {
     var sum = pass
     for token in tokens.iter() {
       sum = sum *% 3 +% if token.is_trivia() { 0 } else { token.end }
@@ -37,7 +25,7 @@ fn time_reading(title: Str, line: Str) {
     sum
   })
 
-  by_index = median_micros(pass => {
+  by_index = timer.time(pass => {
     var sum = pass
     for index in 0..tokens.count() {
       token = tokens.get(index) else panic("the index is below the count")
@@ -47,9 +35,9 @@ fn time_reading(title: Str, line: Str) {
     sum
   })
 
-  for (way, (micros, sum)) in [("iter", in_order), ("get", by_index)] {
-    nanos = 1000.0 * micros / F64(tokens.count())
-    Console.print("{"{way} {title}".pad_end(26)}{nanos.to_fixed(1)} ns a token, giving {sum}")
+  for (way, timing) in [("iter", in_order), ("get", by_index)] {
+    nanos = (1e6 * timing.median_ms / F64(tokens.count())).to_fixed(1)
+    Console.print("{"{way} {title}".pad_end(26)}{nanos} ns a token, giving {timing.checksum}")
   }
 }
 
