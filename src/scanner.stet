@@ -6,10 +6,10 @@ part proofs/scanner
 import masks
 import ./bom
 import ./class { Class, ClassTable }
-import ./enclosure { Enclosure }
 import ./guesses { Guesser }
 import ./keywords { Keywords }
 import ./language { Language, LanguageError }
+import ./lexicon { Lexicon }
 import ./lookahead
 import ./nest { Nest }
 import ./promises
@@ -20,7 +20,6 @@ import ./rules {
 import ./short_keywords { ShortKeywords, is_checked }
 import ./string_rules { are_tokens, is_alone, read_code, template_at, text_end }
 import ./stretches { Plan, Stretch }
-import ./symbols { Symbol, Symbols }
 import ./page { Draft, Page }
 import ./template { Stop, Template, Templates }
 import ./token {
@@ -31,8 +30,6 @@ import ./windows { Windows }
 
 // What a token is, if it begins with a given byte and not with a symbol.
 type Run = space | name | number | unexpected
-
-type Meaning = operator(Tag) | opener(Enclosure)
 
 pub type Tokenizer {
   windows: Windows,
@@ -45,9 +42,7 @@ pub type Tokenizer {
   token_starts: ClassTable,
   keywords: Keywords,
   short_keywords: ShortKeywords,
-  symbols: Symbols<Meaning>,
-  // These are the only symbols that come before a byte order mark.
-  operators: Symbols<Meaning>,
+  lexicon: Lexicon,
   templates: Templates,
   // Where a token ends never depends on a byte that's more than this far after it.
   internal readonly lookahead: Size,
@@ -65,31 +60,8 @@ pub type Tokenizer {
   claim @exponent_marks.is_for(@declared.exponent_marks)
   claim every byte: u8 { @token_starts.has(byte) == may_begin_token(@declared, byte) }
   claim @keywords.is_for(@declared.keywords) and @short_keywords.is_for(@declared.keywords)
-  claim are_first_symbols(@symbols, @declared, @declared.symbol_count())
-  claim are_first_symbols(@operators, @declared, @declared.operators.size)
+  claim identical(@lexicon.declared, @declared)
   claim @templates.is_for(@declared)
-
-// The table has the first `count` symbols that were declared, and none that wasn't.
-spec fn are_first_symbols(symbols: Symbols<Meaning>, declared: Language, count: Int) -> Bool {
-  (every number in 0..count { symbols.has(declared.symbol(number)) }) and every first: u8 {
-    every symbol in symbols.beginning_with(first) {
-      any number in 0..count { is_symbol(symbol.spelling, symbol.meaning, declared, number) }
-    }
-  }
-}
-
-spec fn is_symbol(spelling: [u8], meaning: Meaning, declared: Language, number: Int) -> Bool {
-  opaque
-  kind = symbol_kind(declared, number)
-  string = number - declared.operators.size
-  spelling == declared.symbol(number) and match meaning {
-    :operator(tag) => string < 0 and kind_of(tag) == kind
-    :opener(enclosed) => (declared.strings.get(string) is some(style)
-        and enclosed.is_for_string(style, kind))
-      or (declared.comments.get(string - declared.strings.size) is some(style)
-        and enclosed.is_for_comment(style, kind))
-  }
-}
 
 // Builds the tables. Do it once, and use the Tokenizer for every source.
 pub fn Tokenizer.new(declared: Language) -> Tokenizer fails LanguageError {
@@ -115,8 +87,7 @@ pub fn Tokenizer.new(declared: Language) -> Tokenizer fails LanguageError {
     token_starts: ClassTable(token_starts_of(declared)),
     keywords: Keywords(declared.keywords),
     short_keywords: ShortKeywords(declared.keywords),
-    symbols: table_of(declared.symbols(), declared),
-    operators: table_of(declared.operators, declared),
+    lexicon: Lexicon(declared),
     templates: Templates(declared),
     lookahead: lookahead.needed_by(declared),
     guesser: Guesser(declared),
@@ -130,34 +101,6 @@ fn token_starts_of(declared: Language) -> Class {
   firsts = declared.symbols().map(symbol => symbol[0])
 
   declared.spaces.plus(declared.name_start).plus(declared.number_start).plus(Class.of(firsts))
-}
-
-// `spellings` are the language's first symbols, or all of them.
-fn table_of(spellings: [Text], declared: Language) -> Symbols<Meaning> {
-  proved require declared.is_valid() and spellings.size <= declared.symbol_count()
-  proved require every number, spelling in spellings { spelling.bytes == declared.symbol(number) }
-  claim are_first_symbols(result, declared, spellings.size)
-
-  var symbols = Symbols<Meaning>.new()
-  for number, spelling in spellings {
-    symbols.add(copy spelling.bytes, meaning_of(declared, number))
-  }
-
-  symbols
-}
-
-fn meaning_of(declared: Language, number: Size) -> Meaning {
-  proved require declared.is_valid() and number < declared.symbol_count()
-  claim is_symbol(declared.symbol(number), result, declared, number)
-
-  string = number - declared.operators.size
-  comment = string - declared.strings.size
-  if string < 0 { return :operator(tag_of(:operator(number))) }
-  if comment < 0 {
-    return :opener(enclosure.of_string(declared.strings[string], string))
-  }
-
-  :opener(enclosure.of_comment(declared.comments[comment], comment))
 }
 
 fn run_from(declared: Language, first: u8) -> Run {
@@ -304,7 +247,7 @@ internal inline fn Tokenizer.template_at(self, source: [u8], start: Size) -> Dec
   claim result == template_at(@declared, source, start)
 
   if @templates.is_empty { return none }
-  :opener(enclosed) = (try @symbol_from(source, start)).meaning else return none
+  :opener(enclosed) = (try @lexicon.longest_at(source, start)).meaning else return none
   :string(style) = kind_of(enclosed.closed_tag) else return none
   if @templates.by_style[style] is none { none } else { style }
 }
@@ -391,8 +334,8 @@ internal inline fn Tokenizer.token_at(self, source: [u8], start: Size) -> (Tag, 
   claim result.1 == end_at(@declared, source, start)
 
   proof unfold kind_at(@declared, source, start)
-  if @symbol_from(source, start) is some(longest) {
-    symbol = @taken_symbol(source, start, longest)
+  if @lexicon.longest_at(source, start) is some(longest) {
+    symbol = @lexicon.taken_symbol(source, start, longest)
     symbol_end = start + symbol.spelling.size
     return match symbol.meaning {
       :operator(tag) => (tag, symbol_end)
@@ -411,74 +354,6 @@ internal inline fn Tokenizer.token_at(self, source: [u8], start: Size) -> (Tag, 
     :number => (tag_of(:number), @number_end(source, start))
     :unexpected => (tag_of(:error(:unexpected_bytes)), @unexpected_end(source, start))
   }
-}
-
-inline fn Tokenizer.symbol_from(self, source: [u8], start: Size) -> read Symbol<Meaning>? {
-  require start < source.size
-  claim match symbol_at(@declared, source, start) {
-    some(number) =>
-      result is some(found) and is_symbol(found.spelling, found.meaning, @declared, number)
-    none => result is none
-  }
-
-  prove every number in 0..@declared.symbol_count() {
-    spelling = @declared.symbol(number)
-    @symbols.has(spelling)
-      and is_spelled_at(source, start, spelling) == source[start..].starts_with(spelling)
-  }
-
-  if bom.is_at(source, start) {
-    prove every number in 0..@declared.operators.size { @operators.has(@declared.symbol(number)) }
-    return @operators.longest(source[start..])
-  }
-
-  @symbols.longest(source[start..])
-}
-
-// A block comment's opener gives way to a shorter one whose comment closes across its end.
-inline fn Tokenizer.taken_symbol(
-  self,
-  source: [u8],
-  start: Size,
-  longest: Symbol<Meaning>,
-) -> read Symbol<Meaning> {
-  spec number = symbol_at(@declared, source, start) else 0
-
-  proved require start < source.size and symbol_at(@declared, source, start) is not none
-  proved require is_symbol(longest.spelling, longest.meaning, @declared, number)
-  claim is_symbol(
-    result.spelling,
-    result.meaning,
-    @declared,
-    rules.taken_symbol(@declared, source, start, number),
-  )
-
-  if not (longest.meaning is :opener(long) and long.is_block_comment()) { return longest }
-
-  edge = start + longest.spelling.size
-  candidates = @symbols.beginning_with(source[start])
-  var best = 0, best_size = 0
-  for index, symbol in candidates {
-    invariant best_size == 0
-      or (0 <= best < index
-        and candidates[best].spelling.size == best_size
-        and is_across(candidates[best], source, start, edge))
-    invariant every earlier in candidates[..index] {
-      if is_across(earlier, source, start, edge) { earlier.spelling.size <= best_size }
-    }
-
-    size = symbol.spelling.size
-    if best_size < size < longest.spelling.size
-        and symbol.meaning is :opener(short)
-        and short.is_block_comment()
-        and source[start..].starts_with(symbol.spelling)
-        and short.closes_across(source, start + size, edge) {
-      (best, best_size) = (index, size)
-    }
-  }
-
-  proof finds_longest_across(self, source, start, edge, best, best_size)
-  if best_size == 0 { longest } else { candidates[best] }
 }
 
 const x_letters = ascii_set("xX")

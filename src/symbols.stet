@@ -51,18 +51,37 @@ pub inline fn Symbols.longest(self, text: [u8]) -> read Symbol<Meaning>? {
     }
   }
 
-  candidates = @by_first_byte[text[0]]
+  @longest_where(text[0], symbol => text.starts_with(symbol.spelling))
+}
+
+// Returns the longest of the symbols that begin with `first` and pass a test.
+pub inline fn Symbols.longest_where(
+  self,
+  first: u8,
+  is_wanted: pure fn(Symbol<Meaning>) -> Bool,
+) -> read Symbol<Meaning>? {
+  claim if result is some(found) {
+    any symbol in @beginning_with(first) { identical(symbol, found) and is_wanted(symbol) }
+  }
+
+  claim every symbol in @beginning_with(first) {
+    if is_wanted(symbol) {
+      result is some(found) and found.spelling.size >= symbol.spelling.size
+    }
+  }
+
+  candidates = @by_first_byte[first]
   var best = 0, best_size = 0
   for index, symbol in candidates {
     invariant best_size == 0
       or (0 <= best < index
         and candidates[best].spelling.size == best_size
-        and text.starts_with(candidates[best].spelling))
+        and is_wanted(candidates[best]))
     invariant every earlier in candidates[..index] {
-      if text.starts_with(earlier.spelling) { earlier.spelling.size <= best_size }
+      if is_wanted(earlier) { earlier.spelling.size <= best_size }
     }
 
-    if symbol.spelling.size > best_size and text.starts_with(symbol.spelling) {
+    if symbol.spelling.size > best_size and is_wanted(symbol) {
       (best, best_size) = (index, symbol.spelling.size)
     }
   }

@@ -163,50 +163,3 @@ proof fn checked_draft_is_right(
     0 <= span.start < source.size and has_kind(declared, source, tags, i, span)
   }
 }
-
-spec fn is_across(symbol: Symbol<Meaning>, source: [u8], start: Int, edge: Int) -> Bool {
-  symbol.meaning is :opener(enclosed)
-    and enclosed.is_block_comment()
-    and is_spelled_at(source, start, symbol.spelling)
-    and enclosed.is_across(source, start + symbol.spelling.size, edge)
-}
-
-// The table's longest comment that closes across `edge` is the declaration's.
-proof fn finds_longest_across(
-  scanner: Tokenizer,
-  source: [u8],
-  start: Int,
-  edge: Int,
-  best: Int,
-  best_size: Int,
-) {
-  spec declared = scanner.declared
-  spec candidates = scanner.symbols.beginning_with(source[start])
-
-  require 0 <= start < source.size
-  require best_size == 0
-    or (0 <= best < candidates.size
-      and candidates[best].spelling.size == best_size
-      and is_across(candidates[best], source, start, edge))
-  require every symbol in candidates {
-    if is_across(symbol, source, start, edge) { symbol.spelling.size <= best_size }
-  }
-
-  claim match rules.longest_across(declared, source, start, edge, declared.symbol_count()) {
-    some(number) => best_size > 0
-      and is_symbol(candidates[best].spelling, candidates[best].meaning, declared, number)
-    none => best_size == 0
-  }
-
-  prove every symbol in candidates {
-    every number in 0..declared.symbol_count() {
-      if is_symbol(symbol.spelling, symbol.meaning, declared, number) {
-        symbol.spelling == declared.symbol(number)
-          and is_across(symbol, source, start, edge)
-            == rules.opens_across(declared, source, start, edge, number)
-      }
-    }
-  }
-
-  unfold declared.is_valid()
-}
