@@ -6,7 +6,7 @@ part proofs/nest
 import ./language { Language }
 import ./lookahead
 import ./rules { end_at, kind_at }
-import ./scanner { Tokenizer }
+import ./singles { Singles }
 import ./string_rules {
   Reading, bracket_change, line_end, one_token, piece_kind, read_code, read_hole, read_text,
   template_at,
@@ -57,12 +57,12 @@ pub inline fn Nest.new() -> Nest {
 // end.
 pub simd fn Nest.cut(
   edit self,
-  scanner: Tokenizer,
+  singles: Singles,
   source: [u8],
   start: Size,
   style: DeclarationIndex,
 ) -> Size {
-  spec language = scanner.declared
+  spec language = singles.declared
 
   proved require start < source.size and template_at(language, source, start) == style
   proved require @is_ready(source)
@@ -72,22 +72,22 @@ pub simd fn Nest.cut(
   claim Reading { spans: @spans(), end: result } == read_code(language, source, start)
 
   @held.clear()
-  var at = @open_string(scanner, source, start, style, source.size)
+  var at = @open_string(singles, source, start, style, source.size)
   while not @open.is_empty() {
     // The stack is in order, and finishing it by the rules would give the right tokens.
     invariant @is_in_holes(language, source, at)
     invariant outcome(language, source, @open, @reading(at)) == read_code(language, source, start)
     decreases (source.size - at, @open.size)
 
-    at = @step(scanner, source, at)
+    at = @step(singles, source, at)
   }
 
   at
 }
 
 // Reads the token at `at`, which is in a hole. Like the methods below, it returns where to go on.
-inline fn Nest.step(edit self, scanner: Tokenizer, source: [u8], at: Size) -> Size {
-  spec language = scanner.declared
+inline fn Nest.step(edit self, singles: Singles, source: [u8], at: Size) -> Size {
+  spec language = singles.declared
 
   proved require @open.size > 0 and @is_in_holes(language, source, at)
   claim never panics
@@ -103,19 +103,19 @@ inline fn Nest.step(edit self, scanner: Tokenizer, source: [u8], at: Size) -> Si
   proof hole_goes_on(language, source, open, done)
   if at == string.limit { return @give_up() }
 
-  if scanner.template_at(source, at) is some(style) {
+  if singles.template_at(source, at) is some(style) {
     proof string_rules.token_is_inside(language, source, at)
-    return @open_string(scanner, source, at, style, string.limit)
+    return @open_string(singles, source, at, style, string.limit)
   }
 
-  (tag, end) = scanner.token_within(source, at, string.limit) else return @give_up()
+  (tag, end) = singles.token_within(source, at, string.limit) else return @give_up()
   if kind_of(tag) is :operator(_) {
     proof string_rules.token_is_inside(language, source, at)
-    hole = scanner.template(string.style).style.holes[string.hole]
+    hole = singles.template(string.style).style.holes[string.hole]
     operator = source[at..end]
     if operator == hole.close.bytes {
       if string.brackets == 0 {
-        return @read_piece(scanner, source, at, end, is_first: false)
+        return @read_piece(singles, source, at, end, is_first: false)
       }
 
       @open[@open.size - 1].brackets -= 1
@@ -132,13 +132,13 @@ inline fn Nest.step(edit self, scanner: Tokenizer, source: [u8], at: Size) -> Si
 // Reads the first piece of a string, in one that has to close by `limit`.
 inline fn Nest.open_string(
   edit self,
-  scanner: Tokenizer,
+  singles: Singles,
   source: [u8],
   start: Size,
   style: DeclarationIndex,
   limit: Size,
 ) -> Size {
-  spec language = scanner.declared
+  spec language = singles.declared
 
   proved require start < limit and limit == limit_of(@open, source)
   proved require template_at(language, source, start) == style
@@ -155,7 +155,7 @@ inline fn Nest.open_string(
 
   spec open = @open
   spec done = @reading(start)
-  declared = scanner.template(style).style
+  declared = singles.template(style).style
   body = start + declared.open.size
   proof string_rules.code_is_inside(language, source, start)
   if body > limit {
@@ -173,19 +173,19 @@ inline fn Nest.open_string(
   string = OpenString { style, start, held_before: @held.size, limit: own_limit }
   @open.push(string)
   proof string_opens(language, source, open, done, string)
-  @read_piece(scanner, source, start, body, is_first: true)
+  @read_piece(singles, source, start, body, is_first: true)
 }
 
 // Reads the piece of the innermost string that begins at `start`, and whose text begins at `from`.
 inline fn Nest.read_piece(
   edit self,
-  scanner: Tokenizer,
+  singles: Singles,
   source: [u8],
   start: Size,
   from: Size,
   is_first: Bool,
 ) -> Size {
-  spec language = scanner.declared
+  spec language = singles.declared
   spec last = old @open.size - 1
 
   proved require @open.size > 0 and start < from <= @open[@open.size - 1].limit
@@ -208,7 +208,7 @@ inline fn Nest.read_piece(
   spec done = @reading(start)
   string = @open[@open.size - 1]
   proof string_rules.text_is_inside(language, source, string.style, start, from, is_first)
-  stop = scanner.stop_within(string.style, source, from, string.limit) else return @give_up()
+  stop = singles.stop_within(string.style, source, from, string.limit) else return @give_up()
   proof unfold read_text(language, source, string.style, start, from, is_first)
   kind: Kind = if stop.hole is some(hole) {
     @open[@open.size - 1] = OpenString { ..string, hole, brackets: 0 }

@@ -120,14 +120,14 @@ fn Plan.attempt(self, start: Size, limit: Size) -> Stretch? {
   claim terminates
   claim if result is some(stretch) { @is_right(stretch, limit) }
 
-  text = @source.first_items(limit + @size + @scanner.lookahead)
+  text = @source.first_items(limit + @size + @scanner.singles.lookahead)
   stretch = @scanner.cut(text, start, limit)
   if stretch.end > limit + @size { return none }
 
   proof if text.size < @source.size {
     spans = spans_of(stretch.pages)
     spans_lie_within(stretch.pages, start, stretch.end)
-    lookahead.tokens_stay(@scanner.declared, @scanner.lookahead, @source, text.size, spans)
+    lookahead.tokens_stay(@scanner.declared, @scanner.singles.lookahead, @source, text.size, spans)
   }
 
   stretch
@@ -223,7 +223,7 @@ fn Plan.guess(self, piece: [u8]) -> Guess? {
   claim if result is some(guess) { guess.start <= piece.size }
 
   if piece.find('\n') is some(line_break) {
-    start = @scanner.spaces.skip(piece, line_break + 1)
+    start = @scanner.singles.spaces.skip(piece, line_break + 1)
     if start == piece.size { return none }
     return Guess { start: start + @scanner.guesser.start_after_line_break(piece[start..]) }
   }
@@ -232,7 +232,7 @@ fn Plan.guess(self, piece: [u8]) -> Guess? {
 
   var start: Size = 0
   for _ in 0..settling_tokens {
-    if start < piece.size { start = @scanner.token_at(piece, start).1 }
+    if start < piece.size { start = @scanner.singles.token_at(piece, start).1 }
   }
 
   if start == piece.size { none } else { Guess { start, has_clue: false } }

@@ -1,5 +1,5 @@
 // Cuts a source 64 bytes at a time, with no branch for each token, until it meets one that it isn't
-// sure of. The scanner looks at that one by itself, and then starts the windows again after it.
+// sure of. src/singles.stet cuts that one, and then the windows start again after it.
 
 part proofs/windows
 

@@ -4,7 +4,9 @@
 part of scanner
 
 spec fn Tokenizer.has_no_sigil(self, source: [u8], from: Int, to: Int) -> Bool {
-  every at in from..to { not @templates.may_begin_sigil(rules.byte_at(source, at)) }
+  every at in from..to {
+    not @singles.templates.may_begin_sigil(rules.byte_at(source, at))
+  }
 }
 
 // The nest's tokens after the first `taken` follow on from `at`. Only they take `goal` past
