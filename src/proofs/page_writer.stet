@@ -1,25 +1,7 @@
 // Why a draft stands for the right tokens, whether they came from the windows, `token_at` or a
 // nest.
 
-part of scanner
-
-spec fn Tokenizer.has_no_sigil(self, source: [u8], from: Int, to: Int) -> Bool {
-  every at in from..to {
-    not @singles.templates.may_begin_sigil(rules.byte_at(source, at))
-  }
-}
-
-// The nest's tokens after the first `taken` follow on from `at`. Only they take `goal` past
-// `limit`.
-spec fn are_waiting(spans: [Span], taken: Int, at: Int, limit: Int, goal: Int) -> Bool {
-  0 <= taken <= spans.size
-    and (taken == spans.size or at < goal)
-    and (goal == limit or goal == if taken == spans.size { at } else { spans[spans.size - 1].end })
-    and every i in taken..spans.size {
-      spans[i].start == (if i == taken { at } else { spans[i - 1].end })
-        and spans[i].start < spans[i].end <= goal
-    }
-}
+part of page_writer
 
 spec fn are_drafted(
   declared: Language,
@@ -66,7 +48,7 @@ spec fn spans_in(declared: Language, source: [u8], draft: Draft, first: Int, end
 }
 
 proof fn windows_add_tokens(
-  scanner: Tokenizer,
+  declared: Language,
   source: [u8],
   before: Draft,
   after: Draft,
@@ -75,13 +57,12 @@ proof fn windows_add_tokens(
   from: Int,
   end: Int,
 ) {
-  spec declared = scanner.declared
   spec added = spans_in(declared, source, after, before.count, end)
 
   require are_drafted(declared, source, before, tags, spans, from), after.extends(before)
   require after.end_of(before.count - 1, end) == from, after.covers(end)
   require after.follows_rules(declared, source, before.count, end)
-  require scanner.has_no_sigil(source, from, end)
+  require declared.is_valid(), has_no_sigil(declared, source, from, end)
 
   claim are_drafted(declared, source, after, tags, spans + added, end)
   claim are_tokens(declared, source, added)
