@@ -53,24 +53,28 @@ pub spec fn is_tangled(scan: Scan, at: Int) -> Bool {
 }
 
 // Each flag is 1 if the last window's last byte was of that sort.
-pub data WordCarry { name: u64 = 0, number: NumberCarry = NumberCarry {}, exponent_mark: u64 = 0 }
+pub data WordCarry { name: u64 = 0, number: NumberCarry = NumberCarry {} }
 
-pub data NumberCarry { is_in: u64 = 0, is_hex: u64 = 0 }
+// `is_e` means nothing unless `is_hex` is 1.
+pub data NumberCarry { is_in: u64 = 0, is_exponent_mark: u64 = 0, is_hex: u64 = 0, is_e: u64 = 0 }
 
 pub spec fn WordCarry.is_at(self, scan: Scan, at: Int) -> Bool {
-  (has_last, last) = (at > scan.from, scan.byte(at - 1))
-  @name == Int(has_last and (scan.language.name_start.has(last) or is_in_name(scan, at - 1)))
+  last = scan.byte(at - 1)
+  @name == Int(at > scan.from and (scan.language.name_start.has(last) or is_in_name(scan, at - 1)))
     and @number.is_at(scan, at)
-    and @exponent_mark == Int(
-      has_last
-        and scan.language.exponent_marks.has(last)
-        and not (is_hex(scan, at - 1) and last is 'e' | 'E')
-    )
 }
 
 spec fn NumberCarry.is_at(self, scan: Scan, at: Int) -> Bool {
-  @is_in == Int(at > scan.from and (begins_number(scan, at - 1) or is_in_number(scan, at - 1)))
+  last = scan.byte(at - 1)
+  @is_in == Int(follows_number(scan, at))
+    and @is_exponent_mark == Int(at > scan.from and scan.language.exponent_marks.has(last))
     and @is_hex == Int(is_hex(scan, at - 1))
+    and @is_e <= 1
+    and (@is_hex == 0 or @is_e == Int(last is 'e' | 'E'))
+}
+
+spec fn follows_number(scan: Scan, at: Int) -> Bool {
+  at > scan.from and (begins_number(scan, at - 1) or is_in_number(scan, at - 1))
 }
 
 // `tails` has each byte of a word but its first.
@@ -107,10 +111,33 @@ pub inline fn find(
     scan.language.name_start.has(scan.byte(place.at + 63)) or is_in_name(scan, place.at + 63)
   )
 
+  var was_in_number = carry.number.is_in
+  numbers = find_numbers(classified, bytes, seconds, names, edit carry.number, place)
+  Words {
+    tails: names | numbers,
+    tangled: lanes_after(numbers, edit was_in_number) & names & ~numbers,
+  }
+}
+
+// Returns each byte of a number but its first. `names` has the same of the names.
+inline fn find_numbers(
+  classified: Classified,
+  bytes: Row,
+  seconds: Row,
+  names: u64,
+  edit carry: NumberCarry,
+  place: ProofOnly<Place>,
+) -> u64 {
+  spec scan = place.scan
+  proved require scan.from <= place.at and place.has_row(0, bytes) and place.has_row(1, seconds)
+  proved require carry.is_at(scan, place.at) and has_roles(classified, place)
+  proved require every k in 0..row_size { has_bit(names, k) == is_in_name(scan, place.at + k) }
+  claim every k in 0..row_size { has_bit(result, k) == is_in_number(scan, place.at + k) }
+  claim carry.is_at(scan, place.at + row_size)
+
   before_digit = masks.bitmask_x64(k => seconds[k] -% '0' < 10)
   after_exponent_mark =
-    lanes_after(lanes(classified, :exponent_mark, place), edit carry.exponent_mark)
-  prove carry.exponent_mark == Int(scan.language.exponent_marks.has(scan.byte(place.at + 63)))
+    lanes_after(lanes(classified, :exponent_mark, place), edit carry.is_exponent_mark)
   plain = lanes(classified, :number_rest, place)
     | (lanes(classified, :number_joiner, place) & before_digit)
   parts = NumberParts {
@@ -121,88 +148,84 @@ pub inline fn find(
 
   prove every k in 0..row_size {
     place.at + k == scan.from
-      or has_bit(parts.members, k)
-        == continues_number(scan, place.at + k, k == 0 and is_hex(scan, place.at - 1))
+      or has_bit(parts.members, k) == continues_number(scan, place.at + k, false)
   }
 
   prove parts.are_for(place)
-  earlier = carry.number
-  var numbers = runs_after(parts.firsts, parts.members, edit carry.number.is_in)
+  runs = parts.runs(carry.is_in)
 
-  // Most windows have no number with an x, and few of the rest have a sum.
-  if (parts.xs_in(numbers) | earlier.is_hex) != 0 {
-    es = letter_lanes(bytes, 'e')
-    e_signs = (es <<% 1) & ~plain
-    prove parts.has_e_signs(e_signs, place)
-    hex = runs_after(parts.xs_in(numbers), numbers, edit carry.number.is_hex)
-    if (hex & e_signs) != 0 {
-      (numbers, carry.number) = parts.end_before_sums(e_signs, earlier, place)
-    } else {
-      proof numbers_are_right(parts, earlier, numbers, hex, place, row_size)
-    }
-
-    prove carry.number.is_at(scan, place.at + row_size)
-    prove has_bit(es, 63) == (scan.byte(place.at + 63) is 'e' | 'E')
-
-    // The sign of a sum may be the next window's first byte.
-    ends_in_hex_e = carry.number.is_hex & (es >> 63)
-    prove ends_in_hex_e == Int(carry.number.is_hex == 1 and has_bit(es, 63))
-    carry.exponent_mark = unless(carry.exponent_mark, ends_in_hex_e)
+  // Most windows have no number with an x, and then each run is a number.
+  numbers = if (parts.xs_in(runs) | carry.is_hex) == 0 {
+    proof numbers_are_right(parts, carry.is_in, 0, runs, 0, place, row_size)
+    prove not has_bit(parts.xs_in(runs), 63) and not is_hex(scan, place.at + 63)
+    runs
   } else {
-    proof numbers_are_right(parts, earlier, numbers, 0, place, row_size)
-    prove not has_bit(parts.xs_in(numbers), 63) and not is_hex(scan, place.at + 63)
-    prove carry.is_at(scan, place.at + row_size)
+    e_signs = lanes_after(letter_lanes(bytes, 'e'), edit carry.is_e) & ~plain
+    prove parts.has_e_signs(e_signs, place)
+    parts.end_before_sums(runs, e_signs, carry.is_in, edit carry.is_hex, place)
   }
 
-  prove every k in 0..row_size { has_bit(numbers, k) == is_in_number(scan, place.at + k) }
-  var was_in_number = earlier.is_in
-  Words {
-    tails: names | numbers,
-    tangled: lanes_after(numbers, edit was_in_number) & names & ~numbers,
-  }
+  carry.is_in = last_lane(parts.firsts | numbers)
+  numbers
 }
 
 // The lanes that may begin a number, those that may go on with one, and those with an x or an X.
 data NumberParts { firsts: u64, members: u64, xs: u64 }
 
+// The numbers as they'd be if an x meant nothing. `was_in` is 1 if the window begins in one.
+inline fn NumberParts.runs(self, was_in: u64) -> u64 {
+  proved require was_in <= 1
+  claim are_runs(result, @firsts, @members, was_in)
+
+  var carry = was_in
+  runs_after(@firsts, @members, edit carry)
+}
+
 inline fn NumberParts.xs_in(self, numbers: u64) -> u64 { @xs & (@firsts | numbers) }
 
-// Finds the numbers again, and ends each at the first of `e_signs` that follows its x. That's done
-// one sign at a time, since the number after it has no x yet, as in `0xE+1e+5`.
+// Ends each of `runs` at the first of `e_signs` that follows its x, so that `0x7E+1` is a sum.
+// That's done one sign at a time, since the number after it has no x yet, as in `0xE+1e+5`.
 inline fn NumberParts.end_before_sums(
   self,
+  runs: u64,
   e_signs: u64,
-  earlier: NumberCarry,
+  was_in: u64,
+  edit hex_carry: u64,
   place: ProofOnly<Place>,
-) -> (u64, NumberCarry) {
+) -> u64 {
+  spec scan = place.scan
   proved require @are_for(place) and @has_e_signs(e_signs, place)
-  proved require earlier.is_at(place.scan, place.at)
-  claim every k in 0..row_size {
-    has_bit(result.0, k) == is_in_number(place.scan, place.at + k)
-  }
+  proved require was_in == Int(follows_number(scan, place.at))
+    and are_runs(runs, @firsts, @members, was_in)
+  proved require hex_carry == Int(is_hex(scan, place.at - 1))
+  claim every k in 0..row_size { has_bit(result, k) == is_in_number(scan, place.at + k) }
+  claim hex_carry == Int(is_hex(scan, place.at + 63))
 
-  claim result.1.is_at(place.scan, place.at + row_size)
-
-  var parts = self
+  was_hex = hex_carry
+  var parts = self, numbers = runs
   loop {
     invariant parts.are_for(place) and parts.has_e_signs(e_signs, place)
+    invariant are_runs(numbers, parts.firsts, parts.members, was_in)
     decreases parts.members
 
-    var carry = earlier
-    numbers = runs_after(parts.firsts, parts.members, edit carry.is_in)
-    hex = runs_after(parts.xs_in(numbers), numbers, edit carry.is_hex)
+    var ends_hex = was_hex
+    hex = runs_after(parts.xs_in(numbers), numbers, edit ends_hex)
     sums = hex & e_signs
-    proof numbers_are_right(parts, earlier, numbers, hex, place, masks.first_set_bit(sums))
-    if sums == 0 { return (numbers, carry) }
+    proof numbers_are_right(parts, was_in, was_hex, numbers, hex, place, masks.first_set_bit(sums))
+    if sums == 0 {
+      hex_carry = ends_hex
+      return numbers
+    }
 
     parts.members = without_first(parts.members, sums)
+    numbers = parts.runs(was_in)
   }
 }
 
-inline fn unless(flag: u64, other: u64) -> u64 {
-  claim if flag <= 1 and other <= 1 { result == Int(flag == 1 and other == 0) }
+inline fn last_lane(mask: u64) -> u64 {
+  claim result == Int(has_bit(mask, 63))
 
-  flag & ~other
+  mask >> 63
 }
 
 inline fn without_first(mask: u64, others: u64) -> u64 {

@@ -2,6 +2,14 @@
 
 part of words
 
+// Says whether `runs` has each run of `members` that directly follows one of `firsts`.
+spec fn are_runs(runs: u64, firsts: u64, members: u64, carry: u64) -> Bool {
+  every k in 0..row_size {
+    has_bit(runs, k)
+      == (has_bit(members, k) and (follows(firsts, carry, k) or follows(runs, carry, k)))
+  }
+}
+
 // Every byte that goes on with a number is a member. So may be the sign of a sum, as in `0x7E+1`.
 spec fn NumberParts.are_for(self, place: Place) -> Bool {
   scan = place.scan
@@ -31,7 +39,8 @@ spec fn NumberParts.has_e_signs(self, mask: u64, place: Place) -> Bool {
 // `hex` has the lanes of `numbers` that follow an x, and none of the first `width` is a sum's sign.
 proof fn numbers_are_right(
   parts: NumberParts,
-  earlier: NumberCarry,
+  was_in: u64,
+  was_hex: u64,
   numbers: u64,
   hex: u64,
   place: Place,
@@ -40,19 +49,10 @@ proof fn numbers_are_right(
   spec scan = place.scan
   spec xs = parts.xs_in(numbers)
 
-  require 0 <= width <= row_size, parts.are_for(place), earlier.is_at(scan, place.at)
-  require every k in 0..row_size {
-    has_bit(numbers, k)
-      == (has_bit(parts.members, k)
-        and (follows(parts.firsts, earlier.is_in, k) or follows(numbers, earlier.is_in, k)))
-  }
-
-  require every k in 0..row_size {
-    has_bit(hex, k)
-      == (has_bit(numbers, k)
-        and (follows(xs, earlier.is_hex, k) or follows(hex, earlier.is_hex, k)))
-  }
-
+  require 0 <= width <= row_size, parts.are_for(place)
+  require was_in == Int(follows_number(scan, place.at)), was_hex == Int(is_hex(scan, place.at - 1))
+  require are_runs(numbers, parts.firsts, parts.members, was_in),
+    are_runs(hex, xs, numbers, was_hex)
   require every k in 0..width {
     if has_bit(hex, k) and is_hex(scan, place.at + k - 1) {
       continues_number(scan, place.at + k, true)
@@ -69,6 +69,6 @@ proof fn numbers_are_right(
   claim if width < row_size and has_bit(hex, width) { is_hex(scan, place.at + width - 1) }
 
   if width > 0 {
-    numbers_are_right(parts, earlier, numbers, hex, place, width - 1)
+    numbers_are_right(parts, was_in, was_hex, numbers, hex, place, width - 1)
   }
 }
