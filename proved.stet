@@ -66,7 +66,7 @@ proof fn bom_is_space(declared: Language, source: [u8], start: Int) {
   claim read_code(declared, source, start).spans == [Span { kind: :space, start, end: start + 3 }]
 }
 
-// SPEC.md's promises about operators and keywords, and NOTES.md's about comments and numbers, for
+// SPEC.md's promises about operators and keywords, and README.md's about comments and numbers, for
 // any token that a caller can get.
 pub fn token_of(tokenizer: Tokenizer, source: [u8], index: Int) -> (Kind, Size, Size)? {
   spec declared = tokenizer.declared

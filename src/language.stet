@@ -22,8 +22,8 @@ pub data Language {
   // Each has to be spelled as a name. Case matters.
   keywords: List<Text> = [],
 
-  // Punctuation too. The order only decides each one's number, since the longest always wins.
-  // None may end like a name, as `!is` does.
+  // Punctuation too. The longest always wins, whatever their order. That decides each one's number,
+  // and can decide its speed (see README.md). None may end like a name, as `!is` does.
   operators: List<Text> = [],
 
   strings: List<StringStyle> = [],

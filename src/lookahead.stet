@@ -1,4 +1,5 @@
-// How far past a token's end the rules may look. A stretch is cut from only so much of the source.
+// How far past a token's end the rules may look. A stretch, or a token in a hole, is cut from only
+// so much of the source.
 
 import ./language { Escape, Hole, Language, StringStyle }
 import ./rules {

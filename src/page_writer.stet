@@ -67,7 +67,7 @@ pub inline fn PageWriter.new(scanner: Tokenizer, source: [u8], start: Size) -> P
 const few_bytes = 6
 
 // Adds the tokens that the windows are sure of, which all end before `limit`. The last of them may
-// be an unchecked name, so one of the methods below has to add the next.
+// be an unchecked name, so `add_single` or `add_template` has to add the next.
 pub inline fn PageWriter.add_sure_tokens(edit self, limit: Size) {
   proved require @is_settled() and @end < limit <= @source.size
   proved require has_no_sigil(@scanner.declared, @source, @end, limit - 1)

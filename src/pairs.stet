@@ -84,7 +84,8 @@ pub fn Pairs.has(self, symbol: LongSymbol) -> Bool {
   not @is_empty and symbol.begins_with(@firsts[slot], @seconds[slot])
 }
 
-// Adds those of the symbols that begin with one byte. If there's no room, it adds none.
+// Adds those of the symbols that begin with one byte. If there's no room, it adds none, and every
+// token that begins with that byte is cut by itself. So earlier symbols can slow later ones.
 pub fn Pairs.add(edit self, first: u8, symbols: [LongSymbol]) {
   proved require @is_for(symbols)
   claim @is_for(symbols)

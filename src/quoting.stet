@@ -1,5 +1,5 @@
 // Finds the strings and line comments in 64 bytes at once. It knows up to two styles of string and
-// one of comment, each of which opens with one byte. Others are left to src/enclosure.stet.
+// one of comment, each of which opens with one byte. Others are left to src/singles.stet.
 
 part proofs/quoting
 

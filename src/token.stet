@@ -5,7 +5,7 @@ pub const max_declarations = 8192
 pub type DeclarationIndex = Int where 0 <= it < max_declarations
 
 pub type Mistake =
-  // A byte that begins no token here, with the bytes after it that never begin one.
+  // A byte that begins no token here, and the rest up to a byte that may or a byte order mark.
   | unexpected_bytes
   // It goes to the end of its line, or of the source if the string may have several lines.
   | unclosed_string

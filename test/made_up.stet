@@ -37,7 +37,7 @@ fn any_symbol(edit rng: Rng, language: Language) -> Text {
 fn any_closer(edit rng: Rng) -> Text { any_spelling(edit rng, [], characters.char_list()) }
 
 fn any_string(edit rng: Rng, language: Language) -> StringStyle {
-  // The scanner has a faster way for a quote of one byte that both opens and closes.
+  // The windows have a faster way for a quote of one byte that both opens and closes.
   quote = "{rng.choice(characters.char_list()) else '"'}"
   is_plain = rng.below(3) > 0
   StringStyle {
