@@ -90,6 +90,7 @@ internal simd fn Tokenizer.cut(self, source: [u8], first: Size, limit: Size) -> 
   var writer = PageWriter(self, source, first), nest = Nest()
   var next_sigil = @singles.templates.find_sigil(source, min(first, limit), limit)
   while writer.end < limit {
+    // Each pass begins where a token does, with the right tokens so far and no sigil passed over.
     invariant writer.is_settled() and nest.is_ready(source)
     invariant next_sigil <= limit and has_no_sigil(@declared, source, writer.end, next_sigil)
     invariant writer.has_tokens()

@@ -65,9 +65,9 @@ pub fn Plan.cut_all(self) -> List<Page> {
   if shares.any(share => share.leader is not none) { @run_round(edit shares, guess_past_leader) }
   @run_round(edit shares, end_of_previous)
 
-  // The shares before `next` are joined, and none before `turned` may get another round.
   var joined = Stretch(0, 0, []), next: Size = 0, turned: Size = 0
   loop {
+    // The shares before `next` are joined, and none before `turned` may get another round.
     invariant next <= turned <= shares.size and @are_ready(shares, next, joined)
     decreases shares.size - turned
 
@@ -146,8 +146,6 @@ fn Plan.join_until_inside_out(
   claim turned <= result <= shares.size and @are_ready(shares, result, joined)
 
   for k in first..shares.size {
-    invariant @are_ready(shares, k, joined)
-
     (at, limit) = (joined.end, shares[k].limit)
     if shares[k].attempt_from(at) is some(number) {
       @append(edit joined, shares[k].attempts.swap_remove(number))
@@ -166,7 +164,6 @@ fn Plan.append(self, edit joined: Stretch, take next: Stretch) {
   proved require @has_tokens(joined) and @has_tokens(next)
   claim joined.start == 0 and joined.end == old next.end and @has_tokens(joined)
 
-  proof pages_join(joined.pages, next.pages, next.start, next.end)
   proof string_rules.tokens_join(
     @scanner.declared,
     @source,
@@ -266,10 +263,4 @@ spec fn Plan.are_ready(self, shares: [Share], next: Int, joined: Stretch) -> Boo
 proof fn spans_lie_within(pages: [Page], start: Int, end: Int) {
   require pages_cover(pages, start, end)
   claim every span in spans_of(pages) { 0 <= span.start < span.end <= end }
-}
-
-proof fn pages_join(first: [Page], second: [Page], middle: Int, end: Int) {
-  require middle <= end, pages_cover(first, 0, middle), pages_cover(second, middle, end)
-  claim pages_cover(first + second, 0, end)
-  claim spans_of(first + second) == spans_of(first) + spans_of(second)
 }

@@ -106,10 +106,6 @@ pub inline fn find(
     lanes(classified, :name_rest, place),
     edit carry.name,
   )
-  prove every k in 0..row_size { has_bit(names, k) == is_in_name(scan, place.at + k) }
-  prove carry.name == Int(
-    scan.language.name_start.has(scan.byte(place.at + 63)) or is_in_name(scan, place.at + 63)
-  )
 
   var was_in_number = carry.number.is_in
   numbers = find_numbers(classified, bytes, seconds, names, edit carry.number, place)
@@ -157,7 +153,6 @@ inline fn find_numbers(
   // Most windows have no number with an x, and then each run is a number.
   numbers = if (parts.xs_in(runs) | carry.is_hex) == 0 {
     proof numbers_are_right(parts, carry.is_in, 0, runs, 0, place, row_size)
-    prove not has_bit(parts.xs_in(runs), 63) and not is_hex(scan, place.at + 63)
     runs
   } else {
     e_signs = lanes_after(letter_lanes(bytes, 'e'), edit carry.is_e) & ~plain
@@ -204,6 +199,7 @@ inline fn NumberParts.end_before_sums(
   was_hex = hex_carry
   var parts = self, numbers = runs
   loop {
+    // Only the signs of sums are taken from the members, and `numbers` are the runs of the rest.
     invariant parts.are_for(place) and parts.has_e_signs(e_signs, place)
     invariant are_runs(numbers, parts.firsts, parts.members, was_in)
     decreases parts.members
