@@ -1,5 +1,8 @@
 // What the programs in this folder share. Each checks what only an optimized build can: the real
 // vector instructions, large sources or time. The script of the same name in test/ runs it.
+//
+// `stet test` lists them as not run, since it didn't start them itself. Don't move them up into
+// test/ to quiet that, because it would then build them without optimizing.
 
 import random { Rng }
 import tokenizer { Kind, Language, Tokenizer }
